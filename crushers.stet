@@ -1,0 +1,1 @@
+// Breaks and sieves stone through a quarry's plant, for an office program in C.
