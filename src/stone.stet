@@ -1,0 +1,72 @@
+// Stone is a list with the weight of each size class, finest first. So `stone[..n].sum()` is what
+// passes the nth sieve.
+
+// The most that one bin can hold. The product of two such weights still fits in 64 bits.
+pub const max_kg = 3_000_000_000
+
+pub type Kg = Int where 0 <= it <= max_kg
+
+// Whether `after` weighs what `before` does, and at least as much of it passes each sieve.
+pub spec fn is_same_or_finer(after: [Kg], before: [Kg]) -> Bool {
+  after.size == before.size
+    and after.sum() == before.sum()
+    and every n in 0..=before.size { after[..n].sum() >= before[..n].sum() }
+}
+
+// Whether `part` can be taken out of `whole`.
+pub spec fn is_part_of(part: [Kg], whole: [Kg]) -> Bool {
+  part.size == whole.size and every class in 0..whole.size { part[class] <= whole[class] }
+}
+
+// Divides `kg` among the size classes in proportion to `parts`. What's left over from rounding one
+// class is carried to the next, so none is lost.
+pub fn share_out(kg: Kg, parts: [Kg]) -> List<Kg> {
+  require 1 <= parts.sum() <= max_kg
+
+  claim result.size == parts.size and result.sum() == kg
+  claim if kg <= parts.sum() { is_part_of(result, parts) }
+  claim every class, part in parts {
+    if part == 0 { result[class] == 0 }
+  }
+
+  // What passes each sieve is within half a kilogram of its exact share.
+  claim every n in 0..=parts.size {
+    2 * (result[..n].sum() * parts.sum() - kg * parts[..n].sum()).abs() <= parts.sum()
+  }
+
+  whole = parts.sum()
+  var shares = List<Kg>(), carry = whole / 2
+  shares.reserve(parts.size)
+  for class, part in parts {
+    invariant shares.size == class and 0 <= carry < whole
+    invariant shares.sum() * whole + carry == kg * parts[..class].sum() + whole / 2
+    invariant every n in 0..=class {
+      2 * (shares[..n].sum() * whole - kg * parts[..n].sum()).abs() <= whole
+    }
+
+    due = kg * part + carry
+    shares.push(due / whole)
+    carry = due % whole
+  }
+
+  shares
+}
+
+// Returns `kg` of some well-mixed stone.
+pub fn scoop(stone: [Kg], kg: Kg) -> List<Kg> {
+  require kg <= stone.sum() <= max_kg
+
+  claim is_part_of(result, stone) and result.sum() == kg
+  claim every n in 0..=stone.size {
+    2 * (result[..n].sum() * stone.sum() - kg * stone[..n].sum()).abs() <= stone.sum()
+  }
+
+  if kg == 0 { no_stone(stone.size) } else { share_out(kg, stone) }
+}
+
+pub fn no_stone(class_count: Size) -> List<Kg> {
+  claim result.size == class_count and result.sum() == 0
+  claim every kg in result { kg == 0 }
+
+  List.filled(class_count, 0)
+}
