@@ -1,0 +1,112 @@
+// Keeps all of the stone. Its fields can only be changed here, so the claims on Bin and Yard hold
+// whatever the machines and the trucks do.
+
+import ./stone { Kg, is_part_of, is_same_or_finer, no_stone }
+
+// What a machine or a pile holds.
+pub type Bin { pub readonly capacity: Kg, pub readonly stone: List<Kg> }
+  // Nothing holds more than it can.
+  claim @stone.sum() <= @capacity
+
+pub fn Bin.kg(self) -> Kg { @stone.sum() }
+
+pub fn Bin.room(self) -> Kg { @capacity - @kg() }
+
+fn Bin.with_added(self, stone: [Kg]) -> Bin {
+  require stone.size == @stone.size, stone.sum() <= @room()
+
+  claim result.capacity == @capacity and result.stone.size == stone.size
+  claim every class, kg in stone { result.stone[class] == @stone[class] + kg }
+  claim every n in 0..=stone.size {
+    result.stone[..n].sum() == @stone[..n].sum() + stone[..n].sum()
+  }
+
+  claim result.stone.sum() == @stone.sum() + stone.sum()
+
+  Bin {
+    capacity: @capacity,
+    stone: List.filled_by(stone.size, class => @stone[class] + stone[class]),
+  }
+}
+
+fn Bin.without(self, stone: [Kg]) -> Bin {
+  proved require is_part_of(stone, @stone)
+
+  claim result.capacity == @capacity and result.stone.size == stone.size
+  claim every class, kg in stone { result.stone[class] == @stone[class] - kg }
+  claim every n in 0..=stone.size {
+    result.stone[..n].sum() == @stone[..n].sum() - stone[..n].sum()
+  }
+
+  claim result.stone.sum() == @stone.sum() - stone.sum()
+
+  Bin {
+    capacity: @capacity,
+    stone: List.filled_by(stone.size, class => @stone[class] - stone[class]),
+  }
+}
+
+// `fed` and `trucked` are all that has come in and gone out, by size class.
+pub type Yard {
+  pub readonly bins: List<Bin>,
+  pub readonly fed: List<Int>,
+  pub readonly trucked: List<Int>,
+}
+  claim @trucked.size == @fed.size and every bin in @bins { bin.stone.size == @fed.size }
+  // **No stone goes missing.**
+  claim @fed.sum() == @bins.sum(bin => bin.stone.sum()) + @trucked.sum()
+  // **Stone never gets larger.** Whatever passed a sieve when it was fed in still would.
+  claim every n in 0..=@fed.size {
+    @fed[..n].sum() <= @bins.sum(bin => bin.stone[..n].sum()) + @trucked[..n].sum()
+  }
+
+// Returns a yard whose bins are empty.
+pub fn Yard.new(class_count: Size, capacities: [Kg]) -> Yard {
+  Yard {
+    bins: capacities.map(capacity => Bin { capacity, stone: no_stone(class_count) }),
+    fed: List.filled(class_count, 0),
+    trucked: List.filled(class_count, 0),
+  }
+}
+
+// Brings stone in from outside.
+pub fn Yard.tip(edit self, into: Size, stone: [Kg]) {
+  claim @fed.sum() == old @fed.sum() + stone.sum() and @trucked == old @trucked
+
+  @bins[into] = @bins[into].with_added(stone)
+  add_to_tally(edit @fed, stone)
+}
+
+// Takes stone from one bin, and delivers it to another, either as it was or broken.
+pub fn Yard.convey(edit self, from: Size, taken: [Kg], into: Size, delivered: [Kg]) {
+  require from < @bins.size
+  proved require is_part_of(taken, @bins[from].stone) and is_same_or_finer(delivered, taken)
+
+  claim @fed == old @fed and @trucked == old @trucked
+
+  @bins[from] = @bins[from].without(taken)
+  @bins[into] = @bins[into].with_added(delivered)
+}
+
+// Sends stone away on a truck.
+pub fn Yard.truck_away(edit self, from: Size, stone: [Kg]) {
+  require from < @bins.size
+  proved require is_part_of(stone, @bins[from].stone)
+
+  claim @trucked.sum() == old @trucked.sum() + stone.sum() and @fed == old @fed
+
+  @bins[from] = @bins[from].without(stone)
+  add_to_tally(edit @trucked, stone)
+}
+
+fn add_to_tally(edit tally: [Int], stone: [Kg]) {
+  require tally.size == stone.size
+
+  claim every n in 0..=stone.size {
+    tally[..n].sum() == (old tally)[..n].sum() + stone[..n].sum()
+  }
+
+  claim tally.sum() == (old tally).sum() + stone.sum()
+
+  for class, kg in stone { tally[class] += kg }
+}
