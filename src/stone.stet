@@ -64,6 +64,28 @@ pub fn scoop(stone: [Kg], kg: Kg) -> List<Kg> {
   if kg == 0 { no_stone(stone.size) } else { share_out(kg, stone) }
 }
 
+// Returns both lots of stone together.
+pub fn mixed(a: [Kg], b: [Kg]) -> List<Kg> {
+  require a.size == b.size
+
+  claim result.size == a.size and result.sum() == a.sum() + b.sum()
+  claim every class in 0..a.size { result[class] == a[class] + b[class] }
+  claim every n in 0..=a.size { result[..n].sum() == a[..n].sum() + b[..n].sum() }
+
+  List.filled_by(a.size, class => a[class] + b[class])
+}
+
+// Returns what's left when `part` is taken out of `whole`.
+pub fn left_after(whole: [Kg], part: [Kg]) -> List<Kg> {
+  proved require is_part_of(part, whole)
+
+  claim result.size == whole.size and result.sum() == whole.sum() - part.sum()
+  claim every class in 0..whole.size { result[class] == whole[class] - part[class] }
+  claim every n in 0..=whole.size { result[..n].sum() == whole[..n].sum() - part[..n].sum() }
+
+  List.filled_by(whole.size, class => whole[class] - part[class])
+}
+
 pub fn no_stone(class_count: Size) -> List<Kg> {
   claim result.size == class_count and result.sum() == 0
   claim every kg in result { kg == 0 }

@@ -1,7 +1,7 @@
 // Keeps all of the stone. Its fields can only be changed here, so the claims on Bin and Yard hold
 // whatever the machines and the trucks do.
 
-import ./stone { Kg, is_part_of, is_same_or_finer, no_stone }
+import ./stone { Kg, is_part_of, is_same_or_finer, left_after, mixed, no_stone }
 
 // What a machine or a pile holds.
 pub type Bin { pub readonly capacity: Kg, pub readonly stone: List<Kg> }
@@ -13,37 +13,15 @@ pub fn Bin.kg(self) -> Kg { @stone.sum() }
 pub fn Bin.room(self) -> Kg { @capacity - @kg() }
 
 fn Bin.with_added(self, stone: [Kg]) -> Bin {
-  require stone.size == @stone.size, stone.sum() <= @room()
+  require stone.sum() <= @room()
 
-  claim result.capacity == @capacity and result.stone.size == stone.size
-  claim every class, kg in stone { result.stone[class] == @stone[class] + kg }
-  claim every n in 0..=stone.size {
-    result.stone[..n].sum() == @stone[..n].sum() + stone[..n].sum()
-  }
-
-  claim result.stone.sum() == @stone.sum() + stone.sum()
-
-  Bin {
-    capacity: @capacity,
-    stone: List.filled_by(stone.size, class => @stone[class] + stone[class]),
-  }
+  Bin { capacity: @capacity, stone: mixed(@stone, stone) }
 }
 
 fn Bin.without(self, stone: [Kg]) -> Bin {
   proved require is_part_of(stone, @stone)
 
-  claim result.capacity == @capacity and result.stone.size == stone.size
-  claim every class, kg in stone { result.stone[class] == @stone[class] - kg }
-  claim every n in 0..=stone.size {
-    result.stone[..n].sum() == @stone[..n].sum() - stone[..n].sum()
-  }
-
-  claim result.stone.sum() == @stone.sum() - stone.sum()
-
-  Bin {
-    capacity: @capacity,
-    stone: List.filled_by(stone.size, class => @stone[class] - stone[class]),
-  }
+  Bin { capacity: @capacity, stone: left_after(@stone, stone) }
 }
 
 // `fed` and `trucked` are all that has come in and gone out, by size class.

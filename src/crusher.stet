@@ -1,0 +1,33 @@
+import ./stone { Kg, is_same_or_finer, max_kg, mixed, share_out }
+
+pub data Crusher {
+  // This many of the finest classes fall through the gap as they are.
+  unbroken_classes: Size,
+  // What larger stone breaks into, as parts by weight of each class.
+  product: List<Kg>,
+  outlet: Size,
+}
+
+// Returns what `stone` becomes in one pass.
+pub fn Crusher.crush(self, stone: [Kg]) -> List<Kg> {
+  require stone.size == @product.size, stone.sum() <= max_kg, @product.sum() <= max_kg
+
+  // **Crushing never makes stone larger,** and doesn't change its weight.
+  claim is_same_or_finer(result, stone)
+
+  var crushed = List<Kg>()
+  for class, kg in stone {
+    invariant is_same_or_finer(crushed, stone[..class])
+
+    // A class only breaks into its own size and finer ones, whatever else the product has.
+    pieces = @product[..=class]
+    if class < @unbroken_classes or pieces.sum() == 0 {
+      crushed.push(kg)
+    } else {
+      crushed.push(0)
+      crushed = mixed(crushed, share_out(kg, pieces))
+    }
+  }
+
+  crushed
+}
