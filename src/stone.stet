@@ -5,6 +5,7 @@
 pub const max_kg = 3_000_000_000
 
 pub type Kg = Int where 0 <= it <= max_kg
+pub type Percent = Int where 0 <= it <= 100
 
 // Whether `after` weighs what `before` does, and at least as much of it passes each sieve.
 pub spec fn is_same_or_finer(after: [Kg], before: [Kg]) -> Bool {
