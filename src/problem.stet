@@ -1,0 +1,51 @@
+// Says why a call was refused. C passes plain numbers, and they're checked here and not by their
+// types, since a value that broke a type's range would stop the office's whole program.
+
+import ./stone { Kg, Percent, max_kg }
+
+pub table Fault | message: Str {
+  bad_sieves    | "there has to be a sieve, and each has to be above 0 and the one before"
+  unknown_sieve | "that size isn't one of the plant's sieves"
+  bad_weight    | "a weight has to be from 1 kg to 3 million tonnes"
+  bad_rate      | "a rate has to be from 1 to 3 million tonnes an hour, though a feed's may be 0"
+  bad_percent   | "a percentage has to be from 0 to 100"
+  bad_grading   | "a grading needs a part for each sieve, none below 0, that total 1 to 3 billion"
+  bad_stock     | "a stock needs a weight for each sieve, none below 0, and has to fit in its pile"
+  bad_setting   | "a crusher's setting has to be above 0"
+  bad_outlet    | "each outlet has to lead to a different station, and not to the machine itself"
+  bin_too_small | "a machine's bin has to hold two minutes of its work"
+}
+
+// What was wrong. A number is a position in the list that was passed.
+pub type Subject = plant | station(Int)
+
+pub data Problem { subject: Subject, fault: Fault }
+
+// Returns a message for the clerk.
+export fn Problem.describe(self) -> Text {
+  match @subject {
+    :plant => @fault.message
+    :station(at) => "station {at}: {@fault.message}"
+  }
+}
+
+// Runs `check`, and says what its failure was about.
+pub fn checking<T>(subject: Subject, check: fn() -> T fails Fault) -> T fails Problem {
+  check() catch fault { fail Problem { subject, fault } }
+}
+
+pub type TonnesPerHour = Int where 0 <= it <= max_kg / 1000
+
+pub fn checked_weight(kg: Int) -> Kg fails Fault {
+  if not 1 <= kg <= max_kg { fail :bad_weight }
+  kg
+}
+
+pub fn checked_rate(tonnes_per_hour: Int) -> TonnesPerHour fails Fault {
+  if tonnes_per_hour == 0 { fail :bad_rate }
+  TonnesPerHour.of(tonnes_per_hour) else fail :bad_rate
+}
+
+pub fn checked_percent(percent: Int) -> Percent fails Fault {
+  Percent.of(percent) else fail :bad_percent
+}

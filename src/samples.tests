@@ -1,0 +1,35 @@
+// Parts of a small plant, for the other tests. Its size classes are dust, chips and lumps.
+
+import ./layout { CrusherSpec, PileSpec, ScreenSpec, StationSpec }
+
+pub const sieve_microns: List<Int> = [4000, 20_000, 200_000]
+
+// It works 2,000 kg a minute, and leaves a fifth of the lumps as lumps.
+pub fn cone(outlet: Int) -> CrusherSpec {
+  CrusherSpec {
+    bin_kg: 4000,
+    tonnes_per_hour: 120,
+    setting_microns: 20_000,
+    product: [20, 60, 20],
+    outlet,
+  }
+}
+
+// It works 2,000 kg a minute, and is perfect until it's clogged.
+pub fn deck(mesh_microns: Int, over: Int, under: Int) -> ScreenSpec {
+  ScreenSpec {
+    bin_kg: 4000,
+    tonnes_per_hour: 120,
+    mesh_microns,
+    efficiency_percent: 100,
+    wet_above_percent: 3,
+    clogs_percent_per_hour: 10,
+    clears_percent_per_hour: 30,
+    oversize_outlet: over,
+    undersize_outlet: under,
+  }
+}
+
+pub fn pile(capacity_kg: Int, stock_kg: [Int] = []) -> StationSpec {
+  :pile(PileSpec { capacity_kg, stock_kg })
+}
