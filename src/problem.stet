@@ -3,21 +3,25 @@
 
 import ./stone { Kg, Percent, max_kg }
 
-pub table Fault | message: Str {
-  bad_sieves    | "there has to be a sieve, and each has to be above 0 and the one before"
-  unknown_sieve | "that size isn't one of the plant's sieves"
-  bad_weight    | "a weight has to be from 1 kg to 3 million tonnes"
-  bad_rate      | "a rate has to be from 1 to 3 million tonnes an hour, though a feed's may be 0"
-  bad_percent   | "a percentage has to be from 0 to 100"
-  bad_grading   | "a grading needs a part for each sieve, none below 0, that total 1 to 3 billion"
-  bad_stock     | "a stock needs a weight for each sieve, none below 0, and has to fit in its pile"
-  bad_setting   | "a crusher's setting has to be above 0"
-  bad_outlet    | "each outlet has to lead to a different station, and not to the machine itself"
-  bin_too_small | "a machine's bin has to hold two minutes of its work"
+pub table Fault  | message: Str {
+  bad_sieves     | "there has to be a sieve, and each has to be above 0 and the one before"
+  unknown_sieve  | "that size isn't one of the plant's sieves"
+  bad_weight     | "a weight has to be from 1 kg to 3 million tonnes"
+  bad_rate       | "a rate has to be from 1 to 3 million tonnes an hour, though a feed's may be 0"
+  bad_percent    | "a percentage has to be from 0 to 100"
+  bad_grading    | "a grading needs a part for each sieve, none below 0, that total 1 to 3 billion"
+  bad_stock      | "a stock needs a weight for each sieve, none below 0, and has to fit in its pile"
+  bad_setting    | "a crusher's setting has to be above 0"
+  bad_outlet     | "each outlet has to lead to a different station, and not to the machine itself"
+  bin_too_small  | "a machine's bin has to hold two minutes of its work"
+  bad_feed_point | "the feed has to go into one of the stations"
+  bad_minute     | "a minute has to be from 0 to a billion"
+  in_the_past    | "the plant has already run past that minute"
+  out_of_order   | "each feed has to start after the one before"
 }
 
 // What was wrong. A number is a position in the list that was passed.
-pub type Subject = plant | station(Int)
+pub type Subject = plant | station(Int) | feed(Int)
 
 pub data Problem { subject: Subject, fault: Fault }
 
@@ -26,6 +30,7 @@ export fn Problem.describe(self) -> Text {
   match @subject {
     :plant => @fault.message
     :station(at) => "station {at}: {@fault.message}"
+    :feed(at) => "feed {at}: {@fault.message}"
   }
 }
 
@@ -35,6 +40,9 @@ pub fn checking<T>(subject: Subject, check: fn() -> T fails Fault) -> T fails Pr
 }
 
 pub type TonnesPerHour = Int where 0 <= it <= max_kg / 1000
+
+// The office chooses what minute 0 is. A billion leaves room to count from 1970.
+pub type Minute = Int where 0 <= it <= 1_000_000_000
 
 pub fn checked_weight(kg: Int) -> Kg fails Fault {
   if not 1 <= kg <= max_kg { fail :bad_weight }
@@ -49,3 +57,5 @@ pub fn checked_rate(tonnes_per_hour: Int) -> TonnesPerHour fails Fault {
 pub fn checked_percent(percent: Int) -> Percent fails Fault {
   Percent.of(percent) else fail :bad_percent
 }
+
+pub fn checked_minute(minute: Int) -> Minute fails Fault { Minute.of(minute) else fail :bad_minute }

@@ -1,5 +1,6 @@
 // Parts of a small plant, for the other tests. Its size classes are dust, chips and lumps.
 
+import ./feed { FeedSpec }
 import ./layout { CrusherSpec, PileSpec, ScreenSpec, StationSpec }
 
 pub const sieve_microns: List<Int> = [4000, 20_000, 200_000]
@@ -32,4 +33,9 @@ pub fn deck(mesh_microns: Int, over: Int, under: Int) -> ScreenSpec {
 
 pub fn pile(capacity_kg: Int, stock_kg: [Int] = []) -> StationSpec {
   :pile(PileSpec { capacity_kg, stock_kg })
+}
+
+// It's all lumps.
+pub fn dry_feed(from_minute: Int, tonnes_per_hour: Int) -> FeedSpec {
+  FeedSpec { from_minute, tonnes_per_hour, moisture_percent: 0, grading: [0, 0, 1] }
 }
