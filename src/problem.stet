@@ -18,6 +18,7 @@ pub table Fault  | message: Str {
   bad_minute     | "a minute has to be from 0 to a billion"
   in_the_past    | "the plant has already run past that minute"
   out_of_order   | "each feed has to start after the one before"
+  not_a_screen   | "that station isn't a screen"
 }
 
 // What was wrong. A number is a position in the list that was passed.

@@ -1,7 +1,8 @@
 // Parts of a small plant, for the other tests. Its size classes are dust, chips and lumps.
 
 import ./feed { FeedSpec }
-import ./layout { CrusherSpec, PileSpec, ScreenSpec, StationSpec }
+import ./layout { CrusherSpec, Layout, PileSpec, ScreenSpec, StationSpec }
+import ./plant { Plant }
 
 pub const sieve_microns: List<Int> = [4000, 20_000, 200_000]
 
@@ -39,3 +40,12 @@ pub fn pile(capacity_kg: Int, stock_kg: [Int] = []) -> StationSpec {
 pub fn dry_feed(from_minute: Int, tonnes_per_hour: Int) -> FeedSpec {
   FeedSpec { from_minute, tonnes_per_hour, moisture_percent: 0, grading: [0, 0, 1] }
 }
+
+// Returns a plant at minute 0, which is fed at its first station.
+pub fn plant_of(stations: [StationSpec], feeds: [FeedSpec]) -> Plant {
+  var plant = Plant.new(Layout { sieve_microns, stations, feed_into: 0 }, 0)
+  plant.set_feeds(feeds)
+  plant
+}
+
+pub fn weights(plant: Plant) -> List<Int> { plant.report().stations.map(station => station.kg) }

@@ -9,7 +9,7 @@ import ./stone { Kg, no_stone }
 
 pub type Role = crusher(Crusher) | screen(Screen) | pile
 
-pub data Station { role: Role, capacity: Kg, tonnes_per_hour: TonnesPerHour }
+pub data Station { role: Role, capacity: Kg, tonnes_per_hour: TonnesPerHour, handled_kg: Int = 0 }
 
 // Returns the stations that this one feeds.
 pub fn Station.outlets(self) -> List<Size> {
@@ -20,8 +20,19 @@ pub fn Station.outlets(self) -> List<Size> {
   }
 }
 
+// Whether each outlet is one of `count` stations.
+pub spec fn Station.leads_within(self, count: Int) -> Bool {
+  match @role {
+    :crusher(crusher) => crusher.outlet < count
+    :screen(screen) => screen.oversize_outlet < count and screen.undersize_outlet < count
+    :pile => true
+  }
+}
+
 // Checks the station at position `at`.
 pub fn Station.new(specs: [StationSpec], at: Size, sieves: Sieves) -> Station fails Fault {
+  claim if succeeds { result.leads_within(specs.size) }
+
   station = match specs[at] {
     :crusher(spec) => machine(:crusher(crusher_of(spec, sieves)), spec.bin_kg, spec.tonnes_per_hour)
     :screen(spec) => machine(:screen(screen_of(spec, sieves)), spec.bin_kg, spec.tonnes_per_hour)

@@ -12,6 +12,8 @@ pub fn Bin.kg(self) -> Kg { @stone.sum() }
 
 pub fn Bin.room(self) -> Kg { @capacity - @kg() }
 
+pub fn Bin.is_full(self) -> Bool { @kg() == @capacity }
+
 fn Bin.with_added(self, stone: [Kg]) -> Bin {
   require stone.sum() <= @room()
 

@@ -1,0 +1,138 @@
+// Runs the plant a minute at a time.
+
+part report
+
+import ./feed { Feed, FeedSpec, checked_feeds, feed_at, kg_in_minute }
+import ./layout { Layout }
+import ./problem { Minute, Problem, checked_minute, checking }
+import ./sieves { Sieves }
+import ./station { Station }
+import ./stone { Kg, Percent, scoop, share_out }
+import ./yard { Yard }
+
+// A plant, and the stone in it at the start of one minute.
+pub type Plant {
+  sieves: Sieves,
+  stations: List<Station>,
+  yard: Yard,
+  now: Minute,
+  feed_into: Size,
+  feeds: List<Feed> = [],
+}
+  claim @yard.bins.size == @stations.size and @feed_into < @stations.size
+  claim every station in @stations { station.leads_within(@stations.size) }
+
+// Makes a plant whose machines are empty and clean. It has no feed until you set one.
+export fn Plant.new(layout: Layout, minute: Int) -> Plant fails Problem {
+  now = checking(:plant, () => checked_minute(minute))
+  sieves = checking(:plant, () => Sieves.new(layout.sieve_microns))
+  if not 0 <= layout.feed_into < layout.stations.size {
+    fail Problem { subject: :plant, fault: :bad_feed_point }
+  }
+
+  var stations = List<Station>()
+  for at in 0..layout.stations.size {
+    invariant stations.size == at
+    invariant every station in stations { station.leads_within(layout.stations.size) }
+
+    stations.push(checking(:station(at), () => Station.new(layout.stations, at, sieves)))
+  }
+
+  var yard = Yard.new(sieves.class_count(), stations.map(station => station.capacity))
+  for at, spec in layout.stations {
+    yard.tip(at, checking(:station(at), () => stations[at].opening_stock(spec, sieves)))
+  }
+
+  Plant { sieves, stations, yard, now, feed_into: layout.feed_into }
+}
+
+// Replaces the schedule of feeds, which have to be in order of time. The last goes on for ever.
+export fn Plant.set_feeds(edit self, feeds: [FeedSpec]) fails Problem {
+  claim if fails { identical(self, old self) }
+
+  @feeds = checked_feeds(feeds, @sieves)
+}
+
+// Runs the plant up to the start of `minute`.
+export fn Plant.run_until(edit self, minute: Int) fails Problem {
+  claim if fails { identical(self, old self) } else { @now == minute }
+
+  end = @checked_future(minute)
+  while @now < end { @run_minute() }
+}
+
+fn Plant.checked_future(self, minute: Int) -> Minute fails Problem {
+  checked = checking(:plant, () => checked_minute(minute))
+  if checked < @now { fail Problem { subject: :plant, fault: :in_the_past } }
+  checked
+}
+
+fn Plant.run_minute(edit self) {
+  claim @now == old @now + 1
+
+  @tip_feed()
+
+  // The whole plant is as wet as the feed is now.
+  moisture = feed_at(@feeds, @now)?.moisture else 0
+  for at in 0..@stations.size { @work(at, moisture) }
+  @now += 1
+}
+
+// Rock that there's no room for stays in the quarry, and isn't made up later.
+fn Plant.tip_feed(edit self) {
+  // **A full bin stops whatever feeds it.**
+  claim if old @yard.bins[@feed_into].is_full() { identical(self, old self) }
+
+  feed = feed_at(@feeds, @now) else return
+  kg = min(kg_in_minute(feed.tonnes_per_hour, @now), @yard.bins[@feed_into].room())
+  if kg > 0 { @yard.tip(@feed_into, share_out(kg, feed.grading)) }
+}
+
+// Does one minute's work at a station.
+fn Plant.work(edit self, at: Size, moisture: Percent) {
+  require at < @stations.size
+
+  // **A full bin stops whatever feeds it.**
+  claim if old @is_stopped(at) { identical(self, old self) }
+
+  stone = @yard.bins[at].stone
+  most: Kg = min(kg_in_minute(@stations[at].tonnes_per_hour, @now), stone.sum())
+  if most == 0 { return }
+
+  match @stations[at].role {
+    :crusher(crusher) => {
+      kg = min(most, @yard.bins[crusher.outlet].room())
+      if kg == 0 { return }
+
+      taken = scoop(stone, kg)
+      @yard.convey(at, taken, crusher.outlet, crusher.crush(taken))
+      @stations[at].handled_kg += kg
+    }
+    :screen(screen) => {
+      (over, under) = (screen.oversize_outlet, screen.undersize_outlet)
+      cut = screen.sieve(stone, most, @yard.bins[over].room(), @yard.bins[under].room())
+      kg = cut.over.sum() + cut.under.sum()
+      if kg == 0 { return }
+
+      @yard.convey(at, cut.over, over, cut.over)
+      @yard.convey(at, cut.under, under, cut.under)
+      @stations[at].handled_kg += kg
+      if edit @stations[at].role is :screen(worn) { worn.wear(moisture) }
+    }
+    :pile => {}
+  }
+}
+
+// Returns whether a station feeds a bin that's full.
+fn Plant.is_stopped(self, at: Size) -> Bool {
+  @stations[at].outlets().any(outlet => @yard.bins[outlet].is_full())
+}
+
+// Clears a screen's mesh, as the crew would by hand.
+export fn Plant.clean_screen(edit self, station: Int) fails Problem {
+  if 0 <= station < @stations.size and edit @stations[station].role is :screen(screen) {
+    screen.clogging = 0
+  } else {
+    fail Problem { subject: :station(station), fault: :not_a_screen }
+  }
+}

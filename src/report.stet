@@ -1,0 +1,49 @@
+part of plant
+
+// A machine or a pile at one moment.
+pub data StationReport {
+  kg: Int,
+  // Its mixture, finest class first.
+  kg_by_class: List<Int>,
+  is_full: Bool,
+  // Whether it feeds a bin that's full.
+  is_stopped: Bool,
+  // All that a machine has worked so far. Stone that came round again counts again.
+  handled_kg: Int,
+  // How much of a screen's mesh is blocked.
+  clogged_percent: Int,
+}
+
+pub data Report {
+  minute: Int,
+  // All that has come in, including the piles' opening stock.
+  fed_kg: Int,
+  trucked_kg: Int,
+  // These are in the layout's order.
+  stations: List<StationReport>,
+}
+
+// Says where all of the stone is now.
+export fn Plant.report(self) -> Report {
+  // **No stone goes missing.**
+  claim result.fed_kg == result.stations.sum(station => station.kg) + result.trucked_kg
+  claim result.fed_kg == @yard.fed.sum() and result.trucked_kg == @yard.trucked.sum()
+  claim every station in result.stations { station.kg == station.kg_by_class.sum() }
+
+  var stations = List<StationReport>()
+  for at, bin in @yard.bins {
+    invariant stations.sum(each => each.kg) == @yard.bins[..at].sum(each => each.stone.sum())
+
+    station = @stations[at]
+    stations.push(StationReport {
+      kg: bin.kg(),
+      kg_by_class: bin.stone.map(kg => Int(kg)),
+      is_full: bin.is_full(),
+      is_stopped: @is_stopped(at),
+      handled_kg: station.handled_kg,
+      clogged_percent: if station.role is :screen(screen) { screen.clogged_percent() } else { 0 },
+    })
+  }
+
+  Report { minute: @now, fed_kg: @yard.fed.sum(), trucked_kg: @yard.trucked.sum(), stations }
+}
