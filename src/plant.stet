@@ -4,6 +4,7 @@ part report
 
 import ./feed { Feed, FeedSpec, checked_feeds, feed_at, kg_in_minute }
 import ./layout { Layout }
+import ./loops { Loop, find_loops }
 import ./problem { Minute, Problem, checked_minute, checking }
 import ./sieves { Sieves }
 import ./station { Station }
@@ -14,6 +15,7 @@ import ./yard { Yard }
 pub type Plant {
   sieves: Sieves,
   stations: List<Station>,
+  loops: List<Loop>,
   yard: Yard,
   now: Minute,
   feed_into: Size,
@@ -43,7 +45,8 @@ export fn Plant.new(layout: Layout, minute: Int) -> Plant fails Problem {
     yard.tip(at, checking(:station(at), () => stations[at].opening_stock(spec, sieves)))
   }
 
-  Plant { sieves, stations, yard, now, feed_into: layout.feed_into }
+  loops = find_loops(stations)
+  Plant { sieves, stations, loops, yard, now, feed_into: layout.feed_into }
 }
 
 // Replaces the schedule of feeds, which have to be in order of time. The last goes on for ever.
@@ -84,7 +87,7 @@ fn Plant.tip_feed(edit self) {
   claim if old @yard.bins[@feed_into].is_full() { identical(self, old self) }
 
   feed = feed_at(@feeds, @now) else return
-  kg = min(kg_in_minute(feed.tonnes_per_hour, @now), @yard.bins[@feed_into].room())
+  kg = min(kg_in_minute(feed.tonnes_per_hour, @now), @room_in(@feed_into, from: none))
   if kg > 0 { @yard.tip(@feed_into, share_out(kg, feed.grading)) }
 }
 
@@ -101,7 +104,7 @@ fn Plant.work(edit self, at: Size, moisture: Percent) {
 
   match @stations[at].role {
     :crusher(crusher) => {
-      kg = min(most, @yard.bins[crusher.outlet].room())
+      kg = min(most, @room_in(crusher.outlet, from: at))
       if kg == 0 { return }
 
       taken = scoop(stone, kg)
@@ -110,7 +113,15 @@ fn Plant.work(edit self, at: Size, moisture: Percent) {
     }
     :screen(screen) => {
       (over, under) = (screen.oversize_outlet, screen.undersize_outlet)
-      cut = screen.sieve(stone, most, @yard.bins[over].room(), @yard.bins[under].room())
+
+      // If both outlets lead into one loop, they share its room.
+      batch: Kg = if @loop_entered(over, from: at) is some(entered) and entered.members.has(under) {
+        min(most, entered.room(@yard.bins))
+      } else {
+        most
+      }
+
+      cut = screen.sieve(stone, batch, @room_in(over, from: at), @room_in(under, from: at))
       kg = cut.over.sum() + cut.under.sum()
       if kg == 0 { return }
 
@@ -121,6 +132,22 @@ fn Plant.work(edit self, at: Size, moisture: Percent) {
     }
     :pile => {}
   }
+}
+
+// Returns how much a station will take from another, or from the quarry.
+fn Plant.room_in(self, into: Size, from: Size?) -> Kg {
+  room = @yard.bins[into].room()
+  if @loop_entered(into, from) is some(entered) {
+    min(room, entered.room(@yard.bins))
+  } else {
+    room
+  }
+}
+
+// Returns the loop that stone would join by this move, if it isn't in that loop already.
+fn Plant.loop_entered(self, into: Size, from: Size?) -> read Loop? {
+  found = try @loops.first_where(each => each.members.has(into))
+  if from is some(source) and found.members.has(source) { none } else { found }
 }
 
 // Returns whether a station feeds a bin that's full.

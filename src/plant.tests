@@ -1,3 +1,4 @@
+import ./layout { ScreenSpec, StationSpec }
 import ./samples { cone, deck, dry_feed, pile, plant_of, sieve_microns, weights }
 
 // A crusher, and then a screen that sends dust to station 3 and the rest to station 2.
@@ -77,4 +78,61 @@ test "a refusal says what it's about" {
   expect plant.run_until(4) fails Problem { subject: :plant, fault: :in_the_past }
   expect plant.run_until(Int.max_value()) fails Problem { subject: :plant, fault: :bad_minute }
   expect plant.clean_screen(each(-1, 0, 2, 4)) fails Problem { fault: :not_a_screen, .. }
+}
+
+// A crusher whose lumps come back to it from a screen. The rest goes to station 2.
+fn closed_circuit(pile_capacity: Int, feeds: [FeedSpec]) -> Plant {
+  plant_of(
+    [:crusher(cone(1)), :screen(deck(20_000, over: 0, under: 2)), pile(pile_capacity)],
+    feeds,
+  )
+}
+
+test "oversize goes round until it's small enough" {
+  var plant = closed_circuit(1_000_000, [dry_feed(0, 60), dry_feed(60, 0)])
+  plant.run_until(120)
+
+  // A fifth comes back each time, so the crusher does a quarter more work than it's fed.
+  now = plant.report()
+  expect weights(plant) == [0, 0, 60_000] and now.stations[2].kg_by_class[2] == 0
+  expect (now.stations[0].handled_kg - 75_000).abs() < 75
+  expect (now.stations[2].kg_by_class[0] - 15_000).abs() < 75
+}
+
+test "an overfed loop works at its crusher's full rate, whichever is listed first" {
+  var forward = closed_circuit(1_000_000, [dry_feed(0, 600)])
+  forward.run_until(60)
+  expect weights(forward)[2] == 60 * 1600
+
+  stations = [
+    StationSpec.screen(deck(20_000, over: 1, under: 2)),
+    :crusher(cone(0)),
+    pile(1_000_000),
+  ]
+  var backward = Plant.new(Layout { sieve_microns, stations, feed_into: 1 }, 0)
+  backward.set_feeds([dry_feed(0, 600)])
+  backward.run_until(61)
+  expect weights(backward)[2] == 60 * 1600
+}
+
+test "a loop behind a full pile stops half full" {
+  var plant = closed_circuit(8000, [dry_feed(0, 600)])
+  plant.run_until(60)
+  expect weights(plant) == [0, 4000, 8000]
+}
+
+test "a screen that feeds one loop twice over still only half fills it" {
+  fast = ScreenSpec { ..deck(4000, over: 1, under: 2), tonnes_per_hour: 600, bin_kg: 20_000 }
+  var plant = plant_of(
+    [
+      :screen(fast),
+      :crusher(cone(2)),
+      :screen(deck(20_000, over: 1, under: 3)),
+      pile(1, [1, 0, 0]),
+    ],
+    [FeedSpec { ..dry_feed(0, 600), grading: [1, 0, 1] }],
+  )
+
+  plant.run_until(1)
+  expect weights(plant)[1] + weights(plant)[2] == 4000
 }
