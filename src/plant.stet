@@ -1,10 +1,11 @@
 // Runs the plant a minute at a time.
 
-part report
+part loading, report
 
 import ./feed { Feed, FeedSpec, checked_feeds, feed_at, kg_in_minute }
 import ./layout { Layout }
 import ./loops { Loop, find_loops }
+import ./order { Order, scoop_keeps_limit }
 import ./problem { Minute, Problem, checked_minute, checking }
 import ./sieves { Sieves }
 import ./station { Station }

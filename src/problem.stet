@@ -19,10 +19,12 @@ pub table Fault  | message: Str {
   in_the_past    | "the plant has already run past that minute"
   out_of_order   | "each feed has to start after the one before"
   not_a_screen   | "that station isn't a screen"
+  crossed_limit  | "a limit's minimum is above its maximum"
+  not_offered    | "it isn't a pile with enough stone within the order's limits"
 }
 
 // What was wrong. A number is a position in the list that was passed.
-pub type Subject = plant | station(Int) | feed(Int)
+pub type Subject = plant | station(Int) | feed(Int) | order
 
 pub data Problem { subject: Subject, fault: Fault }
 
@@ -31,6 +33,7 @@ export fn Problem.describe(self) -> Text {
   match @subject {
     :plant => @fault.message
     :station(at) => "station {at}: {@fault.message}"
+    :order => "the order: {@fault.message}"
     :feed(at) => "feed {at}: {@fault.message}"
   }
 }

@@ -2,6 +2,7 @@
 
 import ./feed { FeedSpec }
 import ./layout { CrusherSpec, Layout, PileSpec, ScreenSpec, StationSpec }
+import ./order { Limit, Order }
 import ./plant { Plant }
 
 pub const sieve_microns: List<Int> = [4000, 20_000, 200_000]
@@ -49,3 +50,14 @@ pub fn plant_of(stations: [StationSpec], feeds: [FeedSpec]) -> Plant {
 }
 
 pub fn weights(plant: Plant) -> List<Int> { plant.report().stations.map(station => station.kg) }
+
+// An order for chips, with at most 10% dust and 5% lumps.
+pub fn chips(kg: Int) -> Order {
+  Order {
+    kg,
+    limits: [
+      Limit { sieve_microns: 4000, min_percent_passing: 0, max_percent_passing: 10 },
+      Limit { sieve_microns: 20_000, min_percent_passing: 95, max_percent_passing: 100 },
+    ],
+  }
+}

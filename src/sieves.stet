@@ -4,6 +4,7 @@ import ./stone { Kg, max_kg }
 // The openings of the test sieves, in microns, finest first. Each has a size class: the stone that
 // passes it, and not the sieve before.
 pub type Sieves { pub readonly microns: List<Int> }
+  claim every at in 1..@microns.size { @microns[at - 1] < @microns[at] }
 
 pub fn Sieves.new(microns: [Int]) -> Sieves fails Fault {
   if microns.is_empty() or microns[0] <= 0 { fail :bad_sieves }

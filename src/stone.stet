@@ -19,6 +19,14 @@ pub spec fn is_part_of(part: [Kg], whole: [Kg]) -> Bool {
   part.size == whole.size and every class in 0..whole.size { part[class] <= whole[class] }
 }
 
+// Whether what passes each sieve in `share` is within half a kilogram of the proportions in
+// `whole`.
+pub spec fn is_fair_share(share: [Kg], whole: [Kg]) -> Bool {
+  share.size == whole.size and every n in 0..=whole.size {
+    2 * (share[..n].sum() * whole.sum() - share.sum() * whole[..n].sum()).abs() <= whole.sum()
+  }
+}
+
 // Divides `kg` among the size classes in proportion to `parts`. What's left over from rounding one
 // class is carried to the next, so none is lost.
 pub fn share_out(kg: Kg, parts: [Kg]) -> List<Kg> {
@@ -30,10 +38,7 @@ pub fn share_out(kg: Kg, parts: [Kg]) -> List<Kg> {
     if part == 0 { result[class] == 0 }
   }
 
-  // What passes each sieve is within half a kilogram of its exact share.
-  claim every n in 0..=parts.size {
-    2 * (result[..n].sum() * parts.sum() - kg * parts[..n].sum()).abs() <= parts.sum()
-  }
+  claim is_fair_share(result, parts)
 
   whole = parts.sum()
   var shares = List<Kg>(), carry = whole / 2
@@ -58,9 +63,7 @@ pub fn scoop(stone: [Kg], kg: Kg) -> List<Kg> {
   require kg <= stone.sum() <= max_kg
 
   claim is_part_of(result, stone) and result.sum() == kg
-  claim every n in 0..=stone.size {
-    2 * (result[..n].sum() * stone.sum() - kg * stone[..n].sum()).abs() <= stone.sum()
-  }
+  claim is_fair_share(result, stone)
 
   if kg == 0 { no_stone(stone.size) } else { share_out(kg, stone) }
 }

@@ -1,0 +1,75 @@
+part of plant
+
+// Whether a station is a pile that has what the order asks for.
+spec fn Plant.can_fill(self, order: Order, at: Int) -> Bool {
+  0 <= at < @stations.size
+    and @stations[at].role is :pile
+    and order.is_met_by(@yard.bins[at].stone, @sieves)
+}
+
+// Returns the piles that could fill the order now, in the layout's order.
+export fn Plant.offers(self, order: Order) -> List<Int> fails Problem {
+  // **Nobody is offered the wrong stone,** and no pile that would do is left out.
+  claim if succeeds {
+    every pile in result { @can_fill(order, pile) }
+  }
+
+  claim if succeeds {
+    every at in 0..@stations.size {
+      if @can_fill(order, at) { result.has(at) }
+    }
+  }
+
+  checking(:order, () => order.check(@sieves))
+  var piles = List<Int>()
+  for at in 0..@stations.size {
+    if @is_offered(order, at) { piles.push(at) }
+  }
+
+  piles
+}
+
+fn Plant.is_offered(self, order: Order, at: Int) -> Bool {
+  claim result == @can_fill(order, at)
+
+  0 <= at < @stations.size
+    and @stations[at].role is :pile
+    and order.can_come_from(@yard.bins[at].stone, @sieves)
+}
+
+// Takes a truck's weighed load from a pile that's offered for it, and returns the kilograms of each
+// size class on the truck.
+export fn Plant.load(edit self, pile: Int, order: Order) -> List<Int> fails Problem {
+  claim if fails { identical(self, old self) }
+  claim if succeeds {
+    (old self).can_fill(order, pile) and result.sum() == order.kg
+  }
+
+  claim if succeeds { @yard.trucked.sum() == old @yard.trucked.sum() + order.kg }
+
+  checking(:order, () => order.check(@sieves))
+  if not @is_offered(order, pile) {
+    fail Problem { subject: :station(pile), fault: :not_offered }
+  }
+
+  @fill_truck(pile, order).map(kg => Int(kg))
+}
+
+fn Plant.fill_truck(edit self, pile: Size, order: Order) -> List<Kg> {
+  // **Nobody is offered the wrong stone.** Every load, real or forecast, is taken here.
+  proved require @can_fill(order, pile)
+
+  claim result.sum() == order.kg and @yard.trucked.sum() == old @yard.trucked.sum() + order.kg
+  claim @now == old @now
+
+  // What's on the truck meets the limits too, apart from rounding to whole kilograms.
+  claim every limit in order.limits { limit.allows(result, @sieves, 500) }
+
+  stone = scoop(@yard.bins[pile].stone, order.kg)
+  prove every limit in order.limits { limit.allows(stone, @sieves, 500) } by {
+    scoop_keeps_limit(limit, @yard.bins[pile].stone, stone, @sieves)
+  }
+
+  @yard.truck_away(pile, stone)
+  stone
+}

@@ -1,0 +1,86 @@
+import ./problem { Fault, checked_percent, checked_weight }
+import ./sieves { Sieves }
+import ./stone { Kg, is_fair_share, max_kg }
+
+// How much of the stone, by weight, may pass one of the plant's sieves. Both ends are allowed.
+pub data Limit { sieve_microns: Int, min_percent_passing: Int, max_percent_passing: Int }
+
+// One truckload. With no limits, any stone will do.
+pub data Order { kg: Int, limits: List<Limit> }
+
+// Whether the share of `stone` that passes the limit's sieve is within the limit, give or take
+// `grams`.
+pub spec fn Limit.allows(self, stone: [Kg], sieves: Sieves, grams: Int) -> Bool {
+  classes = min(sieves.microns.count(sieve => sieve <= @sieve_microns), stone.size)
+  passing_grams = 1000 * stone[..classes].sum()
+  10 * @min_percent_passing * stone.sum() - grams <= passing_grams
+    and passing_grams <= 10 * @max_percent_passing * stone.sum() + grams
+}
+
+// Whether `stone` is enough for the order, and its mixture meets every limit exactly.
+pub spec fn Order.is_met_by(self, stone: [Kg], sieves: Sieves) -> Bool {
+  1 <= @kg <= stone.sum() and every limit in @limits { limit.allows(stone, sieves, 0) }
+}
+
+// A scoop from a pile that's within a limit is within it too, to half a kilogram.
+pub proof fn scoop_keeps_limit(limit: Limit, pile: [Kg], load: [Kg], sieves: Sieves) {
+  require limit.allows(pile, sieves, 0), load.size == pile.size, pile.sum() >= 1, load.sum() >= 0
+  require is_fair_share(load, pile)
+
+  claim limit.allows(load, sieves, 500)
+
+  classes = min(sieves.microns.count(sieve => sieve <= limit.sieve_microns), pile.size)
+  share_keeps_bounds(
+    pile.sum(),
+    pile[..classes].sum(),
+    load.sum(),
+    load[..classes].sum(),
+    limit.min_percent_passing,
+    limit.max_percent_passing,
+  )
+}
+
+proof fn share_keeps_bounds(
+  pile: Int,
+  in_pile: Int,
+  load: Int,
+  in_load: Int,
+  least: Int,
+  most: Int,
+) {
+  require pile >= 1, load >= 0, least * pile <= 100 * in_pile <= most * pile
+  require 2 * (in_load * pile - load * in_pile).abs() <= pile
+
+  claim least * load - 50 <= 100 * in_load <= most * load + 50
+
+  prove load * (least * pile) <= load * (100 * in_pile) <= load * (most * pile)
+  prove (least * load - 50) * pile <= (100 * in_load) * pile <= (most * load + 50) * pile
+}
+
+pub fn Order.check(self, sieves: Sieves) fails Fault {
+  _ = checked_weight(@kg)
+  for limit in @limits {
+    _ = sieves.classes_passing(limit.sieve_microns)
+    least = checked_percent(limit.min_percent_passing)
+    if least > checked_percent(limit.max_percent_passing) { fail :crossed_limit }
+  }
+}
+
+pub fn Order.can_come_from(self, stone: [Kg], sieves: Sieves) -> Bool {
+  require stone.size == sieves.class_count(), stone.sum() <= max_kg
+
+  claim result == @is_met_by(stone, sieves)
+
+  1 <= @kg <= stone.sum() and @limits.all(limit => limit.is_kept_by(stone, sieves))
+}
+
+fn Limit.is_kept_by(self, stone: [Kg], sieves: Sieves) -> Bool {
+  require stone.size == sieves.class_count(), 1 <= stone.sum() <= max_kg
+
+  claim result == @allows(stone, sieves, 0)
+
+  // Each side is rounded against the stone, so that 10.01% doesn't pass for 10%.
+  total = stone.sum()
+  scaled = 100 * stone[..sieves.classes_within(@sieve_microns)].sum()
+  scaled / total >= @min_percent_passing and scaled.ceil_div(total) <= @max_percent_passing
+}
