@@ -29,6 +29,16 @@ export fn Plant.offers(self, order: Order) -> List<Int> fails Problem {
   piles
 }
 
+fn Plant.first_offer(self, order: Order) -> Size? {
+  claim if result is some(pile) { @can_fill(order, pile) }
+
+  for at in 0..@stations.size {
+    if @is_offered(order, at) { return at }
+  }
+
+  none
+}
+
 fn Plant.is_offered(self, order: Order, at: Int) -> Bool {
   claim result == @can_fill(order, at)
 

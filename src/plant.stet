@@ -1,12 +1,12 @@
 // Runs the plant a minute at a time.
 
-part loading, report
+part forecast, loading, report
 
 import ./feed { Feed, FeedSpec, checked_feeds, feed_at, kg_in_minute }
 import ./layout { Layout }
 import ./loops { Loop, find_loops }
 import ./order { Order, scoop_keeps_limit }
-import ./problem { Minute, Problem, checked_minute, checking }
+import ./problem { Fault, Minute, Problem, checked_minute, checked_rate, checking }
 import ./sieves { Sieves }
 import ./station { Station }
 import ./stone { Kg, Percent, scoop, share_out }
@@ -61,13 +61,13 @@ export fn Plant.set_feeds(edit self, feeds: [FeedSpec]) fails Problem {
 export fn Plant.run_until(edit self, minute: Int) fails Problem {
   claim if fails { identical(self, old self) } else { @now == minute }
 
-  end = @checked_future(minute)
+  end = checking(:plant, () => @checked_future(minute))
   while @now < end { @run_minute() }
 }
 
-fn Plant.checked_future(self, minute: Int) -> Minute fails Problem {
-  checked = checking(:plant, () => checked_minute(minute))
-  if checked < @now { fail Problem { subject: :plant, fault: :in_the_past } }
+fn Plant.checked_future(self, minute: Int) -> Minute fails Fault {
+  checked = checked_minute(minute)
+  if checked < @now { fail :in_the_past }
   checked
 }
 

@@ -24,7 +24,7 @@ pub table Fault  | message: Str {
 }
 
 // What was wrong. A number is a position in the list that was passed.
-pub type Subject = plant | station(Int) | feed(Int) | order
+pub type Subject = plant | station(Int) | feed(Int) | order | plan | collection(Int)
 
 pub data Problem { subject: Subject, fault: Fault }
 
@@ -34,6 +34,8 @@ export fn Problem.describe(self) -> Text {
     :plant => @fault.message
     :station(at) => "station {at}: {@fault.message}"
     :order => "the order: {@fault.message}"
+    :plan => "the plan: {@fault.message}"
+    :collection(at) => "collection {at}: {@fault.message}"
     :feed(at) => "feed {at}: {@fault.message}"
   }
 }

@@ -3,7 +3,7 @@
 import ./feed { FeedSpec }
 import ./layout { CrusherSpec, Layout, PileSpec, ScreenSpec, StationSpec }
 import ./order { Limit, Order }
-import ./plant { Plant }
+import ./plant { Collection, Forecast, Plan, Plant }
 
 pub const sieve_microns: List<Int> = [4000, 20_000, 200_000]
 
@@ -60,4 +60,43 @@ pub fn chips(kg: Int) -> Order {
       Limit { sieve_microns: 20_000, min_percent_passing: 95, max_percent_passing: 100 },
     ],
   }
+}
+
+// An order for stone that's all dust.
+pub fn dust(kg: Int) -> Order {
+  Order {
+    kg,
+    limits: [Limit { sieve_microns: 4000, min_percent_passing: 100, max_percent_passing: 100 }],
+  }
+}
+
+// Each minute it sends 750 kg of chips to station 2, and 250 kg of dust to station 3.
+pub fn chip_plant(dust_capacity: Int, moisture_percent: Int = 0) -> Plant {
+  plant_of(
+    [
+      :crusher(CrusherSpec { ..cone(1), product: [1, 3, 0] }),
+      :screen(deck(4000, over: 2, under: 3)),
+      pile(1_000_000),
+      pile(dust_capacity),
+    ],
+    [FeedSpec { ..dry_feed(0, 60), moisture_percent }],
+  )
+}
+
+pub fn truck(arrives_minute: Int, order: Order) -> Collection {
+  Collection { arrives_minute, order }
+}
+
+// Its loader moves 5,000 kg a minute.
+pub fn plan_of(collections: [Collection], until_minute: Int) -> Plan {
+  Plan { collections, loader_tonnes_per_hour: 300, until_minute }
+}
+
+// Returns when each truck starts loading, or -1 if it doesn't.
+pub fn starts(forecast: Forecast) -> List<Int> {
+  forecast.trucks.map(outlook => if outlook is :loads(loading) {
+    loading.starts_minute
+  } else {
+    -1
+  })
 }

@@ -1,0 +1,145 @@
+part of plant
+
+// A truck that the office expects.
+pub data Collection {
+  // A minute that has passed means that it's waiting now.
+  arrives_minute: Int,
+  order: Order,
+}
+
+// What the office expects from now on.
+pub data Plan {
+  // These can be in any order. Leave out the trucks that have been loaded.
+  collections: List<Collection>,
+  // There's one loader, which fills one truck at a time.
+  loader_tonnes_per_hour: Int,
+  // The last minute at which a truck can start loading.
+  until_minute: Int,
+}
+
+pub data Loading { pile: Int, starts_minute: Int, ends_minute: Int, kg_by_class: List<Int> }
+
+// When a truck will be loaded, or else why it still isn't at the plan's last minute.
+pub type Outlook =
+  | loads(Loading)
+  // It hasn't arrived.
+  | not_due
+  // Its stone is there, but the loader is busy.
+  | queued
+  // A pile has the right mixture, but too little of it.
+  | too_little_stone
+  // No pile has the right mixture.
+  | no_such_stone
+
+pub data FullPile { pile: Int, minute: Int }
+
+pub data Forecast {
+  // These are in the order of the plan's collections.
+  trucks: List<Outlook>,
+  // When each pile that fills is first full, earliest first.
+  full_piles: List<FullPile>,
+  // The plant at the plan's last minute.
+  at_end: Report,
+}
+
+// Plays the plan out on a copy of the plant.
+export fn Plant.forecast(self, plan: Plan) -> Forecast fails Problem {
+  var trial = Trial.new(self, plan)
+  while not trial.is_over() { trial.advance() }
+
+  Forecast {
+    trucks: List.filled_by(plan.collections.size, truck => trial.outlook(truck)),
+    full_piles: trial.full_piles,
+    at_end: trial.plant.report(),
+  }
+}
+
+// A plan that's being played out. The loader has had its turn in the plant's current minute.
+type Trial {
+  plant: Plant,
+  collections: List<Collection>,
+  loader_rate: Int,
+  until: Minute,
+  // The trucks that haven't been loaded, in order of arrival.
+  queue: List<Size>,
+  loadings: List<Loading?>,
+  loader_free_at: Int = 0,
+  full_piles: List<FullPile> = [],
+}
+
+fn Trial.new(plant: Plant, plan: Plan) -> Trial fails Problem {
+  for truck, collection in plan.collections {
+    checking(:collection(truck), () => collection.check(plant.sieves))
+  }
+
+  var trial = Trial {
+    plant,
+    collections: plan.collections,
+    loader_rate: checking(:plan, () => checked_rate(plan.loader_tonnes_per_hour)),
+    until: checking(:plan, () => plant.checked_future(plan.until_minute)),
+    queue: List.filled_by(plan.collections.size, truck => truck),
+    loadings: List.filled(plan.collections.size, none),
+  }
+
+  trial.queue.sort_by(truck => plan.collections[truck].arrives_minute)
+  trial.note_full_piles()
+  trial.load_next()
+  trial
+}
+
+fn Collection.check(self, sieves: Sieves) fails Fault {
+  _ = checked_minute(@arrives_minute)
+  @order.check(sieves)
+}
+
+fn Trial.is_over(self) -> Bool { @plant.now >= @until }
+
+fn Trial.advance(edit self) {
+  @plant.run_minute()
+  @note_full_piles()
+  @load_next()
+}
+
+fn Trial.note_full_piles(edit self) {
+  for at, station in @plant.stations {
+    is_full = station.role is :pile and @plant.yard.bins[at].is_full()
+    if is_full and not @full_piles.any(full => full.pile == at) {
+      @full_piles.push(FullPile { pile: at, minute: @plant.now })
+    }
+  }
+}
+
+// If the loader is free, it takes the truck that has waited longest of those whose stone is ready.
+fn Trial.load_next(edit self) {
+  now = @plant.now
+  if now < @loader_free_at { return }
+
+  for place in 0..@queue.size {
+    truck = @queue[place]
+    if @collections[truck].arrives_minute > now { return }
+
+    order = @collections[truck].order
+    pile = @plant.first_offer(order) else continue
+    kg_by_class = @plant.fill_truck(pile, order).map(kg => Int(kg))
+    @loader_free_at = now + (order.kg * 60).ceil_div(@loader_rate * 1000)
+    @loadings[truck] = Loading {
+      pile,
+      starts_minute: now,
+      ends_minute: @loader_free_at,
+      kg_by_class,
+    }
+
+    @queue.remove(place)
+    return
+  }
+}
+
+fn Trial.outlook(self, truck: Size) -> Outlook {
+  if @loadings[truck] is some(loading) { return :loads(loading) }
+
+  Collection { arrives_minute, order } = @collections[truck]
+  if arrives_minute > @plant.now { return :not_due }
+  if @plant.first_offer(order) is not none { return :queued }
+  if @plant.first_offer(Order { ..order, kg: 1 }) is not none { return :too_little_stone }
+  :no_such_stone
+}
