@@ -140,6 +140,6 @@ fn Trial.outlook(self, truck: Size) -> Outlook {
   Collection { arrives_minute, order } = @collections[truck]
   if arrives_minute > @plant.now { return :not_due }
   if @plant.first_offer(order) is not none { return :queued }
-  if @plant.first_offer(Order { ..order, kg: 1 }) is not none { return :too_little_stone }
+  if @plant.first_offer(order.sample()) is not none { return :too_little_stone }
   :no_such_stone
 }

@@ -1,6 +1,6 @@
 // Runs the plant a minute at a time.
 
-part forecast, loading, report
+part forecast, loading, quote, report
 
 import ./feed { Feed, FeedSpec, checked_feeds, feed_at, kg_in_minute }
 import ./layout { Layout }

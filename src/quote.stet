@@ -1,0 +1,72 @@
+part of plant
+
+// Stone that collects on another pile while an order waits.
+pub data Buildup {
+  pile: Int,
+  // How much heavier it gets, after what the expected trucks take from it.
+  gained_kg: Int,
+  // The same for each size class, finest first. A class that's taken faster than it's made is
+  // negative.
+  gained_kg_by_class: List<Int>,
+  is_full: Bool,
+}
+
+// The answer to "when will there be enough?".
+pub data Quote {
+  outlook: Outlook,
+  // The piles of other stone that grow between now and the loading, or the plan's end if there
+  // isn't one.
+  alongside: List<Buildup>,
+  // The plan's collections that would then load later, or not at all.
+  delayed: List<Int>,
+}
+
+// Says what would happen if one more truck were added to the end of the plan. To ask how soon the
+// stone could be ready, have it arrive now.
+export fn Plant.quote(self, plan: Plan, enquiry: Collection) -> Quote fails Problem {
+  checking(:order, () => enquiry.check(@sieves))
+  without = @forecast(plan)
+
+  extra = plan.collections.size
+  var trial = Trial.new(self, Plan { ..plan, collections: plan.collections + [enquiry] })
+  while trial.loadings[extra] is none and not trial.is_over() { trial.advance() }
+
+  // The order's own stone isn't unwanted, whether or not there's enough of it yet.
+  var alongside = buildups(@report(), trial.plant.report(), @stations)
+  alongside.retain(grown => not trial.plant.is_offered(enquiry.order.sample(), grown.pile))
+  if trial.loadings[extra] is some(loading) {
+    alongside.retain(grown => grown.pile != loading.pile)
+  }
+
+  while not trial.is_over() { trial.advance() }
+  var delayed = List<Int>()
+  for truck, outlook in without.trucks {
+    :loads(before) = outlook else continue
+    is_on_time =
+      trial.loadings[truck] is some(after) and after.starts_minute <= before.starts_minute
+    if not is_on_time { delayed.push(truck) }
+  }
+
+  Quote { outlook: trial.outlook(extra), alongside, delayed }
+}
+
+// Returns the piles that are heavier in the later report.
+fn buildups(earlier: Report, later: Report, stations: [Station]) -> List<Buildup> {
+  var grown = List<Buildup>()
+  for pile, station in stations {
+    (before, after) = (earlier.stations[pile], later.stations[pile])
+    if station.role is not :pile or after.kg <= before.kg { continue }
+
+    grown.push(Buildup {
+      pile,
+      gained_kg: after.kg - before.kg,
+      gained_kg_by_class: List.filled_by(
+        after.kg_by_class.size,
+        class => after.kg_by_class[class] - before.kg_by_class[class],
+      ),
+      is_full: after.is_full,
+    })
+  }
+
+  grown
+}
