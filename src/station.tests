@@ -24,6 +24,7 @@ test "a screen is checked" {
   expect fault_of(:screen(good)) is none
   expect fault_of(:screen(deck(5000, over: 1, under: 2))) == :unknown_sieve
   expect fault_of(:screen(deck(4000, over: 1, under: each(-1, 0, 1, 3)))) == :bad_outlet
+  expect fault_of(:screen(deck(4000, over: -1, under: 2))) == :bad_outlet
   expect fault_of(:screen(ScreenSpec { ..good, efficiency_percent: 101 })) == :bad_percent
   expect fault_of(:screen(ScreenSpec { ..good, clogs_percent_per_hour: -1 })) == :bad_percent
 }
