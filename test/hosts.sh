@@ -10,6 +10,9 @@ compile() {
     "hosts/c/$1.c" dist/c/crushers_rt.c dist/c/libcrushers.a -pthread -o "dist/$1"
 }
 
+compile tests
+dist/tests
+
 compile weighbridge
 dist/weighbridge > dist/dry.txt
 dist/weighbridge rain > dist/rain.txt

@@ -1,0 +1,163 @@
+// Tests the library from C: against a plain model, on bad input, and at its largest sizes.
+#include <stdio.h>
+#include <stdlib.h>
+#include <string.h>
+
+#include "quarry.h"
+
+#define EXPECT(condition)                                                                         \
+  ((condition) ? (void)0 : (printf("%s:%d: FAILED: %s\n", __FILE__, __LINE__, #condition), exit(1)))
+
+enum { CLASSES = COUNT(sieves), STATIONS = COUNT(stations) };
+
+static crushers_Plant fed_plant(const crushers_Layout *from, int64_t minute, crushers_FeedSpec feed) {
+  crushers_PlantOrProblem made = crushers_Plant_new(from, minute);
+  EXPECT(made.kind == crushers_PlantOrProblem_ok);
+  EXPECT(crushers_Plant_set_feeds(&made.ok, (crushers_FeedSpecSlice){&feed, 1}).kind == crushers_NothingOrProblem_ok);
+  return made.ok;
+}
+
+static void expect_balance(const crushers_Report *report) {
+  int64_t held = 0;
+  for (size_t at = 0; at < report->stations.size; at++) held += report->stations.data[at].kg;
+  EXPECT(report->fed_kg == held + report->trucked_kg);
+}
+
+// A plain model of the README's words, in fractions of a kilogram. It knows nothing of rates or
+// full bins, so it only fits a plant that keeps up with its feed.
+typedef struct {
+  double kg[STATIONS][CLASSES];
+  double clogged_percent[STATIONS];
+} Model;
+
+static void model_crusher(Model *model, size_t at, const crushers_CrusherSpec *crusher) {
+  for (size_t from = 0; from < CLASSES; from++) {
+    double kg = model->kg[at][from], parts = 0;
+    model->kg[at][from] = 0;
+    if (sieves[from] <= crusher->setting_microns) {
+      model->kg[crusher->outlet][from] += kg;
+      continue;
+    }
+
+    for (size_t to = 0; to <= from; to++) parts += crusher->product.data[to];
+    for (size_t to = 0; to <= from; to++) model->kg[crusher->outlet][to] += kg * crusher->product.data[to] / parts;
+  }
+}
+
+static void model_screen(Model *model, size_t at, const crushers_ScreenSpec *screen, int64_t moisture) {
+  double passes = screen->efficiency_percent / 100.0 * (1 - model->clogged_percent[at] / 100);
+  for (size_t class = 0; class < CLASSES; class++) {
+    double under = sieves[class] <= screen->mesh_microns ? model->kg[at][class] * passes : 0;
+    model->kg[screen->undersize_outlet][class] += under;
+    model->kg[screen->oversize_outlet][class] += model->kg[at][class] - under;
+    model->kg[at][class] = 0;
+  }
+
+  if (moisture > screen->wet_above_percent) {
+    model->clogged_percent[at] += (moisture - screen->wet_above_percent) * screen->clogs_percent_per_hour / 60.0;
+  }
+}
+
+static void test_against_model(int64_t moisture) {
+  enum { MINUTES = 150, KG_A_MINUTE = 2000 };
+  Model model = {0};
+  for (size_t class = 0; class < CLASSES; class++) model.kg[PILE_20][class] = stock_20[class];
+  for (int minute = 0; minute < MINUTES; minute++) {
+    for (size_t class = 0; class < CLASSES; class++) model.kg[JAW][class] += KG_A_MINUTE * blasted_rock[class] / 100.0;
+    for (size_t at = 0; at < STATIONS; at++) {
+      if (stations[at].kind == crushers_StationSpec_crusher) model_crusher(&model, at, &stations[at].crusher);
+      if (stations[at].kind == crushers_StationSpec_screen) model_screen(&model, at, &stations[at].screen, moisture);
+    }
+  }
+
+  crushers_Plant plant = fed_plant(&layout, 0, (crushers_FeedSpec)FEED(0, 120, moisture));
+  EXPECT(crushers_Plant_run_until(&plant, MINUTES).kind == crushers_NothingOrProblem_ok);
+  crushers_Report report = crushers_Plant_report(&plant);
+  EXPECT(report.fed_kg == 12000 + MINUTES * KG_A_MINUTE);
+  expect_balance(&report);
+
+  // The library rounds to whole kilograms, so it's allowed one for each minute.
+  for (size_t at = 0; at < STATIONS; at++) {
+    for (size_t class = 0; class < CLASSES; class++) {
+      double error = report.stations.data[at].kg_by_class.data[class] - model.kg[at][class];
+      EXPECT(-MINUTES <= error && error <= MINUTES);
+    }
+  }
+
+  crushers_drop_Report(&report);
+  crushers_drop_Plant(&plant);
+}
+
+static void test_bad_numbers_are_refused(void) {
+  crushers_Plant plant = fed_plant(&layout, 0, (crushers_FeedSpec)FEED(0, 120, 2));
+  int64_t bad[] = {INT64_MIN, -1, INT64_MAX};
+  for (size_t at = 0; at < COUNT(bad); at++) {
+    crushers_Order order = {.kg = bad[at]};
+    EXPECT(crushers_Plant_new(&layout, bad[at]).kind == crushers_PlantOrProblem_failed);
+    EXPECT(crushers_Plant_run_until(&plant, bad[at]).kind == crushers_NothingOrProblem_failed);
+    EXPECT(crushers_Plant_clean_screen(&plant, bad[at]).kind == crushers_NothingOrProblem_failed);
+    EXPECT(crushers_Plant_offers(&plant, &order).kind == crushers_IntListOrProblem_failed);
+    EXPECT(crushers_Plant_load(&plant, bad[at], &(crushers_Order){.kg = 1}).kind == crushers_IntListOrProblem_failed);
+  }
+
+  crushers_IntListOrProblem load = crushers_Plant_load(&plant, PILE_20, &(crushers_Order)ORDER(1, limits_dust));
+  EXPECT(load.kind == crushers_IntListOrProblem_failed && load.failed.fault == crushers_Fault_not_offered);
+  crushers_Text text = crushers_Problem_describe(&load.failed);
+  const char *message = "station 5: it isn't a pile with enough stone within the order's limits";
+  EXPECT(text.size == strlen(message) && memcmp(text.data, message, text.size) == 0);
+  crushers_drop_Text(&text);
+
+  // The plant is still there, and as it was.
+  crushers_IntListOrProblem offers = crushers_Plant_offers(&plant, &(crushers_Order)ORDER(12, limits_20));
+  EXPECT(offers.kind == crushers_IntListOrProblem_ok && offers.ok.size == 1 && offers.ok.data[0] == PILE_20);
+  crushers_drop_IntList(&offers.ok);
+  crushers_drop_Plant(&plant);
+}
+
+// Every weight, rate and minute is the largest that's allowed.
+static void test_largest_numbers(void) {
+  const int64_t most_kg = 3000000000, most_rate = 3000000, last_minute = 1000000000;
+  int64_t parts[CLASSES] = {most_kg / 2, 0, 0, 0, 0, most_kg / 2};
+  crushers_StationSpec huge[] = {
+    {.kind = crushers_StationSpec_crusher, .crusher = {most_kg, most_rate, 1, LIST(parts), 1}},
+    {.kind = crushers_StationSpec_screen, .screen = {most_kg, most_rate, 4000, 100, 100, 100, 100, 0, 2}},
+    {.kind = crushers_StationSpec_pile, .pile = {.capacity_kg = most_kg}},
+  };
+  crushers_Layout huge_layout = {LIST(sieves), LIST(huge), 0};
+  crushers_Plant plant = fed_plant(&huge_layout, last_minute - 500, (crushers_FeedSpec){0, most_rate, 100, LIST(parts)});
+
+  crushers_Collection truck = {0, {most_kg, LIST(limits_dust)}};
+  crushers_ForecastOrProblem forecast = crushers_Plant_forecast(&plant, &(crushers_Plan){{&truck, 1, 0}, 1, last_minute});
+  EXPECT(forecast.kind == crushers_ForecastOrProblem_ok);
+  EXPECT(forecast.ok.trucks.data[0].kind == crushers_Outlook_loads);
+  EXPECT(forecast.ok.at_end.trucked_kg == most_kg && forecast.ok.at_end.stations.data[2].is_full);
+  expect_balance(&forecast.ok.at_end);
+  crushers_drop_Forecast(&forecast.ok);
+  crushers_drop_Plant(&plant);
+}
+
+// A truck comes every quarter of an hour, day and night, for a month. Together they take about the
+// mix that the plant makes, so that neither large pile fills.
+static void test_long_plan(void) {
+  enum { TRUCKS = 30 * 24 * 4 };
+  static crushers_Collection trucks[TRUCKS];
+  crushers_Order orders[] = {ORDER(29, limits_20), ORDER(18, limits_10), ORDER(14, limits_dust)};
+  for (int at = 0; at < TRUCKS; at++) trucks[at] = (crushers_Collection){at * 15, orders[at % 3]};
+
+  crushers_Plant plant = fed_plant(&layout, 0, (crushers_FeedSpec)FEED(0, 120, 2));
+  crushers_ForecastOrProblem forecast = crushers_Plant_forecast(&plant, &(crushers_Plan){LIST(trucks), 300, TRUCKS * 15});
+  EXPECT(forecast.kind == crushers_ForecastOrProblem_ok);
+  for (int at = 0; at < TRUCKS; at++) EXPECT(forecast.ok.trucks.data[at].kind == crushers_Outlook_loads);
+  expect_balance(&forecast.ok.at_end);
+  crushers_drop_Forecast(&forecast.ok);
+  crushers_drop_Plant(&plant);
+}
+
+int main(void) {
+  test_against_model(2);
+  test_against_model(7);
+  test_bad_numbers_are_refused();
+  test_largest_numbers();
+  test_long_plan();
+  puts("The C tests passed.");
+}
