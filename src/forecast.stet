@@ -19,6 +19,15 @@ pub data Plan {
 
 pub data Loading { pile: Int, starts_minute: Int, ends_minute: Int, kg_by_class: List<Int> }
 
+spec fn Loading.suits(self, collection: Collection) -> Bool {
+  collection.arrives_minute <= @starts_minute < @ends_minute
+    and @kg_by_class.sum() == collection.order.kg
+}
+
+spec fn Loading.is_apart_from(self, other: Loading) -> Bool {
+  @ends_minute <= other.starts_minute or other.ends_minute <= @starts_minute
+}
+
 // When a truck will be loaded, or else why it still isn't at the plan's last minute.
 pub type Outlook =
   | loads(Loading)
@@ -44,6 +53,24 @@ pub data Forecast {
 
 // Plays the plan out on a copy of the plant.
 export fn Plant.forecast(self, plan: Plan) -> Forecast fails Problem {
+  claim if succeeds { result.trucks.size == plan.collections.size }
+
+  // A truck gets the weight that it came for, and not before it's there.
+  claim if succeeds {
+    every truck, outlook in result.trucks {
+      if outlook is :loads(loading) { loading.suits(plan.collections[truck]) }
+    }
+  }
+
+  // The loader is never promised to two trucks at once.
+  claim if succeeds {
+    every first, a in result.trucks {
+      every second, b in result.trucks {
+        if first != second and a is :loads(one) and b is :loads(other) { one.is_apart_from(other) }
+      }
+    }
+  }
+
   var trial = Trial.new(self, plan)
   while not trial.is_over() { trial.advance() }
 
@@ -58,7 +85,7 @@ export fn Plant.forecast(self, plan: Plan) -> Forecast fails Problem {
 type Trial {
   plant: Plant,
   collections: List<Collection>,
-  loader_rate: Int,
+  loader_rate: TonnesPerHour,
   until: Minute,
   // The trucks that haven't been loaded, in order of arrival.
   queue: List<Size>,
@@ -66,6 +93,17 @@ type Trial {
   loader_free_at: Int = 0,
   full_piles: List<FullPile> = [],
 }
+  claim @loadings.size == @collections.size and @loader_rate >= 1
+  claim every truck, slot in @loadings {
+    if slot is some(loading) {
+      loading.suits(@collections[truck]) and loading.ends_minute <= @loader_free_at
+    }
+  }
+  claim every first, a in @loadings {
+    every second, b in @loadings {
+      if first != second and a is some(one) and b is some(other) { one.is_apart_from(other) }
+    }
+  }
 
 fn Trial.new(plant: Plant, plan: Plan) -> Trial fails Problem {
   for truck, collection in plan.collections {

@@ -6,7 +6,7 @@ import ./feed { Feed, FeedSpec, checked_feeds, feed_at, kg_in_minute }
 import ./layout { Layout }
 import ./loops { Loop, find_loops }
 import ./order { Order, scoop_keeps_limit }
-import ./problem { Fault, Minute, Problem, checked_minute, checked_rate, checking }
+import ./problem { Fault, Minute, Problem, TonnesPerHour, checked_minute, checked_rate, checking }
 import ./sieves { Sieves }
 import ./station { Station }
 import ./stone { Kg, Percent, scoop, share_out }
@@ -60,6 +60,7 @@ export fn Plant.set_feeds(edit self, feeds: [FeedSpec]) fails Problem {
 // Runs the plant up to the start of `minute`.
 export fn Plant.run_until(edit self, minute: Int) fails Problem {
   claim if fails { identical(self, old self) } else { @now == minute }
+  claim @yard.trucked == old @yard.trucked
 
   end = checking(:plant, () => @checked_future(minute))
   while @now < end { @run_minute() }
@@ -98,6 +99,9 @@ fn Plant.work(edit self, at: Size, moisture: Percent) {
 
   // **A full bin stops whatever feeds it.**
   claim if old @is_stopped(at) { identical(self, old self) }
+
+  // **No stone goes missing.** A machine can't book any as fed in or trucked away.
+  claim @yard.fed == old @yard.fed and @yard.trucked == old @yard.trucked
 
   stone = @yard.bins[at].stone
   most: Kg = min(kg_in_minute(@stations[at].tonnes_per_hour, @now), stone.sum())
