@@ -12,3 +12,18 @@ SPEC.md is a brief, so these were decided without the owner.
 4. **A full bin stops whatever feeds it,** so nothing ever holds more than it can.
 5. **A stopped plant starts again** once its full piles are drawn down. A loop never locks itself up.
 6. **A promised time can be kept.** If the day goes as the office said it would, each truck can be loaded when and where the forecast says, and asking changes nothing.
+
+## Other rules
+- There's one loader. It takes the truck that has waited longest of those whose stone is ready, and a tie goes by the plan's order. Nothing is reserved, so small loads can keep overtaking a large one.
+- A truck's whole load comes from one pile. If several would do, a forecast uses the first in the layout.
+- A load leaves its pile in the minute that loading starts, and loading takes whole minutes, rounded up. A forecast starts with the loader free.
+- A screen stops if either of its outlets is full, even one that nothing would go to.
+- Rock that the plant has no room for stays in the quarry, and isn't made up later.
+- All of the plant is as wet as the current feed, even during a break. Water has no weight, and an idle screen neither clogs nor clears.
+- Where circuits share a machine, they count as one loop, and it holds at most half of what the smallest circuit's bins could.
+- Stone that a loop's crusher can't break below its screen's mesh goes round for ever, and in the end keeps out the feed. Such a layout isn't refused, and its forecasts show the stone running out.
+- A machine's bin has to hold two minutes of its work, since a smaller one would silently slow it.
+- A screen's mesh and an order's limits have to be at the plant's own sieves.
+- Each minute's stone is rounded to whole kilograms of each class, so a class that would get under half a kilogram a minute may get none.
+- A bin or a load can be up to 3 million tonnes, a rate 3 million tonnes an hour, and a minute a billion, so that the arithmetic fits in 64 bits.
+- Nothing is saved. After a restart, the office makes a new plant, with its piles' stock.
