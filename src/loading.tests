@@ -1,5 +1,4 @@
 import ./order { Limit, Order }
-import ./plant { Plant }
 import ./problem { Fault, Problem }
 import ./samples { chips, cone, dry_feed, pile, plant_of, weights }
 

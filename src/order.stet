@@ -52,9 +52,6 @@ proof fn share_keeps_bounds(
   require 2 * (in_load * pile - load * in_pile).abs() <= pile
 
   claim least * load - 50 <= 100 * in_load <= most * load + 50
-
-  prove load * (least * pile) <= load * (100 * in_pile) <= load * (most * pile)
-  prove (least * load - 50) * pile <= (100 * in_load) * pile <= (most * load + 50) * pile
 }
 
 pub fn Order.check(self, sieves: Sieves) fails Fault {

@@ -35,7 +35,6 @@ export fn Plant.new(layout: Layout, minute: Int) -> Plant fails Problem {
 
   var stations = List<Station>()
   for at in 0..layout.stations.size {
-    invariant stations.size == at
     invariant every station in stations { station.leads_within(layout.stations.size) }
 
     stations.push(checking(:station(at), () => Station.new(layout.stations, at, sieves)))
