@@ -30,7 +30,7 @@ To start your own program, copy hosts/c/quarry.h, which describes the plant, and
 | `forecast` | Gives each expected truck's loading time, or why it has none, and when piles fill |
 | `quote` | Says when one more truck could load, what piles up meanwhile, and who it would hold up |
 
-Weights are in kilograms, sizes in microns, and times in minutes from any start that you choose. `forecast` and `quote` work on a copy, and change nothing. A bad number is refused with a problem, which `crushers_Problem_describe` puts into words. Free each result with its `crushers_drop_…`.
+Weights are in kilograms, sizes in microns, and times in minutes from any start that you choose. `forecast` and `quote` work on a copy, and change nothing. A bad number is refused with a problem, which `crushers_describe` puts into words. Free each result with its `crushers_drop_…`.
 
 ## How it models the plant
 - **Sizes.** Each of your sieves has a class: the stone that passes it, and not the next finer one. Every bin and pile is evenly mixed.

@@ -1,3 +1,17 @@
-// Breaks and sieves stone through a quarry's plant, for an office program in C.
+// Breaks and sieves stone through a quarry's plant, for an office program in C. The calls on a
+// plant are in src/plant.stet and its parts.
 
 import ./src/plant
+import ./src/problem { Problem }
+
+// Returns a message for the clerk.
+export fn describe(refusal: Problem) -> Text {
+  match refusal.subject {
+    :plant => refusal.fault.message
+    :station(at) => "station {at}: {refusal.fault.message}"
+    :order => "the order: {refusal.fault.message}"
+    :plan => "the plan: {refusal.fault.message}"
+    :collection(at) => "collection {at}: {refusal.fault.message}"
+    :feed(at) => "feed {at}: {refusal.fault.message}"
+  }
+}

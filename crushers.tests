@@ -213,3 +213,10 @@ test "a plant that has backed up always moves again once its piles are cleared" 
     }
   }
 }
+
+test "a message names its subject" {
+  expect describe(Problem { subject: :plant, fault: :in_the_past })
+    == "the plant has already run past that minute"
+  expect describe(Problem { subject: :collection(2), fault: :bad_percent })
+    == "collection 2: a percentage has to be from 0 to 100"
+}

@@ -28,18 +28,6 @@ pub type Subject = plant | station(Int) | feed(Int) | order | plan | collection(
 
 pub data Problem { subject: Subject, fault: Fault }
 
-// Returns a message for the clerk.
-export fn Problem.describe(self) -> Text {
-  match @subject {
-    :plant => @fault.message
-    :station(at) => "station {at}: {@fault.message}"
-    :order => "the order: {@fault.message}"
-    :plan => "the plan: {@fault.message}"
-    :collection(at) => "collection {at}: {@fault.message}"
-    :feed(at) => "feed {at}: {@fault.message}"
-  }
-}
-
 // Runs `check`, and says what its failure was about.
 pub fn checking<T>(subject: Subject, check: fn() -> T fails Fault) -> T fails Problem {
   check() catch fault { fail Problem { subject, fault } }

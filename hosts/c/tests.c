@@ -102,7 +102,7 @@ static void test_bad_numbers_are_refused(void) {
 
   crushers_IntListOrProblem load = crushers_Plant_load(&plant, PILE_20, &(crushers_Order)ORDER(1, limits_dust));
   EXPECT(load.kind == crushers_IntListOrProblem_failed && load.failed.fault == crushers_Fault_not_offered);
-  crushers_Text text = crushers_Problem_describe(&load.failed);
+  crushers_Text text = crushers_describe(&load.failed);
   const char *message = "station 5: it isn't a pile with enough stone within the order's limits";
   EXPECT(text.size == strlen(message) && memcmp(text.data, message, text.size) == 0);
   crushers_drop_Text(&text);

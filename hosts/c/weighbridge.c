@@ -26,7 +26,7 @@ static const Ticket tickets[] = {
 };
 
 static void give_up(const crushers_Problem *problem) {
-  crushers_Text text = crushers_Problem_describe(problem);
+  crushers_Text text = crushers_describe(problem);
   fprintf(stderr, "%.*s\n", (int)text.size, text.data);
   crushers_drop_Text(&text);
   exit(1);
