@@ -45,7 +45,7 @@ The times are only as good as your curves and rates, and haven't been compared w
 These hold for every call that returns.
 - Every kilogram fed in is in a machine, a pile or a truck, and a report's weights add up that way.
 - Crushing doesn't change stone's weight, and whatever passed a sieve before still does. No other move makes stone larger either.
-- `offers` lists exactly the piles that have enough stone within the order's limits, and no real or forecast load comes from any other. The load has the weight that was ordered, and is within the limits to half a kilogram.
+- For an order that it accepts, `offers` lists exactly the piles that have enough stone within the limits. No real or forecast load is taken from any other. What's taken has the weight that was ordered, and is within the limits to half a kilogram.
 - Nothing holds more than its capacity. That's checked on every move, and keeping the machines within it is tested. While a bin is full, the machine or the feed that leads to it does nothing.
 - A forecast never loads a truck before it arrives, or two trucks at once.
 - A refused `set_feeds`, `run_until` or `load` changes nothing.
@@ -53,5 +53,6 @@ These hold for every call that returns.
 ## What's only tested
 - The amounts that are fed, crushed, sieved and clogged, against worked examples and a plain model in C.
 - That a loop never locks up, that a forecast loads each truck as soon as it can, and that a quote agrees with the forecast. These are tried on plants that are wired at random.
+- That the pile and the mixture in a result are the ones that were used.
 - What a quote lists alongside an order, why a truck isn't loaded, and which inputs are refused.
 - That no call crashes or leaks. Indexes and sums are checked at run time, and if one failed, or memory ran out, it would end your program. To survive that, use `crushers_TRY`, which out/crushers_rt.h describes.
