@@ -17,9 +17,10 @@ SPEC.md is a brief, so these were decided without the owner.
 - There's one loader. It takes the truck that has waited longest of those whose stone is ready, and a tie goes by the plan's order. Nothing is reserved, so small loads can keep overtaking a large one.
 - A truck's whole load comes from one pile. If several would do, a forecast uses the first in the layout.
 - A load leaves its pile in the minute that loading starts, and loading takes whole minutes, rounded up. A forecast starts with the loader free.
+- A forecast counts a pile as full even if a truck draws from it in that same minute.
 - A screen stops if either of its outlets is full, even one that nothing would go to.
 - Rock that the plant has no room for stays in the quarry, and isn't made up later.
-- All of the plant is as wet as the current feed, even during a break. Water has no weight, and an idle screen neither clogs nor clears.
+- All of the plant is as wet as the current feed, even during a break, and it's dry if no feed is in force. Water has no weight, and an idle screen neither clogs nor clears.
 - Where circuits share a machine, they count as one loop, and it holds at most half of what the smallest circuit's bins could.
 - Stone that a loop's crusher can't break below its screen's mesh goes round for ever, and in the end keeps out the feed. Such a layout isn't refused, and its forecasts show the stone running out.
 - A machine's bin has to hold two minutes of its work, since a smaller one would silently slow it.

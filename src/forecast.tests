@@ -51,6 +51,16 @@ test "a full dust pile holds up the chips until the dust is collected" {
   expect starts(freed) == [101, 100]
 }
 
+test "a pile counts as full even if a truck draws from it in that same minute" {
+  filling = chip_plant(2500).forecast(plan_of([truck(0, dust(2500))], 15))
+  expect starts(filling) == [10] and filling.full_piles == [FullPile { pile: 3, minute: 10 }]
+
+  var plant = plant_of([pile(100, [100, 0, 0])], [])
+  plant.run_until(7)
+  already = plant.forecast(plan_of([truck(0, dust(40))], each(7, 15)))
+  expect starts(already) == [7] and already.full_piles == [FullPile { pile: 0, minute: 7 }]
+}
+
 test "rain puts dust in the chips, so a later truck can't have them" {
   plan = plan_of([truck(240, chips(15_000))], 240)
   expect starts(chip_plant(1_000_000).forecast(plan)) == [240]

@@ -1,5 +1,5 @@
 import ./layout { ScreenSpec, StationSpec }
-import ./samples { cone, deck, dry_feed, pile, plant_of, sieve_microns, weights }
+import ./samples { cone, deck, dry_feed, dust, pile, plant_of, sieve_microns, weights }
 
 // A crusher, and then a screen that sends dust to station 3 and the rest to station 2.
 fn crush_and_screen(dust_capacity: Int, feeds: [FeedSpec]) -> Plant {
@@ -40,6 +40,16 @@ test "a full pile stops the screen, then the crusher, then the feed" {
   expect now.stations.map(station => station.is_stopped) == [true, true, false, false]
 }
 
+test "a machine whose own bin is full isn't stopped once its outlets have room" {
+  var plant = crush_and_screen(1100, [dry_feed(0, 60)])
+  plant.run_until(60)
+  _ = plant.load(3, dust(1100))
+
+  now = plant.report()
+  expect now.stations.map(station => station.is_full) == [true, true, false, false]
+  expect now.stations.map(station => station.is_stopped) == [true, false, false, false]
+}
+
 test "wet feed clogs a working screen, and dust ends up in the product until it's cleaned" {
   wet = FeedSpec { ..dry_feed(0, 60), moisture_percent: 8 }
   var plant =
@@ -48,13 +58,26 @@ test "wet feed clogs a working screen, and dust ends up in the product until it'
   expect plant.report().stations[1].clogged_percent == 50
 
   // Of 12 tonnes of dust, about a quarter met a blocked hole.
-  dust = plant.report().stations[2].kg_by_class[0]
-  expect dust == 2950
+  strays = plant.report().stations[2].kg_by_class[0]
+  expect strays == 2950
 
   plant.clean_screen(1)
   plant.set_feeds([dry_feed(300, 60)])
   plant.run_until(360)
-  expect plant.report().stations[2].kg_by_class[0] == dust
+  expect plant.report().stations[2].kg_by_class[0] == strays
+}
+
+test "a plant with no feed in force is dry" {
+  touchy = ScreenSpec { ..deck(4000, over: 1, under: 2), bin_kg: 50_000, wet_above_percent: 0 }
+  wet = FeedSpec { ..dry_feed(0, 600), moisture_percent: 6 }
+  var plant = plant_of([:screen(touchy), pile(1_000_000), pile(1_000_000)], [wet])
+  plant.run_until(30)
+  expect plant.report().stations[0].clogged_percent == 30
+
+  // The stone that's left in its bin scours the mesh.
+  plant.set_feeds(each(List<FeedSpec>(), [FeedSpec { ..wet, from_minute: 100 }]))
+  plant.run_until(50)
+  expect plant.report().stations[0].clogged_percent == 20
 }
 
 test "opening stock counts as fed in" {

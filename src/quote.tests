@@ -1,6 +1,7 @@
+import ./feed { FeedSpec }
 import ./plant { Buildup, Outlook, Quote }
 import ./problem { Problem }
-import ./samples { chip_plant, chips, dust, plan_of, truck }
+import ./samples { chip_plant, chips, dry_feed, dust, pile, plan_of, plant_of, truck }
 
 fn start_of(quote: Quote) -> Int? {
   if quote.outlook is :loads(loading) { loading.starts_minute } else { none }
@@ -30,6 +31,24 @@ test "stone that a booked truck takes is neither promised again nor counted as u
   quote = chip_plant(1_000_000).quote(plan, truck(0, chips(15_000)))
   expect start_of(quote) == 30 and quote.delayed == []
   expect quote.alongside == [dust_gain(3500, is_full: false)]
+}
+
+test "what a truck leaves on its own pile isn't unwanted, even if it's outside the limits" {
+  plant = plant_of([pile(99_999)], [FeedSpec { ..dry_feed(0, 60), grading: [1, 9, 0] }])
+  plan = plan_of([], 1)
+  enquiry = truck(0, chips(994))
+
+  // The pile was just on the limit for dust, and rounding leaves its last six kilograms over it.
+  expect plant.forecast(plan_of([enquiry], 1)).at_end.stations[0].kg_by_class == [1, 5, 0]
+  quote = plant.quote(plan, enquiry)
+  expect start_of(quote) == 1 and quote.alongside == []
+}
+
+test "a size that booked trucks take faster than it's made shows as a loss" {
+  plant = plant_of([pile(99_999, [1000, 0, 0]), pile(99_999, [0, 500, 0])], [dry_feed(0, 60)])
+  quote = plant.quote(plan_of([truck(0, dust(800))], 60), truck(5, chips(500)))
+  expect quote.alongside
+    == [Buildup { pile: 0, gained_kg: 4200, gained_kg_by_class: [-800, 0, 5000], is_full: false }]
 }
 
 test "a quote names the booked trucks that it would hold up" {
