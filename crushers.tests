@@ -1,111 +1,9 @@
 // Tries the rules on plants that are wired at random, using only what C can call.
 
 import random
-import ./src/feed { FeedSpec }
-import ./src/layout { CrusherSpec, Layout, PileSpec, ScreenSpec, StationSpec }
-import ./src/order { Limit, Order }
-import ./src/plant { Collection, Loading, Outlook, Plan, Plant, Report }
-
-const sieve_microns: List<Int> = [4000, 10_000, 20_000, 200_000]
-const pile_count = 3
-
-fn random_parts(edit rng: random.Rng) -> List<Int> {
-  var parts = List<Int>()
-  for _ in sieve_microns { parts.push(rng.below(4) * rng.below(30)) }
-  parts[rng.below(parts.size)] += 1
-  parts
-}
-
-// Any machine may feed any other, so there are loops within loops. The piles come last.
-fn random_layout(edit rng: random.Rng) -> Layout {
-  machine_count = 1 + rng.below(5)
-  count = machine_count + pile_count
-  var stations = List<StationSpec>()
-  for at in 0..machine_count {
-    var outlets = List.filled_by(count, other => Int(other)).filter(other => other != at)
-    rng.shuffle(edit outlets)
-    if at + 1 < machine_count and rng.below(2) == 0 {
-      outlets = [at + 1] + outlets.filter(other => other != at + 1)
-    }
-
-    tonnes_per_hour = 1 + rng.below(200)
-    bin_kg = (tonnes_per_hour * 1000).ceil_div(30) * (1 + rng.below(3))
-    if rng.below(3) == 0 {
-      setting_microns = 1 + rng.below(25_000)
-      product = random_parts(edit rng)
-      stations.push(:crusher(CrusherSpec {
-        bin_kg,
-        tonnes_per_hour,
-        setting_microns,
-        product,
-        outlet: outlets[0],
-      }))
-    } else {
-      stations.push(:screen(ScreenSpec {
-        bin_kg,
-        tonnes_per_hour,
-        mesh_microns: sieve_microns[rng.below(3)],
-        efficiency_percent: 60 + rng.below(41),
-        wet_above_percent: rng.below(6),
-        clogs_percent_per_hour: rng.below(101),
-        clears_percent_per_hour: rng.below(101),
-        oversize_outlet: outlets[0],
-        undersize_outlet: outlets[1],
-      }))
-    }
-  }
-
-  for _ in 0..pile_count {
-    stock_kg = random_parts(edit rng)
-    stations.push(:pile(PileSpec { capacity_kg: stock_kg.sum() + rng.below(30_000), stock_kg }))
-  }
-
-  Layout { sieve_microns, stations, feed_into: 0 }
-}
-
-fn random_plant(edit rng: random.Rng, layout: Layout) -> Plant {
-  var feeds = List<FeedSpec>()
-  for from_minute in [0, 20, 45] {
-    feeds.push(FeedSpec {
-      from_minute,
-      tonnes_per_hour: rng.below(300),
-      moisture_percent: rng.below(8),
-      grading: random_parts(edit rng),
-    })
-  }
-
-  var plant = Plant.new(layout, 0)
-  plant.set_feeds(feeds)
-  plant
-}
-
-fn random_truck(edit rng: random.Rng) -> Collection {
-  least = rng.below(3) * rng.below(40)
-  limit = Limit {
-    sieve_microns: sieve_microns[rng.below(3)],
-    min_percent_passing: least,
-    max_percent_passing: 100 - rng.below(100 - least),
-  }
-
-  Collection {
-    arrives_minute: rng.below(70),
-    order: Order { kg: 1 + rng.below(9000), limits: [limit] },
-  }
-}
-
-fn random_plan(edit rng: random.Rng) -> Plan {
-  var collections = List<Collection>()
-  for _ in 0..rng.below(12) { collections.push(random_truck(edit rng)) }
-  Plan { collections, loader_tonnes_per_hour: 30 + rng.below(300), until_minute: 60 }
-}
-
-fn outlets_of(spec: StationSpec) -> List<Int> {
-  match spec {
-    :crusher(crusher) => [crusher.outlet]
-    :screen(screen) => [screen.oversize_outlet, screen.undersize_outlet]
-    :pile(_) => []
-  }
-}
+import ./src/order { Order }
+import ./src/plant { Loading, Outlook, Plan, Report }
+import ./src/random_plants { outlets_of, random_layout, random_plan, random_plant, random_truck }
 
 fn loading_of(outlook: Outlook) -> Loading? {
   if outlook is :loads(loading) { loading } else { none }
@@ -189,10 +87,9 @@ test "a plant that has backed up always moves again once its piles are cleared" 
   var plant = random_plant(edit rng, layout)
   for minute in [40, 80, 120] {
     plant.run_until(minute)
-    machine_count = layout.stations.size - pile_count
-    for pile in machine_count..layout.stations.size {
+    for pile, spec in layout.stations {
       kg = plant.report().stations[pile].kg
-      if kg > 0 { _ = plant.load(pile, Order { kg, limits: [] }) }
+      if spec is :pile(_) and kg > 0 { _ = plant.load(pile, Order { kg, limits: [] }) }
     }
 
     // Following full bins downstream has to reach an end, or they'd be waiting on each other.

@@ -1,0 +1,126 @@
+// Plants, feeds and trucks that are made up at random, for the other tests.
+
+import random
+import ./feed { FeedSpec }
+import ./layout { CrusherSpec, Layout, PileSpec, ScreenSpec, StationSpec }
+import ./order { Limit, Order }
+import ./plant { Collection, Plan, Plant }
+
+const sieve_microns: List<Int> = [4000, 10_000, 20_000, 200_000]
+const pile_count = 3
+
+pub fn random_parts(edit rng: random.Rng) -> List<Int> {
+  var parts = List<Int>()
+  for _ in sieve_microns { parts.push(rng.below(4) * rng.below(30)) }
+  parts[rng.below(parts.size)] += 1
+  parts
+}
+
+// Any machine may feed any other, so there are loops within loops. Half of the layouts list their
+// stations out of order.
+pub fn random_layout(edit rng: random.Rng) -> Layout {
+  machine_count = 1 + rng.below(5)
+  var places = List.filled_by(machine_count + pile_count, at => Int(at))
+  if rng.below(2) == 0 { rng.shuffle(edit places) }
+
+  var stations = List<StationSpec>()
+  for at in 0..places.size {
+    rank = places.find(at) else panic("every station has a place")
+    if rank >= machine_count {
+      stock_kg = random_parts(edit rng)
+      stations.push(:pile(PileSpec { capacity_kg: stock_kg.sum() + rng.below(30_000), stock_kg }))
+      continue
+    }
+
+    var outlets = places.filter(other => other != at)
+    rng.shuffle(edit outlets)
+    if rank + 1 < machine_count and rng.below(2) == 0 {
+      next = places[rank + 1]
+      outlets = [next] + outlets.filter(other => other != next)
+    }
+
+    stations.push(random_machine(edit rng, outlets))
+  }
+
+  Layout { sieve_microns, stations, feed_into: places[0] }
+}
+
+fn random_machine(edit rng: random.Rng, outlets: [Int]) -> StationSpec {
+  tonnes_per_hour = 1 + rng.below(200)
+  bin_kg = (tonnes_per_hour * 1000).ceil_div(30) * (1 + rng.below(3))
+  if rng.below(3) == 0 {
+    is_at_a_sieve = rng.below(3) == 0
+    return :crusher(CrusherSpec {
+      bin_kg,
+      tonnes_per_hour,
+      setting_microns: if is_at_a_sieve {
+        sieve_microns[rng.below(3)]
+      } else {
+        1 + rng.below(25_000)
+      },
+      product: random_parts(edit rng),
+      outlet: outlets[0],
+    })
+  }
+
+  over = rng.below(2)
+  :screen(ScreenSpec {
+    bin_kg,
+    tonnes_per_hour,
+    mesh_microns: sieve_microns[rng.below(3)],
+    efficiency_percent: 60 + rng.below(41),
+    wet_above_percent: rng.below(6),
+    clogs_percent_per_hour: rng.below(101),
+    clears_percent_per_hour: rng.below(101),
+    oversize_outlet: outlets[over],
+    undersize_outlet: outlets[1 - over],
+  })
+}
+
+pub fn random_feeds(edit rng: random.Rng) -> List<FeedSpec> {
+  var feeds = List<FeedSpec>()
+  for from_minute in [0, 20, 45] {
+    feeds.push(FeedSpec {
+      from_minute,
+      tonnes_per_hour: rng.below(300),
+      moisture_percent: rng.below(8),
+      grading: random_parts(edit rng),
+    })
+  }
+
+  feeds
+}
+
+pub fn random_plant(edit rng: random.Rng, layout: Layout) -> Plant {
+  var plant = Plant.new(layout, 0)
+  plant.set_feeds(random_feeds(edit rng))
+  plant
+}
+
+pub fn random_truck(edit rng: random.Rng) -> Collection {
+  least = rng.below(3) * rng.below(40)
+  limit = Limit {
+    sieve_microns: sieve_microns[rng.below(3)],
+    min_percent_passing: least,
+    max_percent_passing: 100 - rng.below(100 - least),
+  }
+
+  Collection {
+    arrives_minute: rng.below(70),
+    order: Order { kg: 1 + rng.below(9000), limits: [limit] },
+  }
+}
+
+pub fn random_plan(edit rng: random.Rng) -> Plan {
+  var collections = List<Collection>()
+  for _ in 0..rng.below(12) { collections.push(random_truck(edit rng)) }
+  Plan { collections, loader_tonnes_per_hour: 30 + rng.below(300), until_minute: 60 }
+}
+
+pub fn outlets_of(spec: StationSpec) -> List<Int> {
+  match spec {
+    :crusher(crusher) => [crusher.outlet]
+    :screen(screen) => [screen.oversize_outlet, screen.undersize_outlet]
+    :pile(_) => []
+  }
+}
