@@ -1,4 +1,4 @@
-import ./layout { ScreenSpec, StationSpec }
+import ./layout { CrusherSpec, ScreenSpec, StationSpec }
 import ./samples { cone, deck, dry_feed, dust, pile, plant_of, sieve_microns, weights }
 
 // A crusher, and then a screen that sends dust to station 3 and the rest to station 2.
@@ -136,6 +136,21 @@ test "an overfed loop works at its crusher's full rate, whichever is listed firs
   backward.set_feeds([dry_feed(0, 600)])
   backward.run_until(61)
   expect weights(backward)[2] == 60 * 1600
+}
+
+test "a thin stream out of a loop isn't rounded away" {
+  // The crusher takes 16 or 17 kg a minute, so about 0.9 kg is due to fall through the screen.
+  poor = ScreenSpec { ..deck(20_000, over: 1, under: 2), efficiency_percent: 5 }
+  slow = CrusherSpec { ..cone(0), tonnes_per_hour: 1, bin_kg: 34 }
+  var plant = plant_of(
+    [:screen(poor), :crusher(slow), pile(1_000_000)],
+    [FeedSpec { ..dry_feed(0, 60), grading: [0, 1, 0] }],
+  )
+
+  plant.run_until(10)
+  before = weights(plant)[2]
+  plant.run_until(610)
+  expect weights(plant)[2] - before == 600
 }
 
 test "a loop behind a full pile stops half full" {

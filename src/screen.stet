@@ -36,6 +36,11 @@ pub fn Screen.sieve(self, stone: [Kg], most: Kg, over_room: Kg, under_room: Kg) 
   // One full outlet stops the whole screen.
   claim if over_room == 0 or under_room == 0 { result.over.sum() + result.under.sum() == 0 }
 
+  // It works all that it was asked to, unless it fills an outlet first.
+  claim result.over.sum() + result.under.sum() == min(most, stone.sum())
+    or result.over.sum() == over_room
+    or result.under.sum() == under_room
+
   batch = min(most, stone.sum())
   if batch == 0 or over_room == 0 or under_room == 0 {
     return Cut { over: no_stone(stone.size), under: no_stone(stone.size) }
@@ -44,18 +49,31 @@ pub fn Screen.sieve(self, stone: [Kg], most: Kg, over_room: Kg, under_room: Kg) 
   falls = List.filled_by(stone.size, class => @falls_through(class, stone[class]))
   rides = left_after(stone, falls)
 
-  // The two streams are cut back together, so that the bin's mixture doesn't change.
-  var under_kg = falls.sum() * batch / stone.sum()
-  var over_kg = batch - under_kg
-  if under_kg > under_room {
-    (under_kg, over_kg) = (under_room, over_kg * under_room / under_kg)
-  }
-
-  if over_kg > over_room {
-    (over_kg, under_kg) = (over_room, under_kg * over_room / over_kg)
-  }
-
+  (over_kg, under_kg) = streams(rides.sum(), falls.sum(), batch, over_room, under_room)
   Cut { over: scoop(rides, over_kg), under: scoop(falls, under_kg) }
+}
+
+// Returns how much goes over and under, from a bin in which `rides` would go over and `falls`
+// under. The two streams are cut back together, so that the bin's mixture doesn't change.
+fn streams(rides: Kg, falls: Kg, batch: Kg, over_room: Kg, under_room: Kg) -> (Kg, Kg) {
+  require 1 <= batch <= rides + falls <= max_kg
+
+  claim result.0 <= min(rides, over_room) and result.1 <= min(falls, under_room)
+  claim result.0 + result.1 <= batch
+  claim result.0 + result.1 == batch or result.0 == over_room or result.1 == under_room
+
+  // Each is within half a kilogram of its share. A thin stream may be a loop's only way out.
+  claim 2 * (result.0 * falls - result.1 * rides).abs() <= rides + falls
+
+  under = nearest_kg(falls * batch, rides + falls)
+  (over_kg, under_kg) = if under <= under_room {
+    (batch - under, under)
+  } else {
+    (nearest_kg(rides * under_room, falls), under_room)
+  }
+
+  if over_kg <= over_room { return (over_kg, under_kg) }
+  (over_room, nearest_kg(falls * over_room, rides))
 }
 
 // Returns how much of `kg` of one class finds an open hole, to the nearest kilogram.
@@ -64,8 +82,15 @@ fn Screen.falls_through(self, class: Size, kg: Kg) -> Kg {
 
   if class >= @fine_classes { return 0 }
 
-  whole = 100 * fully_clogged
-  (kg * (@efficiency * (fully_clogged - @clogging)) + whole / 2) / whole
+  nearest_kg(kg * (@efficiency * (fully_clogged - @clogging)), 100 * fully_clogged)
+}
+
+fn nearest_kg(amount: Int, divisor: Int) -> Int {
+  require 0 <= amount <= max_kg * max_kg, 1 <= divisor <= max_kg
+
+  claim -divisor < 2 * (result * divisor - amount) <= divisor
+
+  (amount + divisor / 2) / divisor
 }
 
 // Call this for each minute in which the screen had stone on it. Wet stone clogs the mesh, faster

@@ -26,6 +26,16 @@ test "an outlet that's nearly full is topped up, and slows the other stream too"
   expect deck.sieve(lot, 9000, 330, 540) == tenth
 }
 
+test "a thin stream is rounded to the nearest kilogram, whichever limit holds the screen back" {
+  // 0.81 kg is due to fall through.
+  expect deck.sieve([30, 0, 3000], 91, 9000, 9000) == Cut { over: [0, 0, 90], under: [1, 0, 0] }
+  expect deck.sieve([30, 0, 3000], 9000, 90, 9000) == Cut { over: [0, 0, 90], under: [1, 0, 0] }
+
+  // 0.56 kg is due to ride over, and then 0.44 kg.
+  expect deck.sieve([3000, 0, 0], 9000, 9000, 5) == Cut { over: [1, 0, 0], under: [5, 0, 0] }
+  expect deck.sieve([3000, 0, 0], 9000, 9000, 4) == Cut { over: [0, 0, 0], under: [4, 0, 0] }
+}
+
 test "a full outlet stops the screen, even if nothing would go that way" {
   expect deck.sieve([0, 0, 3000], 9000, 9000, 0) == Cut { over: [0, 0, 0], under: [0, 0, 0] }
 }
