@@ -4,6 +4,7 @@
 SPEC.md is a brief, so these were decided without the owner.
 - **Do "an order's limits" mean a grading envelope?** They're taken to be the least and the most of the stone, in whole percent by weight, that may pass each named sieve. A pile that's exactly on a limit meets it.
 - **May a loop hold back fresh stone before a bin is full?** If only full bins stopped things, a crusher and a screen that feed each other would fill up and then stop each other for good. So a loop takes in fresh stone only until it's half full.
+- **Should a loop with no real way out be refused?** It's accepted, and it's the exception to rule 5. If a loop's crusher can't break stone below its screen's mesh, or the way out would carry under a kilogram a minute and is rounded away, that stone goes round for ever, and in the end keeps out the feed. Forecasts show the stone running out.
 
 ## Rules that must always hold
 1. **No stone goes missing.** Every kilogram fed in is in a machine, a pile or a truck.
@@ -22,9 +23,9 @@ SPEC.md is a brief, so these were decided without the owner.
 - Rock that the plant has no room for stays in the quarry, and isn't made up later.
 - All of the plant is as wet as the current feed, even during a break, and it's dry if no feed is in force. Water has no weight, and an idle screen neither clogs nor clears.
 - Where circuits share a machine, they count as one loop, and it holds at most half of what the smallest circuit's bins could.
-- Stone that a loop's crusher can't break below its screen's mesh goes round for ever, and in the end keeps out the feed. Such a layout isn't refused, and its forecasts show the stone running out.
+- A loop whose mesh is fully clogged keeps out the feed until the mesh is cleaned, or dry stone scours it.
 - A machine's bin has to hold two minutes of its work, since a smaller one would silently slow it.
 - A screen's mesh and an order's limits have to be at the plant's own sieves.
-- Each minute's stone is rounded to whole kilograms of each class, so a class that would get under half a kilogram a minute may get none.
+- Each minute's stone is rounded to whole kilograms of each class, so a class that would get under a kilogram a minute may get none. Each of a screen's two streams is rounded to the nearest kilogram.
 - A bin or a load can be up to 3 million tonnes, a rate 3 million tonnes an hour, and a minute a billion, so that the arithmetic fits in 64 bits.
 - Nothing is saved. After a restart, the office makes a new plant, with its piles' stock.
