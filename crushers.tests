@@ -1,15 +1,61 @@
 // Tries the rules on plants that are wired at random, using only what C can call.
 
 import random
+import ./src/feed { FeedSpec }
+import ./src/model { Model }
 import ./src/order { Order }
-import ./src/plant { Loading, Outlook, Plan, Report }
-import ./src/random_plants { outlets_of, random_layout, random_plan, random_plant, random_truck }
+import ./src/plant { Loading, Outlook, Plan, Plant, Report }
+import ./src/random_plants {
+  outlets_of, random_feeds, random_layout, random_plan, random_plant, random_truck,
+}
 
 fn loading_of(outlook: Outlook) -> Loading? {
   if outlook is :loads(loading) { loading } else { none }
 }
 
 fn total_handled(report: Report) -> Int { report.stations.sum(station => station.handled_kg) }
+
+test "a plant agrees with the plain model, to the kilogram, whatever the office does" (seed: u32) {
+  var rng = random.new(seed)
+  layout = random_layout(edit rng)
+  start = rng.below(30)
+  var plant = Plant.new(layout, start), model = Model.new(layout, start)
+  model.feeds = random_feeds(edit rng)
+  plant.set_feeds(model.feeds)
+
+  for _ in 0..60 {
+    at = rng.below(layout.stations.size)
+    match rng.below(12) {
+      0 => {
+        // These may all be in the past, or none may be in force yet.
+        delay = rng.below(2) * model.minute
+        feeds = random_feeds(edit rng)
+        model.feeds = feeds.first_items(rng.below(4))
+          .map(feed => FeedSpec { ..feed, from_minute: feed.from_minute + delay })
+        plant.set_feeds(model.feeds)
+      }
+      1 => if layout.stations[at] is :screen(_) {
+        model.clean_screen(at)
+        plant.clean_screen(at)
+      }
+      2..=5 => {
+        order = random_truck(edit rng).order
+        expect plant.offers(order) == model.offers(order)
+        if model.offers(order).has(at) {
+          expect plant.load(at, order) == model.load(at, order.kg)
+        } else {
+          expect plant.load(at, order) fails Problem { subject: :station(at), fault: :not_offered }
+        }
+      }
+      else => {
+        for _ in 0..rng.below(6) { model.run_minute() }
+        plant.run_until(model.minute)
+      }
+    }
+
+    expect plant.report() == model.report()
+  }
+}
 
 test "a day that goes as planned loads each truck just as the forecast said" (seed: u32) {
   var rng = random.new(seed)

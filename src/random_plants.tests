@@ -68,7 +68,7 @@ fn random_machine(edit rng: random.Rng, outlets: [Int]) -> StationSpec {
     bin_kg,
     tonnes_per_hour,
     mesh_microns: sieve_microns[rng.below(3)],
-    efficiency_percent: 60 + rng.below(41),
+    efficiency_percent: if rng.below(4) == 0 { rng.below(101) } else { 60 + rng.below(41) },
     wet_above_percent: rng.below(6),
     clogs_percent_per_hour: rng.below(101),
     clears_percent_per_hour: rng.below(101),
@@ -77,13 +77,14 @@ fn random_machine(edit rng: random.Rng, outlets: [Int]) -> StationSpec {
   })
 }
 
+// The first may start late, and any of them may be a break, or wet enough to blind a mesh.
 pub fn random_feeds(edit rng: random.Rng) -> List<FeedSpec> {
   var feeds = List<FeedSpec>()
-  for from_minute in [0, 20, 45] {
+  for from_minute in [rng.below(2) * rng.below(20), 20, 45] {
     feeds.push(FeedSpec {
       from_minute,
-      tonnes_per_hour: rng.below(300),
-      moisture_percent: rng.below(8),
+      tonnes_per_hour: if rng.below(8) == 0 { 0 } else { rng.below(300) },
+      moisture_percent: rng.below(if rng.below(4) == 0 { 101 } else { 8 }),
       grading: random_parts(edit rng),
     })
   }

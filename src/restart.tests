@@ -30,7 +30,11 @@ fn moves_from(layout: Layout, spot: Spot, percent: Int) -> List<Spot> {
     :screen(screen) => {
       falls = if size <= screen.mesh_microns { screen.efficiency_percent } else { 0 }
       if falls > percent { moves.push(Spot { ..spot, at: screen.undersize_outlet }) }
-      if 100 - falls > percent { moves.push(Spot { ..spot, at: screen.oversize_outlet }) }
+
+      // Any stone at all may have ridden over while the mesh was clogged.
+      if percent == 0 or 100 - falls > percent {
+        moves.push(Spot { ..spot, at: screen.oversize_outlet })
+      }
     }
     :pile(_) => {}
   }
@@ -68,11 +72,12 @@ fn Plant.clear_piles(edit self) {
   }
 }
 
-// Keeps the piles clear, and returns whether, within a day, rock is taken in and stone reaches one.
+// Keeps the piles clear, and returns whether rock is taken in and stone reaches one. It waits for a
+// week, since 100 tonnes may be queued for a machine that works one an hour.
 fn Plant.produces(edit self) -> Bool {
   @clear_piles()
   before = @report()
-  for minute in 1..=24 * 60 {
+  for minute in 1..=7 * 24 * 60 {
     @run_until(before.minute + minute)
     @clear_piles()
     now = @report()

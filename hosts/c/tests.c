@@ -24,7 +24,8 @@ static void expect_balance(const crushers_Report *report) {
 }
 
 // A plain model of the README's words, in fractions of a kilogram. It knows nothing of rates or
-// full bins, so it only fits a plant that keeps up with its feed.
+// full bins, so it only fits a plant that keeps up with its feed. src/model.tests covers those, but
+// rounds as the library does, so this one shows that the rounding doesn't add up to much.
 typedef struct {
   double kg[STATIONS][CLASSES];
   double clogged_percent[STATIONS];

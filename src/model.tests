@@ -1,0 +1,226 @@
+// A slow, plain model of the plant, written from README.md and NOTES.md. It reads the office's own
+// layout and calls none of the library, so that one slip can't change both.
+
+import ./feed { FeedSpec }
+import ./layout { CrusherSpec, Layout, ScreenSpec }
+import ./order { Order }
+import ./plant { Report, StationReport }
+import ./random_plants { outlets_of }
+
+// `clogged` is in 60ths of a percent.
+data Place { stone: List<Int>, handled_kg: Int = 0, clogged: Int = 0 }
+
+pub type Model {
+  pub readonly layout: Layout,
+  pub readonly minute: Int,
+  pub feeds: List<FeedSpec> = [],
+  circuits: List<List<Int>>,
+  places: List<Place>,
+  fed_kg: Int,
+  trucked_kg: Int = 0,
+}
+
+pub fn Model.new(layout: Layout, minute: Int) -> Model {
+  var places = List<Place>(), circuits = List<List<Int>>()
+  for at, spec in layout.stations {
+    stock = if spec is :pile(pile) { copy pile.stock_kg } else { List<Int>() }
+    places.push(Place {
+      stone: List.filled_by(layout.sieve_microns.size, class => stock.get(class) else 0),
+    })
+
+    circuits.append(circuits_along(layout, [at]))
+  }
+
+  Model { layout, minute, circuits, fed_kg: places.sum(place => place.stone.sum()), places }
+}
+
+// Returns each way to go on from `path` and get back to its start, with no station passed twice.
+fn circuits_along(layout: Layout, path: [Int]) -> List<List<Int>> {
+  var found = List<List<Int>>()
+  for next in outlets_of(layout.stations[path[path.size - 1]]) {
+    if next == path[0] { found.push(copy path) }
+    if not path.has(next) { found.append(circuits_along(layout, path + [next])) }
+  }
+
+  found
+}
+
+fn rounded(amount: Int, divisor: Int) -> Int {
+  amount / divisor + if 2 * (amount % divisor) >= divisor { 1 } else { 0 }
+}
+
+// Divides `kg` so that what passes each sieve is right to the nearest kilogram.
+fn divided(kg: Int, parts: [Int]) -> List<Int> {
+  if kg == 0 { return parts.map(_ => 0) }
+  List.filled_by(parts.size, class => {
+    rounded(kg * parts[..=class].sum(), parts.sum())
+      - rounded(kg * parts[..class].sum(), parts.sum())
+  })
+}
+
+// Returns this minute's part of an hourly rate.
+fn Model.allowance(self, tonnes_per_hour: Int) -> Int {
+  tonnes_per_hour * 1000 * (@minute + 1) / 60 - tonnes_per_hour * 1000 * @minute / 60
+}
+
+fn Model.kg(self, at: Int) -> Int { @places[at].stone.sum() }
+
+fn Model.capacity(self, at: Int) -> Int {
+  match @layout.stations[at] {
+    :crusher(crusher) => crusher.bin_kg
+    :screen(screen) => screen.bin_kg
+    :pile(pile) => pile.capacity_kg
+  }
+}
+
+fn Model.is_full(self, at: Int) -> Bool { @kg(at) == @capacity(at) }
+
+// Circuits that share a machine are one loop. It's empty for a station that's on none.
+fn Model.loop_of(self, at: Int) -> List<Int> {
+  var members = List<Int>()
+  for _ in @layout.stations {
+    for circuit in @circuits {
+      if not circuit.any(other => other == at or members.has(other)) { continue }
+      for other in circuit { members.push_unique(other) }
+    }
+  }
+
+  members
+}
+
+// Returns what the loop that stone would be joining still takes, or none if it isn't joining one.
+fn Model.loop_room(self, from: Int, into: Int) -> Int? {
+  members = @loop_of(into)
+  if members.has(from) { return none }
+
+  own = @circuits.filter(circuit => members.has(circuit[0]))
+  smallest = try own.map(circuit => circuit.sum(at => @capacity(at))).min()
+  smallest / 2 - members.sum(at => @kg(at))
+}
+
+const quarry = -1
+
+fn Model.room(self, from: Int, into: Int) -> Int {
+  in_bin = @capacity(into) - @kg(into)
+  min(in_bin, @loop_room(from, into) else in_bin)
+}
+
+fn Model.add(edit self, at: Int, stone: [Int]) {
+  for class, kg in stone { @places[at].stone[class] += kg }
+}
+
+fn Model.remove(edit self, at: Int, stone: [Int]) { @add(at, stone.map(kg => -kg)) }
+
+pub fn Model.run_minute(edit self) {
+  var moisture = 0
+  if @feeds.last_where(feed => feed.from_minute <= @minute) is some(feed) {
+    moisture = feed.moisture_percent
+    kg = min(@allowance(feed.tonnes_per_hour), @room(quarry, @layout.feed_into))
+    @add(@layout.feed_into, divided(kg, feed.grading))
+    @fed_kg += kg
+  }
+
+  for at, spec in copy @layout.stations {
+    match spec {
+      :crusher(crusher) => @crush(at, crusher)
+      :screen(screen) => @sieve(at, screen, moisture)
+      :pile(_) => {}
+    }
+  }
+
+  @minute += 1
+}
+
+fn Model.crush(edit self, at: Int, crusher: CrusherSpec) {
+  kg = min(min(@allowance(crusher.tonnes_per_hour), @kg(at)), @room(at, crusher.outlet))
+  taken = divided(kg, @places[at].stone)
+  @remove(at, taken)
+  @places[at].handled_kg += kg
+  for class, class_kg in taken {
+    pieces = crusher.product[..=class]
+    if @layout.sieve_microns[class] > crusher.setting_microns and pieces.sum() > 0 {
+      @add(crusher.outlet, divided(class_kg, pieces))
+    } else {
+      @places[crusher.outlet].stone[class] += class_kg
+    }
+  }
+}
+
+fn Model.sieve(edit self, at: Int, screen: ScreenSpec, moisture: Int) {
+  (over, under) = (screen.oversize_outlet, screen.undersize_outlet)
+  var batch = min(@allowance(screen.tonnes_per_hour), @kg(at))
+  if @loop_of(over).has(under) { batch = min(batch, @loop_room(at, over) else batch) }
+  (over_room, under_room) = (@room(at, over), @room(at, under))
+  if batch == 0 or over_room == 0 or under_room == 0 { return }
+
+  var falls = List<Int>(), rides = List<Int>()
+  for class, kg in @places[at].stone {
+    fits = @layout.sieve_microns[class] <= screen.mesh_microns
+    open = 6000 - @places[at].clogged
+    falls.push(if fits { rounded(kg * screen.efficiency_percent * open, 100 * 6000) } else { 0 })
+    rides.push(kg - falls[class])
+  }
+
+  // An outlet that would overflow is just filled, and the other gets its share of that much.
+  var under_kg = rounded(batch * falls.sum(), @kg(at))
+  var over_kg = batch - under_kg
+  if under_kg > under_room {
+    (under_kg, over_kg) = (under_room, rounded(under_room * rides.sum(), falls.sum()))
+  }
+
+  if over_kg > over_room {
+    (over_kg, under_kg) = (over_room, rounded(over_room * falls.sum(), rides.sum()))
+  }
+
+  for (outlet, stone) in [(over, divided(over_kg, rides)), (under, divided(under_kg, falls))] {
+    @remove(at, stone)
+    @add(outlet, stone)
+    @places[at].handled_kg += stone.sum()
+  }
+
+  excess = moisture - screen.wet_above_percent
+  change = if excess > 0 {
+    excess * screen.clogs_percent_per_hour
+  } else {
+    -screen.clears_percent_per_hour
+  }
+
+  @places[at].clogged = (@places[at].clogged + change).clamp(0, 6000)
+}
+
+pub fn Model.clean_screen(edit self, at: Int) { @places[at].clogged = 0 }
+
+pub fn Model.offers(self, order: Order) -> List<Int> {
+  var piles = List<Int>()
+  for at, spec in @layout.stations {
+    is_within_limits = order.limits.all(limit => {
+      last = @layout.sieve_microns.find(limit.sieve_microns) else panic("it's one of the sieves")
+      passing = @places[at].stone[..=last].sum()
+      limit.min_percent_passing * @kg(at) <= 100 * passing <= limit.max_percent_passing * @kg(at)
+    })
+
+    if spec is :pile(_) and @kg(at) >= order.kg and is_within_limits { piles.push(at) }
+  }
+
+  piles
+}
+
+pub fn Model.load(edit self, pile: Int, kg: Int) -> List<Int> {
+  stone = divided(kg, @places[pile].stone)
+  @remove(pile, stone)
+  @trucked_kg += kg
+  stone
+}
+
+pub fn Model.report(self) -> Report {
+  stations = List.filled_by(@places.size, at => StationReport {
+    kg: @kg(at),
+    kg_by_class: @places[at].stone,
+    is_full: @is_full(at),
+    is_stopped: outlets_of(@layout.stations[at]).any(outlet => @is_full(outlet)),
+    handled_kg: @places[at].handled_kg,
+    clogged_percent: @places[at].clogged / 60,
+  })
+
+  Report { minute: @minute, fed_kg: @fed_kg, trucked_kg: @trucked_kg, stations }
+}
