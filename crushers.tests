@@ -2,9 +2,11 @@
 
 import random
 import ./src/feed { FeedSpec }
+import ./src/layout { Layout }
 import ./src/model { Model }
 import ./src/order { Order }
-import ./src/plant { Loading, Outlook, Plan, Plant, Report }
+import ./src/plant { Buildup, Forecast, FullPile, Loading, Outlook, Plan, Plant, Report }
+import ./src/problem { Subject }
 import ./src/random_plants {
   outlets_of, random_feeds, random_layout, random_plan, random_plant, random_truck,
 }
@@ -57,17 +59,20 @@ test "a plant agrees with the plain model, to the kilogram, whatever the office 
   }
 }
 
-test "a day that goes as planned loads each truck just as the forecast said" (seed: u32) {
-  var rng = random.new(seed)
-  var plant = random_plant(edit rng, random_layout(edit rng))
-  plant.run_until(rng.below(30))
-  plan = random_plan(edit rng)
-  forecast = plant.forecast(plan)
-
-  // This is a foreman who knows nothing of the forecast, and looks round the yard once a minute.
+// Works through a plan on the real plant, and returns what happened. This is a foreman who knows
+// nothing of forecasts, and looks round the yard once a minute.
+fn work_day(edit plant: Plant, layout: Layout, plan: Plan) -> Forecast {
   var loadings = List<Loading?>.filled(plan.collections.size, none), busy_until = 0
+  var full_piles = List<FullPile>()
   for minute in plant.report().minute..=plan.until_minute {
     plant.run_until(minute)
+    for pile, station in plant.report().stations {
+      is_full = layout.stations[pile] is :pile(spec) and station.kg == spec.capacity_kg
+      if is_full and full_piles.all(full => full.pile != pile) {
+        full_piles.push(FullPile { pile, minute })
+      }
+    }
+
     var ready = List<Int>()
     for truck, collection in plan.collections {
       is_waiting = collection.arrives_minute <= minute and loadings[truck] is none
@@ -91,8 +96,75 @@ test "a day that goes as planned loads each truck just as the forecast said" (se
     }
   }
 
-  expect forecast.trucks.map(outlook => loading_of(outlook)) == loadings
-  expect forecast.at_end == plant.report()
+  var trucks = List<Outlook>()
+  for truck, collection in plan.collections {
+    trucks.push(
+      if loadings[truck] is some(loading) {
+        :loads(loading)
+      } else if collection.arrives_minute > plan.until_minute {
+        :not_due
+      } else if not plant.offers(collection.order).is_empty() {
+        :queued
+      } else if not piles_like(plant, collection.order).is_empty() {
+        :too_little_stone
+      } else {
+        :no_such_stone
+      }
+    )
+  }
+
+  Forecast { trucks, full_piles, at_end: plant.report() }
+}
+
+// Returns the piles that have the order's mixture, however little of it.
+fn piles_like(plant: Plant, order: Order) -> List<Int> { plant.offers(Order { ..order, kg: 1 }) }
+
+test "a day that goes as planned is just as the forecast said" (seed: u32) {
+  var rng = random.new(seed)
+  layout = random_layout(edit rng)
+  var plant = random_plant(edit rng, layout)
+  plant.run_until(rng.below(30))
+  plan = random_plan(edit rng)
+
+  forecast = plant.forecast(plan)
+  expect forecast == work_day(edit plant, layout, plan)
+}
+
+test "what a quote lists alongside is what has piled up when its truck loads" (seed: u32) {
+  var rng = random.new(seed)
+  layout = random_layout(edit rng)
+  var plant = random_plant(edit rng, layout)
+  plant.run_until(rng.below(30))
+  plan = random_plan(edit rng)
+  enquiry = random_truck(edit rng)
+
+  quote = plant.quote(plan, enquiry)
+  loading = loading_of(quote.outlook)
+  before = plant.report().stations
+  booked = Plan {
+    ..plan,
+    collections: plan.collections + [enquiry],
+    until_minute: loading?.starts_minute else plan.until_minute,
+  }
+
+  var unwanted = List<Buildup>()
+  for pile, after in work_day(edit plant, layout, booked).at_end.stations {
+    is_wanted = loading?.pile == pile or piles_like(plant, enquiry.order).has(pile)
+    if is_wanted or layout.stations[pile] is not :pile(_) or after.kg <= before[pile].kg {
+      continue
+    }
+
+    var gains = copy after.kg_by_class
+    for class, kg in before[pile].kg_by_class { gains[class] -= kg }
+    unwanted.push(Buildup {
+      pile,
+      gained_kg: gains.sum(),
+      gained_kg_by_class: gains,
+      is_full: after.is_full,
+    })
+  }
+
+  expect quote.alongside == unwanted
 }
 
 test "a quote is what the forecast says once its truck is booked" (seed: u32) {
@@ -162,4 +234,13 @@ test "a message names its subject" {
     == "the plant has already run past that minute"
   expect describe(Problem { subject: :collection(2), fault: :bad_percent })
     == "collection 2: a percentage has to be from 0 to 100"
+  for (subject, name) in [
+    (Subject.station(3), "station 3"),
+    (:feed(1), "feed 1"),
+    (:order, "the order"),
+    (:plan, "the plan"),
+  ] {
+    expect describe(Problem { subject, fault: :bad_minute })
+      == "{name}: a minute has to be from 0 to a billion"
+  }
 }
