@@ -42,6 +42,11 @@ export fn Plant.new(layout: Layout, minute: Int) -> Plant fails Problem {
 
   var yard = Yard.new(sieves.class_count(), stations.map(station => station.capacity))
   for at, spec in layout.stations {
+    invariant yard.bins.size == stations.size
+    invariant every later in at..stations.size {
+      yard.bins[later].capacity == stations[later].capacity and yard.bins[later].stone.sum() == 0
+    }
+
     yard.tip(at, checking(:station(at), () => stations[at].opening_stock(spec, sieves)))
   }
 

@@ -28,6 +28,8 @@ pub fn Sieves.classes_passing(self, sieve: Int) -> Size fails Fault {
 
 // Returns none unless there's a weight for each class, and they total at most `most`.
 pub fn Sieves.stone_of(self, weights: [Int], most: Kg) -> List<Kg>? {
+  claim if result is some(stone) { stone.size == @microns.size and stone.sum() <= most }
+
   if weights.size != @class_count() { return none }
 
   var stone = List<Kg>(), room = most

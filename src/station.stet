@@ -20,11 +20,12 @@ pub fn Station.outlets(self) -> List<Size> {
   }
 }
 
-// Whether each outlet is one of `count` stations.
+// Whether each outlet is a different one of `count` stations.
 pub spec fn Station.leads_within(self, count: Int) -> Bool {
   match @role {
     :crusher(crusher) => crusher.outlet < count
-    :screen(screen) => screen.oversize_outlet < count and screen.undersize_outlet < count
+    :screen(screen) => max(screen.oversize_outlet, screen.undersize_outlet) < count
+      and screen.oversize_outlet != screen.undersize_outlet
     :pile => true
   }
 }
@@ -49,6 +50,10 @@ pub fn Station.new(specs: [StationSpec], at: Size, sieves: Sieves) -> Station fa
 
 // Returns the stone that a station starts with.
 pub fn Station.opening_stock(self, spec: StationSpec, sieves: Sieves) -> List<Kg> fails Fault {
+  claim if succeeds {
+    result.size == sieves.microns.size and result.sum() <= @capacity
+  }
+
   if spec is :pile(pile) and not pile.stock_kg.is_empty() {
     return sieves.stone_of(pile.stock_kg, @capacity) else fail :bad_stock
   }

@@ -19,8 +19,10 @@ pub fn Bin.is_full(self) -> Bool {
   @kg() == @capacity
 }
 
+pub spec fn Bin.has_room_for(self, stone: [Kg]) -> Bool { @stone.sum() + stone.sum() <= @capacity }
+
 fn Bin.with_added(self, stone: [Kg]) -> Bin {
-  require stone.sum() <= @room()
+  proved require @has_room_for(stone)
 
   Bin { capacity: @capacity, stone: mixed(@stone, stone) }
 }
@@ -47,6 +49,9 @@ pub type Yard {
 
 // Returns a yard whose bins are empty.
 pub fn Yard.new(class_count: Size, capacities: [Kg]) -> Yard {
+  claim result.bins.size == capacities.size and result.fed.size == class_count
+  claim every at, bin in result.bins { bin.capacity == capacities[at] and bin.stone.sum() == 0 }
+
   Yard {
     bins: capacities.map(capacity => Bin { capacity, stone: no_stone(class_count) }),
     fed: List.filled(class_count, 0),
@@ -56,6 +61,9 @@ pub fn Yard.new(class_count: Size, capacities: [Kg]) -> Yard {
 
 // Brings stone in from outside.
 pub fn Yard.tip(edit self, into: Size, stone: [Kg]) {
+  require into < @bins.size
+  proved require @bins[into].has_room_for(stone)
+
   claim @fed.sum() == old @fed.sum() + stone.sum() and @trucked == old @trucked
 
   @bins[into] = @bins[into].with_added(stone)
@@ -64,8 +72,9 @@ pub fn Yard.tip(edit self, into: Size, stone: [Kg]) {
 
 // Takes stone from one bin, and delivers it to another, either as it was or broken.
 pub fn Yard.convey(edit self, from: Size, taken: [Kg], into: Size, delivered: [Kg]) {
-  require from < @bins.size
+  require from < @bins.size, into < @bins.size
   proved require is_part_of(taken, @bins[from].stone) and is_same_or_finer(delivered, taken)
+  proved require @bins[into].has_room_for(delivered)
 
   claim @fed == old @fed and @trucked == old @trucked
 
