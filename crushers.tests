@@ -183,17 +183,21 @@ test "a quote is what the forecast says once its truck is booked" (seed: u32) {
   }
 }
 
-test "a machine does nothing in a minute that a pile it feeds began full" (seed: u32) {
+test "a machine does nothing while a bin that it feeds stays full" (seed: u32) {
   var rng = random.new(seed)
   layout = random_layout(edit rng)
   var plant = random_plant(edit rng, layout)
   for minute in 1..60 {
     before = plant.report().stations
     plant.run_until(minute)
-    for at, station in plant.report().stations {
-      if outlets_of(layout.stations[at])
-          .any(to => layout.stations[to] is :pile(_) and before[to].is_full) {
-        expect before[at].is_stopped and station.handled_kg == before[at].handled_kg
+    after = plant.report().stations
+    for at, spec in layout.stations {
+      full = outlets_of(spec).filter(to => before[to].is_full)
+      expect before[at].is_stopped == not full.is_empty()
+
+      // A machine that has its turn first may make room in the same minute.
+      if full.any(to => to > at or after[to].handled_kg == before[to].handled_kg) {
+        expect after[at].handled_kg == before[at].handled_kg
       }
     }
   }

@@ -40,6 +40,24 @@ pub data PileSpec {
 
 pub type StationSpec = crusher(CrusherSpec) | screen(ScreenSpec) | pile(PileSpec)
 
+// The most that a station may hold.
+pub spec fn StationSpec.capacity(self) -> Int {
+  match self {
+    :crusher(crusher) => crusher.bin_kg
+    :screen(screen) => screen.bin_kg
+    :pile(pile) => pile.capacity_kg
+  }
+}
+
+// Whether one of a station's outlets leads to `other`.
+pub spec fn StationSpec.feeds(self, other: Int) -> Bool {
+  match self {
+    :crusher(crusher) => other == crusher.outlet
+    :screen(screen) => other == screen.oversize_outlet or other == screen.undersize_outlet
+    :pile(_) => false
+  }
+}
+
 pub data Layout {
   // The top size of each size class, finest first. The last is the largest rock that's fed in.
   sieve_microns: List<Int>,

@@ -3,7 +3,7 @@ part of plant
 // Whether a station is a pile that has what the order asks for.
 spec fn Plant.can_fill(self, order: Order, at: Int) -> Bool {
   0 <= at < @stations.size
-    and @stations[at].role is :pile
+    and @layout.stations[at] is :pile(_)
     and order.is_met_by(@yard.bins[at].stone, @sieves)
 }
 

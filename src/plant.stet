@@ -21,12 +21,43 @@ pub type Plant {
   now: Minute,
   feed_into: Size,
   feeds: List<Feed> = [],
+  // What the office gave, so that the rules can be claimed in its terms.
+  layout: ProofOnly<Layout>,
 }
   claim @yard.bins.size == @stations.size and @feed_into < @stations.size
-  claim every station in @stations { station.leads_within(@stations.size) }
+  claim @layout.stations.size == @stations.size and @layout.feed_into == @feed_into
+  claim @layout.sieve_microns == @sieves.microns
+  claim every at, station in @stations {
+    station.follows(@layout.stations[at]) and station.leads_on(at, @stations.size)
+  }
+  // **Nothing holds more than it can,** since each Bin keeps within its capacity.
+  claim every at, bin in @yard.bins { bin.capacity == @layout.stations[at].capacity() }
+  claim every method { identical(@layout, old @layout) }
+
+// Whether a station holds all that the office said it could.
+spec fn Plant.is_full(self, at: Int) -> Bool {
+  0 <= at < @stations.size and @yard.bins[at].stone.sum() >= @layout.stations[at].capacity()
+}
+
+// Whether the office's layout leads from a station to a bin that's full.
+spec fn Plant.feeds_full_bin(self, at: Int) -> Bool {
+  0 <= at < @stations.size
+    and any to in 0..@stations.size { @layout.stations[at].feeds(to) and @is_full(to) }
+}
+
+// Whether a station feeds a full pile, or a full machine whose turn comes after its own.
+spec fn Plant.is_held_for_minute(self, at: Int) -> Bool {
+  0 <= at < @stations.size and any to in 0..@stations.size {
+    @layout.stations[at].feeds(to)
+      and @is_full(to)
+      and (to > at or @layout.stations[to] is :pile(_))
+  }
+}
 
 // Makes a plant whose machines are empty and clean. It has no feed until you set one.
 export fn Plant.new(layout: Layout, minute: Int) -> Plant fails Problem {
+  claim if succeeds { identical(result.layout, layout) and result.now == minute }
+
   now = checking(:plant, () => checked_minute(minute))
   sieves = checking(:plant, () => Sieves.new(layout.sieve_microns))
   if not 0 <= layout.feed_into < layout.stations.size {
@@ -35,7 +66,10 @@ export fn Plant.new(layout: Layout, minute: Int) -> Plant fails Problem {
 
   var stations = List<Station>()
   for at in 0..layout.stations.size {
-    invariant every station in stations { station.leads_within(layout.stations.size) }
+    invariant stations.size == at
+    invariant every done, station in stations {
+      station.follows(layout.stations[done]) and station.leads_on(done, layout.stations.size)
+    }
 
     stations.push(checking(:station(at), () => Station.new(layout.stations, at, sieves)))
   }
@@ -43,15 +77,22 @@ export fn Plant.new(layout: Layout, minute: Int) -> Plant fails Problem {
   var yard = Yard.new(sieves.class_count(), stations.map(station => station.capacity))
   for at, spec in layout.stations {
     invariant yard.bins.size == stations.size
-    invariant every later in at..stations.size {
-      yard.bins[later].capacity == stations[later].capacity and yard.bins[later].stone.sum() == 0
-    }
+    invariant every each, bin in yard.bins { bin.capacity == stations[each].capacity }
+    invariant every later in at..stations.size { yard.bins[later].stone.sum() == 0 }
 
     yard.tip(at, checking(:station(at), () => stations[at].opening_stock(spec, sieves)))
   }
 
   loops = find_loops(stations)
-  Plant { sieves, stations, loops, yard, now, feed_into: layout.feed_into }
+  Plant {
+    sieves,
+    stations,
+    loops,
+    yard,
+    now,
+    feed_into: layout.feed_into,
+    layout: proof_only(layout),
+  }
 }
 
 // Replaces the schedule of feeds, which have to be in order of time. The last goes on for ever.
@@ -79,18 +120,43 @@ fn Plant.checked_future(self, minute: Int) -> Minute fails Fault {
 fn Plant.run_minute(edit self) {
   claim @now == old @now + 1
 
+  // **A full bin stops whatever feeds it,** all through a minute in which it can't make room first.
+  claim every at, station in @stations {
+    if (old self).is_held_for_minute(at) { identical(station, old @stations[at]) }
+  }
+
+  spec start = self
   @tip_feed()
 
   // The whole plant is as wet as the feed is now.
   moisture = feed_at(@feeds, @now)?.moisture else 0
-  for at in 0..@stations.size { @work(at, moisture) }
+  for at in 0..@stations.size {
+    invariant identical(@layout, start.layout)
+    invariant every other, bin in @yard.bins {
+      if other >= at or @layout.stations[other] is :pile(_) {
+        bin.stone.sum() >= start.yard.bins[other].stone.sum()
+      }
+    }
+
+    invariant every other, station in @stations {
+      if start.is_held_for_minute(other) { identical(station, start.stations[other]) }
+    }
+
+    @work(at, moisture)
+  }
+
   @now += 1
 }
 
 // Rock that there's no room for stays in the quarry, and isn't made up later.
 fn Plant.tip_feed(edit self) {
   // **A full bin stops whatever feeds it.**
-  claim if old @yard.bins[@feed_into].is_full() { identical(self, old self) }
+  claim if (old self).is_full(@layout.feed_into) { identical(self, old self) }
+
+  // Rock only comes in where the office said.
+  claim every at, bin in @yard.bins {
+    if at != @layout.feed_into { identical(bin, old @yard.bins[at]) }
+  }
 
   feed = feed_at(@feeds, @now) else return
   kg = min(kg_in_minute(feed.tonnes_per_hour, @now), @room_in(@feed_into, from: none))
@@ -102,7 +168,25 @@ fn Plant.work(edit self, at: Size, moisture: Percent) {
   require at < @stations.size
 
   // **A full bin stops whatever feeds it.**
-  claim if old @is_stopped(at) { identical(self, old self) }
+  claim if (old self).feeds_full_bin(at) { identical(self, old self) }
+
+  // Stone only goes where the office's layout leads.
+  claim every other, bin in @yard.bins {
+    if other != at and not @layout.stations[at].feeds(other) {
+      identical(bin, old @yard.bins[other])
+    }
+  }
+
+  // It draws on no bin but its own, and a pile does nothing.
+  claim every other, bin in @yard.bins {
+    if other != at or @layout.stations[at] is :pile(_) {
+      bin.stone.sum() >= old @yard.bins[other].stone.sum()
+    }
+  }
+
+  claim every other, station in @stations {
+    if other != at { identical(station, old @stations[other]) }
+  }
 
   // **No stone goes missing.** A machine can't book any as fed in or trucked away.
   claim @yard.fed == old @yard.fed and @yard.trucked == old @yard.trucked
@@ -161,6 +245,10 @@ fn Plant.loop_entered(self, into: Size, from: Size?) -> read Loop? {
 
 // Returns whether a station feeds a bin that's full.
 fn Plant.is_stopped(self, at: Size) -> Bool {
+  require at < @stations.size
+
+  claim result == @feeds_full_bin(at)
+
   @stations[at].outlets().any(outlet => @yard.bins[outlet].is_full())
 }
 

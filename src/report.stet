@@ -30,6 +30,14 @@ export fn Plant.report(self) -> Report {
   claim result.fed_kg == @yard.fed.sum() and result.trucked_kg == @yard.trucked.sum()
   claim every station in result.stations { station.kg == station.kg_by_class.sum() }
 
+  // Each station is shown as it is, and is full or stopped just when the office's layout says so.
+  claim result.minute == @now and result.stations.size == @stations.size
+  claim every at, station in result.stations {
+    station.kg_by_class == @yard.bins[at].stone
+      and station.is_full == @is_full(at)
+      and station.is_stopped == @feeds_full_bin(at)
+  }
+
   var stations = List<StationReport>()
   for at, bin in @yard.bins {
     invariant stations.sum(each => each.kg) == @yard.bins[..at].sum(each => each.stone.sum())

@@ -20,19 +20,39 @@ pub fn Station.outlets(self) -> List<Size> {
   }
 }
 
-// Whether each outlet is a different one of `count` stations.
-pub spec fn Station.leads_within(self, count: Int) -> Bool {
+// Whether each outlet leads to a different one of `count` stations, and none back to `at`.
+pub spec fn Station.leads_on(self, at: Int, count: Int) -> Bool {
   match @role {
-    :crusher(crusher) => crusher.outlet < count
-    :screen(screen) => max(screen.oversize_outlet, screen.undersize_outlet) < count
-      and screen.oversize_outlet != screen.undersize_outlet
+    :crusher(crusher) => crusher.outlet < count and crusher.outlet != at
+    :screen(screen) => {
+      (over, under) = (screen.oversize_outlet, screen.undersize_outlet)
+      over < count and under < count and over != at and under != at and over != under
+    }
     :pile => true
+  }
+}
+
+// Whether it's the kind of station that the office described, with that bin, rate and outlets.
+pub spec fn Station.follows(self, spec: StationSpec) -> Bool {
+  @capacity == spec.capacity() and match @role {
+    :crusher(crusher) => spec is :crusher(given)
+      and @tonnes_per_hour == given.tonnes_per_hour
+      and crusher.outlet == given.outlet
+    :screen(screen) => spec is :screen(given)
+      and @tonnes_per_hour == given.tonnes_per_hour
+      and screen.oversize_outlet == given.oversize_outlet
+      and screen.undersize_outlet == given.undersize_outlet
+    :pile => spec is :pile(_)
   }
 }
 
 // Checks the station at position `at`.
 pub fn Station.new(specs: [StationSpec], at: Size, sieves: Sieves) -> Station fails Fault {
-  claim if succeeds { result.leads_within(specs.size) }
+  require at < specs.size
+
+  claim if succeeds {
+    result.follows(specs[at]) and result.leads_on(at, specs.size)
+  }
 
   station = match specs[at] {
     :crusher(spec) => machine(:crusher(crusher_of(spec, sieves)), spec.bin_kg, spec.tonnes_per_hour)

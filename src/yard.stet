@@ -13,7 +13,6 @@ pub fn Bin.kg(self) -> Kg { @stone.sum() }
 pub fn Bin.room(self) -> Kg { @capacity - @kg() }
 
 pub fn Bin.is_full(self) -> Bool {
-  // The claims that a full bin stops its feeder are stated with this.
   claim result == (@stone.sum() >= @capacity)
 
   @kg() == @capacity
