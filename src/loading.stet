@@ -80,6 +80,8 @@ fn Plant.fill_truck(edit self, pile: Size, order: Order) -> List<Kg> {
     scoop_keeps_limit(limit, @yard.bins[pile].stone, stone, @sieves)
   }
 
+  spec before = @yard.bins
   @yard.truck_away(pile, stone)
+  proof loops_after_move(@loops, before, @yard.bins, pile, none, order.kg)
   stone
 }

@@ -2,62 +2,163 @@
 // if all of their bins were ever full at once, so a loop takes in fresh stone only until it's half
 // full. Stone that's already going round is held back only by a full bin.
 
+part proofs/loops
+
 import ./station { Station }
-import ./yard { Bin }
+import ./yard { Bin, is_move }
 
 // Stations that can all send stone round to each other.
 pub data Loop {
-  members: Set<Size>,
+  members: List<Size>,
   // Half of what would fill the bins on its smallest circuit.
   limit: Int,
 }
 
+// What some stations hold between them.
+pub spec fn held_in(stations: [Size], bins: [Bin]) -> Int {
+  claim result >= 0
+
+  stations.sum(at => if at < bins.size { bins[at].stone.sum() } else { 0 })
+}
+
+pub spec fn has_no_repeats(stations: [Size]) -> Bool {
+  every later in 0..stations.size {
+    every earlier in 0..later { stations[earlier] != stations[later] }
+  }
+}
+
+// Whether no station is listed twice, in one loop or in two.
+pub spec fn are_separate(loops: [Loop]) -> Bool {
+  every found in loops { has_no_repeats(found.members) } and every later in 0..loops.size {
+    every earlier in 0..later {
+      every member in loops[later].members { not loops[earlier].members.has(member) }
+    }
+  }
+}
+
+pub spec fn are_within_limits(loops: [Loop], bins: [Bin]) -> Bool {
+  every found in loops { held_in(found.members, bins) <= found.limit }
+}
+
+pub spec fn Loop.is_entered(self, into: Size, from: Size?) -> Bool {
+  @members.has(into) and not (from is some(source) and @members.has(source))
+}
+
 // Returns how much more fresh stone the loop will take.
 pub fn Loop.room(self, bins: [Bin]) -> Int {
-  var held = 0
-  for member in @members { held += bins[member].kg() }
-  @limit - held
+  claim result == @limit - held_in(@members, bins)
+
+  var room = @limit
+  for done, member in @members {
+    invariant room == @limit - held_in(@members[..done], bins)
+
+    room -= bins[member].kg()
+  }
+
+  room
 }
 
 pub fn find_loops(stations: [Station]) -> List<Loop> {
+  claim are_separate(result)
+  claim every found in result {
+    found.limit >= 0 and every member in found.members {
+      member < stations.size and stations[member].role is not :pile
+    }
+  }
+
   routes = smallest_routes(stations)
   var loops = List<Loop>()
   for at in 0..stations.size {
-    var smallest = routes[at][at] else continue
-    if loops.any(found => found.members.has(at)) { continue }
+    invariant are_separate(loops)
+    invariant every found in loops { found.is_loop_in(routes) }
 
-    var members = Set<Size>()
-    for other in 0..stations.size {
-      if routes[at][other] is none or routes[other][at] is none { continue }
-      members.add(other)
-      if routes[other][other] is some(circuit) { smallest = min(smallest, circuit) }
+    if routes[at][at] is none or loops.any(found => found.members.has(at)) { continue }
+
+    found = loop_through(at, routes)
+    prove every earlier in loops {
+      every member in found.members { not earlier.members.has(member) }
     }
 
-    loops.push(Loop { members, limit: smallest / 2 })
+    loops.push(found)
   }
 
   loops
 }
 
-// For each pair of stations, returns the least that the bins hold on any route from one to the
-// other, not counting the first. It's none if there's no route. This is Floyd and Warshall's
-// method.
-fn smallest_routes(stations: [Station]) -> List<List<Int?>> {
-  count = stations.size
-  var routes = List.filled(count, List<Int?>.filled(count, none))
-  for from, station in stations {
-    for to in station.outlets() { routes[from][to] = stations[to].capacity }
+fn loop_through(at: Size, routes: Routes) -> Loop {
+  proved require is_square(routes, routes.size) and has_no_shortcut(routes, routes.size)
+  proved require at < routes.size and routes[at][at] is not none
+
+  claim result.members.has(at) and has_no_repeats(result.members) and result.is_loop_in(routes)
+
+  var members = List<Size>(), smallest = routes[at][at] else panic("it's on a circuit")
+  for other in 0..routes.size {
+    invariant has_no_repeats(members) and smallest >= 0
+    invariant every member in members { member < other }
+    invariant every each in 0..other { members.has(each) == are_linked(routes, at, each) }
+    invariant every member in members { is_within(smallest, routes[member][member]) }
+
+    if routes[at][other] is none or routes[other][at] is none { continue }
+    members.push(other)
+    if routes[other][other] is some(circuit) { smallest = min(smallest, circuit) }
   }
 
+  Loop { members, limit: smallest / 2 }
+}
+
+// For each pair of stations, the least that the bins hold on any route from one to the other, not
+// counting the first. It's none if there's no route.
+type Routes = List<List<RouteKg?>>
+type RouteKg = Int where it >= 0
+
+// This is Floyd and Warshall's method.
+fn smallest_routes(stations: [Station]) -> Routes {
+  claim is_square(result, stations.size) and has_no_shortcut(result, stations.size)
+  claim has_each_outlet(result, stations)
+
+  count = stations.size
+  var routes = List.filled_by(count, from => {
+    outlets = stations[from].outlets()
+    List<RouteKg?>.filled_by(count, to => if outlets.has(to) {
+      stations[to].capacity
+    } else {
+      none
+    })
+  })
+
   for via in 0..count {
-    for from in 0..count {
-      first = routes[from][via] else continue
-      for to in 0..count {
-        whole = first + (routes[via][to] else continue)
-        routes[from][to] = min(whole, routes[from][to] else whole)
-      }
-    }
+    invariant is_square(routes, count) and has_no_shortcut(routes, via)
+    invariant has_each_outlet(routes, stations)
+
+    spec before = routes
+    add_routes_via(edit routes, via)
+    proof one_more_stop(before, routes, via)
   }
 
   routes
+}
+
+// Lets each route stop at `via`, if that makes it smaller.
+fn add_routes_via(edit routes: Routes, via: Size) {
+  require via < routes.size
+  proved require is_square(routes, routes.size)
+
+  claim is_square(routes, (old routes).size) and every from in 0..routes.size {
+    every to in 0..routes.size { is_best_via(routes[from][to], old routes, from, via, to) }
+  }
+
+  onward = copy routes[via]
+  for from in 0..routes.size {
+    invariant is_square(routes, (old routes).size)
+    invariant every later in from..routes.size { routes[later] == (old routes)[later] }
+    invariant every done in 0..from {
+      every to in 0..routes.size { is_best_via(routes[done][to], old routes, done, via, to) }
+    }
+
+    first = routes[from][via] else continue
+    routes[from] = List<RouteKg?>.filled_by(onward.size, to => {
+      whole = first + (onward[to] else return routes[from][to])
+      min(whole, routes[from][to] else whole)
+    })
+  }
 }

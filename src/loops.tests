@@ -24,10 +24,7 @@ test "a loop that feeds another is separate from it" {
     pile(1),
   ])
 
-  expect loops == [
-    Loop { members: Set.of([0, 1]), limit: 7000 },
-    Loop { members: Set.of([2, 3]), limit: 5000 },
-  ]
+  expect loops == [Loop { members: [0, 1], limit: 7000 }, Loop { members: [2, 3], limit: 5000 }]
 }
 
 test "circuits that share a machine are one loop, limited by the smaller" {
@@ -39,5 +36,5 @@ test "circuits that share a machine are one loop, limited by the smaller" {
     pile(1),
   ])
 
-  expect loops == [Loop { members: Set.of([0, 1, 2, 3]), limit: 7000 }]
+  expect loops == [Loop { members: [0, 1, 2, 3], limit: 7000 }]
 }

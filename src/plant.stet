@@ -4,7 +4,7 @@ part forecast, loading, quote, report
 
 import ./feed { Feed, FeedSpec, checked_feeds, feed_at, kg_in_minute }
 import ./layout { Layout }
-import ./loops { Loop, find_loops }
+import ./loops { Loop, are_separate, are_within_limits, find_loops, held_in, loops_after_move }
 import ./order { Order, scoop_keeps_limit }
 import ./problem { Fault, Minute, Problem, TonnesPerHour, checked_minute, checked_rate, checking }
 import ./sieves { Sieves }
@@ -32,6 +32,8 @@ pub type Plant {
   }
   // **Nothing holds more than it can,** since each Bin keeps within its capacity.
   claim every at, bin in @yard.bins { bin.capacity == @layout.stations[at].capacity() }
+  // A loop is never more than half full.
+  claim are_separate(@loops) and are_within_limits(@loops, @yard.bins)
   claim every method { identical(@layout, old @layout) }
 
 // Whether a station holds all that the office said it could.
@@ -78,12 +80,16 @@ export fn Plant.new(layout: Layout, minute: Int) -> Plant fails Problem {
   for at, spec in layout.stations {
     invariant yard.bins.size == stations.size
     invariant every each, bin in yard.bins { bin.capacity == stations[each].capacity }
-    invariant every later in at..stations.size { yard.bins[later].stone.sum() == 0 }
+    invariant every each, bin in yard.bins {
+      if each >= at or stations[each].role is not :pile { bin.stone.sum() == 0 }
+    }
 
     yard.tip(at, checking(:station(at), () => stations[at].opening_stock(spec, sieves)))
   }
 
   loops = find_loops(stations)
+  prove every found in loops { held_in(found.members, yard.bins) == 0 }
+
   Plant {
     sieves,
     stations,
@@ -160,7 +166,11 @@ fn Plant.tip_feed(edit self) {
 
   feed = feed_at(@feeds, @now) else return
   kg = min(kg_in_minute(feed.tonnes_per_hour, @now), @room_in(@feed_into, from: none))
-  if kg > 0 { @yard.tip(@feed_into, share_out(kg, feed.grading)) }
+  if kg == 0 { return }
+
+  spec before = @yard.bins
+  @yard.tip(@feed_into, share_out(kg, feed.grading))
+  proof loops_after_move(@loops, before, @yard.bins, none, @feed_into, kg)
 }
 
 // Does one minute's work at a station.
@@ -195,6 +205,7 @@ fn Plant.work(edit self, at: Size, moisture: Percent) {
   most: Kg = min(kg_in_minute(@stations[at].tonnes_per_hour, @now), stone.sum())
   if most == 0 { return }
 
+  spec before = @yard.bins
   match @stations[at].role {
     :crusher(crusher) => {
       kg = min(most, @room_in(crusher.outlet, from: at))
@@ -202,6 +213,7 @@ fn Plant.work(edit self, at: Size, moisture: Percent) {
 
       taken = scoop(stone, kg)
       @yard.convey(at, taken, crusher.outlet, crusher.crush(taken))
+      proof loops_after_move(@loops, before, @yard.bins, at, crusher.outlet, kg)
       @stations[at].handled_kg += kg
     }
     :screen(screen) => {
@@ -219,7 +231,10 @@ fn Plant.work(edit self, at: Size, moisture: Percent) {
       if kg == 0 { return }
 
       @yard.convey(at, cut.over, over, cut.over)
+      proof loops_after_move(@loops, before, @yard.bins, at, over, cut.over.sum())
+      spec between = @yard.bins
       @yard.convey(at, cut.under, under, cut.under)
+      proof loops_after_move(@loops, between, @yard.bins, at, under, cut.under.sum())
       @stations[at].handled_kg += kg
       if edit @stations[at].role is :screen(worn) { worn.wear(moisture) }
     }
@@ -229,6 +244,13 @@ fn Plant.work(edit self, at: Size, moisture: Percent) {
 
 // Returns how much a station will take from another, or from the quarry.
 fn Plant.room_in(self, into: Size, from: Size?) -> Kg {
+  require into < @stations.size
+
+  claim result <= @yard.bins[into].capacity - @yard.bins[into].stone.sum()
+  claim every found in @loops {
+    if found.is_entered(into, from) { result <= found.limit - held_in(found.members, @yard.bins) }
+  }
+
   room = @yard.bins[into].room()
   if @loop_entered(into, from) is some(entered) {
     min(room, entered.room(@yard.bins))
@@ -239,6 +261,11 @@ fn Plant.room_in(self, into: Size, from: Size?) -> Kg {
 
 // Returns the loop that stone would join by this move, if it isn't in that loop already.
 fn Plant.loop_entered(self, into: Size, from: Size?) -> read Loop? {
+  claim if result is some(found) { @loops.has(found) and found.is_entered(into, from) }
+  claim every found in @loops {
+    if found.is_entered(into, from) { result == found }
+  }
+
   found = try @loops.first_where(each => each.members.has(into))
   if from is some(source) and found.members.has(source) { none } else { found }
 }

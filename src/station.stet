@@ -74,6 +74,8 @@ pub fn Station.opening_stock(self, spec: StationSpec, sieves: Sieves) -> List<Kg
     result.size == sieves.microns.size and result.sum() <= @capacity
   }
 
+  claim if succeeds and spec is not :pile(_) { result.sum() == 0 }
+
   if spec is :pile(pile) and not pile.stock_kg.is_empty() {
     return sieves.stone_of(pile.stock_kg, @capacity) else fail :bad_stock
   }

@@ -46,6 +46,19 @@ pub type Yard {
     @fed[..n].sum() <= @bins.sum(bin => bin.stone[..n].sum()) + @trucked[..n].sum()
   }
 
+// Whether the bins' weights differ only by `kg` having gone from one to another. None is the world
+// outside.
+pub spec fn is_move(before: [Bin], after: [Bin], from: Size?, into: Size?, kg: Int) -> Bool {
+  after.size == before.size
+    and (from else -1) < before.size
+    and (into else -1) < before.size
+    and every at, bin in after {
+      gain = if into == at { kg } else { 0 }
+      loss = if from == at { kg } else { 0 }
+      bin.stone.sum() == before[at].stone.sum() + gain - loss
+    }
+}
+
 // Returns a yard whose bins are empty.
 pub fn Yard.new(class_count: Size, capacities: [Kg]) -> Yard {
   claim result.bins.size == capacities.size and result.fed.size == class_count
@@ -63,6 +76,7 @@ pub fn Yard.tip(edit self, into: Size, stone: [Kg]) {
   require into < @bins.size
   proved require @bins[into].has_room_for(stone)
 
+  claim is_move(old @bins, @bins, none, into, stone.sum())
   claim @fed.sum() == old @fed.sum() + stone.sum() and @trucked == old @trucked
 
   @bins[into] = @bins[into].with_added(stone)
@@ -75,6 +89,7 @@ pub fn Yard.convey(edit self, from: Size, taken: [Kg], into: Size, delivered: [K
   proved require is_part_of(taken, @bins[from].stone) and is_same_or_finer(delivered, taken)
   proved require @bins[into].has_room_for(delivered)
 
+  claim is_move(old @bins, @bins, from, into, taken.sum())
   claim @fed == old @fed and @trucked == old @trucked
 
   @bins[from] = @bins[from].without(taken)
@@ -86,6 +101,7 @@ pub fn Yard.truck_away(edit self, from: Size, stone: [Kg]) {
   require from < @bins.size
   proved require is_part_of(stone, @bins[from].stone)
 
+  claim is_move(old @bins, @bins, from, none, stone.sum())
   claim @trucked.sum() == old @trucked.sum() + stone.sum() and @fed == old @fed
 
   @bins[from] = @bins[from].without(stone)
