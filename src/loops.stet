@@ -2,8 +2,9 @@
 // if all of their bins were ever full at once, so a loop takes in fresh stone only until it's half
 // full. Stone that's already going round is held back only by a full bin.
 
-part proofs/loops
+part proofs/circuits, proofs/loops
 
+import ./layout { StationSpec }
 import ./station { Station }
 import ./yard { Bin, is_move }
 
@@ -44,6 +45,42 @@ pub spec fn Loop.is_entered(self, into: Size, from: Size?) -> Bool {
   @members.has(into) and not (from is some(source) and @members.has(source))
 }
 
+// Whether each station feeds the next, and the last feeds the first.
+pub spec fn is_circuit(circuit: [Size], specs: [StationSpec]) -> Bool {
+  circuit.size >= 1
+    and has_no_repeats(circuit)
+    and is_path(circuit, specs)
+    and specs[circuit[circuit.size - 1]].feeds(circuit[0])
+}
+
+spec fn is_path(path: [Size], specs: [StationSpec]) -> Bool {
+  every at in path { at < specs.size }
+    and every step in 1..path.size { specs[path[step - 1]].feeds(path[step]) }
+}
+
+// What some stations could hold between them.
+pub spec fn capacity_of(stations: [Size], specs: [StationSpec]) -> Int {
+  stations.sum(at => if at < specs.size { specs[at].capacity() } else { 0 })
+}
+
+// Whether every circuit lies within a loop whose limit is at most half of what the circuit could
+// hold.
+pub spec fn limit_each_circuit(loops: [Loop], specs: [StationSpec]) -> Bool {
+  every circuit: List<Size> {
+    if is_circuit(circuit, specs) {
+      any found in loops { found.limits(circuit, specs) }
+    }
+  }
+}
+
+pub spec fn Loop.limits(self, circuit: [Size], specs: [StationSpec]) -> Bool {
+  2 * @limit <= capacity_of(circuit, specs) and every at in circuit { @members.has(at) }
+}
+
+pub spec fn all_follow(stations: [Station], specs: [StationSpec]) -> Bool {
+  stations.size == specs.size and every at, station in stations { station.follows(specs[at]) }
+}
+
 // Returns how much more fresh stone the loop will take.
 pub fn Loop.room(self, bins: [Bin]) -> Int {
   claim result == @limit - held_in(@members, bins)
@@ -60,6 +97,10 @@ pub fn Loop.room(self, bins: [Bin]) -> Int {
 
 pub fn find_loops(stations: [Station]) -> List<Loop> {
   claim are_separate(result)
+  claim every specs: List<StationSpec> {
+    if all_follow(stations, specs) { limit_each_circuit(result, specs) }
+  }
+
   claim every found in result {
     found.limit >= 0 and every member in found.members {
       member < stations.size and stations[member].role is not :pile
@@ -71,6 +112,7 @@ pub fn find_loops(stations: [Station]) -> List<Loop> {
   for at in 0..stations.size {
     invariant are_separate(loops)
     invariant every found in loops { found.is_loop_in(routes) }
+    invariant has_each_circuit(loops, routes, at)
 
     if routes[at][at] is none or loops.any(found => found.members.has(at)) { continue }
 
@@ -80,6 +122,12 @@ pub fn find_loops(stations: [Station]) -> List<Loop> {
     }
 
     loops.push(found)
+  }
+
+  prove every specs: List<StationSpec> {
+    if all_follow(stations, specs) { limit_each_circuit(loops, specs) }
+  } by {
+    circuits_are_found(loops, routes, stations, specs)
   }
 
   loops

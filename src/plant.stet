@@ -4,7 +4,10 @@ part forecast, loading, quote, report
 
 import ./feed { Feed, FeedSpec, checked_feeds, feed_at, kg_in_minute }
 import ./layout { Layout }
-import ./loops { Loop, are_separate, are_within_limits, find_loops, held_in, loops_after_move }
+import ./loops {
+  Loop, are_separate, are_within_limits, find_loops, held_in, loops_after_move, capacity_of,
+  is_circuit, limit_each_circuit, part_holds_less, all_follow,
+}
 import ./order { Order, scoop_keeps_limit }
 import ./problem { Fault, Minute, Problem, TonnesPerHour, checked_minute, checked_rate, checking }
 import ./sieves { Sieves }
@@ -34,6 +37,7 @@ pub type Plant {
   claim every at, bin in @yard.bins { bin.capacity == @layout.stations[at].capacity() }
   // A loop is never more than half full.
   claim are_separate(@loops) and are_within_limits(@loops, @yard.bins)
+  claim limit_each_circuit(@loops, @layout.stations)
   claim every method { identical(@layout, old @layout) }
 
 // Whether a station holds all that the office said it could.
@@ -53,6 +57,23 @@ spec fn Plant.is_held_for_minute(self, at: Int) -> Bool {
     @layout.stations[at].feeds(to)
       and @is_full(to)
       and (to > at or @layout.stations[to] is :pile(_))
+  }
+}
+
+// **A loop never locks itself up.** Machines that feed each other are at most half full between
+// them, so they can never all be waiting for each other's bins.
+pub proof fn no_circuit_fills(plant: Plant, circuit: List<Size>) {
+  require is_circuit(circuit, plant.layout.stations)
+
+  claim 2 * held_in(circuit, plant.yard.bins) <= capacity_of(circuit, plant.layout.stations)
+  claim any at in circuit { not plant.is_full(at) }
+
+  prove every found in plant.loops {
+    if found.limits(circuit, plant.layout.stations) {
+      held_in(circuit, plant.yard.bins) <= found.limit
+    }
+  } by {
+    part_holds_less(circuit, found.members, plant.yard.bins)
   }
 }
 
@@ -88,6 +109,7 @@ export fn Plant.new(layout: Layout, minute: Int) -> Plant fails Problem {
   }
 
   loops = find_loops(stations)
+  prove all_follow(stations, layout.stations)
   prove every found in loops { held_in(found.members, yard.bins) == 0 }
 
   Plant {

@@ -34,7 +34,7 @@ pub spec fn Station.leads_on(self, at: Int, count: Int) -> Bool {
 
 // Whether it's the kind of station that the office described, with that bin, rate and outlets.
 pub spec fn Station.follows(self, spec: StationSpec) -> Bool {
-  @capacity == spec.capacity() and match @role {
+  @capacity == spec.capacity() and @capacity >= 1 and match @role {
     :crusher(crusher) => spec is :crusher(given)
       and @tonnes_per_hour == given.tonnes_per_hour
       and crusher.outlet == given.outlet
