@@ -1,6 +1,9 @@
 // Breaks and sieves stone through a quarry's plant, for an office program in C. The calls on a
 // plant are in src/plant.stet and its parts.
 
+// A panic would end the office's program, so every index and sum has to be proved.
+must only panic explicitly
+
 import ./src/plant
 import ./src/problem { Problem }
 

@@ -1,4 +1,4 @@
-import ./stone { Kg, is_same_or_finer, max_kg, mixed, share_out }
+import ./stone { Kg, is_same_or_finer, max_kg, mixed, share_out, weight_of }
 
 pub data Crusher {
   // This many of the finest classes fall through the gap as they are.
@@ -21,7 +21,7 @@ pub fn Crusher.crush(self, stone: [Kg]) -> List<Kg> {
 
     // A class only breaks into its own size and finer ones, whatever else the product has.
     pieces = @product[..=class]
-    if class < @unbroken_classes or pieces.sum() == 0 {
+    if class < @unbroken_classes or weight_of(pieces) == 0 {
       crushed.push(kg)
     } else {
       crushed.push(0)

@@ -2,7 +2,7 @@ import ./problem {
   Fault, Minute, Problem, TonnesPerHour, checked_minute, checked_percent, checking,
 }
 import ./sieves { Sieves }
-import ./stone { Kg, Percent }
+import ./stone { Kg, Percent, is_grading }
 
 // The rock that the quarry sends, from one minute until the next feed starts.
 pub data FeedSpec {
@@ -17,6 +17,10 @@ pub data FeedSpec {
 pub data Feed { from: Minute, tonnes_per_hour: TonnesPerHour, moisture: Percent, grading: List<Kg> }
 
 pub fn checked_feeds(specs: [FeedSpec], sieves: Sieves) -> List<Feed> fails Problem {
+  claim if succeeds {
+    every feed in result { is_grading(feed.grading, sieves.microns.size) }
+  }
+
   var feeds = List<Feed>()
   for at, spec in specs {
     feed = checking(:feed(at), () => checked_feed(spec, sieves))

@@ -94,6 +94,10 @@ type Trial {
   full_piles: List<FullPile> = [],
 }
   claim @loadings.size == @collections.size and @loader_rate >= 1
+  claim every truck in @queue { truck < @collections.size }
+  claim every method {
+    identical(@plant.layout, old @plant.layout) and identical(@collections, old @collections)
+  }
   claim every truck, slot in @loadings {
     if slot is some(loading) {
       loading.suits(@collections[truck]) and loading.ends_minute <= @loader_free_at
@@ -106,6 +110,10 @@ type Trial {
   }
 
 fn Trial.new(plant: Plant, plan: Plan) -> Trial fails Problem {
+  claim if succeeds {
+    identical(result.collections, plan.collections) and identical(result.plant.layout, plant.layout)
+  }
+
   for truck, collection in plan.collections {
     checking(:collection(truck), () => collection.check(plant.sieves))
   }
@@ -133,6 +141,8 @@ fn Collection.check(self, sieves: Sieves) fails Fault {
 fn Trial.is_over(self) -> Bool { @plant.now >= @until }
 
 fn Trial.advance(edit self) {
+  require not @is_over()
+
   @plant.run_minute()
   @note_full_piles()
   @load_next()
@@ -173,6 +183,8 @@ fn Trial.load_next(edit self) {
 }
 
 fn Trial.outlook(self, truck: Size) -> Outlook {
+  require truck < @collections.size
+
   if @loadings[truck] is some(loading) { return :loads(loading) }
 
   Collection { arrives_minute, order } = @collections[truck]

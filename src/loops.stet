@@ -83,6 +83,9 @@ pub spec fn all_follow(stations: [Station], specs: [StationSpec]) -> Bool {
 
 // Returns how much more fresh stone the loop will take.
 pub fn Loop.room(self, bins: [Bin]) -> Int {
+  proved require every member in @members { member < bins.size }
+  proved require held_in(@members, bins) <= @limit
+
   claim result == @limit - held_in(@members, bins)
 
   var room = @limit
@@ -139,7 +142,7 @@ fn loop_through(at: Size, routes: Routes) -> Loop {
 
   claim result.members.has(at) and has_no_repeats(result.members) and result.is_loop_in(routes)
 
-  var members = List<Size>(), smallest = routes[at][at] else panic("it's on a circuit")
+  var members = List<Size>(), smallest = routes[at][at] else never
   for other in 0..routes.size {
     invariant has_no_repeats(members) and smallest >= 0
     invariant every member in members { member < other }
@@ -205,7 +208,8 @@ fn add_routes_via(edit routes: Routes, via: Size) {
 
     first = routes[from][via] else continue
     routes[from] = List<RouteKg?>.filled_by(onward.size, to => {
-      whole = first + (onward[to] else return routes[from][to])
+      rest = onward[to] else return routes[from][to]
+      whole = first.checked_add(rest) else panic("the bins on a route hold 2^63 kg")
       min(whole, routes[from][to] else whole)
     })
   }

@@ -9,10 +9,12 @@ import ./loops {
   is_circuit, limit_each_circuit, part_holds_less, all_follow,
 }
 import ./order { Order, scoop_keeps_limit }
-import ./problem { Fault, Minute, Problem, TonnesPerHour, checked_minute, checked_rate, checking }
+import ./problem {
+  Fault, Minute, Problem, TonnesPerHour, checked_minute, checked_rate, checking, last_minute,
+}
 import ./sieves { Sieves }
 import ./station { Station }
-import ./stone { Kg, Percent, scoop, share_out }
+import ./stone { Kg, Percent, is_grading, scoop, share_out, weight_of }
 import ./yard { Yard }
 
 // A plant, and the stone in it at the start of one minute.
@@ -29,14 +31,18 @@ pub type Plant {
 }
   claim @yard.bins.size == @stations.size and @feed_into < @stations.size
   claim @layout.stations.size == @stations.size and @layout.feed_into == @feed_into
-  claim @layout.sieve_microns == @sieves.microns
+  claim @layout.sieve_microns == @sieves.microns and @yard.fed.size == @sieves.microns.size
+  claim every feed in @feeds { is_grading(feed.grading, @sieves.microns.size) }
   claim every at, station in @stations {
-    station.follows(@layout.stations[at]) and station.leads_on(at, @stations.size)
+    station.follows(@layout.stations[at]) and station.fits(at, @stations.size, @sieves)
   }
   // **Nothing holds more than it can,** since each Bin keeps within its capacity.
   claim every at, bin in @yard.bins { bin.capacity == @layout.stations[at].capacity() }
   // A loop is never more than half full.
   claim are_separate(@loops) and are_within_limits(@loops, @yard.bins)
+  claim every found in @loops {
+    every member in found.members { member < @stations.size }
+  }
   claim limit_each_circuit(@loops, @layout.stations)
   claim every method { identical(@layout, old @layout) }
 
@@ -91,7 +97,7 @@ export fn Plant.new(layout: Layout, minute: Int) -> Plant fails Problem {
   for at in 0..layout.stations.size {
     invariant stations.size == at
     invariant every done, station in stations {
-      station.follows(layout.stations[done]) and station.leads_on(done, layout.stations.size)
+      station.follows(layout.stations[done]) and station.fits(done, layout.stations.size, sieves)
     }
 
     stations.push(checking(:station(at), () => Station.new(layout.stations, at, sieves)))
@@ -146,6 +152,8 @@ fn Plant.checked_future(self, minute: Int) -> Minute fails Fault {
 }
 
 fn Plant.run_minute(edit self) {
+  require @now < last_minute
+
   claim @now == old @now + 1
 
   // **A full bin stops whatever feeds it,** all through a minute in which it can't make room first.
@@ -155,31 +163,48 @@ fn Plant.run_minute(edit self) {
 
   spec start = self
   @tip_feed()
+  prove every at in 0..@stations.size {
+    if start.is_held_for_minute(at) { @is_held_for_minute(at) }
+  }
 
   // The whole plant is as wet as the feed is now.
-  moisture = feed_at(@feeds, @now)?.moisture else 0
+  @work_in_turn(feed_at(@feeds, @now)?.moisture else 0)
+  @now += 1
+}
+
+fn Plant.work_in_turn(edit self, moisture: Percent) {
+  claim @now == old @now
+  claim every at, station in @stations {
+    if (old self).is_held_for_minute(at) { identical(station, old @stations[at]) }
+  }
+
   for at in 0..@stations.size {
-    invariant identical(@layout, start.layout)
-    invariant every other, bin in @yard.bins {
-      if other >= at or @layout.stations[other] is :pile(_) {
-        bin.stone.sum() >= start.yard.bins[other].stone.sum()
+    invariant identical(@layout, old @layout) and @now == old @now
+    invariant every other in 0..@stations.size {
+      if (other >= at or @layout.stations[other] is :pile(_)) and (old self).is_full(other) {
+        @is_full(other)
       }
     }
 
     invariant every other, station in @stations {
-      if start.is_held_for_minute(other) { identical(station, start.stations[other]) }
+      if (old self).is_held_for_minute(other) { identical(station, old @stations[other]) }
     }
 
+    prove if (old self).is_held_for_minute(at) { @feeds_full_bin(at) }
     @work(at, moisture)
   }
-
-  @now += 1
 }
 
 // Rock that there's no room for stays in the quarry, and isn't made up later.
 fn Plant.tip_feed(edit self) {
   // **A full bin stops whatever feeds it.**
   claim if (old self).is_full(@layout.feed_into) { identical(self, old self) }
+
+  claim @now == old @now and identical(@stations, old @stations)
+
+  claim every at in 0..@stations.size {
+    if (old self).is_full(at) { @is_full(at) }
+  }
 
   // Rock only comes in where the office said.
   claim every at, bin in @yard.bins {
@@ -201,6 +226,8 @@ fn Plant.work(edit self, at: Size, moisture: Percent) {
 
   // **A full bin stops whatever feeds it.**
   claim if (old self).feeds_full_bin(at) { identical(self, old self) }
+
+  claim @now == old @now
 
   // Stone only goes where the office's layout leads.
   claim every other, bin in @yard.bins {
@@ -224,7 +251,7 @@ fn Plant.work(edit self, at: Size, moisture: Percent) {
   claim @yard.fed == old @yard.fed and @yard.trucked == old @yard.trucked
 
   stone = @yard.bins[at].stone
-  most: Kg = min(kg_in_minute(@stations[at].tonnes_per_hour, @now), stone.sum())
+  most: Kg = min(kg_in_minute(@stations[at].tonnes_per_hour, @now), weight_of(stone))
   if most == 0 { return }
 
   spec before = @yard.bins
@@ -236,7 +263,7 @@ fn Plant.work(edit self, at: Size, moisture: Percent) {
       taken = scoop(stone, kg)
       @yard.convey(at, taken, crusher.outlet, crusher.crush(taken))
       proof loops_after_move(@loops, before, @yard.bins, at, crusher.outlet, kg)
-      @stations[at].handled_kg += kg
+      @stations[at].count_handled(kg)
     }
     :screen(screen) => {
       (over, under) = (screen.oversize_outlet, screen.undersize_outlet)
@@ -249,7 +276,7 @@ fn Plant.work(edit self, at: Size, moisture: Percent) {
       }
 
       cut = screen.sieve(stone, batch, @room_in(over, from: at), @room_in(under, from: at))
-      kg = cut.over.sum() + cut.under.sum()
+      kg = weight_of(cut.over) + weight_of(cut.under)
       if kg == 0 { return }
 
       @yard.convey(at, cut.over, over, cut.over)
@@ -257,7 +284,7 @@ fn Plant.work(edit self, at: Size, moisture: Percent) {
       spec between = @yard.bins
       @yard.convey(at, cut.under, under, cut.under)
       proof loops_after_move(@loops, between, @yard.bins, at, under, cut.under.sum())
-      @stations[at].handled_kg += kg
+      @stations[at].count_handled(kg)
       if edit @stations[at].role is :screen(worn) { worn.wear(moisture) }
     }
     :pile => {}

@@ -36,7 +36,9 @@ pub fn checking<T>(subject: Subject, check: fn() -> T fails Fault) -> T fails Pr
 pub type TonnesPerHour = Int where 0 <= it <= max_kg / 1000
 
 // The office chooses what minute 0 is. A billion leaves room to count from 1970.
-pub type Minute = Int where 0 <= it <= 1_000_000_000
+pub const last_minute = 1_000_000_000
+
+pub type Minute = Int where 0 <= it <= last_minute
 
 pub fn checked_weight(kg: Int) -> Kg fails Fault {
   if not 1 <= kg <= max_kg { fail :bad_weight }

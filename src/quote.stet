@@ -29,10 +29,14 @@ export fn Plant.quote(self, plan: Plan, enquiry: Collection) -> Quote fails Prob
 
   extra = plan.collections.size
   var trial = Trial.new(self, Plan { ..plan, collections: plan.collections + [enquiry] })
-  while trial.loadings[extra] is none and not trial.is_over() { trial.advance() }
+  while trial.loadings[extra] is none and not trial.is_over() {
+    invariant extra < trial.loadings.size and identical(trial.plant.layout, @layout)
+
+    trial.advance()
+  }
 
   // The order's own stone isn't unwanted, whether or not there's enough of it yet.
-  var alongside = buildups(@report(), trial.plant.report(), @stations)
+  var alongside = buildups(self, trial.plant)
   alongside.retain(grown => not trial.plant.is_offered(enquiry.order.sample(), grown.pile))
   if trial.loadings[extra] is some(loading) {
     alongside.retain(grown => grown.pile != loading.pile)
@@ -50,21 +54,23 @@ export fn Plant.quote(self, plan: Plan, enquiry: Collection) -> Quote fails Prob
   Quote { outlook: trial.outlook(extra), alongside, delayed }
 }
 
-// Returns the piles that are heavier in the later report.
-fn buildups(earlier: Report, later: Report, stations: [Station]) -> List<Buildup> {
+// Returns the piles that are heavier in the later plant.
+fn buildups(earlier: Plant, later: Plant) -> List<Buildup> {
+  proved require identical(earlier.layout, later.layout)
+
   var grown = List<Buildup>()
-  for pile, station in stations {
-    (before, after) = (earlier.stations[pile], later.stations[pile])
-    if station.role is not :pile or after.kg <= before.kg { continue }
+  for pile, station in earlier.stations {
+    (before, after) = (earlier.yard.bins[pile], later.yard.bins[pile])
+    if station.role is not :pile or after.kg() <= before.kg() { continue }
 
     grown.push(Buildup {
       pile,
-      gained_kg: after.kg - before.kg,
+      gained_kg: after.kg() - before.kg(),
       gained_kg_by_class: List.filled_by(
-        after.kg_by_class.size,
-        class => after.kg_by_class[class] - before.kg_by_class[class],
+        after.stone.size,
+        class => after.stone[class] - before.stone[class],
       ),
-      is_full: after.is_full,
+      is_full: after.is_full(),
     })
   }
 

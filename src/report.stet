@@ -53,5 +53,5 @@ export fn Plant.report(self) -> Report {
     })
   }
 
-  Report { minute: @now, fed_kg: @yard.fed.sum(), trucked_kg: @yard.trucked.sum(), stations }
+  Report { minute: @now, fed_kg: @yard.fed_kg(), trucked_kg: @yard.trucked_kg(), stations }
 }

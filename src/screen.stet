@@ -1,4 +1,4 @@
-import ./stone { Kg, Percent, left_after, max_kg, no_stone, scoop }
+import ./stone { Kg, Percent, left_after, max_kg, no_stone, scoop, weight_of }
 
 // Clogging is kept in 60ths of a percent, so that a rate in percent per hour is also its change in
 // one minute.
@@ -49,7 +49,7 @@ pub fn Screen.sieve(self, stone: [Kg], most: Kg, over_room: Kg, under_room: Kg) 
   falls = List.filled_by(stone.size, class => @falls_through(class, stone[class]))
   rides = left_after(stone, falls)
 
-  (over_kg, under_kg) = streams(rides.sum(), falls.sum(), batch, over_room, under_room)
+  (over_kg, under_kg) = streams(weight_of(rides), weight_of(falls), batch, over_room, under_room)
   Cut { over: scoop(rides, over_kg), under: scoop(falls, under_kg) }
 }
 

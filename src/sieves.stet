@@ -1,5 +1,5 @@
 import ./problem { Fault }
-import ./stone { Kg, max_kg }
+import ./stone { Kg, is_grading, max_kg }
 
 // The openings of the test sieves, in microns, finest first. Each has a size class: the stone that
 // passes it, and not the sieve before.
@@ -44,6 +44,8 @@ pub fn Sieves.stone_of(self, weights: [Int], most: Kg) -> List<Kg>? {
 
 // Checks a mixture that's given as parts by weight of each class.
 pub fn Sieves.checked_grading(self, parts: [Int]) -> List<Kg> fails Fault {
+  claim if succeeds { is_grading(result, @microns.size) }
+
   grading = @stone_of(parts, max_kg) else fail :bad_grading
   if grading.sum() == 0 { fail :bad_grading }
   grading

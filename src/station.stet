@@ -5,7 +5,7 @@ import ./layout { CrusherSpec, ScreenSpec, StationSpec }
 import ./problem { Fault, TonnesPerHour, checked_percent, checked_rate, checked_weight }
 import ./screen { Screen }
 import ./sieves { Sieves }
-import ./stone { Kg, no_stone }
+import ./stone { Kg, is_grading, no_stone }
 
 pub type Role = crusher(Crusher) | screen(Screen) | pile
 
@@ -20,10 +20,12 @@ pub fn Station.outlets(self) -> List<Size> {
   }
 }
 
-// Whether each outlet leads to a different one of `count` stations, and none back to `at`.
-pub spec fn Station.leads_on(self, at: Int, count: Int) -> Bool {
-  match @role {
-    :crusher(crusher) => crusher.outlet < count and crusher.outlet != at
+// Whether it could work as station `at` of `count`, in a plant with these sieves.
+pub spec fn Station.fits(self, at: Int, count: Int, sieves: Sieves) -> Bool {
+  @capacity >= 1 and match @role {
+    :crusher(crusher) => crusher.outlet < count
+      and crusher.outlet != at
+      and is_grading(crusher.product, sieves.microns.size)
     :screen(screen) => {
       (over, under) = (screen.oversize_outlet, screen.undersize_outlet)
       over < count and under < count and over != at and under != at and over != under
@@ -34,7 +36,7 @@ pub spec fn Station.leads_on(self, at: Int, count: Int) -> Bool {
 
 // Whether it's the kind of station that the office described, with that bin, rate and outlets.
 pub spec fn Station.follows(self, spec: StationSpec) -> Bool {
-  @capacity == spec.capacity() and @capacity >= 1 and match @role {
+  @capacity == spec.capacity() and match @role {
     :crusher(crusher) => spec is :crusher(given)
       and @tonnes_per_hour == given.tonnes_per_hour
       and crusher.outlet == given.outlet
@@ -51,7 +53,7 @@ pub fn Station.new(specs: [StationSpec], at: Size, sieves: Sieves) -> Station fa
   require at < specs.size
 
   claim if succeeds {
-    result.follows(specs[at]) and result.leads_on(at, specs.size)
+    result.follows(specs[at]) and result.fits(at, specs.size, sieves)
   }
 
   station = match specs[at] {
@@ -66,6 +68,10 @@ pub fn Station.new(specs: [StationSpec], at: Size, sieves: Sieves) -> Station fa
 
   if station.outlets().any(outlet => outlet >= specs.size or outlet == at) { fail :bad_outlet }
   station
+}
+
+pub fn Station.count_handled(edit self, kg: Kg) {
+  @handled_kg = @handled_kg.checked_add(kg) else panic("a machine has handled 2^63 kg")
 }
 
 // Returns the stone that a station starts with.

@@ -14,6 +14,11 @@ pub spec fn is_same_or_finer(after: [Kg], before: [Kg]) -> Bool {
     and every n in 0..=before.size { after[..n].sum() >= before[..n].sum() }
 }
 
+// Whether `parts` gives a mixture of `class_count` size classes.
+pub spec fn is_grading(parts: [Kg], class_count: Int) -> Bool {
+  parts.size == class_count and 1 <= parts.sum() <= max_kg
+}
+
 // Whether `part` can be taken out of `whole`.
 pub spec fn is_part_of(part: [Kg], whole: [Kg]) -> Bool {
   part.size == whole.size and every class in 0..whole.size { part[class] <= whole[class] }
@@ -25,6 +30,23 @@ pub spec fn is_fair_share(share: [Kg], whole: [Kg]) -> Bool {
   share.size == whole.size and every n in 0..=whole.size {
     2 * (share[..n].sum() * whole.sum() - share.sum() * whole[..n].sum()).abs() <= whole.sum()
   }
+}
+
+// Adds up some stone that's known to fit in a bin.
+pub fn weight_of(stone: [Kg]) -> Kg {
+  proved require stone.sum() <= max_kg
+
+  claim result == stone.sum()
+
+  var total = 0
+  for class, kg in stone {
+    invariant total == stone[..class].sum()
+
+    prove stone[..=class].sum() <= stone.sum()
+    total += kg
+  }
+
+  total
 }
 
 // Divides `kg` among the size classes in proportion to `parts`. What's left over from rounding one
@@ -71,6 +93,7 @@ pub fn scoop(stone: [Kg], kg: Kg) -> List<Kg> {
 // Returns both lots of stone together.
 pub fn mixed(a: [Kg], b: [Kg]) -> List<Kg> {
   require a.size == b.size
+  proved require a.sum() + b.sum() <= max_kg
 
   claim result.size == a.size and result.sum() == a.sum() + b.sum()
   claim every class in 0..a.size { result[class] == a[class] + b[class] }

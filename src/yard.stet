@@ -1,14 +1,14 @@
 // Keeps all of the stone. Its fields can only be changed here, so the claims on Bin and Yard hold
 // whatever the machines and the trucks do.
 
-import ./stone { Kg, is_part_of, is_same_or_finer, left_after, mixed, no_stone }
+import ./stone { Kg, is_part_of, is_same_or_finer, left_after, mixed, no_stone, weight_of }
 
 // What a machine or a pile holds.
 pub type Bin { pub readonly capacity: Kg, pub readonly stone: List<Kg> }
   // Nothing holds more than it can.
   claim @stone.sum() <= @capacity
 
-pub fn Bin.kg(self) -> Kg { @stone.sum() }
+pub fn Bin.kg(self) -> Kg { weight_of(@stone) }
 
 pub fn Bin.room(self) -> Kg { @capacity - @kg() }
 
@@ -18,7 +18,9 @@ pub fn Bin.is_full(self) -> Bool {
   @kg() == @capacity
 }
 
-pub spec fn Bin.has_room_for(self, stone: [Kg]) -> Bool { @stone.sum() + stone.sum() <= @capacity }
+pub spec fn Bin.has_room_for(self, stone: [Kg]) -> Bool {
+  stone.size == @stone.size and @stone.sum() + stone.sum() <= @capacity
+}
 
 fn Bin.with_added(self, stone: [Kg]) -> Bin {
   proved require @has_room_for(stone)
@@ -39,6 +41,8 @@ pub type Yard {
   pub readonly trucked: List<Int>,
 }
   claim @trucked.size == @fed.size and every bin in @bins { bin.stone.size == @fed.size }
+  claim every kg in @fed { kg >= 0 } and every kg in @trucked { kg >= 0 }
+  claim @fed.sum() <= Int.max_value()
   // **No stone goes missing.**
   claim @fed.sum() == @bins.sum(bin => bin.stone.sum()) + @trucked.sum()
   // **Stone never gets larger.** Whatever passed a sieve when it was fed in still would.
@@ -71,6 +75,10 @@ pub fn Yard.new(class_count: Size, capacities: [Kg]) -> Yard {
   }
 }
 
+pub fn Yard.fed_kg(self) -> Int { total_of(@fed) }
+
+pub fn Yard.trucked_kg(self) -> Int { total_of(@trucked) }
+
 // Brings stone in from outside.
 pub fn Yard.tip(edit self, into: Size, stone: [Kg]) {
   require into < @bins.size
@@ -79,6 +87,7 @@ pub fn Yard.tip(edit self, into: Size, stone: [Kg]) {
   claim is_move(old @bins, @bins, none, into, stone.sum())
   claim @fed.sum() == old @fed.sum() + stone.sum() and @trucked == old @trucked
 
+  if @fed_kg() > Int.max_value() - weight_of(stone) { panic("2^63 kg has been fed in") }
   @bins[into] = @bins[into].with_added(stone)
   add_to_tally(edit @fed, stone)
 }
@@ -108,9 +117,27 @@ pub fn Yard.truck_away(edit self, from: Size, stone: [Kg]) {
   add_to_tally(edit @trucked, stone)
 }
 
+fn total_of(tally: [Int]) -> Int {
+  proved require every kg in tally { kg >= 0 } and tally.sum() <= Int.max_value()
+
+  claim result == tally.sum()
+
+  var total = 0
+  for class, kg in tally {
+    invariant total == tally[..class].sum()
+
+    prove tally[..=class].sum() <= tally.sum()
+    total += kg
+  }
+
+  total
+}
+
 fn add_to_tally(edit tally: [Int], stone: [Kg]) {
   require tally.size == stone.size
+  proved require every kg in tally { kg >= 0 } and tally.sum() + stone.sum() <= Int.max_value()
 
+  claim every class, kg in stone { tally[class] == (old tally)[class] + kg }
   claim every n in 0..=stone.size {
     tally[..n].sum() == (old tally)[..n].sum() + stone[..n].sum()
   }
