@@ -17,11 +17,22 @@ pub data Plan {
   until_minute: Int,
 }
 
+spec fn Collection.is_valid(self, sieves: Sieves) -> Bool {
+  0 <= @arrives_minute <= last_minute and @order.is_valid(sieves)
+}
+
+spec fn Plant.can_play(self, plan: Plan) -> Bool {
+  @now <= plan.until_minute <= last_minute
+    and TonnesPerHour.of(plan.loader_tonnes_per_hour) is some(rate)
+    and rate >= 1
+    and every collection in plan.collections { collection.is_valid(@sieves) }
+}
+
 pub data Loading { pile: Int, starts_minute: Int, ends_minute: Int, kg_by_class: List<Int> }
 
-spec fn Loading.suits(self, collection: Collection) -> Bool {
+spec fn Loading.suits(self, collection: Collection, sieves: Sieves) -> Bool {
   collection.arrives_minute <= @starts_minute < @ends_minute
-    and @kg_by_class.sum() == collection.order.kg
+    and collection.order.is_filled_by(@kg_by_class, sieves)
 }
 
 spec fn Loading.is_apart_from(self, other: Loading) -> Bool {
@@ -53,12 +64,15 @@ pub data Forecast {
 
 // Plays the plan out on a copy of the plant.
 export fn Plant.forecast(self, plan: Plan) -> Forecast fails Problem {
-  claim if succeeds { result.trucks.size == plan.collections.size }
+  claim succeeds == @can_play(plan)
+  claim if succeeds {
+    result.trucks.size == plan.collections.size and result.at_end.minute == plan.until_minute
+  }
 
-  // A truck gets the weight that it came for, and not before it's there.
+  // A truck gets the stone that it came for, and not before it's there.
   claim if succeeds {
     every truck, outlook in result.trucks {
-      if outlook is :loads(loading) { loading.suits(plan.collections[truck]) }
+      if outlook is :loads(loading) { loading.suits(plan.collections[truck], @sieves) }
     }
   }
 
@@ -93,14 +107,16 @@ type Trial {
   loader_free_at: Int = 0,
   full_piles: List<FullPile> = [],
 }
-  claim @loadings.size == @collections.size and @loader_rate >= 1
+  claim @loadings.size == @collections.size and @loader_rate >= 1 and @plant.now <= @until
   claim every truck in @queue { truck < @collections.size }
   claim every method {
-    identical(@plant.layout, old @plant.layout) and identical(@collections, old @collections)
+    identical(@plant.layout, old @plant.layout)
+      and identical(@collections, old @collections)
+      and @until == old @until
   }
   claim every truck, slot in @loadings {
     if slot is some(loading) {
-      loading.suits(@collections[truck]) and loading.ends_minute <= @loader_free_at
+      loading.suits(@collections[truck], @plant.sieves) and loading.ends_minute <= @loader_free_at
     }
   }
   claim every first, a in @loadings {
@@ -110,6 +126,8 @@ type Trial {
   }
 
 fn Trial.new(plant: Plant, plan: Plan) -> Trial fails Problem {
+  claim succeeds == plant.can_play(plan)
+  claim if succeeds { result.until == plan.until_minute }
   claim if succeeds {
     identical(result.collections, plan.collections) and identical(result.plant.layout, plant.layout)
   }
@@ -168,7 +186,7 @@ fn Trial.load_next(edit self) {
 
     order = @collections[truck].order
     pile = @plant.first_offer(order) else continue
-    kg_by_class = @plant.fill_truck(pile, order).map(kg => Int(kg))
+    kg_by_class = @plant.fill_truck(pile, order)
     @loader_free_at = now + (order.kg * 60).ceil_div(@loader_rate * 1000)
     @loadings[truck] = Loading {
       pile,

@@ -7,8 +7,20 @@ spec fn Plant.can_fill(self, order: Order, at: Int) -> Bool {
     and order.is_met_by(@yard.bins[at].stone, @sieves)
 }
 
+// Whether its bins are as they were in `before`, except that `load` has left one pile.
+spec fn Plant.is_after_load(self, before: Plant, pile: Int, load: [Int]) -> Bool {
+  @yard.bins.size == before.yard.bins.size and every at, bin in @yard.bins {
+    was = before.yard.bins[at].stone
+    bin.stone.size == was.size and load.size == was.size and every class, kg in bin.stone {
+      kg == was[class] - if at == pile { load[class] } else { 0 }
+    }
+  }
+}
+
 // Returns the piles that could fill the order now, in the layout's order.
 export fn Plant.offers(self, order: Order) -> List<Int> fails Problem {
+  claim succeeds == order.is_valid(@sieves)
+
   // **Nobody is offered the wrong stone,** and no pile that would do is left out.
   claim if succeeds {
     every pile in result { @can_fill(order, pile) }
@@ -31,6 +43,7 @@ export fn Plant.offers(self, order: Order) -> List<Int> fails Problem {
 
 fn Plant.first_offer(self, order: Order) -> Size? {
   claim if result is some(pile) { @can_fill(order, pile) }
+  claim every at in 0..(result else @stations.size) { not @can_fill(order, at) }
 
   for at in 0..@stations.size {
     if @is_offered(order, at) { return at }
@@ -51,8 +64,9 @@ fn Plant.is_offered(self, order: Order, at: Int) -> Bool {
 // size class on the truck.
 export fn Plant.load(edit self, pile: Int, order: Order) -> List<Int> fails Problem {
   claim if fails { identical(self, old self) }
+  claim succeeds == (order.is_valid(old @sieves) and (old self).can_fill(order, pile))
   claim if succeeds {
-    (old self).can_fill(order, pile) and result.sum() == order.kg
+    order.is_filled_by(result, @sieves) and @is_after_load(old self, pile, result)
   }
 
   claim if succeeds { @yard.trucked.sum() == old @yard.trucked.sum() + order.kg }
@@ -62,18 +76,16 @@ export fn Plant.load(edit self, pile: Int, order: Order) -> List<Int> fails Prob
     fail Problem { subject: :station(pile), fault: :not_offered }
   }
 
-  @fill_truck(pile, order).map(kg => Int(kg))
+  @fill_truck(pile, order)
 }
 
-fn Plant.fill_truck(edit self, pile: Size, order: Order) -> List<Kg> {
+fn Plant.fill_truck(edit self, pile: Size, order: Order) -> List<Int> {
   // **Nobody is offered the wrong stone.** Every load, real or forecast, is taken here.
   proved require @can_fill(order, pile)
 
-  claim result.sum() == order.kg and @yard.trucked.sum() == old @yard.trucked.sum() + order.kg
-  claim @now == old @now
-
-  // What's on the truck meets the limits too, apart from rounding to whole kilograms.
-  claim every limit in order.limits { limit.allows(result, @sieves, 500) }
+  claim order.is_filled_by(result, @sieves) and @is_after_load(old self, pile, result)
+  claim @yard.trucked.sum() == old @yard.trucked.sum() + order.kg
+  claim @now == old @now and identical(@sieves, old @sieves)
 
   stone = scoop(@yard.bins[pile].stone, order.kg)
   prove every limit in order.limits { limit.allows(stone, @sieves, 500) } by {
@@ -83,5 +95,7 @@ fn Plant.fill_truck(edit self, pile: Size, order: Order) -> List<Kg> {
   spec before = @yard.bins
   @yard.truck_away(pile, stone)
   proof loops_after_move(@loops, before, @yard.bins, pile, none, order.kg)
-  stone
+  load = stone.map(kg => Int(kg))
+  prove load == stone
+  load
 }

@@ -10,7 +10,7 @@ pub data Order { kg: Int, limits: List<Limit> }
 
 // Whether the share of `stone` that passes the limit's sieve is within the limit, give or take
 // `grams`.
-pub spec fn Limit.allows(self, stone: [Kg], sieves: Sieves, grams: Int) -> Bool {
+pub spec fn Limit.allows(self, stone: [Int], sieves: Sieves, grams: Int) -> Bool {
   classes = min(sieves.microns.count(sieve => sieve <= @sieve_microns), stone.size)
   passing_grams = 1000 * stone[..classes].sum()
   10 * @min_percent_passing * stone.sum() - grams <= passing_grams
@@ -20,6 +20,12 @@ pub spec fn Limit.allows(self, stone: [Kg], sieves: Sieves, grams: Int) -> Bool 
 // Whether `stone` is enough for the order, and its mixture meets every limit exactly.
 pub spec fn Order.is_met_by(self, stone: [Kg], sieves: Sieves) -> Bool {
   1 <= @kg <= stone.sum() and every limit in @limits { limit.allows(stone, sieves, 0) }
+}
+
+// Whether a truck's load has the order's weight, and meets its limits apart from rounding to whole
+// kilograms.
+pub spec fn Order.is_filled_by(self, load: [Int], sieves: Sieves) -> Bool {
+  load.sum() == @kg and every limit in @limits { limit.allows(load, sieves, 500) }
 }
 
 // A scoop from a pile that's within a limit is within it too, to half a kilogram.
@@ -54,7 +60,17 @@ proof fn share_keeps_bounds(
   claim least * load - 50 <= 100 * in_load <= most * load + 50
 }
 
+// Whether it has a weight that a bin could hold, and each limit is a range of percents at a sieve.
+pub spec fn Order.is_valid(self, sieves: Sieves) -> Bool {
+  1 <= @kg <= max_kg and every limit in @limits {
+    sieves.microns.has(limit.sieve_microns)
+      and 0 <= limit.min_percent_passing <= limit.max_percent_passing <= 100
+  }
+}
+
 pub fn Order.check(self, sieves: Sieves) fails Fault {
+  claim succeeds == @is_valid(sieves)
+
   _ = checked_weight(@kg)
   for limit in @limits {
     _ = sieves.classes_passing(limit.sieve_microns)

@@ -138,6 +138,7 @@ export fn Plant.set_feeds(edit self, feeds: [FeedSpec]) fails Problem {
 
 // Runs the plant up to the start of `minute`.
 export fn Plant.run_until(edit self, minute: Int) fails Problem {
+  claim succeeds == (old @now <= minute <= last_minute)
   claim if fails { identical(self, old self) } else { @now == minute }
   claim @yard.trucked == old @yard.trucked
 

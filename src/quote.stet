@@ -11,6 +11,8 @@ pub data Buildup {
   is_full: Bool,
 }
 
+spec fn Buildup.adds_up(self) -> Bool { @gained_kg > 0 and @gained_kg == @gained_kg_by_class.sum() }
+
 // The answer to "when will there be enough?".
 pub data Quote {
   outlook: Outlook,
@@ -24,6 +26,18 @@ pub data Quote {
 // Says what would happen if one more truck were added to the end of the plan. To ask how soon the
 // stone could be ready, have it arrive now.
 export fn Plant.quote(self, plan: Plan, enquiry: Collection) -> Quote fails Problem {
+  claim succeeds == (@can_play(plan) and enquiry.is_valid(@sieves))
+
+  // The truck gets the stone that it asks about, and its own pile is never called unwanted.
+  claim if succeeds and result.outlook is :loads(loading) {
+    loading.suits(enquiry, @sieves)
+      and every grown in result.alongside { grown.pile != loading.pile }
+  }
+
+  claim if succeeds {
+    every grown in result.alongside { grown.adds_up() }
+  }
+
   checking(:order, () => enquiry.check(@sieves))
   without = @forecast(plan)
 
@@ -35,28 +49,30 @@ export fn Plant.quote(self, plan: Plan, enquiry: Collection) -> Quote fails Prob
     trial.advance()
   }
 
+  outlook = trial.outlook(extra)
+
   // The order's own stone isn't unwanted, whether or not there's enough of it yet.
   var alongside = buildups(self, trial.plant)
   alongside.retain(grown => not trial.plant.is_offered(enquiry.order.sample(), grown.pile))
-  if trial.loadings[extra] is some(loading) {
-    alongside.retain(grown => grown.pile != loading.pile)
-  }
+  if outlook is :loads(loading) { alongside.retain(grown => grown.pile != loading.pile) }
 
   while not trial.is_over() { trial.advance() }
   var delayed = List<Int>()
-  for truck, outlook in without.trucks {
-    :loads(before) = outlook else continue
+  for truck, booked in without.trucks {
+    :loads(before) = booked else continue
     is_on_time =
       trial.loadings[truck] is some(after) and after.starts_minute <= before.starts_minute
     if not is_on_time { delayed.push(truck) }
   }
 
-  Quote { outlook: trial.outlook(extra), alongside, delayed }
+  Quote { outlook, alongside, delayed }
 }
 
 // Returns the piles that are heavier in the later plant.
 fn buildups(earlier: Plant, later: Plant) -> List<Buildup> {
   proved require identical(earlier.layout, later.layout)
+
+  claim every grown in result { grown.adds_up() }
 
   var grown = List<Buildup>()
   for pile, station in earlier.stations {
