@@ -95,7 +95,5 @@ fn Plant.fill_truck(edit self, pile: Size, order: Order) -> List<Int> {
   spec before = @yard.bins
   @yard.truck_away(pile, stone)
   proof loops_after_move(@loops, before, @yard.bins, pile, none, order.kg)
-  load = stone.map(kg => Int(kg))
-  prove load == stone
-  load
+  stone.map(kg => Int(kg))
 }

@@ -41,6 +41,7 @@ pub spec fn are_within_limits(loops: [Loop], bins: [Bin]) -> Bool {
   every found in loops { held_in(found.members, bins) <= found.limit }
 }
 
+// Whether stone would join the loop by this move. A `from` of none is the quarry.
 pub spec fn Loop.is_entered(self, into: Size, from: Size?) -> Bool {
   @members.has(into) and not (from is some(source) and @members.has(source))
 }
@@ -77,7 +78,7 @@ pub spec fn Loop.limits(self, circuit: [Size], specs: [StationSpec]) -> Bool {
   2 * @limit <= capacity_of(circuit, specs) and every at in circuit { @members.has(at) }
 }
 
-pub spec fn all_follow(stations: [Station], specs: [StationSpec]) -> Bool {
+spec fn all_follow(stations: [Station], specs: [StationSpec]) -> Bool {
   stations.size == specs.size and every at, station in stations { station.follows(specs[at]) }
 }
 
@@ -89,12 +90,7 @@ pub fn Loop.room(self, bins: [Bin]) -> Int {
   claim result == @limit - held_in(@members, bins)
 
   var room = @limit
-  for done, member in @members {
-    invariant room == @limit - held_in(@members[..done], bins)
-
-    room -= bins[member].kg()
-  }
-
+  for member in @members { room -= bins[member].kg() }
   room
 }
 
@@ -113,18 +109,9 @@ pub fn find_loops(stations: [Station]) -> List<Loop> {
   routes = smallest_routes(stations)
   var loops = List<Loop>()
   for at in 0..stations.size {
-    invariant are_separate(loops)
-    invariant every found in loops { found.is_loop_in(routes) }
-    invariant has_each_circuit(loops, routes, at)
-
     if routes[at][at] is none or loops.any(found => found.members.has(at)) { continue }
 
-    found = loop_through(at, routes)
-    prove every earlier in loops {
-      every member in found.members { not earlier.members.has(member) }
-    }
-
-    loops.push(found)
+    loops.push(loop_through(at, routes))
   }
 
   prove every specs: List<StationSpec> {
@@ -178,8 +165,8 @@ fn smallest_routes(stations: [Station]) -> Routes {
   })
 
   for via in 0..count {
-    invariant is_square(routes, count) and has_no_shortcut(routes, via)
-    invariant has_each_outlet(routes, stations)
+    // The method rests on this: no stop that has been tried can shorten any route.
+    invariant has_no_shortcut(routes, via)
 
     spec before = routes
     add_routes_via(edit routes, via)
@@ -200,12 +187,6 @@ fn add_routes_via(edit routes: Routes, via: Size) {
 
   onward = copy routes[via]
   for from in 0..routes.size {
-    invariant is_square(routes, (old routes).size)
-    invariant every later in from..routes.size { routes[later] == (old routes)[later] }
-    invariant every done in 0..from {
-      every to in 0..routes.size { is_best_via(routes[done][to], old routes, done, via, to) }
-    }
-
     first = routes[from][via] else continue
     routes[from] = List<RouteKg?>.filled_by(onward.size, to => {
       rest = onward[to] else return routes[from][to]

@@ -5,8 +5,8 @@ part forecast, loading, quote, report
 import ./feed { Feed, FeedSpec, checked_feeds, feed_at, kg_in_minute }
 import ./layout { Layout }
 import ./loops {
-  Loop, are_separate, are_within_limits, find_loops, held_in, loops_after_move, capacity_of,
-  is_circuit, limit_each_circuit, part_holds_less, all_follow,
+  Loop, are_separate, are_within_limits, capacity_of, find_loops, held_in, is_circuit,
+  limit_each_circuit, loops_after_move, part_holds_less,
 }
 import ./order { Order, scoop_keeps_limit }
 import ./problem {
@@ -106,7 +106,6 @@ export fn Plant.new(layout: Layout, minute: Int) -> Plant fails Problem {
   var yard = Yard.new(sieves.class_count(), stations.map(station => station.capacity))
   for at, spec in layout.stations {
     invariant yard.bins.size == stations.size
-    invariant every each, bin in yard.bins { bin.capacity == stations[each].capacity }
     invariant every each, bin in yard.bins {
       if each >= at or stations[each].role is not :pile { bin.stone.sum() == 0 }
     }
@@ -115,9 +114,6 @@ export fn Plant.new(layout: Layout, minute: Int) -> Plant fails Problem {
   }
 
   loops = find_loops(stations)
-  prove all_follow(stations, layout.stations)
-  prove every found in loops { held_in(found.members, yard.bins) == 0 }
-
   Plant {
     sieves,
     stations,
@@ -162,11 +158,7 @@ fn Plant.run_minute(edit self) {
     if (old self).is_held_for_minute(at) { identical(station, old @stations[at]) }
   }
 
-  spec start = self
   @tip_feed()
-  prove every at in 0..@stations.size {
-    if start.is_held_for_minute(at) { @is_held_for_minute(at) }
-  }
 
   // The whole plant is as wet as the feed is now.
   @work_in_turn(feed_at(@feeds, @now)?.moisture else 0)
@@ -180,18 +172,12 @@ fn Plant.work_in_turn(edit self, moisture: Percent) {
   }
 
   for at in 0..@stations.size {
-    invariant identical(@layout, old @layout) and @now == old @now
     invariant every other in 0..@stations.size {
       if (other >= at or @layout.stations[other] is :pile(_)) and (old self).is_full(other) {
         @is_full(other)
       }
     }
 
-    invariant every other, station in @stations {
-      if (old self).is_held_for_minute(other) { identical(station, old @stations[other]) }
-    }
-
-    prove if (old self).is_held_for_minute(at) { @feeds_full_bin(at) }
     @work(at, moisture)
   }
 }

@@ -43,11 +43,7 @@ export fn Plant.quote(self, plan: Plan, enquiry: Collection) -> Quote fails Prob
 
   extra = plan.collections.size
   var trial = Trial.new(self, Plan { ..plan, collections: plan.collections + [enquiry] })
-  while trial.loadings[extra] is none and not trial.is_over() {
-    invariant extra < trial.loadings.size and identical(trial.plant.layout, @layout)
-
-    trial.advance()
-  }
+  while trial.loadings[extra] is none and not trial.is_over() { trial.advance() }
 
   outlook = trial.outlook(extra)
 

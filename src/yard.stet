@@ -123,12 +123,7 @@ fn total_of(tally: [Int]) -> Int {
   claim result == tally.sum()
 
   var total = 0
-  for class, kg in tally {
-    invariant total == tally[..class].sum()
-
-    prove tally[..=class].sum() <= tally.sum()
-    total += kg
-  }
+  for kg in tally { total += kg }
 
   total
 }

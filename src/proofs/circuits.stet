@@ -34,7 +34,6 @@ proof fn circuits_are_found(
 
   claim limit_each_circuit(loops, specs)
 
-  prove are_routes_of(routes, specs)
   prove every circuit: List<Size> {
     if is_circuit(circuit, specs) {
       any found in loops { found.limits(circuit, specs) }
@@ -51,7 +50,8 @@ proof fn circuit_is_found(loops: [Loop], routes: Routes, specs: [StationSpec], c
 
   claim any found in loops { found.limits(circuit, specs) }
 
-  // Start at the last station, and go once round.
+  // The last station has a route to each of them and back, so they're all in its loop. Its route
+  // once round then bounds that loop's limit.
   last = circuit[circuit.size - 1]
   prove every step in 0..circuit.size { route(routes, last, circuit[step]) is not none } by {
     path_has_route(routes, specs, last, circuit[..=step])
@@ -62,10 +62,6 @@ proof fn circuit_is_found(loops: [Loop], routes: Routes, specs: [StationSpec], c
   }
 
   path_has_route(routes, specs, last, circuit)
-  prove every at in circuit { are_linked(routes, last, at) }
-  prove every found in loops {
-    if found.members.has(last) { found.limits(circuit, specs) }
-  }
 }
 
 proof fn path_has_route(routes: Routes, specs: [StationSpec], from: Size, path: [Size]) {

@@ -1,3 +1,5 @@
+// Shows that the routes have no shortcuts, and how a move changes what a loop holds.
+
 part of loops
 
 spec fn is_square(routes: Routes, count: Int) -> Bool {
