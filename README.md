@@ -42,17 +42,24 @@ Weights are in kilograms, sizes in microns, and times in minutes from any start 
 The times are only as good as your curves and rates, and haven't been compared with a real plant. For the sample quarry, a day's forecast takes about 2 ms, and a month's about 40 ms. It slows with each truck that's left waiting, to over a second for a month of trucks that can't be served.
 
 ## What's proved
-These hold for every call that returns.
-- Every kilogram fed in is in a machine, a pile or a truck, and a report's weights add up that way.
+These hold for every call that returns. Capacities, outlets and piles are the ones in the layout that you gave.
+- Every kilogram fed in is in a machine, a pile or a truck. A report's weights add up that way, and it shows each station's real mixture.
 - Crushing doesn't change stone's weight, and whatever passed a sieve before still does. No other move makes stone larger either.
-- For an order that it accepts, `offers` lists exactly the piles that have enough stone within the limits. No real or forecast load is taken from any other. What's taken has the weight that was ordered, and is within the limits to half a kilogram.
-- Nothing holds more than its capacity. That's checked on every move, and keeping the machines within it is tested. While a bin is full, the machine or the feed that leads to it does nothing.
+- `offers` lists exactly the piles that have enough stone within the order's limits. No real or forecast load is taken from any other. What's on the truck has the weight that was ordered, and is within the limits to half a kilogram. `load` takes just that stone, from the pile that you named.
+- Nothing holds more than its capacity, and stone only goes where the layout leads.
+- A machine does nothing in its turn if a bin that it feeds is full, and no rock is tipped into a full bin. A report calls a station full, or stopped, exactly when it is full, or feeds a bin that is.
+- The machines on any circuit are at most half full between them, so they can never all be waiting for each other's bins. That stone then gets out of the loop is only tested.
 - A forecast never loads a truck before it arrives, or two trucks at once.
-- A refused `set_feeds`, `run_until` or `load` changes nothing.
+- A quote never lists the pile that its truck loads from as unwanted, and each gain that it lists is the sum of its size classes.
+- `run_until`, `offers`, `forecast` and `quote` accept every call whose numbers are valid, and `load` accepts every valid order from a pile that's offered for it. A refused `set_feeds`, `run_until` or `load` changes nothing.
+
+No index or sum in the library's own code can fail either, apart from three totals that are checked at run time: all that's been fed in, all that one machine has handled, and the bins along one route. If one reached 2^63 kg, or memory ran out, it would end your program. To survive that, use `crushers_TRY`, which out/crushers_rt.h describes. The proofs take Stet's standard library and its C glue on trust.
 
 ## What's only tested
-- The amounts that are fed, crushed, sieved and clogged, against worked examples and a plain model in C.
-- That a loop never locks up, that a forecast loads each truck as soon as it can, and that a quote agrees with the forecast. These are tried on plants that are wired at random.
-- That the pile and the mixture in a result are the ones that were used.
-- What a quote lists alongside an order, why a truck isn't loaded, and which inputs are refused.
-- That no call crashes or leaks. Indexes and sums are checked at run time, and if one failed, or memory ran out, it would end your program. To survive that, use `crushers_TRY`, which out/crushers_rt.h describes.
+Most of these are tried on plants that are wired at random, as well as on worked examples.
+- The amounts that are fed, crushed, sieved, clogged and scoured. After every call, they have to match a plain model to the kilogram, which knows about rates, full bins and loop limits (src/model.tests). That model rounds as the library does, so another in C, which doesn't round, checks the sample quarry while it keeps up with its feed.
+- That a plant which has backed up takes in rock and delivers stone again, once its piles and meshes are cleared. That's tried on loops with a clear way out. A loop with none, or with one that carries under a kilogram a minute, can keep out the feed for good, as NOTES.md says.
+- That a forecast is what happens on a day that goes as planned: when each truck loads and from which pile, why one doesn't, and when piles fill.
+- That a quote agrees with the forecast, which piles it lists alongside, how much they gain, and who it holds up.
+- Which layouts and feeds are accepted, and which problem a refusal gives.
+- That no call leaks memory.
