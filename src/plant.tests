@@ -153,6 +153,26 @@ test "a thin stream out of a loop isn't rounded away" {
   expect weights(plant)[2] - before == 600
 }
 
+test "a loop runs empty after a wet shift, so its mesh clogs no further overnight" {
+  // The first leaves the mesh over half clogged, and the second's crusher leaves most lumps whole.
+  (shift, product) = each<(Int, List<Int>)>((330, [1, 3, 1]), (60, [1, 1, 3]))
+  wet = FeedSpec { ..dry_feed(0, 30), moisture_percent: 4 }
+  var plant = plant_of(
+    [
+      :crusher(CrusherSpec { ..cone(1), product }),
+      :screen(deck(20_000, over: 0, under: 2)),
+      pile(1_000_000),
+    ],
+    [wet, FeedSpec { ..wet, from_minute: shift, tonnes_per_hour: 0 }],
+  )
+
+  plant.run_until(shift + 30)
+  evening = plant.report()
+  plant.run_until(24 * 60)
+  expect plant.report().stations[1].clogged_percent == evening.stations[1].clogged_percent
+  expect weights(plant) == [0, 0, evening.fed_kg]
+}
+
 test "a loop behind a full pile stops half full" {
   var plant = closed_circuit(8000, [dry_feed(0, 600)])
   plant.run_until(60)
