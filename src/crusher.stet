@@ -15,6 +15,13 @@ pub fn Crusher.crush(self, stone: [Kg]) -> List<Kg> {
   // **Crushing never makes stone larger,** and doesn't change its weight.
   claim is_same_or_finer(result, stone)
 
+  // Some of each class that it can break is broken, however little there is.
+  claim every class in @unbroken_classes..stone.size {
+    if stone[class] > 0 and @product[..class].sum() > 0 {
+      result[..class].sum() > stone[..class].sum()
+    }
+  }
+
   var crushed = List<Kg>()
   for class, kg in stone {
     invariant is_same_or_finer(crushed, stone[..class])

@@ -53,22 +53,56 @@ fn reach_of(layout: Layout, starts: [Spot], percent: Int) -> List<Spot> {
   reached
 }
 
-// Whether some stone goes round a loop, and all of it has a way to a pile. NOTES.md says that a
-// loop fills for good if it has no way out, or one so thin that it's rounded away, so this only
-// counts a way that takes over a fifth of the stone at each move.
-fn has_loop_with_way_out(layout: Layout) -> Bool {
+// Returns where the stone at a spot is meant to go next: through a mesh that it fits, or out of a
+// crusher in smaller pieces.
+fn intended_moves(layout: Layout, spot: Spot) -> List<Spot> {
+  moves = moves_from(layout, spot, 0)
+  forward = moves.filter(to => match layout.stations[spot.at] {
+    :screen(screen) => to.at == screen.undersize_outlet
+    else => to.class < spot.class
+  })
+
+  if forward.is_empty() { moves } else { forward }
+}
+
+// Returns everywhere that rock from the quarry can get to.
+fn spots_in(layout: Layout) -> List<Spot> {
   fed = List.filled_by(layout.sieve_microns.size, class => Spot { at: layout.feed_into, class })
-  spots = reach_of(layout, fed, 0)
-  spots.any(spot => reach_of(layout, moves_from(layout, spot, 0), 0).any(to => to.at == spot.at))
-    and spots.all(
-      spot => reach_of(layout, [spot], 20).any(to => layout.stations[to.at] is :pile(_))
-    )
+  reach_of(layout, fed, 0)
+}
+
+fn has_loop(layout: Layout) -> Bool {
+  spots_in(layout)
+    .any(spot => reach_of(layout, moves_from(layout, spot, 0), 0).any(to => to.at == spot.at))
+}
+
+// Whether all stone ends up on a pile if it goes where it's meant to, however small a share does.
+fn is_meant_to_empty(layout: Layout) -> Bool {
+  var spots = spots_in(layout)
+  for _ in 0..spots.size {
+    spots = Set.of(spots.flat_map(spot => intended_moves(layout, spot))).keys()
+  }
+
+  spots.is_empty()
+}
+
+// Whether all stone has a way to a pile that takes over a fifth of it at each move, even if that's
+// by riding over a mesh that it fits.
+fn has_wide_way_out(layout: Layout) -> Bool {
+  spots_in(layout)
+    .all(spot => reach_of(layout, [spot], 20).any(to => layout.stations[to.at] is :pile(_)))
 }
 
 fn Plant.clear_piles(edit self) {
   stations = @report().stations
   for at in @offers(Order { kg: 1, limits: [] }) {
     _ = @load(at, Order { kg: stations[at].kg, limits: [] })
+  }
+}
+
+fn Plant.clean_screens(edit self, layout: Layout) {
+  for at, spec in layout.stations {
+    if spec is :screen(_) { @clean_screen(at) }
   }
 }
 
@@ -87,17 +121,28 @@ fn Plant.produces(edit self) -> Bool {
   false
 }
 
+// Returns whether any stone reaches a pile within a week, and clears it away.
+fn Plant.delivers(edit self) -> Bool {
+  before = @report()
+  for hour in 1..=7 * 24 {
+    @run_until(before.minute + 60 * hour)
+    @clear_piles()
+    if @report().trucked_kg > before.trucked_kg { return true }
+  }
+
+  false
+}
+
 test "a plant that has backed up and clogged goes on producing once it's cleared" (seed: u32) {
   var rng = random.new(seed)
   var layout = random_layout(edit rng)
-  while not has_loop_with_way_out(layout) { layout = random_layout(edit rng) }
+  while not (has_loop(layout) and (is_meant_to_empty(layout) or has_wide_way_out(layout))) {
+    layout = random_layout(edit rng)
+  }
 
   var plant = random_plant(edit rng, layout)
   plant.run_until(120)
-  for at, spec in layout.stations {
-    if spec is :screen(_) { plant.clean_screen(at) }
-  }
-
+  plant.clean_screens(layout)
   plant.set_feeds([FeedSpec { ..dry_feed(0, 1 + rng.below(300)), grading: random_parts(edit rng) }])
   for _ in 0..3 {
     expect plant.produces()
@@ -105,6 +150,19 @@ test "a plant that has backed up and clogged goes on producing once it's cleared
     // This lets it back up again.
     plant.run_until(plant.report().minute + 60)
   }
+}
+
+test "a plant runs empty once its feed stops, however thin a loop's way out is" (seed: u32) {
+  var rng = random.new(seed)
+  var layout = random_layout(edit rng)
+  while not (has_loop(layout) and is_meant_to_empty(layout)) { layout = random_layout(edit rng) }
+
+  var plant = random_plant(edit rng, layout)
+  plant.run_until(rng.below(60))
+  plant.clean_screens(layout)
+  plant.set_feeds([])
+  plant.clear_piles()
+  while plant.report().trucked_kg < plant.report().fed_kg { expect plant.delivers() }
 }
 
 test "a loop whose mesh is blind goes round in the wet, and produces again in the dry" {

@@ -18,6 +18,11 @@ pub data Screen {
   clogging: Clogging = 0,
 }
 
+// Whether a class fits the mesh, and has any chance of finding an open hole.
+spec fn Screen.can_pass(self, class: Int) -> Bool {
+  class < @fine_classes and @efficiency > 0 and @clogging < fully_clogged
+}
+
 // What rides over a screen, and what falls through it.
 pub data Cut { over: List<Kg>, under: List<Kg> }
 
@@ -40,6 +45,13 @@ pub fn Screen.sieve(self, stone: [Kg], most: Kg, over_room: Kg, under_room: Kg) 
   claim result.over.sum() + result.under.sum() == min(most, stone.sum())
     or result.over.sum() == over_room
     or result.under.sum() == under_room
+
+  // If it works at all, some of the stone that can fall through does, however little there is.
+  claim every class, kg in stone {
+    if kg > 0 and @can_pass(class) and most > 0 and over_room > 0 and under_room > 0 {
+      result.under.sum() > 0
+    }
+  }
 
   batch = min(most, stone.sum())
   if batch == 0 or over_room == 0 or under_room == 0 {
