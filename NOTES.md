@@ -4,7 +4,7 @@
 SPEC.md is a brief, so these were decided without the owner.
 - **Do "an order's limits" mean a grading envelope?** They're taken to be the least and the most of the stone, in whole percent by weight, that may pass each named sieve. A pile that's exactly on a limit meets it.
 - **May a loop hold back fresh stone before a bin is full?** If only full bins stopped things, a crusher and a screen that feed each other would fill up and then stop each other for good. So a loop takes in fresh stone only until it's half full.
-- **Should a loop with no real way out be refused?** It's accepted, and it's the exception to rule 5. If a loop's crusher can't break stone below its screen's mesh, or the way out would carry under a kilogram a minute and is rounded away, that stone goes round for ever, and in the end keeps out the feed. Forecasts show the stone running out.
+- **Should a loop with no real way out be refused?** It's accepted, and it's the exception to rule 5. If a loop's crusher can't break stone below its screen's mesh, or fine stone is sent round and can only leave by missing a mesh that it fits, that stone may go round for ever, and in the end keeps out the feed. Forecasts show the stone running out.
 
 ## Rules that must always hold
 1. **No stone goes missing.** Every kilogram fed in is in a machine, a pile or a truck.
@@ -26,6 +26,6 @@ SPEC.md is a brief, so these were decided without the owner.
 - A loop whose mesh is fully clogged keeps out the feed until the mesh is cleaned, or dry stone scours it.
 - A machine's bin has to hold two minutes of its work, since a smaller one would silently slow it.
 - A screen's mesh and an order's limits have to be at the plant's own sieves.
-- Each minute's stone is rounded to whole kilograms of each class, so a class that would get under a kilogram a minute may get none. Each of a screen's two streams is rounded to the nearest kilogram.
+- Each minute's stone is rounded to whole kilograms of each class, so a class that would get under a kilogram a minute may get none. But a working crusher breaks at least a kilogram of each class that it takes and can break, and a working screen passes at least a kilogram if any can fall through. So a loop that has a way out runs empty once its feed stops, unless its mesh is fully clogged.
 - A bin or a load can be up to 3 million tonnes, a rate 3 million tonnes an hour, and a minute a billion, so that the arithmetic fits in 64 bits.
 - Nothing is saved. After a restart, the office makes a new plant, with its piles' stock.

@@ -45,6 +45,7 @@ The times are only as good as your curves and rates, and haven't been compared w
 These hold for every call that returns. Capacities, outlets and piles are the ones in the layout that you gave.
 - Every kilogram fed in is in a machine, a pile or a truck. A report's weights add up that way, and it shows each station's real mixture.
 - Crushing doesn't change stone's weight, and whatever passed a sieve before still does. No other move makes stone larger either.
+- Rounding never cancels a machine's work. A crusher breaks some of each class that it takes and can break, and a working screen passes some stone if any can fall through.
 - `offers` lists exactly the piles that have enough stone within the order's limits. No real or forecast load is taken from any other. What's on the truck has the weight that was ordered, and is within the limits to half a kilogram. `load` takes just that stone, from the pile that you named.
 - Nothing holds more than its capacity, and stone only goes where the layout leads.
 - A machine does nothing in its turn if a bin that it feeds is full, and no rock is tipped into a full bin. A report calls a station full, or stopped, exactly when it is full, or feeds a bin that is.
@@ -58,7 +59,7 @@ No index or sum in the library's own code can fail either, apart from three tota
 ## What's only tested
 Most of these are tried on plants that are wired at random, as well as on worked examples.
 - The amounts that are fed, crushed, sieved, clogged and scoured. After every call, they have to match a plain model to the kilogram, which knows about rates, full bins and loop limits (src/model.tests). That model rounds as the library does, so another in C, which doesn't round, checks the sample quarry while it keeps up with its feed.
-- That a plant which has backed up takes in rock and delivers stone again, once its piles and meshes are cleared. That's tried on loops with a clear way out. A loop with none, or with one that carries under a kilogram a minute, can keep out the feed for good, as NOTES.md says.
+- That a plant which has backed up takes in rock and delivers stone again, once its piles and meshes are cleared, and that its machines run empty once the feed stops. That's tried on loops with a way out. A loop with none can keep out the feed for good, as NOTES.md says.
 - That a forecast is what happens on a day that goes as planned: when each truck loads and from which pile, why one doesn't, and when piles fill.
 - That a quote agrees with the forecast, which piles it lists alongside, how much they gain, and who it holds up.
 - Which layouts and feeds are accepted, and which problem a refusal gives.

@@ -27,14 +27,26 @@ pub fn Crusher.crush(self, stone: [Kg]) -> List<Kg> {
     invariant is_same_or_finer(crushed, stone[..class])
 
     // A class only breaks into its own size and finer ones, whatever else the product has.
-    pieces = @product[..=class]
-    if class < @unbroken_classes or weight_of(pieces) == 0 {
+    if class < @unbroken_classes or kg == 0 or weight_of(@product[..class]) == 0 {
       crushed.push(kg)
     } else {
       crushed.push(0)
-      crushed = mixed(crushed, share_out(kg, pieces))
+      crushed = mixed(crushed, broken(kg, @product[..=class]))
     }
   }
 
   crushed
+}
+
+// Breaks `kg` of the last class in `pieces` into those proportions. At least a kilogram gets
+// smaller, or the last of a loop's stone would go round for ever.
+fn broken(kg: Kg, pieces: [Kg]) -> List<Kg> {
+  require kg >= 1, pieces.size >= 1, pieces[..pieces.size - 1].sum() >= 1, pieces.sum() <= max_kg
+
+  claim result.size == pieces.size and result.sum() == kg
+  claim result[..pieces.size - 1].sum() >= 1
+
+  own_class = pieces.size - 1
+  shares = share_out(kg, pieces)
+  if shares[own_class] < kg { shares } else { share_out(1, pieces[..own_class]) + [kg - 1] }
 }

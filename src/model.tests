@@ -49,6 +49,9 @@ fn rounded(amount: Int, divisor: Int) -> Int {
   amount / divisor + if 2 * (amount % divisor) >= divisor { 1 } else { 0 }
 }
 
+// Stone that's due to fall through a mesh is never rounded away.
+fn rounded_fall(amount: Int, divisor: Int) -> Int { max(rounded(amount, divisor), amount.sign()) }
+
 // Divides `kg` so that what passes each sieve is right to the nearest kilogram.
 fn divided(kg: Int, parts: [Int]) -> List<Int> {
   if kg == 0 { return parts.map(_ => 0) }
@@ -139,7 +142,15 @@ fn Model.crush(edit self, at: Int, crusher: CrusherSpec) {
   for class, class_kg in taken {
     pieces = crusher.product[..=class]
     if @layout.sieve_microns[class] > crusher.setting_microns and pieces.sum() > 0 {
-      @add(crusher.outlet, divided(class_kg, pieces))
+      var made = divided(class_kg, pieces)
+
+      // If rounding would leave it all whole, a kilogram breaks.
+      if class_kg > 0 and made[class] == class_kg and pieces[..class].sum() > 0 {
+        made[class] -= 1
+        @add(crusher.outlet, divided(1, pieces[..class]))
+      }
+
+      @add(crusher.outlet, made)
     } else {
       @places[crusher.outlet].stone[class] += class_kg
     }
@@ -157,19 +168,20 @@ fn Model.sieve(edit self, at: Int, screen: ScreenSpec, moisture: Int) {
   for class, kg in @places[at].stone {
     fits = @layout.sieve_microns[class] <= screen.mesh_microns
     open = 6000 - @places[at].clogged
-    falls.push(if fits { rounded(kg * screen.efficiency_percent * open, 100 * 6000) } else { 0 })
+    share = if fits { screen.efficiency_percent * open } else { 0 }
+    falls.push(rounded_fall(kg * share, 100 * 6000))
     rides.push(kg - falls[class])
   }
 
   // An outlet that would overflow is just filled, and the other gets its share of that much.
-  var under_kg = rounded(batch * falls.sum(), @kg(at))
+  var under_kg = rounded_fall(batch * falls.sum(), @kg(at))
   var over_kg = batch - under_kg
   if under_kg > under_room {
     (under_kg, over_kg) = (under_room, rounded(under_room * rides.sum(), falls.sum()))
   }
 
   if over_kg > over_room {
-    (over_kg, under_kg) = (over_room, rounded(over_room * falls.sum(), rides.sum()))
+    (over_kg, under_kg) = (over_room, rounded_fall(over_room * falls.sum(), rides.sum()))
   }
 
   for (outlet, stone) in [(over, divided(over_kg, rides)), (under, divided(under_kg, falls))] {

@@ -176,13 +176,21 @@ test "a loop whose mesh is blind goes round in the wet, and produces again in th
   expect plant.produces()
 }
 
-test "a loop with no way out, or one that's rounded away, keeps out the feed" {
-  product = each<List<Int>>([0, 0, 1], [0, 1, 9999])
-  useless = CrusherSpec { ..cone(1), product }
-  var plant = plant_of(
-    [:crusher(useless), :screen(deck(20_000, over: 0, under: 2)), pile(1_000_000)],
+fn loop_with_product(product: [Int]) -> Plant {
+  crusher = CrusherSpec { ..cone(1), product }
+  plant_of(
+    [:crusher(crusher), :screen(deck(20_000, over: 0, under: 2)), pile(1_000_000)],
     [dry_feed(0, 600)],
   )
+}
 
+test "a loop with no way out keeps out the feed" {
+  var plant = loop_with_product([0, 0, 1])
   expect not plant.produces() and weights(plant).sum() == 4000
+}
+
+test "a loop whose way out is due a fifth of a kilogram a minute gets one" {
+  var plant = loop_with_product([0, 1, 9999])
+  plant.run_until(60)
+  expect weights(plant)[2] == 60 and plant.produces()
 }

@@ -68,16 +68,18 @@ pub fn Screen.sieve(self, stone: [Kg], most: Kg, over_room: Kg, under_room: Kg) 
 // Returns how much goes over and under, from a bin in which `rides` would go over and `falls`
 // under. The two streams are cut back together, so that the bin's mixture doesn't change.
 fn streams(rides: Kg, falls: Kg, batch: Kg, over_room: Kg, under_room: Kg) -> (Kg, Kg) {
-  require 1 <= batch <= rides + falls <= max_kg
+  require 1 <= batch <= rides + falls <= max_kg, under_room >= 1
 
   claim result.0 <= min(rides, over_room) and result.1 <= min(falls, under_room)
   claim result.0 + result.1 <= batch
   claim result.0 + result.1 == batch or result.0 == over_room or result.1 == under_room
 
-  // Each is within half a kilogram of its share. A thin stream may be a loop's only way out.
+  // Each is within half a kilogram of its share, unless the undersize's was made up to a kilogram.
+  claim if falls > 0 and over_room > 0 { result.1 > 0 }
   claim 2 * (result.0 * falls - result.1 * rides).abs() <= rides + falls
+    or (result.1 == 1 and result.0 * falls < rides)
 
-  under = nearest_kg(falls * batch, rides + falls)
+  under = undersize_kg(falls * batch, rides + falls)
   (over_kg, under_kg) = if under <= under_room {
     (batch - under, under)
   } else {
@@ -85,16 +87,25 @@ fn streams(rides: Kg, falls: Kg, batch: Kg, over_room: Kg, under_room: Kg) -> (K
   }
 
   if over_kg <= over_room { return (over_kg, under_kg) }
-  (over_room, nearest_kg(falls * over_room, rides))
+  (over_room, undersize_kg(falls * over_room, rides))
 }
 
-// Returns how much of `kg` of one class finds an open hole, to the nearest kilogram.
+// Returns how much of `kg` of one class finds an open hole.
 fn Screen.falls_through(self, class: Size, kg: Kg) -> Kg {
   claim result <= kg
+  claim (result > 0) == (kg > 0 and @can_pass(class))
 
   if class >= @fine_classes { return 0 }
 
-  nearest_kg(kg * (@efficiency * (fully_clogged - @clogging)), 100 * fully_clogged)
+  undersize_kg(kg * (@efficiency * (fully_clogged - @clogging)), 100 * fully_clogged)
+}
+
+// Rounds to the nearest kilogram, but never down to nothing. The undersize may be a loop's only way
+// out, and then the last of its stone would go round for ever.
+fn undersize_kg(amount: Int, divisor: Int) -> Int {
+  require 0 <= amount <= max_kg * max_kg, 1 <= divisor <= max_kg
+
+  if amount == 0 { 0 } else { max(nearest_kg(amount, divisor), 1) }
 }
 
 fn nearest_kg(amount: Int, divisor: Int) -> Int {

@@ -36,6 +36,15 @@ test "a thin stream is rounded to the nearest kilogram, whichever limit holds th
   expect deck.sieve([3000, 0, 0], 9000, 9000, 4) == Cut { over: [0, 0, 0], under: [4, 0, 0] }
 }
 
+test "stone that can fall through is never rounded away, whichever limit holds the screen back" {
+  // 0.09 kg is due to fall through.
+  expect deck.sieve([30, 0, 3000], 10, 9000, 9000) == Cut { over: [0, 0, 9], under: [1, 0, 0] }
+  expect deck.sieve([30, 0, 3000], 9000, 10, 9000) == Cut { over: [0, 0, 10], under: [1, 0, 0] }
+
+  nearly_blind = Screen { ..deck, clogging: fully_clogged - 1 }
+  expect nearly_blind.sieve([1, 2, 3], 9, 9, 9) == Cut { over: [0, 1, 3], under: [1, 1, 0] }
+}
+
 test "a full outlet stops the screen, even if nothing would go that way" {
   expect deck.sieve([0, 0, 3000], 9000, 9000, 0) == Cut { over: [0, 0, 0], under: [0, 0, 0] }
 }
