@@ -15,6 +15,9 @@ pub data Plan {
   loader_tonnes_per_hour: Int,
   // The last minute at which a truck can start loading.
   until_minute: Int,
+  // When the loader finishes the truck that it's filling, if `load` has already taken that stone. A
+  // minute that has passed, such as 0, means that it's free now.
+  loader_free_minute: Int = 0,
 }
 
 spec fn Collection.is_valid(self, sieves: Sieves) -> Bool {

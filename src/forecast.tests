@@ -20,6 +20,16 @@ test "trucks share the loader in order of arrival, and a tie goes by the plan's 
   expect starts(plant.forecast(plan_of(trucks, 60))) == [3, 0, 5, 30]
 }
 
+test "a truck waits for the loader to finish the one that it's filling now" {
+  var plant = plant_of([pile(99_999, [0, 99_999, 0])], [])
+  next = truck(0, chips(20_000))
+  expect starts(plant.forecast(plan_of([truck(0, chips(30_000)), next], 60))) == [0, 6]
+
+  _ = plant.load(0, chips(30_000))
+  plant.run_until(1)
+  expect starts(plant.forecast(Plan { ..plan_of([next], 60), loader_free_minute: 6 })) == [6]
+}
+
 test "a truck whose stone isn't ready doesn't hold up the next" {
   trucks = [truck(0, chips(15_000)), truck(4, chips(1500))]
   expect starts(chip_plant(1_000_000).forecast(plan_of(trucks, 60))) == [22, 4]

@@ -128,7 +128,7 @@ static void test_largest_numbers(void) {
   crushers_Plant plant = fed_plant(&huge_layout, last_minute - 500, (crushers_FeedSpec){0, most_rate, 100, LIST(parts)});
 
   crushers_Collection truck = {0, {most_kg, LIST(limits_dust)}};
-  crushers_ForecastOrProblem forecast = crushers_Plant_forecast(&plant, &(crushers_Plan){{&truck, 1, 0}, 1, last_minute});
+  crushers_ForecastOrProblem forecast = crushers_Plant_forecast(&plant, &(crushers_Plan){{&truck, 1, 0}, 1, last_minute, 0});
   EXPECT(forecast.kind == crushers_ForecastOrProblem_ok);
   EXPECT(forecast.ok.trucks.data[0].kind == crushers_Outlook_loads);
   EXPECT(forecast.ok.at_end.trucked_kg == most_kg && forecast.ok.at_end.stations.data[2].is_full);
@@ -146,7 +146,7 @@ static void test_long_plan(void) {
   for (int at = 0; at < TRUCKS; at++) trucks[at] = (crushers_Collection){at * 15, orders[at % 3]};
 
   crushers_Plant plant = fed_plant(&layout, 0, (crushers_FeedSpec)FEED(0, 120, 2));
-  crushers_ForecastOrProblem forecast = crushers_Plant_forecast(&plant, &(crushers_Plan){LIST(trucks), 300, TRUCKS * 15});
+  crushers_ForecastOrProblem forecast = crushers_Plant_forecast(&plant, &(crushers_Plan){LIST(trucks), 300, TRUCKS * 15, 0});
   EXPECT(forecast.kind == crushers_ForecastOrProblem_ok);
   for (int at = 0; at < TRUCKS; at++) EXPECT(forecast.ok.trucks.data[at].kind == crushers_Outlook_loads);
   expect_balance(&forecast.ok.at_end);
