@@ -62,8 +62,8 @@ test "a plant agrees with the plain model, to the kilogram, whatever the office 
 // Works through a plan on the real plant, and returns what happened. This is a foreman who knows
 // nothing of forecasts, and looks round the yard once a minute.
 fn work_day(edit plant: Plant, layout: Layout, plan: Plan) -> Forecast {
-  var loadings = List<Loading?>.filled(plan.collections.size, none), busy_until = 0
-  var full_piles = List<FullPile>()
+  var loadings = List<Loading?>.filled(plan.collections.size, none)
+  var busy_until = plan.loader_free_minute, full_piles = List<FullPile>()
   for minute in plant.report().minute..=plan.until_minute {
     plant.run_until(minute)
     for pile, station in plant.report().stations {
@@ -128,6 +128,27 @@ test "a day that goes as planned is just as the forecast said" (seed: u32) {
 
   forecast = plant.forecast(plan)
   expect forecast == work_day(edit plant, layout, plan)
+}
+
+test "asking again, on a day that goes as planned, gives each truck the same answer" (seed: u32) {
+  var rng = random.new(seed)
+  layout = random_layout(edit rng)
+  var plant = random_plant(edit rng, layout)
+  plan = random_plan(edit rng)
+  promised = plant.forecast(plan).trucks
+
+  so_far = work_day(edit plant, layout, Plan { ..plan, until_minute: rng.below(61) })
+  var rest = Plan { ..plan, collections: [] }, still_promised = List<Outlook>()
+  for truck, outlook in so_far.trucks {
+    if outlook is :loads(loading) {
+      rest.loader_free_minute = max(rest.loader_free_minute, loading.ends_minute)
+    } else {
+      rest.collections.push(plan.collections[truck])
+      still_promised.push(promised[truck])
+    }
+  }
+
+  expect plant.forecast(rest).trucks == still_promised
 }
 
 test "what a quote lists alongside is what has piled up when its truck loads" (seed: u32) {

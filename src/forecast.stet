@@ -79,7 +79,14 @@ export fn Plant.forecast(self, plan: Plan) -> Forecast fails Problem {
     }
   }
 
-  // The loader is never promised to two trucks at once.
+  // The loader is never promised for a minute that has passed, or before it's free.
+  claim if succeeds {
+    every outlook in result.trucks {
+      if outlook is :loads(loading) { loading.starts_minute >= max(@now, plan.loader_free_minute) }
+    }
+  }
+
+  // Nor is it promised to two trucks at once.
   claim if succeeds {
     every first, a in result.trucks {
       every second, b in result.trucks {

@@ -34,6 +34,10 @@ export fn Plant.quote(self, plan: Plan, enquiry: Collection) -> Quote fails Prob
       and every grown in result.alongside { grown.pile != loading.pile }
   }
 
+  claim if succeeds and result.outlook is :loads(loading) {
+    loading.starts_minute >= max(@now, plan.loader_free_minute)
+  }
+
   claim if succeeds {
     every grown in result.alongside { grown.adds_up() }
   }

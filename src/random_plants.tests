@@ -115,7 +115,12 @@ pub fn random_truck(edit rng: random.Rng) -> Collection {
 pub fn random_plan(edit rng: random.Rng) -> Plan {
   var collections = List<Collection>()
   for _ in 0..rng.below(12) { collections.push(random_truck(edit rng)) }
-  Plan { collections, loader_tonnes_per_hour: 30 + rng.below(300), until_minute: 60 }
+  Plan {
+    collections,
+    loader_tonnes_per_hour: 30 + rng.below(300),
+    until_minute: 60,
+    loader_free_minute: if rng.below(3) == 0 { rng.below(70) } else { 0 },
+  }
 }
 
 pub fn outlets_of(spec: StationSpec) -> List<Int> {
