@@ -30,7 +30,7 @@ To start your own program, copy hosts/c/quarry.h, which describes the plant, and
 | `forecast` | Gives each expected truck's loading time, or why it has none, and when piles fill |
 | `quote` | Says when one more truck could load, what piles up meanwhile, and who it would hold up |
 
-Weights are in kilograms, sizes in microns, and times in minutes from any start that you choose. `forecast` and `quote` work on a copy, and change nothing. A bad number is refused with a problem, which `crushers_describe` puts into words. Free each result with its `crushers_drop_…`.
+Weights are in kilograms, sizes in microns, and times in minutes from any start that you choose. `forecast` and `quote` work on a copy, and change nothing. If a truck is being filled when you ask, `load` it first, and set the plan's `loader_free_minute` to when it'll be done. A bad number is refused with a problem, which `crushers_describe` puts into words. Free each result with its `crushers_drop_…`.
 
 ## How it models the plant
 - **Sizes.** Each of your sieves has a class: the stone that passes it, and not the next finer one. Every bin and pile is evenly mixed.
@@ -50,7 +50,7 @@ These hold for every call that returns. Capacities, outlets and piles are the on
 - Nothing holds more than its capacity, and stone only goes where the layout leads.
 - A machine does nothing in its turn if a bin that it feeds is full, and no rock is tipped into a full bin. A report calls a station full, or stopped, exactly when it is full, or feeds a bin that is.
 - The machines on any circuit are at most half full between them, so they can never all be waiting for each other's bins. That stone then gets out of the loop is only tested.
-- A forecast never loads a truck before it arrives, or two trucks at once.
+- A forecast or a quote never loads a truck before it arrives, in the past, or before the plan says that the loader is free. No two of a forecast's loadings overlap.
 - A quote never lists the pile that its truck loads from as unwanted, and each gain that it lists is the sum of its size classes.
 - `run_until`, `offers`, `forecast` and `quote` accept every call whose numbers are valid, and `load` accepts every valid order from a pile that's offered for it. A refused `set_feeds`, `run_until` or `load` changes nothing.
 
@@ -60,7 +60,7 @@ No index or sum in the library's own code can fail either, apart from three tota
 Most of these are tried on plants that are wired at random, as well as on worked examples.
 - The amounts that are fed, crushed, sieved, clogged and scoured. After every call, they have to match a plain model to the kilogram, which knows about rates, full bins and loop limits (src/model.tests). That model rounds as the library does, so another in C, which doesn't round, checks the sample quarry while it keeps up with its feed.
 - That a plant which has backed up takes in rock and delivers stone again, once its piles and meshes are cleared, and that its machines run empty once the feed stops. That's tried on loops with a way out. A loop with none can keep out the feed for good, as NOTES.md says.
-- That a forecast is what happens on a day that goes as planned: when each truck loads and from which pile, why one doesn't, and when piles fill.
+- That a forecast is what happens on a day that goes as planned: when each truck loads and from which pile, how long that takes, why one doesn't, and when piles fill. Asking again later that day gives the same answers.
 - That a quote agrees with the forecast, which piles it lists alongside, how much they gain, and who it holds up.
 - Which layouts and feeds are accepted, and which problem a refusal gives.
 - That no call leaks memory.

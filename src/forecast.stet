@@ -26,6 +26,7 @@ spec fn Collection.is_valid(self, sieves: Sieves) -> Bool {
 
 spec fn Plant.can_play(self, plan: Plan) -> Bool {
   @now <= plan.until_minute <= last_minute
+    and 0 <= plan.loader_free_minute <= last_minute
     and TonnesPerHour.of(plan.loader_tonnes_per_hour) is some(rate)
     and rate >= 1
     and every collection in plan.collections { collection.is_valid(@sieves) }
@@ -114,19 +115,25 @@ type Trial {
   // The trucks that haven't been loaded, in order of arrival.
   queue: List<Size>,
   loadings: List<Loading?>,
-  loader_free_at: Int = 0,
+  loader_free_at: Int,
+  // When the loader was first free for these trucks.
+  first_free_at: ProofOnly<Int>,
   full_piles: List<FullPile> = [],
 }
   claim @loadings.size == @collections.size and @loader_rate >= 1 and @plant.now <= @until
+  claim @first_free_at <= max(@plant.now, @loader_free_at)
   claim every truck in @queue { truck < @collections.size }
   claim every method {
     identical(@plant.layout, old @plant.layout)
       and identical(@collections, old @collections)
       and @until == old @until
+      and identical(@first_free_at, old @first_free_at)
   }
   claim every truck, slot in @loadings {
     if slot is some(loading) {
-      loading.suits(@collections[truck], @plant.sieves) and loading.ends_minute <= @loader_free_at
+      loading.suits(@collections[truck], @plant.sieves)
+        and @first_free_at <= loading.starts_minute
+        and loading.ends_minute <= @loader_free_at
     }
   }
   claim every first, a in @loadings {
@@ -138,6 +145,10 @@ type Trial {
 fn Trial.new(plant: Plant, plan: Plan) -> Trial fails Problem {
   claim succeeds == plant.can_play(plan)
   claim if succeeds { result.until == plan.until_minute }
+  claim if succeeds {
+    result.first_free_at == max(plant.now, plan.loader_free_minute)
+  }
+
   claim if succeeds {
     identical(result.collections, plan.collections) and identical(result.plant.layout, plant.layout)
   }
@@ -153,6 +164,8 @@ fn Trial.new(plant: Plant, plan: Plan) -> Trial fails Problem {
     until: checking(:plan, () => plant.checked_future(plan.until_minute)),
     queue: List.filled_by(plan.collections.size, truck => truck),
     loadings: List.filled(plan.collections.size, none),
+    loader_free_at: checking(:plan, () => checked_minute(plan.loader_free_minute)),
+    first_free_at: proof_only(max(plant.now, plan.loader_free_minute)),
   }
 
   trial.queue.sort_by(truck => plan.collections[truck].arrives_minute)

@@ -86,6 +86,11 @@ test "a bad plan is refused" {
     fault: :bad_rate,
   }
 
+  expect plant.forecast(Plan { ..plan_of([], 5), loader_free_minute: -1 }) fails Problem {
+    subject: :plan,
+    fault: :bad_minute,
+  }
+
   expect plant.forecast(plan_of([truck(0, chips(1)), truck(-1, chips(1))], 5)) fails Problem {
     subject: :collection(1),
     fault: :bad_minute,

@@ -151,7 +151,12 @@ int main(int argc, char **argv) {
 
   crushers_Collection collections[COUNT(tickets)];
   for (size_t at = 0; at < COUNT(tickets); at++) collections[at] = tickets[at].collection;
-  crushers_Plan plan = {.collections = LIST(collections), .loader_tonnes_per_hour = 300, .until_minute = AT(16, 0)};
+
+  // Ticket #101 has gone. If it were still being filled, the loader would be free when that ends.
+  crushers_Plan plan = {
+    .collections = LIST(collections), .loader_tonnes_per_hour = 300, .until_minute = AT(16, 0),
+    .loader_free_minute = now,
+  };
 
   puts("\nIf one more truck came now");
   answer_caller(plant, &plan, "20 mm", (crushers_Collection){now, ORDER(28, limits_20)});
