@@ -43,7 +43,7 @@ The times are only as good as your curves and rates, and haven't been compared w
 
 ## What's proved
 These hold for every call that returns. Capacities, outlets and piles are the ones in the layout that you gave.
-- Every kilogram fed in is in a machine, a pile or a truck. A report's weights add up that way, and it shows each station's real mixture.
+- Every kilogram fed in is in a machine, a pile or a truck. Only `load` puts any on a truck. A report's weights add up that way, and it shows each station's real mixture.
 - Crushing doesn't change stone's weight, and whatever passed a sieve before still does. No other move makes stone larger either.
 - Rounding never cancels a machine's work. A crusher breaks some of each class that it takes and can break, and a working screen passes some stone if any can fall through.
 - `offers` lists exactly the piles that have enough stone within the order's limits. No real or forecast load is taken from any other. What's on the truck has the weight that was ordered, and is within the limits to half a kilogram. `load` takes just that stone, from the pile that you named.

@@ -128,6 +128,7 @@ export fn Plant.new(layout: Layout, minute: Int) -> Plant fails Problem {
 // Replaces the schedule of feeds, which have to be in order of time. The last goes on for ever.
 export fn Plant.set_feeds(edit self, feeds: [FeedSpec]) fails Problem {
   claim if fails { identical(self, old self) }
+  claim identical(@yard, old @yard)
 
   @feeds = checked_feeds(feeds, @sieves)
 }
@@ -317,6 +318,9 @@ fn Plant.is_stopped(self, at: Size) -> Bool {
 
 // Clears a screen's mesh, as the crew would by hand.
 export fn Plant.clean_screen(edit self, station: Int) fails Problem {
+  // **No stone goes missing.** Only `load` puts any on a truck.
+  claim identical(@yard, old @yard)
+
   if 0 <= station < @stations.size and edit @stations[station].role is :screen(screen) {
     screen.clogging = 0
   } else {
