@@ -39,13 +39,13 @@ Weights are in kilograms, sizes in microns, and times in minutes from any start 
 - **A screen** passes a share of the stone that fits its mesh: its efficiency, times the part of the mesh that's open. The rest rides over. While it works, wet feed clogs it and dry feed clears it.
 - **A loop** takes in fresh stone only until it's half full, which leaves room for what comes back.
 
-The times are only as good as your curves and rates, and haven't been compared with a real plant. For the sample quarry, a day's forecast takes about 2 ms, and a month's about 40 ms. It slows with each truck that's left waiting, to over a second for a month of trucks that can't be served.
+The times are only as good as your curves and rates, and haven't been compared with a real plant. For the sample quarry, a day's forecast takes about 2 ms, and a month's about 40 ms. A quote takes twice as long. Both run to the plan's `until_minute`, however soon the trucks load, so a minute of a billion would take many minutes. They also slow with each truck that's left waiting: with a truck every quarter of an hour that can't be served, a week's forecast takes 0.2 s, a month's 4 s, and four months' a minute.
 
 ## What's proved
 These hold for every call that returns. Capacities, outlets and piles are the ones in the layout that you gave.
 - Every kilogram fed in is in a machine, a pile or a truck. Only `load` puts any on a truck. A report's weights add up that way, and it shows each station's real mixture.
 - Crushing doesn't change stone's weight, and whatever passed a sieve before still does. No other move makes stone larger either.
-- Rounding never cancels a machine's work. A crusher breaks some of each class that it takes and can break, and a working screen passes some stone if any can fall through.
+- However little stone there is, a crusher breaks some of each class that it takes and can break, and a working screen passes some if any can fall through. That it has the setting, curve or mesh that you gave is only tested.
 - `offers` lists exactly the piles that have enough stone within the order's limits. No real or forecast load is taken from any other. What's on the truck has the weight that was ordered, and is within the limits to half a kilogram. `load` takes just that stone, from the pile that you named.
 - Nothing holds more than its capacity, and stone only goes where the layout leads.
 - A machine does nothing in its turn if a bin that it feeds is full, and no rock is tipped into a full bin. A report calls a station full, or stopped, exactly when it is full, or feeds a bin that is.
