@@ -32,12 +32,14 @@ To start your own program, copy hosts/c/quarry.h, which describes the plant, and
 
 Weights are in kilograms, sizes in microns, and times in minutes from any start that you choose. `forecast` and `quote` work on a copy, and change nothing. If a truck is being filled when you ask, `load` it first, and set the plan's `loader_free_minute` to when it'll be done. A bad number is refused with a problem, which `crushers_describe` puts into words. Free each result with its `crushers_drop_…`.
 
+Nothing is saved. After a restart, making the same calls again, in order, rebuilds the same plant.
+
 ## How it models the plant
 - **Sizes.** Each of your sieves has a class: the stone that passes it, and not the next finer one. Every bin and pile is evenly mixed.
 - **Each minute** the feed is tipped, and then each machine in turn works up to its rate.
 - **A crusher** lets through the classes within its setting. Each larger class breaks in the proportions of the crusher's product curve, leaving out the part that's larger than that class.
 - **A screen** passes a share of the stone that fits its mesh: its efficiency, times the part of the mesh that's open. The rest rides over. While it works, wet feed clogs it and dry feed clears it.
-- **A loop** takes in fresh stone only until it's half full, which leaves room for what comes back.
+- **A loop** takes in fresh stone only until it's half full, which leaves room for what comes back. Its smallest circuit sets that limit, so a side circuit with small bins can slow the whole loop. Larger bins on that circuit cure it.
 
 The times are only as good as your curves and rates, and haven't been compared with a real plant. For the sample quarry, a day's forecast takes about 2 ms, and a month's about 40 ms. A quote takes twice as long. Both run to the plan's `until_minute`, however soon the trucks load, so a minute of a billion would take many minutes. They also slow with each truck that's left waiting: with a truck every quarter of an hour that can't be served, a week's forecast takes 0.2 s, a month's 4 s, and four months' a minute.
 
