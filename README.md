@@ -26,7 +26,7 @@ To start your own program, copy hosts/c/quarry.h, which describes the plant, and
 | `clean_screen` | Records that the crew has cleared a mesh |
 | `offers` | Lists the piles that could fill an order now |
 | `load` | Takes a weighed load from one of those |
-| `report` | Gives the weight and the size mixture in each machine and pile |
+| `report` | Gives the weight and the size mixture in each machine and pile, and what's stopped or held back |
 | `forecast` | Gives each expected truck's loading time, or why it has none, and when piles fill |
 | `quote` | Says when one more truck could load, what piles up meanwhile, and who it would hold up |
 
@@ -40,6 +40,7 @@ Nothing is saved. After a restart, making the same calls again, in order, rebuil
 - **A crusher** lets through the classes within its setting. Each larger class breaks in the proportions of the crusher's product curve, leaving out the part that's larger than that class.
 - **A screen** passes a share of the stone that fits its mesh: its efficiency, times the part of the mesh that's open. The rest rides over. While it works, wet feed clogs it and dry feed clears it.
 - **A loop** takes in fresh stone only until it's half full, which leaves room for what comes back. Its smallest circuit sets that limit, so a side circuit with small bins can slow the whole loop. Larger bins on that circuit cure it.
+- **Held back** means that a loop's limit cost a machine, or the feed, some work in a minute. Look at the loop that it feeds: a mesh may be clogged, or a crusher set too wide. **Stopped** means that a machine feeds a full bin.
 
 The times are only as good as your curves and rates, and haven't been compared with a real plant. For the sample quarry, a day's forecast takes about 2 ms, and a month's about 40 ms. A quote takes twice as long. Both run to the plan's `until_minute`, however soon the trucks load, so a minute of a billion would take many minutes. They also slow with each truck that's left waiting: with a truck every quarter of an hour that can't be served, a week's forecast takes 0.2 s, a month's 4 s, and four months' a minute.
 

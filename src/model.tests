@@ -8,7 +8,7 @@ import ./plant { Report, StationReport }
 import ./random_plants { outlets_of }
 
 // `clogged` is in 60ths of a percent.
-data Place { stone: List<Int>, handled_kg: Int = 0, clogged: Int = 0 }
+data Place { stone: List<Int>, handled_kg: Int = 0, clogged: Int = 0, is_held_back: Bool = false }
 
 pub type Model {
   pub readonly layout: Layout,
@@ -18,6 +18,7 @@ pub type Model {
   places: List<Place>,
   fed_kg: Int,
   trucked_kg: Int = 0,
+  is_feed_held_back: Bool = false,
 }
 
 pub fn Model.new(layout: Layout, minute: Int) -> Model {
@@ -114,24 +115,38 @@ fn Model.add(edit self, at: Int, stone: [Int]) {
 
 fn Model.remove(edit self, at: Int, stone: [Int]) { @add(at, stone.map(kg => -kg)) }
 
+// Each turn is also taken by a twin, which has the same bins and knows of no loops.
 pub fn Model.run_minute(edit self) {
-  var moisture = 0
-  if @feeds.last_where(feed => feed.from_minute <= @minute) is some(feed) {
-    moisture = feed.moisture_percent
-    kg = min(@allowance(feed.tonnes_per_hour), @room(quarry, @layout.feed_into))
-    @add(@layout.feed_into, divided(kg, feed.grading))
-    @fed_kg += kg
-  }
+  var twin = Model { ..self, circuits: [] }
+  twin.tip()
+  @tip()
+  @is_feed_held_back = @fed_kg < twin.fed_kg
 
-  for at, spec in copy @layout.stations {
-    match spec {
-      :crusher(crusher) => @crush(at, crusher)
-      :screen(screen) => @sieve(at, screen, moisture)
-      :pile(_) => {}
-    }
+  for at in 0..@places.size {
+    twin.places = @places
+    twin.work(at)
+    @work(at)
+    @places[at].is_held_back = @places[at].handled_kg < twin.places[at].handled_kg
   }
 
   @minute += 1
+}
+
+fn Model.feed(self) -> FeedSpec? { @feeds.last_where(feed => feed.from_minute <= @minute) }
+
+fn Model.tip(edit self) {
+  feed = @feed() else return
+  kg = min(@allowance(feed.tonnes_per_hour), @room(quarry, @layout.feed_into))
+  @add(@layout.feed_into, divided(kg, feed.grading))
+  @fed_kg += kg
+}
+
+fn Model.work(edit self, at: Int) {
+  match @layout.stations[at] {
+    :crusher(crusher) => @crush(at, crusher)
+    :screen(screen) => @sieve(at, screen, @feed()?.moisture_percent else 0)
+    :pile(_) => {}
+  }
 }
 
 fn Model.crush(edit self, at: Int, crusher: CrusherSpec) {
@@ -232,7 +247,14 @@ pub fn Model.report(self) -> Report {
     is_stopped: outlets_of(@layout.stations[at]).any(outlet => @is_full(outlet)),
     handled_kg: @places[at].handled_kg,
     clogged_percent: @places[at].clogged / 60,
+    is_held_back: @places[at].is_held_back,
   })
 
-  Report { minute: @minute, fed_kg: @fed_kg, trucked_kg: @trucked_kg, stations }
+  Report {
+    minute: @minute,
+    fed_kg: @fed_kg,
+    trucked_kg: @trucked_kg,
+    stations,
+    is_feed_held_back: @is_feed_held_back,
+  }
 }

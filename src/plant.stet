@@ -26,6 +26,8 @@ pub type Plant {
   now: Minute,
   feed_into: Size,
   feeds: List<Feed> = [],
+  // Whether a loop's limit kept any rock out in the last minute.
+  is_feed_held_back: Bool = false,
   // What the office gave, so that the rules can be claimed in its terms.
   layout: ProofOnly<Layout>,
 }
@@ -159,7 +161,7 @@ fn Plant.run_minute(edit self) {
     if (old self).is_held_for_minute(at) { identical(station, old @stations[at]) }
   }
 
-  @tip_feed()
+  @is_feed_held_back = @tip_feed()
 
   // The whole plant is as wet as the feed is now.
   @work_in_turn(feed_at(@feeds, @now)?.moisture else 0)
@@ -179,12 +181,13 @@ fn Plant.work_in_turn(edit self, moisture: Percent) {
       }
     }
 
-    @work(at, moisture)
+    @stations[at].is_held_back = @work(at, moisture)
   }
 }
 
-// Rock that there's no room for stays in the quarry, and isn't made up later.
-fn Plant.tip_feed(edit self) {
+// Rock that there's no room for stays in the quarry, and isn't made up later. Returns whether a
+// loop held any back.
+fn Plant.tip_feed(edit self) -> Bool {
   // **A full bin stops whatever feeds it.**
   claim if (old self).is_full(@layout.feed_into) { identical(self, old self) }
 
@@ -199,17 +202,20 @@ fn Plant.tip_feed(edit self) {
     if at != @layout.feed_into { identical(bin, old @yard.bins[at]) }
   }
 
-  feed = feed_at(@feeds, @now) else return
-  kg = min(kg_in_minute(feed.tonnes_per_hour, @now), @room_in(@feed_into, from: none))
-  if kg == 0 { return }
+  feed = feed_at(@feeds, @now) else return false
+  most = kg_in_minute(feed.tonnes_per_hour, @now)
+  kg = min(most, @room_in(@feed_into, from: none))
+  is_held_back = kg < min(most, @yard.bins[@feed_into].room())
+  if kg == 0 { return is_held_back }
 
   spec before = @yard.bins
   @yard.tip(@feed_into, share_out(kg, feed.grading))
   proof loops_after_move(@loops, before, @yard.bins, none, @feed_into, kg)
+  is_held_back
 }
 
-// Does one minute's work at a station.
-fn Plant.work(edit self, at: Size, moisture: Percent) {
+// Does one minute's work at a station, and returns whether a loop held it back.
+fn Plant.work(edit self, at: Size, moisture: Percent) -> Bool {
   require at < @stations.size
 
   // **A full bin stops whatever feeds it.**
@@ -240,18 +246,20 @@ fn Plant.work(edit self, at: Size, moisture: Percent) {
 
   stone = @yard.bins[at].stone
   most: Kg = min(kg_in_minute(@stations[at].tonnes_per_hour, @now), weight_of(stone))
-  if most == 0 { return }
+  if most == 0 { return false }
 
   spec before = @yard.bins
   match @stations[at].role {
     :crusher(crusher) => {
       kg = min(most, @room_in(crusher.outlet, from: at))
-      if kg == 0 { return }
+      is_held_back = kg < min(most, @yard.bins[crusher.outlet].room())
+      if kg == 0 { return is_held_back }
 
       taken = scoop(stone, kg)
       @yard.convey(at, taken, crusher.outlet, crusher.crush(taken))
       proof loops_after_move(@loops, before, @yard.bins, at, crusher.outlet, kg)
       @stations[at].count_handled(kg)
+      is_held_back
     }
     :screen(screen) => {
       (over, under) = (screen.oversize_outlet, screen.undersize_outlet)
@@ -263,9 +271,17 @@ fn Plant.work(edit self, at: Size, moisture: Percent) {
         most
       }
 
-      cut = screen.sieve(stone, batch, @room_in(over, from: at), @room_in(under, from: at))
-      kg = weight_of(cut.over) + weight_of(cut.under)
-      if kg == 0 { return }
+      (over_room, under_room) = (@room_in(over, from: at), @room_in(under, from: at))
+      cut = screen.sieve(stone, batch, over_room, under_room)
+      kg = cut.kg()
+
+      // A loop's limit costs nothing if the other outlet fills first. So if one may have slowed the
+      // screen, this sieves again with just the bins' own room.
+      (over_bin_room, under_bin_room) = (@yard.bins[over].room(), @yard.bins[under].room())
+      is_held_back = kg < most
+        and (batch < most or over_room < over_bin_room or under_room < under_bin_room)
+        and kg < screen.sieve(stone, most, over_bin_room, under_bin_room).kg()
+      if kg == 0 { return is_held_back }
 
       @yard.convey(at, cut.over, over, cut.over)
       proof loops_after_move(@loops, before, @yard.bins, at, over, cut.over.sum())
@@ -274,8 +290,9 @@ fn Plant.work(edit self, at: Size, moisture: Percent) {
       proof loops_after_move(@loops, between, @yard.bins, at, under, cut.under.sum())
       @stations[at].count_handled(kg)
       if edit @stations[at].role is :screen(worn) { worn.wear(moisture) }
+      is_held_back
     }
-    :pile => {}
+    :pile => false
   }
 }
 

@@ -12,6 +12,9 @@ pub data StationReport {
   handled_kg: Int,
   // How much of a screen's mesh is blocked.
   clogged_percent: Int,
+  // Whether it worked less in the last minute that the plant ran than it would have if loops had no
+  // limit. A pile never does.
+  is_held_back: Bool,
 }
 
 pub data Report {
@@ -21,6 +24,8 @@ pub data Report {
   trucked_kg: Int,
   // These are in the layout's order.
   stations: List<StationReport>,
+  // Whether less rock was tipped in the last minute that the plant ran than if loops had no limit.
+  is_feed_held_back: Bool,
 }
 
 // Says where all of the stone is now.
@@ -50,8 +55,15 @@ export fn Plant.report(self) -> Report {
       is_stopped: @is_stopped(at),
       handled_kg: station.handled_kg,
       clogged_percent: if station.role is :screen(screen) { screen.clogged_percent() } else { 0 },
+      is_held_back: station.is_held_back,
     })
   }
 
-  Report { minute: @now, fed_kg: @yard.fed_kg(), trucked_kg: @yard.trucked_kg(), stations }
+  Report {
+    minute: @now,
+    fed_kg: @yard.fed_kg(),
+    trucked_kg: @yard.trucked_kg(),
+    stations,
+    is_feed_held_back: @is_feed_held_back,
+  }
 }

@@ -26,6 +26,14 @@ spec fn Screen.can_pass(self, class: Int) -> Bool {
 // What rides over a screen, and what falls through it.
 pub data Cut { over: List<Kg>, under: List<Kg> }
 
+pub fn Cut.kg(self) -> Kg {
+  proved require @over.sum() + @under.sum() <= max_kg
+
+  claim result == @over.sum() + @under.sum()
+
+  weight_of(@over) + weight_of(@under)
+}
+
 // Sieves up to `most` of `stone`, and stops as soon as either outlet has no more room.
 pub fn Screen.sieve(self, stone: [Kg], most: Kg, over_room: Kg, under_room: Kg) -> Cut {
   require stone.sum() <= max_kg

@@ -9,7 +9,14 @@ import ./stone { Kg, is_grading, no_stone }
 
 pub type Role = crusher(Crusher) | screen(Screen) | pile
 
-pub data Station { role: Role, capacity: Kg, tonnes_per_hour: TonnesPerHour, handled_kg: Int = 0 }
+pub data Station {
+  role: Role,
+  capacity: Kg,
+  tonnes_per_hour: TonnesPerHour,
+  handled_kg: Int = 0,
+  // Whether a loop's limit cost it any work in its last turn.
+  is_held_back: Bool = false,
+}
 
 // Returns the stations that this one feeds.
 pub fn Station.outlets(self) -> List<Size> {

@@ -115,6 +115,58 @@ static void test_bad_numbers_are_refused(void) {
   crushers_drop_Plant(&plant);
 }
 
+// Returns the sample quarry at 07:00, with 120 t/h of its usual rock.
+static crushers_Plant sample_plant(int64_t moisture, int64_t cone_microns) {
+  crushers_StationSpec specs[STATIONS];
+  memcpy(specs, stations, sizeof specs);
+  specs[CONE].crusher.setting_microns = cone_microns;
+  return fed_plant(&(crushers_Layout){LIST(sieves), LIST(specs), JAW}, AT(7, 0), (crushers_FeedSpec)FEED(0, 120, moisture));
+}
+
+// Runs the plant up to a minute, and expects that the jaw alone is held back, or else nothing.
+static void expect_jaw_held_back(crushers_Plant *plant, int64_t minute, bool is_held_back) {
+  EXPECT(crushers_Plant_run_until(plant, minute).kind == crushers_NothingOrProblem_ok);
+  crushers_Report report = crushers_Plant_report(plant);
+  EXPECT(!report.is_feed_held_back);
+  for (size_t at = 0; at < STATIONS; at++) EXPECT(report.stations.data[at].is_held_back == (is_held_back && at == JAW));
+  crushers_drop_Report(&report);
+}
+
+static bool is_stopped(const crushers_Plant *plant, size_t at) {
+  crushers_Report report = crushers_Plant_report(plant);
+  bool result = report.stations.data[at].is_stopped;
+  crushers_drop_Report(&report);
+  return result;
+}
+
+static void test_full_dust_bin_holds_nothing_back(void) {
+  crushers_Plant plant = sample_plant(2, 20000);
+  for (int minute = AT(7, 0); minute <= AT(12, 0); minute++) expect_jaw_held_back(&plant, minute, false);
+  for (size_t at = JAW; at <= BOTTOM_DECK; at++) EXPECT(is_stopped(&plant, at));
+  crushers_drop_Plant(&plant);
+}
+
+static void test_open_cone_holds_jaw_back(void) {
+  crushers_Plant plant = sample_plant(2, 40000);
+  expect_jaw_held_back(&plant, AT(7, 13), false);
+  expect_jaw_held_back(&plant, AT(7, 14), true);
+  expect_jaw_held_back(&plant, AT(9, 0), true);
+  EXPECT(!is_stopped(&plant, JAW));
+  crushers_drop_Plant(&plant);
+}
+
+static void test_clogged_deck_holds_jaw_back(void) {
+  crushers_Plant plant = sample_plant(12, 20000);
+  expect_jaw_held_back(&plant, AT(12, 0), true);
+
+  EXPECT(crushers_Plant_clean_screen(&plant, TOP_DECK).kind == crushers_NothingOrProblem_ok);
+  for (int minute = AT(12, 0); minute <= AT(12, 22); minute++) {
+    expect_jaw_held_back(&plant, minute, minute <= AT(12, 1) || minute == AT(12, 22));
+  }
+
+  crushers_drop_Plant(&plant);
+}
+
 // Every weight, rate and minute is the largest that's allowed.
 static void test_largest_numbers(void) {
   const int64_t most_kg = 3000000000, most_rate = 3000000, last_minute = 1000000000;
@@ -158,6 +210,9 @@ int main(void) {
   test_against_model(2);
   test_against_model(7);
   test_bad_numbers_are_refused();
+  test_full_dust_bin_holds_nothing_back();
+  test_open_cone_holds_jaw_back();
+  test_clogged_deck_holds_jaw_back();
   test_largest_numbers();
   test_long_plan();
   puts("The C tests passed.");
