@@ -27,7 +27,7 @@ To start your own program, copy hosts/c/quarry.h, which describes the plant, and
 | `offers` | Lists the piles that could fill an order now |
 | `load` | Takes a weighed load from one of those |
 | `report` | Gives the weight and the size mixture in each machine and pile, and what's stopped or held back |
-| `forecast` | Gives each expected truck's loading time, or why it has none, and when piles fill |
+| `forecast` | Gives each expected truck's loading time, or why it has none, when piles fill, and when each machine or the feed is first held back |
 | `quote` | Says when one more truck could load, what piles up meanwhile, and who it would hold up |
 
 Weights are in kilograms, sizes in microns, and times in minutes from any start that you choose. `forecast` and `quote` work on a copy, and change nothing. If a truck is being filled when you ask, `load` it first, and set the plan's `loader_free_minute` to when it'll be done. A bad number is refused with a problem, which `crushers_describe` puts into words. Free each result with its `crushers_drop_…`.

@@ -5,7 +5,9 @@ import ./src/feed { FeedSpec }
 import ./src/layout { Layout }
 import ./src/model { Model }
 import ./src/order { Order }
-import ./src/plant { Buildup, Forecast, FullPile, Loading, Outlook, Plan, Plant, Report }
+import ./src/plant {
+  Buildup, Forecast, FullPile, HeldBack, Loading, Mover, Outlook, Plan, Plant, Report,
+}
 import ./src/problem { Subject }
 import ./src/random_plants {
   outlets_of, random_feeds, random_layout, random_plan, random_plant, random_truck,
@@ -64,8 +66,16 @@ test "a plant agrees with the plain model, to the kilogram, whatever the office 
 fn work_day(edit plant: Plant, layout: Layout, plan: Plan) -> Forecast {
   var loadings = List<Loading?>.filled(plan.collections.size, none)
   var busy_until = plan.loader_free_minute, full_piles = List<FullPile>()
-  for minute in plant.report().minute..=plan.until_minute {
+  var held_back = List<HeldBack>()
+  start = plant.report().minute
+  for minute in start..=plan.until_minute {
     plant.run_until(minute)
+    for mover in held_in_report(plant.report()) {
+      if minute > start and held_back.all(held => held.mover != mover) {
+        held_back.push(HeldBack { mover, minute: minute - 1 })
+      }
+    }
+
     for pile, station in plant.report().stations {
       is_full = layout.stations[pile] is :pile(spec) and station.kg == spec.capacity_kg
       if is_full and full_piles.all(full => full.pile != pile) {
@@ -113,7 +123,17 @@ fn work_day(edit plant: Plant, layout: Layout, plan: Plan) -> Forecast {
     )
   }
 
-  Forecast { trucks, full_piles, at_end: plant.report() }
+  Forecast { trucks, full_piles, at_end: plant.report(), held_back }
+}
+
+fn held_in_report(report: Report) -> List<Mover> {
+  var movers = List<Mover>()
+  if report.is_feed_held_back { movers.push(:feed) }
+  for at, station in report.stations {
+    if station.is_held_back { movers.push(:machine(at)) }
+  }
+
+  movers
 }
 
 // Returns the piles that have the order's mixture, however little of it.

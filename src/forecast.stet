@@ -57,6 +57,12 @@ pub type Outlook =
 
 pub data FullPile { pile: Int, minute: Int }
 
+// The feed, or the machine at a position in the layout.
+pub type Mover = feed | machine(Int)
+
+// The minute from 07:13 to 07:14 counts as 07:13, and the report at 07:14 shows it.
+pub data HeldBack { mover: Mover, minute: Int }
+
 pub data Forecast {
   // These are in the order of the plan's collections.
   trucks: List<Outlook>,
@@ -64,6 +70,9 @@ pub data Forecast {
   full_piles: List<FullPile>,
   // The plant at the plan's last minute.
   at_end: Report,
+  // What a loop holds back in the minutes that the forecast runs, each with the first such minute,
+  // earliest first. A tie goes to the feed, and then by the layout's order.
+  held_back: List<HeldBack>,
 }
 
 // Plays the plan out on a copy of the plant.
@@ -103,6 +112,7 @@ export fn Plant.forecast(self, plan: Plan) -> Forecast fails Problem {
     trucks: List.filled_by(plan.collections.size, truck => trial.outlook(truck)),
     full_piles: trial.full_piles,
     at_end: trial.plant.report(),
+    held_back: trial.held_back,
   }
 }
 
@@ -119,6 +129,7 @@ type Trial {
   // When the loader was first free for these trucks.
   first_free_at: ProofOnly<Int>,
   full_piles: List<FullPile> = [],
+  held_back: List<HeldBack> = [],
 }
   claim @loadings.size == @collections.size and @loader_rate >= 1 and @plant.now <= @until
   claim @first_free_at <= max(@plant.now, @loader_free_at)
@@ -184,9 +195,23 @@ fn Trial.is_over(self) -> Bool { @plant.now >= @until }
 fn Trial.advance(edit self) {
   require not @is_over()
 
+  minute = @plant.now
   @plant.run_minute()
+  note_held_back(edit @held_back, @plant, minute)
   @note_full_piles()
   @load_next()
+}
+
+// Lists what was held back in the minute that the plant has just run, unless it's listed already.
+fn note_held_back(edit listed: List<HeldBack>, plant: Plant, minute: Minute) {
+  if plant.is_feed_held_back { list_once(edit listed, :feed, minute) }
+  for at, station in plant.stations {
+    if station.is_held_back { list_once(edit listed, :machine(at), minute) }
+  }
+}
+
+fn list_once(edit listed: List<HeldBack>, mover: Mover, minute: Minute) {
+  if not listed.any(held => held.mover == mover) { listed.push(HeldBack { mover, minute }) }
 }
 
 fn Trial.note_full_piles(edit self) {

@@ -4,8 +4,8 @@
 import ./feed { FeedSpec }
 import ./layout { CrusherSpec, Layout, ScreenSpec, StationSpec }
 import ./order { Order }
-import ./plant { Plant }
-import ./samples { cone, deck, dry_feed, pile, weights }
+import ./plant { HeldBack, Plant }
+import ./samples { cone, deck, dry_feed, pile, plan_of, weights }
 
 // Returns a plant with sieves of 10, 20 and 40 mm, which is fed at its first station.
 fn plant_with(stations: [StationSpec], feeds: [FeedSpec]) -> Plant {
@@ -101,4 +101,54 @@ test "only running another minute changes what's held back" {
   _ = plant.load(last, Order { kg: 1000, limits: [] })
   plant.run_until(20)
   expect (plant.report().is_feed_held_back, plant.held_machines()) == before
+}
+
+fn Plant.held_until(self, minute: Int) -> List<HeldBack> {
+  @forecast(plan_of([], minute)).held_back
+}
+
+test "a forecast lists what's held back once, at its first minute" {
+  expect fed_loop().held_until(12) == [HeldBack { mover: :feed, minute: 5 }]
+  expect screened_loop().held_until(40) == [HeldBack { mover: :machine(0), minute: 10 }]
+}
+
+test "a forecast lists only the minutes that it runs" {
+  var plant = fed_loop()
+  expect plant.held_until(5) == []
+
+  plant.run_until(9)
+  expect plant.held_until(9) == []
+  expect plant.held_until(10) == [HeldBack { mover: :feed, minute: 9 }]
+
+  plant.run_until(10)
+  expect plant.report().is_feed_held_back and plant.held_until(12) == []
+}
+
+test "a forecast lists the earliest first, and a tie goes to the feed and then by the layout" {
+  // Three loops in a row. Each passes its fines to the next, and the last never lets them out.
+  var plant = plant_with(
+    [
+      open_crusher(1),
+      screen_with(4000, over: 0, under: 2),
+      open_crusher(3),
+      screen_with(4000, over: 2, under: 4),
+      open_crusher(5),
+      screen_with(4000, over: 6, under: 4),
+      pile(1_000_000),
+    ],
+    [FeedSpec { ..dry_feed(0, 60), grading: [1, 0, 0] }],
+  )
+
+  expect plant.held_until(30) == [
+    HeldBack { mover: :machine(3), minute: 5 },
+    HeldBack { mover: :machine(1), minute: 10 },
+    HeldBack { mover: :feed, minute: 15 },
+  ]
+
+  plant.run_until(20)
+  expect plant.held_until(30) == [
+    HeldBack { mover: :feed, minute: 20 },
+    HeldBack { mover: :machine(1), minute: 20 },
+    HeldBack { mover: :machine(3), minute: 20 },
+  ]
 }

@@ -132,6 +132,22 @@ static void expect_jaw_held_back(crushers_Plant *plant, int64_t minute, bool is_
   crushers_drop_Report(&report);
 }
 
+enum { NEVER = -1 };
+
+// Expects a forecast with no trucks to list the jaw alone, at a minute, or else nothing.
+static void expect_jaw_forecast(const crushers_Plant *plant, int64_t until, int64_t minute) {
+  crushers_ForecastOrProblem forecast =
+    crushers_Plant_forecast(plant, &(crushers_Plan){.loader_tonnes_per_hour = 300, .until_minute = until});
+  EXPECT(forecast.kind == crushers_ForecastOrProblem_ok);
+  EXPECT(forecast.ok.held_back.size == (minute == NEVER ? 0 : 1));
+  if (minute != NEVER) {
+    const crushers_HeldBack *held = &forecast.ok.held_back.data[0];
+    EXPECT(held->mover.kind == crushers_Mover_machine && held->mover.machine == JAW && held->minute == minute);
+  }
+
+  crushers_drop_Forecast(&forecast.ok);
+}
+
 static bool is_stopped(const crushers_Plant *plant, size_t at) {
   crushers_Report report = crushers_Plant_report(plant);
   bool result = report.stations.data[at].is_stopped;
@@ -141,6 +157,7 @@ static bool is_stopped(const crushers_Plant *plant, size_t at) {
 
 static void test_full_dust_bin_holds_nothing_back(void) {
   crushers_Plant plant = sample_plant(2, 20000);
+  expect_jaw_forecast(&plant, AT(12, 0), NEVER);
   for (int minute = AT(7, 0); minute <= AT(12, 0); minute++) expect_jaw_held_back(&plant, minute, false);
   for (size_t at = JAW; at <= BOTTOM_DECK; at++) EXPECT(is_stopped(&plant, at));
   crushers_drop_Plant(&plant);
@@ -148,6 +165,8 @@ static void test_full_dust_bin_holds_nothing_back(void) {
 
 static void test_open_cone_holds_jaw_back(void) {
   crushers_Plant plant = sample_plant(2, 40000);
+  expect_jaw_forecast(&plant, AT(16, 0), AT(7, 13));
+  expect_jaw_forecast(&plant, AT(7, 13), NEVER);
   expect_jaw_held_back(&plant, AT(7, 13), false);
   expect_jaw_held_back(&plant, AT(7, 14), true);
   expect_jaw_held_back(&plant, AT(9, 0), true);
@@ -157,7 +176,9 @@ static void test_open_cone_holds_jaw_back(void) {
 
 static void test_clogged_deck_holds_jaw_back(void) {
   crushers_Plant plant = sample_plant(12, 20000);
+  expect_jaw_forecast(&plant, AT(13, 0), AT(9, 54));
   expect_jaw_held_back(&plant, AT(12, 0), true);
+  expect_jaw_forecast(&plant, AT(13, 0), AT(12, 0));
 
   EXPECT(crushers_Plant_clean_screen(&plant, TOP_DECK).kind == crushers_NothingOrProblem_ok);
   for (int minute = AT(12, 0); minute <= AT(12, 22); minute++) {
