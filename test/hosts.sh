@@ -18,3 +18,7 @@ dist/weighbridge > dist/dry.txt
 dist/weighbridge rain > dist/rain.txt
 diff hosts/c/expected/dry.txt dist/dry.txt
 diff hosts/c/expected/rain.txt dist/rain.txt
+
+compile weighbridge_tests
+dist/weighbridge_tests > dist/held_back.txt
+diff hosts/c/expected/held_back.txt dist/held_back.txt

@@ -69,9 +69,11 @@ static void print_piles(const crushers_Report *report) {
     puts(pile->is_full ? "  full" : "");
   }
 
+  if (report->is_feed_held_back) puts("  The feed is held back by a loop.");
   for (size_t at = 0; at < PILE_20; at++) {
     const crushers_StationReport *machine = &report->stations.data[at];
     if (machine->is_stopped) printf("  The %s is stopped by a full bin.\n", names[at]);
+    if (machine->is_held_back) printf("  The %s is held back by a loop.\n", names[at]);
     if (machine->clogged_percent > 0) {
       printf("  The %s is %" PRId64 "%% clogged.\n", names[at], machine->clogged_percent);
     }
@@ -94,6 +96,13 @@ static void print_forecast(const crushers_Plant *plant, const crushers_Plan *pla
   for (size_t at = 0; at < forecast.ok.full_piles.size; at++) {
     printf("  The %s fills at ", names[forecast.ok.full_piles.data[at].pile]);
     print_time(forecast.ok.full_piles.data[at].minute);
+    puts(".");
+  }
+
+  for (size_t at = 0; at < forecast.ok.held_back.size; at++) {
+    const crushers_HeldBack *held = &forecast.ok.held_back.data[at];
+    printf("  The %s is held back by a loop at ", held->mover.kind == crushers_Mover_feed ? "feed" : names[held->mover.machine]);
+    print_time(held->minute);
     puts(".");
   }
 
@@ -165,4 +174,5 @@ int main(int argc, char **argv) {
 
   print_forecast(plant, &plan);
   crushers_drop_Plant(plant);
+  return 0;
 }
