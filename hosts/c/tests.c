@@ -3,10 +3,8 @@
 #include <stdlib.h>
 #include <string.h>
 
+#include "expect.h"
 #include "quarry.h"
-
-#define EXPECT(condition)                                                                         \
-  ((condition) ? (void)0 : (printf("%s:%d: FAILED: %s\n", __FILE__, __LINE__, #condition), exit(1)))
 
 enum { CLASSES = COUNT(sieves), STATIONS = COUNT(stations) };
 

@@ -128,6 +128,15 @@ static void answer_caller(const crushers_Plant *plant, const crushers_Plan *plan
   crushers_drop_Quote(&quote.ok);
 }
 
+// Records a truck's load, once it has been weighed out.
+static crushers_IntListOrProblem load_truck(crushers_Plant *plant, crushers_Plan *plan, const crushers_Loading *loading,
+                                            const crushers_Order *order) {
+  crushers_NothingOrProblem done = crushers_Plant_run_until(plant, loading->ends_minute);
+  CHECK(done);
+  plan->loader_free_minute = loading->ends_minute;
+  return crushers_Plant_load(plant, loading->pile, order);
+}
+
 int main(int argc, char **argv) {
   bool is_raining = argc == 2 && strcmp(argv[1], "rain") == 0;
   if (argc > 1 && !is_raining) {
@@ -145,11 +154,14 @@ int main(int argc, char **argv) {
   crushers_NothingOrProblem done = crushers_Plant_set_feeds(plant, (crushers_FeedSpecSlice){feeds, COUNT(feeds)});
   CHECK(done);
 
+  crushers_Collection collections[COUNT(tickets)];
+  for (size_t at = 0; at < COUNT(tickets); at++) collections[at] = tickets[at].collection;
+  crushers_Plan plan = {.collections = LIST(collections), .loader_tonnes_per_hour = 300, .until_minute = AT(16, 0)};
+
   // It's half past seven, and the day's first truck has just been weighed out.
   int64_t now = AT(7, 30);
-  done = crushers_Plant_run_until(plant, now);
-  CHECK(done);
-  crushers_IntListOrProblem load = crushers_Plant_load(plant, PILE_20, &(crushers_Order){19640, LIST(limits_20)});
+  crushers_Loading loading = {.pile = PILE_20, .starts_minute = AT(7, 26), .ends_minute = now};
+  crushers_IntListOrProblem load = load_truck(plant, &plan, &loading, &(crushers_Order){19640, LIST(limits_20)});
   CHECK(load);
   crushers_drop_IntList(&load.ok);
   puts("Ticket #101 left with 19.64 t of 20 mm.");
@@ -157,15 +169,6 @@ int main(int argc, char **argv) {
   crushers_Report report = crushers_Plant_report(plant);
   print_piles(&report);
   crushers_drop_Report(&report);
-
-  crushers_Collection collections[COUNT(tickets)];
-  for (size_t at = 0; at < COUNT(tickets); at++) collections[at] = tickets[at].collection;
-
-  // Ticket #101 has gone. If it were still being filled, the loader would be free when that ends.
-  crushers_Plan plan = {
-    .collections = LIST(collections), .loader_tonnes_per_hour = 300, .until_minute = AT(16, 0),
-    .loader_free_minute = now,
-  };
 
   puts("\nIf one more truck came now");
   answer_caller(plant, &plan, "20 mm", (crushers_Collection){now, ORDER(28, limits_20)});

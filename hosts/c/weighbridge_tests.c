@@ -3,6 +3,8 @@
 #include "weighbridge.c"
 #undef main
 
+#include "expect.h"
+
 // Returns the sample quarry at 07:00, whose moisture changes at 08:00.
 static crushers_Plant sample_plant(int64_t feed_into, int64_t moisture, int64_t later_moisture) {
   crushers_PlantOrProblem made = crushers_Plant_new(&(crushers_Layout){LIST(sieves), LIST(stations), feed_into}, AT(7, 0));
@@ -23,7 +25,33 @@ static void print_soaked_board(int64_t feed_into) {
   crushers_drop_Plant(&plant);
 }
 
+// The pile goes outside this truck's limits while it's being filled.
+static void test_truck_in_rain(void) {
+  crushers_Plant plant = sample_plant(JAW, 2, 7);
+  crushers_Plan plan = {.loader_tonnes_per_hour = 300, .until_minute = AT(16, 0)};
+  crushers_Collection truck = {AT(9, 42), ORDER(28, limits_10)};
+  crushers_QuoteOrProblem quote = crushers_Plant_quote(&plant, &plan, &truck);
+  CHECK(quote);
+  EXPECT(quote.ok.outlook.kind == crushers_Outlook_loads);
+  const crushers_Loading *promised = &quote.ok.outlook.loads;
+  EXPECT(promised->starts_minute == AT(9, 42) && promised->ends_minute == AT(9, 48));
+
+  crushers_IntListOrProblem load = load_truck(&plant, &plan, promised, &truck.order);
+  EXPECT(load.kind == crushers_IntListOrProblem_ok);
+  EXPECT(load.ok.data[0] == 4106 && load.ok.data[1] == 23894);
+  crushers_drop_IntList(&load.ok);
+  crushers_drop_Quote(&quote.ok);
+  crushers_drop_Plant(&plant);
+
+  crushers_Plant late = sample_plant(JAW, 2, 7);
+  EXPECT(crushers_Plant_run_until(&late, AT(9, 48)).kind == crushers_NothingOrProblem_ok);
+  load = crushers_Plant_load(&late, PILE_10, &truck.order);
+  EXPECT(load.kind == crushers_IntListOrProblem_failed && load.failed.fault == crushers_Fault_not_offered);
+  crushers_drop_Plant(&late);
+}
+
 int main(void) {
+  test_truck_in_rain();
   print_soaked_board(JAW);
 
   // Rock that's tipped straight into the loop is held back in the quarry.
