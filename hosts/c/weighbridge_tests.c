@@ -50,7 +50,48 @@ static void test_truck_in_rain(void) {
   crushers_drop_Plant(&late);
 }
 
+// Loads a truck as the sample does, at the time that it's promised. It has to get the very stone
+// that was promised, and keep the loader until it's full. Returns false if it's promised nothing.
+static bool try_promise(int64_t moisture, crushers_Collection truck) {
+  crushers_Plant plant = sample_plant(JAW, 2, moisture);
+  crushers_Plan plan = {.loader_tonnes_per_hour = 300, .until_minute = AT(13, 0)};
+  crushers_QuoteOrProblem quote = crushers_Plant_quote(&plant, &plan, &truck);
+  CHECK(quote);
+  bool is_promised = quote.ok.outlook.kind == crushers_Outlook_loads;
+  if (is_promised) {
+    const crushers_Loading *promised = &quote.ok.outlook.loads;
+    crushers_IntListOrProblem load = load_truck(&plant, &plan, promised, &truck.order);
+    EXPECT(load.kind == crushers_IntListOrProblem_ok);
+    for (size_t class = 0; class < COUNT(sieves); class++) EXPECT(load.ok.data[class] == promised->kg_by_class.data[class]);
+    crushers_drop_IntList(&load.ok);
+
+    crushers_QuoteOrProblem next = crushers_Plant_quote(&plant, &plan, &(crushers_Collection){0, {.kg = 1}});
+    CHECK(next);
+    EXPECT(next.ok.outlook.kind == crushers_Outlook_loads && next.ok.outlook.loads.starts_minute == promised->ends_minute);
+    crushers_drop_Quote(&next.ok);
+  }
+
+  crushers_drop_Quote(&quote.ok);
+  crushers_drop_Plant(&plant);
+  return is_promised;
+}
+
+static void test_promises_are_kept(void) {
+  crushers_Order orders[] = {ORDER(28, limits_20), ORDER(20, limits_10), ORDER(9, limits_dust)};
+  for (int moisture = 2; moisture <= 12; moisture++) {
+    for (size_t at = 0; at < COUNT(orders); at++) {
+      int kept = 0;
+      for (int minute = AT(7, 0); minute < AT(12, 0); minute += 7) {
+        kept += try_promise(moisture, (crushers_Collection){minute, orders[at]});
+      }
+
+      EXPECT(kept > 0);
+    }
+  }
+}
+
 int main(void) {
+  test_promises_are_kept();
   test_truck_in_rain();
   print_soaked_board(JAW);
 
