@@ -18,7 +18,7 @@ None.
 - There's one loader. It takes the truck that has waited longest of those whose stone is ready, and a tie goes by the plan's order.
 - Nothing is reserved, so small loads can keep overtaking a large one.
 - A truck's whole load comes from one pile. If several would do, a forecast uses the first in the layout.
-- A load leaves its pile in the minute that loading starts, and loading takes whole minutes, rounded up. The plant doesn't remember the loader, so a plan says when it's next free.
+- The office calls `load` when loading starts, for the weight ordered, and the load leaves its pile in that minute. Loading takes whole minutes, rounded up. The plant doesn't remember the loader, so a plan says when it's next free.
 - A forecast counts a pile as full even if a truck draws from it in that same minute.
 - A screen stops if either of its outlets is full, even one that nothing would go to.
 - Rock that the plant has no room for stays in the quarry, and isn't made up later.

@@ -25,12 +25,14 @@ To start your own program, copy hosts/c/quarry.h, which describes the plant, and
 | `run_until` | Brings the plant up to a minute |
 | `clean_screen` | Records that the crew has cleared a mesh |
 | `offers` | Lists the piles that could fill an order now |
-| `load` | Takes a weighed load from one of those |
+| `load` | Takes the weight that was ordered from one of those, when loading starts |
 | `report` | Gives the weight and the size mixture in each machine and pile, and what's stopped or held back |
 | `forecast` | Gives each expected truck's loading time, or why it has none, when piles fill, and when each machine or the feed is first held back |
 | `quote` | Says when one more truck could load, what piles up meanwhile, and who it would hold up |
 
-Weights are in kilograms, sizes in microns, and times in minutes from any start that you choose. `forecast` and `quote` work on a copy, and change nothing. If a truck is being filled when you ask, `load` it first, and set the plan's `loader_free_minute` to when it'll be done. A bad number is refused with a problem, which `crushers_describe` puts into words. Free each result with its `crushers_drop_…`.
+Weights are in kilograms, sizes in microns, and times in minutes from any start that you choose. `forecast` and `quote` work on a copy, and change nothing. A bad number is refused with a problem, which `crushers_describe` puts into words. Free each result with its `crushers_drop_…`.
+
+Call `load` when a truck's loading starts, for the weight that was ordered, as forecasts assume. Then set the plan's `loader_free_minute` to when the truck will be full. Don't wait until it's weighed out: in rain, the pile may be outside the order's limits by then, and the load would be refused.
 
 Nothing is saved. After a restart, making the same calls again, in order, rebuilds the same plant.
 

@@ -60,8 +60,9 @@ fn Plant.is_offered(self, order: Order, at: Int) -> Bool {
     and order.can_come_from(@yard.bins[at].stone, @sieves)
 }
 
-// Takes a truck's weighed load from a pile that's offered for it, and returns the kilograms of each
-// size class on the truck.
+// Takes a truck's load from a pile that's offered for it, and returns the kilograms of each size
+// class on the truck. Call it when loading starts, for the weight that was ordered, as forecasts
+// assume. Then set your plan's `loader_free_minute` to when the truck will be full.
 export fn Plant.load(edit self, pile: Int, order: Order) -> List<Int> fails Problem {
   claim if fails { identical(self, old self) }
   claim succeeds == (order.is_valid(old @sieves) and (old self).can_fill(order, pile))

@@ -128,10 +128,11 @@ static void answer_caller(const crushers_Plant *plant, const crushers_Plan *plan
   crushers_drop_Quote(&quote.ok);
 }
 
-// Records a truck's load, once it has been weighed out.
+// Call this when a truck's loading starts, for the weight that was ordered, as forecasts assume. By
+// the time it's weighed out, rain may have put the pile outside the order's limits.
 static crushers_IntListOrProblem load_truck(crushers_Plant *plant, crushers_Plan *plan, const crushers_Loading *loading,
                                             const crushers_Order *order) {
-  crushers_NothingOrProblem done = crushers_Plant_run_until(plant, loading->ends_minute);
+  crushers_NothingOrProblem done = crushers_Plant_run_until(plant, loading->starts_minute);
   CHECK(done);
   plan->loader_free_minute = loading->ends_minute;
   return crushers_Plant_load(plant, loading->pile, order);
@@ -158,13 +159,21 @@ int main(int argc, char **argv) {
   for (size_t at = 0; at < COUNT(tickets); at++) collections[at] = tickets[at].collection;
   crushers_Plan plan = {.collections = LIST(collections), .loader_tonnes_per_hour = 300, .until_minute = AT(16, 0)};
 
-  // It's half past seven, and the day's first truck has just been weighed out.
+  // It's half past seven, and the day's first truck is at the loader. A quote says how long it'll take.
   int64_t now = AT(7, 30);
-  crushers_Loading loading = {.pile = PILE_20, .starts_minute = AT(7, 26), .ends_minute = now};
-  crushers_IntListOrProblem load = load_truck(plant, &plan, &loading, &(crushers_Order){19640, LIST(limits_20)});
-  CHECK(load);
-  crushers_drop_IntList(&load.ok);
-  puts("Ticket #101 left with 19.64 t of 20 mm.");
+  done = crushers_Plant_run_until(plant, now);
+  CHECK(done);
+  crushers_Collection first = {now, {19640, LIST(limits_20)}};
+  crushers_QuoteOrProblem quote = crushers_Plant_quote(plant, &plan, &first);
+  CHECK(quote);
+  printf("Ticket #101 for 19.64 t of 20 mm ");
+  print_outlook(&quote.ok.outlook);
+  if (quote.ok.outlook.kind == crushers_Outlook_loads) {
+    crushers_IntListOrProblem load = load_truck(plant, &plan, &quote.ok.outlook.loads, &first.order);
+    CHECK(load);
+    crushers_drop_IntList(&load.ok);
+  }
+  crushers_drop_Quote(&quote.ok);
 
   crushers_Report report = crushers_Plant_report(plant);
   print_piles(&report);

@@ -1,4 +1,4 @@
-Ticket #101 left with 19.64 t of 20 mm.
+Ticket #101 for 19.64 t of 20 mm loads 07:30-07:34 from the 20 mm pile
 
 Piles at 07:30    tonnes   4 mm  10 mm  20 mm  40 mm 100 mm 600 mm
   20 mm pile        20.5     2%     4%    94%     0%     0%     0%
