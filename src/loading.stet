@@ -71,6 +71,7 @@ export fn Plant.load(edit self, pile: Int, order: Order) -> List<Int> fails Prob
   }
 
   claim if succeeds { @yard.trucked.sum() == old @yard.trucked.sum() + order.kg }
+  claim @is_held_back_like(old self)
 
   checking(:order, () => order.check(@sieves))
   if not @is_offered(order, pile) {
@@ -86,7 +87,7 @@ fn Plant.fill_truck(edit self, pile: Size, order: Order) -> List<Int> {
 
   claim order.is_filled_by(result, @sieves) and @is_after_load(old self, pile, result)
   claim @yard.trucked.sum() == old @yard.trucked.sum() + order.kg
-  claim @now == old @now and identical(@sieves, old @sieves)
+  claim @now == old @now and identical(@sieves, old @sieves) and @is_held_back_like(old self)
 
   stone = scoop(@yard.bins[pile].stone, order.kg)
   prove every limit in order.limits { limit.allows(stone, @sieves, 500) } by {

@@ -46,6 +46,10 @@ pub type Plant {
     every member in found.members { member < @stations.size }
   }
   claim limit_each_circuit(@loops, @layout.stations)
+  // A pile is never held back.
+  claim every station in @stations {
+    if station.is_held_back { station.role is not :pile }
+  }
   claim every method { identical(@layout, old @layout) }
 
 // Whether a station holds all that the office said it could.
@@ -68,6 +72,43 @@ spec fn Plant.is_held_for_minute(self, at: Int) -> Bool {
   }
 }
 
+// Whether the office's layout leads from a station into a loop that it isn't part of.
+spec fn Plant.feeds_other_loop(self, at: Size) -> Bool {
+  at < @stations.size and any found in @loops {
+    any to in found.members { @layout.stations[at].feeds(to) and found.is_entered(to, at) }
+  }
+}
+
+// How much rock would be tipped now, if loops had no limit.
+spec fn Plant.tip_without_limits(self) -> Int {
+  feed = feed_at(@feeds, @now) else return 0
+  min(kg_in_minute(feed.tonnes_per_hour, @now), @yard.bins[@feed_into].room())
+}
+
+// How much a station would work now, from these same bins, if loops had no limit.
+spec fn Plant.work_without_limits(self, at: Int) -> Int {
+  if not 0 <= at < @stations.size { return 0 }
+
+  bins = @yard.bins
+  most = min(kg_in_minute(@stations[at].tonnes_per_hour, @now), bins[at].kg())
+  match @stations[at].role {
+    :crusher(crusher) => min(most, bins[crusher.outlet].room())
+    :screen(screen) => {
+      (over, under) = (bins[screen.oversize_outlet], bins[screen.undersize_outlet])
+      cut = screen.sieve(bins[at].stone, most, over.room(), under.room())
+      cut.over.sum() + cut.under.sum()
+    }
+    :pile => 0
+  }
+}
+
+// Whether the same things are held back as in `other`.
+spec fn Plant.is_held_back_like(self, other: Plant) -> Bool {
+  @is_feed_held_back == other.is_feed_held_back
+    and @stations.size == other.stations.size
+    and every at, station in @stations { station.is_held_back == other.stations[at].is_held_back }
+}
+
 // **A loop never locks itself up.** Machines that feed each other are at most half full between
 // them, so they can never all be waiting for each other's bins.
 pub proof fn no_circuit_fills(plant: Plant, circuit: List<Size>) {
@@ -88,6 +129,9 @@ pub proof fn no_circuit_fills(plant: Plant, circuit: List<Size>) {
 // Makes a plant whose machines are empty and clean. It has no feed until you set one.
 export fn Plant.new(layout: Layout, minute: Int) -> Plant fails Problem {
   claim if succeeds { identical(result.layout, layout) and result.now == minute }
+  claim if succeeds {
+    not result.is_feed_held_back and every station in result.stations { not station.is_held_back }
+  }
 
   now = checking(:plant, () => checked_minute(minute))
   sieves = checking(:plant, () => Sieves.new(layout.sieve_microns))
@@ -130,7 +174,7 @@ export fn Plant.new(layout: Layout, minute: Int) -> Plant fails Problem {
 // Replaces the schedule of feeds, which have to be in order of time. The last goes on for ever.
 export fn Plant.set_feeds(edit self, feeds: [FeedSpec]) fails Problem {
   claim if fails { identical(self, old self) }
-  claim identical(@yard, old @yard)
+  claim identical(@yard, old @yard) and @is_held_back_like(old self)
 
   @feeds = checked_feeds(feeds, @sieves)
 }
@@ -140,6 +184,7 @@ export fn Plant.run_until(edit self, minute: Int) fails Problem {
   claim succeeds == (old @now <= minute <= last_minute)
   claim if fails { identical(self, old self) } else { @now == minute }
   claim @yard.trucked == old @yard.trucked
+  claim if minute == old @now { @is_held_back_like(old self) }
 
   end = checking(:plant, () => @checked_future(minute))
   while @now < end { @run_minute() }
@@ -158,8 +203,12 @@ fn Plant.run_minute(edit self) {
 
   // **A full bin stops whatever feeds it,** all through a minute in which it can't make room first.
   claim every at, station in @stations {
-    if (old self).is_held_for_minute(at) { identical(station, old @stations[at]) }
+    if (old self).is_held_for_minute(at) { station.is_idle_since(old @stations[at]) }
   }
+
+  // **A loop never slows the plant in silence.** `work` says the same of each machine's turn.
+  claim @is_feed_held_back
+    == (@yard.fed.sum() - old @yard.fed.sum() < (old self).tip_without_limits())
 
   @is_feed_held_back = @tip_feed()
 
@@ -169,9 +218,10 @@ fn Plant.run_minute(edit self) {
 }
 
 fn Plant.work_in_turn(edit self, moisture: Percent) {
-  claim @now == old @now
+  claim @now == old @now and @yard.fed == old @yard.fed
+  claim @is_feed_held_back == old @is_feed_held_back
   claim every at, station in @stations {
-    if (old self).is_held_for_minute(at) { identical(station, old @stations[at]) }
+    if (old self).is_held_for_minute(at) { station.is_idle_since(old @stations[at]) }
   }
 
   for at in 0..@stations.size {
@@ -190,6 +240,13 @@ fn Plant.work_in_turn(edit self, moisture: Percent) {
 fn Plant.tip_feed(edit self) -> Bool {
   // **A full bin stops whatever feeds it.**
   claim if (old self).is_full(@layout.feed_into) { identical(self, old self) }
+
+  claim result == (@yard.fed.sum() - old @yard.fed.sum() < (old self).tip_without_limits())
+
+  // The clerk isn't sent to look at a loop unless the rock goes into one.
+  claim if result {
+    any found in @loops { found.is_entered(@layout.feed_into, none) }
+  }
 
   claim @now == old @now and identical(@stations, old @stations)
 
@@ -219,9 +276,16 @@ fn Plant.work(edit self, at: Size, moisture: Percent) -> Bool {
   require at < @stations.size
 
   // **A full bin stops whatever feeds it.**
-  claim if (old self).feeds_full_bin(at) { identical(self, old self) }
+  claim if (old self).feeds_full_bin(at) { identical(self, old self) and not result }
 
-  claim @now == old @now
+  // **A loop never slows the plant in silence,** and is never blamed for what it didn't cost.
+  claim result
+    == (old @yard.bins[at].kg() - @yard.bins[at].kg() < (old self).work_without_limits(at))
+
+  // The clerk isn't sent to a machine unless it has stone for a loop that it isn't part of.
+  claim if result { @yard.bins[at].kg() > 0 and @feeds_other_loop(at) }
+
+  claim @now == old @now and @is_feed_held_back == old @is_feed_held_back
 
   // Stone only goes where the office's layout leads.
   claim every other, bin in @yard.bins {
@@ -278,9 +342,17 @@ fn Plant.work(edit self, at: Size, moisture: Percent) -> Bool {
       // A loop's limit costs nothing if the other outlet fills first. So if one may have slowed the
       // screen, this sieves again with just the bins' own room.
       (over_bin_room, under_bin_room) = (@yard.bins[over].room(), @yard.bins[under].room())
+      spec free = screen.sieve(stone, most, over_bin_room, under_bin_room)
+      prove @work_without_limits(at) == free.over.sum() + free.under.sum()
+      prove if batch == most and over_room == over_bin_room and under_room == under_bin_room {
+        kg == free.over.sum() + free.under.sum()
+      }
+
       is_held_back = kg < most
         and (batch < most or over_room < over_bin_room or under_room < under_bin_room)
         and kg < screen.sieve(stone, most, over_bin_room, under_bin_room).kg()
+      prove is_held_back == (kg < @work_without_limits(at))
+      prove if is_held_back { @feeds_other_loop(at) }
       if kg == 0 { return is_held_back }
 
       @yard.convey(at, cut.over, over, cut.over)
@@ -304,6 +376,8 @@ fn Plant.room_in(self, into: Size, from: Size?) -> Kg {
   claim every found in @loops {
     if found.is_entered(into, from) { result <= found.limit - held_in(found.members, @yard.bins) }
   }
+
+  claim result == @yard.bins[into].room() or any found in @loops { found.is_entered(into, from) }
 
   room = @yard.bins[into].room()
   if @loop_entered(into, from) is some(entered) {
@@ -337,6 +411,7 @@ fn Plant.is_stopped(self, at: Size) -> Bool {
 export fn Plant.clean_screen(edit self, station: Int) fails Problem {
   // **No stone goes missing.** Only `load` puts any on a truck.
   claim identical(@yard, old @yard)
+  claim @is_held_back_like(old self)
 
   if 0 <= station < @stations.size and edit @stations[station].role is :screen(screen) {
     screen.clogging = 0

@@ -43,6 +43,10 @@ export fn Plant.report(self) -> Report {
       and station.is_stopped == @feeds_full_bin(at)
   }
 
+  // What's held back is what the last minute found.
+  claim result.is_feed_held_back == @is_feed_held_back
+  claim every at, station in result.stations { station.is_held_back == @stations[at].is_held_back }
+
   var stations = List<StationReport>()
   for at, bin in @yard.bins {
     invariant stations.sum(each => each.kg) == @yard.bins[..at].sum(each => each.stone.sum())

@@ -55,12 +55,17 @@ pub spec fn Station.follows(self, spec: StationSpec) -> Bool {
   }
 }
 
+// Whether it's just as it was, except that nothing is holding it back.
+pub spec fn Station.is_idle_since(self, before: Station) -> Bool {
+  identical(self, Station { ..before, is_held_back: false })
+}
+
 // Checks the station at position `at`.
 pub fn Station.new(specs: [StationSpec], at: Size, sieves: Sieves) -> Station fails Fault {
   require at < specs.size
 
   claim if succeeds {
-    result.follows(specs[at]) and result.fits(at, specs.size, sieves)
+    result.follows(specs[at]) and result.fits(at, specs.size, sieves) and not result.is_held_back
   }
 
   station = match specs[at] {

@@ -8,9 +8,17 @@ pub type Bin { pub readonly capacity: Kg, pub readonly stone: List<Kg> }
   // Nothing holds more than it can.
   claim @stone.sum() <= @capacity
 
-pub fn Bin.kg(self) -> Kg { weight_of(@stone) }
+pub fn Bin.kg(self) -> Kg {
+  claim result == @stone.sum()
 
-pub fn Bin.room(self) -> Kg { @capacity - @kg() }
+  weight_of(@stone)
+}
+
+pub fn Bin.room(self) -> Kg {
+  claim result == @capacity - @stone.sum()
+
+  @capacity - @kg()
+}
 
 pub fn Bin.is_full(self) -> Bool {
   claim result == (@stone.sum() >= @capacity)
