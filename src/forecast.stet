@@ -63,6 +63,29 @@ pub type Mover = feed | machine(Int)
 // The minute from 07:13 to 07:14 counts as 07:13, and the report at 07:14 shows it.
 pub data HeldBack { mover: Mover, minute: Int }
 
+// Where it comes in a tie.
+spec fn Mover.rank(self) -> Int {
+  if self is :machine(at) { at } else { -1 }
+}
+
+spec fn Plant.holds_back(self, mover: Mover) -> Bool {
+  match mover {
+    :feed => @is_feed_held_back
+    :machine(at) => 0 <= at < @stations.size and @stations[at].is_held_back
+  }
+}
+
+// Whether each comes once, earliest first, with ties in order.
+spec fn is_in_order(listed: [HeldBack]) -> Bool {
+  every later in 0..listed.size {
+    every earlier in 0..later {
+      (a, b) = (listed[earlier], listed[later])
+      a.mover != b.mover
+        and (a.minute < b.minute or (a.minute == b.minute and a.mover.rank() < b.mover.rank()))
+    }
+  }
+}
+
 pub data Forecast {
   // These are in the order of the plan's collections.
   trucks: List<Outlook>,
@@ -105,6 +128,12 @@ export fn Plant.forecast(self, plan: Plan) -> Forecast fails Problem {
     }
   }
 
+  // What's held back comes once and in order, and only at a minute that the forecast runs.
+  claim if succeeds {
+    is_in_order(result.held_back)
+      and every held in result.held_back { @now <= held.minute < plan.until_minute }
+  }
+
   var trial = Trial.new(self, plan)
   while not trial.is_over() { trial.advance() }
 
@@ -128,17 +157,21 @@ type Trial {
   loader_free_at: Int,
   // When the loader was first free for these trucks.
   first_free_at: ProofOnly<Int>,
+  began_at: ProofOnly<Int>,
   full_piles: List<FullPile> = [],
   held_back: List<HeldBack> = [],
 }
   claim @loadings.size == @collections.size and @loader_rate >= 1 and @plant.now <= @until
   claim @first_free_at <= max(@plant.now, @loader_free_at)
+  claim @began_at <= @plant.now and is_in_order(@held_back)
+  claim every held in @held_back { @began_at <= held.minute < @plant.now }
   claim every truck in @queue { truck < @collections.size }
   claim every method {
     identical(@plant.layout, old @plant.layout)
       and identical(@collections, old @collections)
       and @until == old @until
       and identical(@first_free_at, old @first_free_at)
+      and identical(@began_at, old @began_at)
   }
   claim every truck, slot in @loadings {
     if slot is some(loading) {
@@ -155,7 +188,10 @@ type Trial {
 
 fn Trial.new(plant: Plant, plan: Plan) -> Trial fails Problem {
   claim succeeds == plant.can_play(plan)
-  claim if succeeds { result.until == plan.until_minute }
+  claim if succeeds {
+    result.until == plan.until_minute and result.began_at == plant.now
+  }
+
   claim if succeeds {
     result.first_free_at == max(plant.now, plan.loader_free_minute)
   }
@@ -177,6 +213,7 @@ fn Trial.new(plant: Plant, plan: Plan) -> Trial fails Problem {
     loadings: List.filled(plan.collections.size, none),
     loader_free_at: checking(:plan, () => checked_minute(plan.loader_free_minute)),
     first_free_at: proof_only(max(plant.now, plan.loader_free_minute)),
+    began_at: proof_only(plant.now),
   }
 
   trial.queue.sort_by(truck => plan.collections[truck].arrives_minute)
@@ -204,9 +241,33 @@ fn Trial.advance(edit self) {
 
 // Lists what was held back in the minute that the plant has just run, unless it's listed already.
 fn note_held_back(edit listed: List<HeldBack>, plant: Plant, minute: Minute) {
+  proved require is_in_order(listed) and every held in listed { held.minute < minute }
+
+  claim is_in_order(listed) and is_extended(listed, old listed, plant, minute)
+
+  // Nothing that's held back is left out.
+  claim if plant.is_feed_held_back { listed.any(held => held.mover == :feed) }
+  claim every at, station in plant.stations {
+    if station.is_held_back { listed.any(held => held.mover == :machine(at)) }
+  }
+
   if plant.is_feed_held_back { list_once(edit listed, :feed, minute) }
   for at, station in plant.stations {
+    invariant is_in_order(listed) and is_extended(listed, old listed, plant, minute)
+    invariant every held in listed { held.minute < minute or held.mover.rank() < at }
+
     if station.is_held_back { list_once(edit listed, :machine(at), minute) }
+  }
+}
+
+// Whether `listed` is `before`, and then only things that the plant held back, at `minute`.
+spec fn is_extended(listed: [HeldBack], before: [HeldBack], plant: Plant, minute: Int) -> Bool {
+  listed.size >= before.size and every place, held in listed {
+    if place < before.size {
+      held == before[place]
+    } else {
+      held.minute == minute and plant.holds_back(held.mover)
+    }
   }
 }
 
