@@ -15,6 +15,8 @@ That prints the clerk's board for a sample quarry, which includes:
           meanwhile the dust bin gains 3.5 t
           it would hold up #102
 
+If a loop slows the plant, the board also has lines such as "The jaw is held back by a loop at 09:54."
+
 To start your own program, copy hosts/c/quarry.h, which describes the plant, and hosts/c/weighbridge.c. out/crushers.h documents each field.
 
 ## The calls
@@ -55,6 +57,8 @@ These hold for every call that returns. Capacities, outlets and piles are the on
 - Nothing holds more than its capacity, and stone only goes where the layout leads.
 - A machine does nothing in its turn if a bin that it feeds is full, and no rock is tipped into a full bin. A report calls a station full, or stopped, exactly when it is full, or feeds a bin that is.
 - The machines on any circuit are at most half full between them, so they can never all be waiting for each other's bins. That stone then gets out of the loop is only tested.
+- A machine's turn, or the feed's, counts as held back exactly when it moves less stone than it would have with just the bins' own room. Then it does feed a loop that it isn't part of. Nothing is held back on a new plant, a pile never is, and `load`, `clean_screen`, `set_feeds` and running no minutes leave the answer alone. That each machine's answer gets from its turn to the report is only tested.
+- A forecast lists nothing as held back twice, or at a minute that it doesn't run, and the list is in order.
 - A forecast or a quote never loads a truck before it arrives, in the past, or before the plan says that the loader is free. No two of a forecast's loadings overlap.
 - A quote never lists the pile that its truck loads from as unwanted, and each gain that it lists is the sum of its size classes.
 - `run_until`, `offers`, `forecast` and `quote` accept every call whose numbers are valid, and `load` accepts every valid order from a pile that's offered for it. A refused `set_feeds`, `run_until` or `load` changes nothing.
@@ -63,9 +67,10 @@ No index or sum in the library's own code can fail either, apart from three tota
 
 ## What's only tested
 Most of these are tried on plants that are wired at random, as well as on worked examples.
-- The amounts that are fed, crushed, sieved, clogged and scoured. After every call, they have to match a plain model to the kilogram, which knows about rates, full bins and loop limits (src/model.tests). That model rounds as the library does, so another in C, which doesn't round, checks the sample quarry while it keeps up with its feed.
+- The amounts that are fed, crushed, sieved, clogged and scoured. After every call, they have to match a plain model to the kilogram, which knows about rates, full bins and loop limits (src/model.tests). So does what's reported as held back, which the model finds by taking each turn again with no loops. That model rounds as the library does, so another in C, which doesn't round, checks the sample quarry while it keeps up with its feed.
 - That a plant which has backed up takes in rock and delivers stone again, once its piles and meshes are cleared, and that its machines run empty once the feed stops. That's tried on loops with a way out. A loop with none can keep out the feed for good, as NOTES.md says.
-- That a forecast is what happens on a day that goes as planned: when each truck loads and from which pile, how long that takes, why one doesn't, and when piles fill. Asking again later that day gives the same answers.
+- That a forecast is what happens on a day that goes as planned: when each truck loads and from which pile, how long that takes, why one doesn't, when piles fill, and what's first held back when. Asking again later that day gives each truck the same answer.
 - That a quote agrees with the forecast, which piles it lists alongside, how much they gain, and who it holds up.
 - Which layouts and feeds are accepted, and which problem a refusal gives.
+- That the sample's way of calling `load` gives each truck the stone that it was promised, wet or dry.
 - That no call leaks memory.
