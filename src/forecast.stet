@@ -157,6 +157,7 @@ type Trial {
   loader_free_at: Int,
   // When the loader was first free for these trucks.
   first_free_at: ProofOnly<Int>,
+  // The plant's minute when the trial began.
   began_at: ProofOnly<Int>,
   full_piles: List<FullPile> = [],
   held_back: List<HeldBack> = [],

@@ -1,6 +1,6 @@
 // Keeps a loop from locking itself up. Machines that feed each other would stop each other for good
 // if all of their bins were ever full at once, so a loop takes in fresh stone only until it's half
-// full. Stone that's already going round is held back only by a full bin.
+// full. Stone that's already going round waits only for room in a bin.
 
 part proofs/circuits, proofs/loops
 

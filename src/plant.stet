@@ -64,7 +64,7 @@ spec fn Plant.feeds_full_bin(self, at: Int) -> Bool {
 }
 
 // Whether a station feeds a full pile, or a full machine whose turn comes after its own.
-spec fn Plant.is_held_for_minute(self, at: Int) -> Bool {
+spec fn Plant.is_stopped_for_minute(self, at: Int) -> Bool {
   0 <= at < @stations.size and any to in 0..@stations.size {
     @layout.stations[at].feeds(to)
       and @is_full(to)
@@ -203,7 +203,7 @@ fn Plant.run_minute(edit self) {
 
   // **A full bin stops whatever feeds it,** all through a minute in which it can't make room first.
   claim every at, station in @stations {
-    if (old self).is_held_for_minute(at) { station.is_idle_since(old @stations[at]) }
+    if (old self).is_stopped_for_minute(at) { station.is_idle_since(old @stations[at]) }
   }
 
   // **A loop never slows the plant in silence.** `work` says the same of each machine's turn.
@@ -221,7 +221,7 @@ fn Plant.work_in_turn(edit self, moisture: Percent) {
   claim @now == old @now and @yard.fed == old @yard.fed
   claim @is_feed_held_back == old @is_feed_held_back
   claim every at, station in @stations {
-    if (old self).is_held_for_minute(at) { station.is_idle_since(old @stations[at]) }
+    if (old self).is_stopped_for_minute(at) { station.is_idle_since(old @stations[at]) }
   }
 
   for at in 0..@stations.size {
@@ -342,6 +342,8 @@ fn Plant.work(edit self, at: Size, moisture: Percent) -> Bool {
       // A loop's limit costs nothing if the other outlet fills first. So if one may have slowed the
       // screen, this sieves again with just the bins' own room.
       (over_bin_room, under_bin_room) = (@yard.bins[over].room(), @yard.bins[under].room())
+
+      // That second cut is the same as the first if no limit applied.
       spec free = screen.sieve(stone, most, over_bin_room, under_bin_room)
       prove @work_without_limits(at) == free.over.sum() + free.under.sum()
       prove if batch == most and over_room == over_bin_room and under_room == under_bin_room {
