@@ -6,19 +6,34 @@ None.
 ## Rules that must always hold
 1. **No stone goes missing.** Every kilogram fed in is in a machine, a pile or a truck.
 2. **Crushing never makes stone larger.**
-3. **Nobody is offered the wrong stone.** A pile is offered for an order only if it has enough, and its mixture meets that order's limits.
+3. **Nobody is offered the wrong stone.** A pile is offered for an order only if it has enough loose stone, and that stone's mixture meets the order's limits. The same goes for setting stone aside.
 4. **A full bin stops whatever feeds it,** so nothing ever holds more than it can.
 5. **A stopped plant starts again** once its full piles are drawn down. A loop that has a way out never locks itself up. The exception is a loop with no way out, which is accepted, since a real one chokes too. If its crusher can't break stone below its screen's mesh, or fine stone is sent round and can only leave by missing a mesh that it fits, that stone may go round for ever, and in the end keeps out the feed.
 6. **A promised time can be kept.** If the day goes as the office said it would, each truck can be loaded when and where the forecast says, and asking changes nothing.
 7. **A loop never slows the plant in silence.** Whenever a loop's limit costs a machine or the feed any work, the report says that it's held back, and never otherwise.
 8. **A forecast says when that starts.** On a day that goes as planned, things are first held back just when the forecast said.
+9. **Stone that's set aside is safe.** It stays exactly as it is, and goes on no truck but its own, until it's collected or cancelled.
+10. **Nobody jumps a waiting booking.** While a booking is waiting, only bookings ahead of it get that pile's loose stone.
+11. **With no bookings, every answer is as it was** before there were any.
 
 ## Other rules
 - An order's limits are a grading envelope: the least and the most of the stone, in whole percent by weight, that may pass each named sieve. A pile that's exactly on a limit meets it.
 - There's one loader. It takes the truck that has waited longest of those whose stone is ready, and a tie goes by the plan's order.
-- Nothing is reserved, so small loads can keep overtaking a large one.
-- A truck's whole load comes from one pile. If several would do, a forecast uses the first in the layout.
+- Only a booking reserves stone, so small loads can keep overtaking a large one that has none.
+- A truck's whole load comes from one pile. If several would do for an ordinary truck, a forecast uses the first in the layout.
 - The office calls `load` when loading starts, for the weight ordered, and the load leaves its pile in that minute. Loading takes whole minutes, rounded up. The plant doesn't remember the loader, so a plan says when it's next free.
+- A booking has a ticket number, a pile, an order and a first minute. A minute that has passed is recorded as now. It's open until it's collected or cancelled, which frees its number.
+- A booking is refused for a number that's below 1 or open already, a station that isn't a pile, a bad order or minute, or more than the pile can hold. Collecting and cancelling are refused if the ticket isn't open, and collecting also until its stone is set aside. A refusal changes nothing.
+- A pile's stone is either set aside for one booking, or loose. Both take up its room, and count in its reported weight and mixture. New stone is loose, and so is a cancelled booking's. Only loose stone is offered, loaded or judged against an order.
+- A booking is waiting while its first minute has come, its stone isn't set aside, there's loose stone within its limits, and the pile could hold its weight beside what's set aside there. Meanwhile its pile isn't offered, and an ordinary load from it is refused.
+- A pile serves its waiting bookings by first minute, and then in the order booked. Each gets its whole weight at once, mixed as a load would be, or else those behind it wait too. One that isn't waiting is passed over, and keeps its place. Serving doesn't use the loader.
+- A pile is served when the plant reaches a new minute, before any truck loads, and after each booking or cancellation on that pile. A load or a collection doesn't serve it.
+- Rounding a load to whole kilograms can bring the stone that's left within a booking's limits. So each time that stone is set aside, the pile starts again from the head of its line.
+- A truck that names a ticket is ready once its stone is set aside, takes only that, and queues for the loader as any other does. A booking that no truck names stays open.
+- A plan or a quote is refused if a truck names a ticket that isn't open, that another truck names, or whose booking has a different order. Two orders are the same if they have the same weight and the same limits, however those are listed.
+- A forecast lists each booking that's open now, in the order booked, with the minute when its stone was or will be set aside, if that's by the end.
+- A truck that's left unloaded is "not due" if it hasn't arrived, or its booking's first minute hasn't come. Its stone is "spoken for" if there's enough good loose stone, but a waiting booking comes first. A booked truck's reason looks only at its own pile. If a load in the plan's last minute has just brought that pile within its limits, and nobody is ahead of it, it's "queued".
+- A quote doesn't list a booked truck's own pile as unwanted, or any pile whose loose stone has the order's mixture, even if that's spoken for. A pile's gain includes what's set aside there.
 - A forecast counts a pile as full even if a truck draws from it in that same minute.
 - A screen stops if either of its outlets is full, even one that nothing would go to.
 - Rock that the plant has no room for stays in the quarry, and isn't made up later.
