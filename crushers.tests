@@ -182,14 +182,14 @@ test "what a quote lists alongside is what has piled up when its truck loads" (s
   quote = plant.quote(plan, enquiry)
   loading = loading_of(quote.outlook)
   before = plant.report().stations
-  booked = Plan {
+  extended = Plan {
     ..plan,
     collections: plan.collections + [enquiry],
     until_minute: loading?.starts_minute else plan.until_minute,
   }
 
   var unwanted = List<Buildup>()
-  for pile, after in work_day(edit plant, layout, booked).at_end.stations {
+  for pile, after in work_day(edit plant, layout, extended).at_end.stations {
     is_wanted = loading?.pile == pile or piles_like(plant, enquiry.order).has(pile)
     if is_wanted or layout.stations[pile] is not :pile(_) or after.kg <= before[pile].kg {
       continue
@@ -208,7 +208,7 @@ test "what a quote lists alongside is what has piled up when its truck loads" (s
   expect quote.alongside == unwanted
 }
 
-test "a quote is what the forecast says once its truck is booked" (seed: u32) {
+test "a quote is what the forecast says once its truck is in the plan" (seed: u32) {
   var rng = random.new(seed)
   plant = random_plant(edit rng, random_layout(edit rng))
   plan = random_plan(edit rng)

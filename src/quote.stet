@@ -58,8 +58,8 @@ export fn Plant.quote(self, plan: Plan, enquiry: Collection) -> Quote fails Prob
 
   while not trial.is_over() { trial.advance() }
   var delayed = List<Int>()
-  for truck, booked in without.trucks {
-    :loads(before) = booked else continue
+  for truck, expected in without.trucks {
+    :loads(before) = expected else continue
     is_on_time =
       trial.loadings[truck] is some(after) and after.starts_minute <= before.starts_minute
     if not is_on_time { delayed.push(truck) }

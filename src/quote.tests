@@ -26,7 +26,7 @@ test "stone that's ready now has nothing alongside it" {
   expect start_of(quote) == 20 and quote.alongside == []
 }
 
-test "stone that a booked truck takes is neither promised again nor counted as unwanted" {
+test "stone that an expected truck takes is neither promised again nor counted as unwanted" {
   plan = plan_of([truck(0, chips(7500)), truck(0, dust(4000))], 600)
   quote = chip_plant(1_000_000).quote(plan, truck(0, chips(15_000)))
   expect start_of(quote) == 30 and quote.delayed == []
@@ -44,14 +44,14 @@ test "what a truck leaves on its own pile isn't unwanted, even if it's outside t
   expect start_of(quote) == 1 and quote.alongside == []
 }
 
-test "a size that booked trucks take faster than it's made shows as a loss" {
+test "a size that expected trucks take faster than it's made shows as a loss" {
   plant = plant_of([pile(99_999, [1000, 0, 0]), pile(99_999, [0, 500, 0])], [dry_feed(0, 60)])
   quote = plant.quote(plan_of([truck(0, dust(800))], 60), truck(5, chips(500)))
   expect quote.alongside
     == [Buildup { pile: 0, gained_kg: 4200, gained_kg_by_class: [-800, 0, 5000], is_full: false }]
 }
 
-test "a quote names the booked trucks that it would hold up" {
+test "a quote names the expected trucks that it would hold up" {
   plant = chip_plant(1_000_000)
   plan = plan_of([truck(5, dust(100)), truck(25, chips(15_000))], each(39, 600))
   expect plant.quote(plan, truck(0, chips(15_000))).delayed == [1]
