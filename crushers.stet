@@ -16,5 +16,6 @@ export fn describe(refusal: Problem) -> Text {
     :plan => "the plan: {refusal.fault.message}"
     :collection(at) => "collection {at}: {refusal.fault.message}"
     :feed(at) => "feed {at}: {refusal.fault.message}"
+    :ticket(number) => "ticket {number}: {refusal.fault.message}"
   }
 }

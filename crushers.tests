@@ -284,6 +284,7 @@ test "a message names its subject" {
     (:feed(1), "feed 1"),
     (:order, "the order"),
     (:plan, "the plan"),
+    (:ticket(106), "ticket 106"),
   ] {
     expect describe(Problem { subject, fault: :bad_minute })
       == "{name}: a minute has to be from 0 to a billion"

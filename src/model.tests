@@ -256,5 +256,6 @@ pub fn Model.report(self) -> Report {
     trucked_kg: @trucked_kg,
     stations,
     is_feed_held_back: @is_feed_held_back,
+    bookings: [],
   }
 }

@@ -1,6 +1,6 @@
 // Runs the plant a minute at a time.
 
-part forecast, loading, quote, report
+part booking, forecast, loading, quote, report
 
 import ./feed { Feed, FeedSpec, checked_feeds, feed_at, kg_in_minute }
 import ./layout { Layout }
@@ -10,7 +10,8 @@ import ./loops {
 }
 import ./order { Order, scoop_keeps_limit }
 import ./problem {
-  Fault, Minute, Problem, TonnesPerHour, checked_minute, checked_rate, checking, last_minute,
+  Fault, Minute, Problem, Subject, TonnesPerHour, checked_minute, checked_rate, checking,
+  last_minute,
 }
 import ./sieves { Sieves }
 import ./station { Station }
@@ -28,6 +29,8 @@ pub type Plant {
   feeds: List<Feed> = [],
   // Whether a loop's limit kept any rock out in the last minute.
   is_feed_held_back: Bool = false,
+  // These are in the order booked.
+  bookings: List<OpenBooking> = [],
   // What the office gave, so that the rules can be claimed in its terms.
   layout: ProofOnly<Layout>,
 }

@@ -21,10 +21,16 @@ pub table Fault  | message: Str {
   not_a_screen   | "that station isn't a screen"
   crossed_limit  | "a limit's minimum is above its maximum"
   not_offered    | "it isn't a pile with enough stone within the order's limits"
+  bad_ticket     | "a ticket's number has to be 1 or more"
+  already_open   | "that ticket is open already"
+  not_a_pile     | "that station isn't a pile"
+  over_capacity  | "that's more than the pile can hold"
+  not_open       | "that ticket isn't open"
 }
 
-// What was wrong. A number is a position in the list that was passed.
-pub type Subject = plant | station(Int) | feed(Int) | order | plan | collection(Int)
+// What was wrong. A ticket has its own number, and any other is a position in the list that was
+// passed.
+pub type Subject = plant | station(Int) | feed(Int) | order | plan | collection(Int) | ticket(Int)
 
 pub data Problem { subject: Subject, fault: Fault }
 

@@ -26,6 +26,8 @@ pub data Report {
   stations: List<StationReport>,
   // Whether less rock was tipped in the last minute that the plant ran than if loops had no limit.
   is_feed_held_back: Bool,
+  // These are in the order booked.
+  bookings: List<OpenBooking>,
 }
 
 // Says where all of the stone is now.
@@ -69,5 +71,6 @@ export fn Plant.report(self) -> Report {
     trucked_kg: @yard.trucked_kg(),
     stations,
     is_feed_held_back: @is_feed_held_back,
+    bookings: @bookings,
   }
 }

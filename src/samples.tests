@@ -3,7 +3,7 @@
 import ./feed { FeedSpec }
 import ./layout { CrusherSpec, Layout, PileSpec, ScreenSpec, StationSpec }
 import ./order { Limit, Order }
-import ./plant { Collection, Forecast, Plan, Plant }
+import ./plant { Booking, Collection, Forecast, Plan, Plant }
 
 pub const sieve_microns: List<Int> = [4000, 20_000, 200_000]
 
@@ -99,4 +99,20 @@ pub fn starts(forecast: Forecast) -> List<Int> {
   } else {
     -1
   })
+}
+
+// A plant that's just a 100 t pile, with two size classes, fine and coarse. If it's given a
+// grading, it's fed 1,000 kg of that a minute.
+pub fn lone_pile(stock_kg: [Int], grading: [Int] = []) -> Plant {
+  stations = [pile(100_000, stock_kg)]
+  var plant = Plant.new(Layout { sieve_microns: [10_000, 20_000], stations, feed_into: 0 }, 0)
+  if not grading.is_empty() { plant.set_feeds([FeedSpec { ..dry_feed(0, 60), grading }]) }
+  plant
+}
+
+pub fn any_stone(kg: Int) -> Order { Order { kg, limits: [] } }
+
+// It's for station 0.
+pub fn booking(ticket: Int, order: Order, first_minute: Int) -> Booking {
+  Booking { ticket, pile: 0, order, first_minute }
 }
