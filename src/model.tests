@@ -248,6 +248,7 @@ pub fn Model.report(self) -> Report {
     handled_kg: @places[at].handled_kg,
     clogged_percent: @places[at].clogged / 60,
     is_held_back: @places[at].is_held_back,
+    loose_kg_by_class: @places[at].stone,
   })
 
   Report {

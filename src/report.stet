@@ -15,6 +15,8 @@ pub data StationReport {
   // Whether it worked less in the last minute that the plant ran than it would have if loops had no
   // limit. A pile never does.
   is_held_back: Bool,
+  // The part of `kg_by_class` that isn't set aside for a booking.
+  loose_kg_by_class: List<Int>,
 }
 
 pub data Report {
@@ -62,6 +64,7 @@ export fn Plant.report(self) -> Report {
       handled_kg: station.handled_kg,
       clogged_percent: if station.role is :screen(screen) { screen.clogged_percent() } else { 0 },
       is_held_back: station.is_held_back,
+      loose_kg_by_class: bin.loose().map(kg => Int(kg)),
     })
   }
 

@@ -4,9 +4,23 @@
 import ./stone { Kg, is_part_of, is_same_or_finer, left_after, mixed, no_stone, weight_of }
 
 // What a machine or a pile holds.
-pub type Bin { pub readonly capacity: Kg, pub readonly stone: List<Kg> }
+pub type Bin {
+  pub readonly capacity: Kg,
+  pub readonly stone: List<Kg>,
+  // The part of `stone` that's set aside. The rest is loose, and only that can leave the bin.
+  pub readonly aside: List<Kg>,
+}
   // Nothing holds more than it can.
   claim @stone.sum() <= @capacity
+  // **Stone that's set aside is safe,** since it's always still in the bin.
+  claim is_part_of(@aside, @stone)
+
+pub fn Bin.loose(self) -> List<Kg> { left_after(@stone, @aside) }
+
+// Whether all of `stone` is loose in the bin.
+pub spec fn Bin.has_loose(self, stone: [Kg]) -> Bool {
+  stone.size == @stone.size and every class, kg in stone { kg <= @stone[class] - @aside[class] }
+}
 
 pub fn Bin.kg(self) -> Kg {
   claim result == @stone.sum()
@@ -30,16 +44,16 @@ pub spec fn Bin.has_room_for(self, stone: [Kg]) -> Bool {
   stone.size == @stone.size and @stone.sum() + stone.sum() <= @capacity
 }
 
-fn Bin.with_added(self, stone: [Kg]) -> Bin {
+fn Bin.add(edit self, stone: [Kg]) {
   proved require @has_room_for(stone)
 
-  Bin { capacity: @capacity, stone: mixed(@stone, stone) }
+  @stone = mixed(@stone, stone)
 }
 
-fn Bin.without(self, stone: [Kg]) -> Bin {
-  proved require is_part_of(stone, @stone)
+fn Bin.remove(edit self, stone: [Kg]) {
+  proved require @has_loose(stone)
 
-  Bin { capacity: @capacity, stone: left_after(@stone, stone) }
+  @stone = left_after(@stone, stone)
 }
 
 // `fed` and `trucked` are all that has come in and gone out, by size class.
@@ -77,7 +91,11 @@ pub fn Yard.new(class_count: Size, capacities: [Kg]) -> Yard {
   claim every at, bin in result.bins { bin.capacity == capacities[at] and bin.stone.sum() == 0 }
 
   Yard {
-    bins: capacities.map(capacity => Bin { capacity, stone: no_stone(class_count) }),
+    bins: capacities.map(capacity => Bin {
+      capacity,
+      stone: no_stone(class_count),
+      aside: no_stone(class_count),
+    }),
     fed: List.filled(class_count, 0),
     trucked: List.filled(class_count, 0),
   }
@@ -96,33 +114,49 @@ pub fn Yard.tip(edit self, into: Size, stone: [Kg]) {
   claim @fed.sum() == old @fed.sum() + stone.sum() and @trucked == old @trucked
 
   if @fed_kg() > Int.max_value() - weight_of(stone) { panic("2^63 kg has been fed in") }
-  @bins[into] = @bins[into].with_added(stone)
+  @bins[into].add(stone)
   add_to_tally(edit @fed, stone)
 }
 
 // Takes stone from one bin, and delivers it to another, either as it was or broken.
 pub fn Yard.convey(edit self, from: Size, taken: [Kg], into: Size, delivered: [Kg]) {
   require from < @bins.size, into < @bins.size
-  proved require is_part_of(taken, @bins[from].stone) and is_same_or_finer(delivered, taken)
+  proved require @bins[from].has_loose(taken) and is_same_or_finer(delivered, taken)
   proved require @bins[into].has_room_for(delivered)
 
   claim is_move(old @bins, @bins, from, into, taken.sum())
   claim @fed == old @fed and @trucked == old @trucked
 
-  @bins[from] = @bins[from].without(taken)
-  @bins[into] = @bins[into].with_added(delivered)
+  @bins[from].remove(taken)
+  @bins[into].add(delivered)
 }
 
 // Sends stone away on a truck.
 pub fn Yard.truck_away(edit self, from: Size, stone: [Kg]) {
   require from < @bins.size
-  proved require is_part_of(stone, @bins[from].stone)
+  proved require @bins[from].has_loose(stone)
 
   claim is_move(old @bins, @bins, from, none, stone.sum())
   claim @trucked.sum() == old @trucked.sum() + stone.sum() and @fed == old @fed
 
-  @bins[from] = @bins[from].without(stone)
+  @bins[from].remove(stone)
   add_to_tally(edit @trucked, stone)
+}
+
+// Sets some of a bin's loose stone aside. It still takes up room there.
+pub fn Yard.set_aside(edit self, at: Size, stone: [Kg]) {
+  require at < @bins.size
+  proved require @bins[at].has_loose(stone)
+
+  @bins[at].aside = mixed(@bins[at].aside, stone)
+}
+
+// Makes stone that was set aside loose again.
+pub fn Yard.release(edit self, at: Size, stone: [Kg]) {
+  require at < @bins.size
+  proved require is_part_of(stone, @bins[at].aside)
+
+  @bins[at].aside = left_after(@bins[at].aside, stone)
 }
 
 fn total_of(tally: [Int]) -> Int {
