@@ -10,10 +10,13 @@ pub data Booking {
   first_minute: Int,
 }
 
-// A booking that hasn't been collected or cancelled.
-pub data OpenBooking { booking: Booking }
+// The stone that's kept for one booking, and when it was set aside.
+pub data SetAside { minute: Int, kg_by_class: List<Kg> }
 
-// Opens a booking.
+// A booking that hasn't been collected or cancelled.
+pub data OpenBooking { booking: Booking, set_aside: SetAside? = none }
+
+// Opens a booking. Its stone is set aside once its turn comes and there's enough, which may be now.
 export fn Plant.book(edit self, booking: Booking) fails Problem {
   Booking { ticket, pile, order, first_minute } = booking
   subject = Subject.ticket(ticket)
@@ -28,15 +31,77 @@ export fn Plant.book(edit self, booking: Booking) fails Problem {
   if order.kg > @stations[pile].capacity { fail Problem { subject, fault: :over_capacity } }
 
   @bookings.push(OpenBooking { booking: Booking { ..booking, first_minute: max(minute, @now) } })
+  @serve(pile)
 }
 
-// Closes a booking.
+// Closes a booking, and makes any stone that was set aside for it loose again.
 export fn Plant.cancel(edit self, ticket: Int) fails Problem {
   place = @find_booking(ticket) else fail Problem { subject: :ticket(ticket), fault: :not_open }
-  @bookings.remove(place)
+  pile = @bookings[place].booking.pile
+  @close(place)
+  @serve(pile)
+}
+
+fn Plant.close(edit self, place: Size) {
+  require place < @bookings.size
+
+  closed = @bookings.remove(place)
+  if closed.set_aside is some(kept) { @yard.release(closed.booking.pile, kept.kg_by_class) }
 }
 
 // Returns a ticket's place among the open bookings.
 fn Plant.find_booking(self, ticket: Int) -> Size? {
   @bookings.find_where(open => open.booking.ticket == ticket)
+}
+
+fn Plant.serve_piles(edit self) {
+  if @bookings.is_empty() { return }
+
+  for at in 0..@stations.size {
+    if @stations[at].role is :pile { @serve(at) }
+  }
+}
+
+// Sets stone aside for a pile's waiting bookings in turn, until there's too little for one.
+fn Plant.serve(edit self, pile: Size) {
+  require pile < @stations.size
+
+  // Each pass starts from the head of the line, since rounding the last booking's stone can bring
+  // what's left within the limits of one that was passed over.
+  loop {
+    place = @first_waiting(pile) else return
+    if @bookings[place].booking.order.kg > weight_of(@yard.bins[pile].loose()) { return }
+
+    @set_aside(place)
+  }
+}
+
+// Returns the place of the waiting booking that a pile serves first.
+fn Plant.first_waiting(self, pile: Size) -> Size? {
+  require pile < @stations.size
+
+  bin = @yard.bins[pile]
+  loose = bin.loose()
+  most_kg = bin.capacity - weight_of(bin.aside)
+  var first: Size? = none, latest = Int(@now)
+  for place, open in @bookings {
+    Booking { order, first_minute, .. } = open.booking
+    if open.booking.pile != pile or first_minute > latest or open.set_aside is not none { continue }
+    if order.kg > most_kg or not order.sample().can_come_from(loose, @sieves) { continue }
+
+    // One that was booked later only comes ahead of this if its first minute is earlier.
+    first = place
+    latest = first_minute - 1
+  }
+
+  first
+}
+
+fn Plant.set_aside(edit self, place: Size) {
+  require place < @bookings.size
+
+  Booking { pile, order, .. } = @bookings[place].booking
+  stone = scoop(@yard.bins[pile].loose(), order.kg)
+  @yard.set_aside(pile, stone)
+  @bookings[place].set_aside = SetAside { minute: @now, kg_by_class: stone }
 }

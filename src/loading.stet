@@ -1,10 +1,15 @@
 part of plant
 
-// Whether a station is a pile that has what the order asks for.
-spec fn Plant.can_fill(self, order: Order, at: Int) -> Bool {
+// Whether a station is a pile whose loose stone is what the order asks for.
+spec fn Plant.has_stone_for(self, order: Order, at: Int) -> Bool {
   0 <= at < @stations.size
     and @layout.stations[at] is :pile(_)
-    and order.is_met_by(@yard.bins[at].stone, @sieves)
+    and order.is_met_by(@yard.bins[at].loose(), @sieves)
+}
+
+// Whether it has that stone, and no booking is waiting for it.
+spec fn Plant.can_fill(self, order: Order, at: Int) -> Bool {
+  @has_stone_for(order, at) and @first_waiting(at) is none
 }
 
 // Whether its bins are as they were in `before`, except that `load` has left one pile.
@@ -17,7 +22,8 @@ spec fn Plant.is_after_load(self, before: Plant, pile: Int, load: [Int]) -> Bool
   }
 }
 
-// Returns the piles that could fill the order now, in the layout's order.
+// Returns the piles whose loose stone could fill the order now, in the layout's order. A pile isn't
+// offered while a booking is waiting on it.
 export fn Plant.offers(self, order: Order) -> List<Int> fails Problem {
   claim succeeds == order.is_valid(@sieves)
 
@@ -55,9 +61,16 @@ fn Plant.first_offer(self, order: Order) -> Size? {
 fn Plant.is_offered(self, order: Order, at: Int) -> Bool {
   claim result == @can_fill(order, at)
 
+  @is_in_stock(order, at) and @first_waiting(at) is none
+}
+
+// Returns whether a pile's loose stone would do for the order, even if it's spoken for.
+fn Plant.is_in_stock(self, order: Order, at: Int) -> Bool {
+  claim result == @has_stone_for(order, at)
+
   0 <= at < @stations.size
     and @stations[at].role is :pile
-    and order.can_come_from(@yard.bins[at].stone, @sieves)
+    and order.can_come_from(@yard.bins[at].loose(), @sieves)
 }
 
 // Takes a truck's load from a pile that's offered for it, and returns the kilograms of each size
@@ -75,7 +88,8 @@ export fn Plant.load(edit self, pile: Int, order: Order) -> List<Int> fails Prob
 
   checking(:order, () => order.check(@sieves))
   if not @is_offered(order, pile) {
-    fail Problem { subject: :station(pile), fault: :not_offered }
+    fault: Fault = if @is_in_stock(order, pile) { :spoken_for } else { :not_offered }
+    fail Problem { subject: :station(pile), fault }
   }
 
   @fill_truck(pile, order)
@@ -89,9 +103,10 @@ fn Plant.fill_truck(edit self, pile: Size, order: Order) -> List<Int> {
   claim @yard.trucked.sum() == old @yard.trucked.sum() + order.kg
   claim @now == old @now and identical(@sieves, old @sieves) and @is_held_back_like(old self)
 
-  stone = scoop(@yard.bins[pile].stone, order.kg)
+  loose = @yard.bins[pile].loose()
+  stone = scoop(loose, order.kg)
   prove every limit in order.limits { limit.allows(stone, @sieves, 500) } by {
-    scoop_keeps_limit(limit, @yard.bins[pile].stone, stone, @sieves)
+    scoop_keeps_limit(limit, loose, stone, @sieves)
   }
 
   spec before = @yard.bins

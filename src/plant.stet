@@ -218,6 +218,7 @@ fn Plant.run_minute(edit self) {
   // The whole plant is as wet as the feed is now.
   @work_in_turn(feed_at(@feeds, @now)?.moisture else 0)
   @now += 1
+  @serve_piles()
 }
 
 fn Plant.work_in_turn(edit self, moisture: Percent) {

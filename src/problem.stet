@@ -26,6 +26,7 @@ pub table Fault  | message: Str {
   not_a_pile     | "that station isn't a pile"
   over_capacity  | "that's more than the pile can hold"
   not_open       | "that ticket isn't open"
+  spoken_for     | "its loose stone is spoken for by a waiting booking"
 }
 
 // What was wrong. A ticket has its own number, and any other is a position in the list that was

@@ -112,6 +112,16 @@ pub fn lone_pile(stock_kg: [Int], grading: [Int] = []) -> Plant {
 
 pub fn any_stone(kg: Int) -> Order { Order { kg, limits: [] } }
 
+// At least `percent` of it has to be fine.
+pub fn fine_stone(kg: Int, percent: Int = 90) -> Order {
+  Order {
+    kg,
+    limits: [
+      Limit { sieve_microns: 10_000, min_percent_passing: percent, max_percent_passing: 100 },
+    ],
+  }
+}
+
 // It's for station 0.
 pub fn booking(ticket: Int, order: Order, first_minute: Int) -> Booking {
   Booking { ticket, pile: 0, order, first_minute }
