@@ -34,6 +34,28 @@ export fn Plant.book(edit self, booking: Booking) fails Problem {
   @serve(pile)
 }
 
+// Puts a ticket's set-aside stone on its truck, closes the booking, and returns the kilograms of
+// each size class. As with `load`, call it when loading starts, and set your plan's
+// `loader_free_minute`.
+export fn Plant.collect(edit self, ticket: Int) -> List<Int> fails Problem {
+  subject = Subject.ticket(ticket)
+  place = @find_booking(ticket) else fail Problem { subject, fault: :not_open }
+  if @bookings[place].set_aside is none { fail Problem { subject, fault: :not_set_aside } }
+
+  @hand_over(place)
+}
+
+fn Plant.hand_over(edit self, place: Size) -> List<Int> {
+  require place < @bookings.size
+  proved require @bookings[place].set_aside is not none
+
+  pile = @bookings[place].booking.pile
+  kept = @bookings[place].set_aside else never
+  @close(place)
+  @yard.truck_away(pile, kept.kg_by_class)
+  kept.kg_by_class.map(kg => Int(kg))
+}
+
 // Closes a booking, and makes any stone that was set aside for it loose again.
 export fn Plant.cancel(edit self, ticket: Int) fails Problem {
   place = @find_booking(ticket) else fail Problem { subject: :ticket(ticket), fault: :not_open }

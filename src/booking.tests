@@ -176,3 +176,43 @@ test "a load doesn't serve its pile, and nor does a booking on another" {
   plant.run_until(1)
   expect set_aside_minutes(plant) == [1]
 }
+
+test "collecting gives the stone that was set aside, whatever the loose stone is like by then" {
+  var plant = buried_booking()
+  expect plant.collect(1) == [8000, 0]
+
+  now = plant.report()
+  expect now.trucked_kg == 8000 and now.bookings == []
+  expect now.stations[0].kg_by_class == [2000, 8000]
+  expect now.stations[0].loose_kg_by_class == [2000, 8000]
+  expect plant.collect(1) fails Problem { subject: :ticket(1), fault: :not_open }
+  expect plant.report() == now
+}
+
+test "a ticket can't be collected until its stone is set aside" {
+  var plant = lone_pile([10_000, 0])
+  plant.book(booking(1, any_stone(8000), 30))
+  before = plant.report()
+  expect plant.collect(1) fails Problem { subject: :ticket(1), fault: :not_set_aside }
+  expect plant.report() == before
+
+  plant.run_until(30)
+  expect plant.collect(1) == [8000, 0]
+}
+
+test "a ticket can be collected while another booking is waiting on its pile" {
+  var plant = three_in_line()
+  plant.run_until(12)
+  expect plant.collect(1) == [20_000, 0] and open_tickets(plant) == [2, 3]
+}
+
+test "stone that's set aside fills its pile, and the feed starts again once it's collected" {
+  var plant = lone_pile([99_000, 0], grading: [0, 1])
+  plant.book(booking(1, any_stone(100_000), 0))
+  plant.run_until(10)
+  expect plant.report().fed_kg == 100_000 and plant.report().stations[0].is_full
+
+  expect plant.collect(1) == [99_000, 1000]
+  plant.run_until(12)
+  expect plant.report().stations[0].kg_by_class == [0, 2000]
+}

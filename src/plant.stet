@@ -415,7 +415,7 @@ fn Plant.is_stopped(self, at: Size) -> Bool {
 
 // Clears a screen's mesh, as the crew would by hand.
 export fn Plant.clean_screen(edit self, station: Int) fails Problem {
-  // **No stone goes missing.** Only `load` puts any on a truck.
+  // **No stone goes missing.** Only `load` and `collect` put any on a truck.
   claim identical(@yard, old @yard)
   claim @is_held_back_like(old self)
 

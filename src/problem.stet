@@ -27,6 +27,7 @@ pub table Fault  | message: Str {
   over_capacity  | "that's more than the pile can hold"
   not_open       | "that ticket isn't open"
   spoken_for     | "its loose stone is spoken for by a waiting booking"
+  not_set_aside  | "its stone hasn't been set aside yet"
 }
 
 // What was wrong. A ticket has its own number, and any other is a position in the list that was
