@@ -10,7 +10,7 @@ import ./src/plant {
 }
 import ./src/problem { Subject }
 import ./src/random_plants {
-  outlets_of, random_feeds, random_layout, random_plan, random_plant, random_truck,
+  outlets_of, random_booking, random_feeds, random_layout, random_plan, random_plant, random_truck,
 }
 
 fn loading_of(outlook: Outlook) -> Loading? {
@@ -18,6 +18,40 @@ fn loading_of(outlook: Outlook) -> Loading? {
 }
 
 fn total_handled(report: Report) -> Int { report.stations.sum(station => station.handled_kg) }
+
+// Books, collects or cancels a ticket on both, and expects the same answer.
+fn deal_with_ticket(edit rng: random.Rng, edit plant: Plant, edit model: Model) {
+  booking = random_booking(edit rng, model.layout)
+  ticket = booking.ticket
+  match rng.below(6) {
+    0 => {
+      model.cancel(ticket) catch fault {
+        expect plant.cancel(ticket) fails Problem { subject: :ticket(ticket), fault }
+        return
+      }
+
+      plant.cancel(ticket)
+    }
+    1..=2 => {
+      stone = model.collect(ticket) catch fault {
+        expect plant.collect(ticket) fails Problem { subject: :ticket(ticket), fault }
+        return
+      }
+
+      expect plant.collect(ticket) == stone
+    }
+    else => {
+      model.book(booking) catch fault {
+        expect plant.book(booking) fails Problem { fault, .. }
+        return
+      }
+
+      plant.book(booking)
+    }
+  }
+
+  expect plant.report() == model.report()
+}
 
 test "a plant agrees with the plain model, to the kilogram, whatever the office does" (seed: u32) {
   var rng = random.new(seed)
@@ -27,7 +61,10 @@ test "a plant agrees with the plain model, to the kilogram, whatever the office 
   model.feeds = random_feeds(edit rng)
   plant.set_feeds(model.feeds)
 
+  has_bookings = each(false, true)
   for _ in 0..60 {
+    if has_bookings { deal_with_ticket(edit rng, edit plant, edit model) }
+
     at = rng.below(layout.stations.size)
     match rng.below(12) {
       0 => {
@@ -45,10 +82,10 @@ test "a plant agrees with the plain model, to the kilogram, whatever the office 
       2..=5 => {
         order = random_truck(edit rng).order
         expect plant.offers(order) == model.offers(order)
-        if model.offers(order).has(at) {
-          expect plant.load(at, order) == model.load(at, order.kg)
+        if model.load_fault(at, order) is some(fault) {
+          expect plant.load(at, order) fails Problem { subject: :station(at), fault }
         } else {
-          expect plant.load(at, order) fails Problem { subject: :station(at), fault: :not_offered }
+          expect plant.load(at, order) == model.load(at, order.kg)
         }
       }
       else => {

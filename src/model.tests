@@ -4,11 +4,16 @@
 import ./feed { FeedSpec }
 import ./layout { CrusherSpec, Layout, ScreenSpec }
 import ./order { Order }
-import ./plant { Report, StationReport }
+import ./plant { Booking, OpenBooking, Report, SetAside, StationReport }
+import ./problem { Fault }
 import ./random_plants { outlets_of }
+import ./stone { Kg }
 
-// `clogged` is in 60ths of a percent.
+// `stone` is just what's loose, and `clogged` is in 60ths of a percent.
 data Place { stone: List<Int>, handled_kg: Int = 0, clogged: Int = 0, is_held_back: Bool = false }
+
+// A booking holds its own stone, which is empty until it's set aside.
+data Ticket { booking: Booking, stone: List<Int> = [], set_aside_at: Int = 0 }
 
 pub type Model {
   pub readonly layout: Layout,
@@ -19,6 +24,7 @@ pub type Model {
   fed_kg: Int,
   trucked_kg: Int = 0,
   is_feed_held_back: Bool = false,
+  tickets: List<Ticket> = [],
 }
 
 pub fn Model.new(layout: Layout, minute: Int) -> Model {
@@ -67,7 +73,19 @@ fn Model.allowance(self, tonnes_per_hour: Int) -> Int {
   tonnes_per_hour * 1000 * (@minute + 1) / 60 - tonnes_per_hour * 1000 * @minute / 60
 }
 
-fn Model.kg(self, at: Int) -> Int { @places[at].stone.sum() }
+// Returns a station's loose stone, and what's set aside there, together.
+fn Model.all_stone(self, at: Int) -> List<Int> {
+  var stone = copy @places[at].stone
+  for ticket in @tickets.filter(each => each.booking.pile == at) {
+    for class, kg in ticket.stone { stone[class] += kg }
+  }
+
+  stone
+}
+
+fn Model.kg(self, at: Int) -> Int { @all_stone(at).sum() }
+
+fn Model.loose_kg(self, at: Int) -> Int { @places[at].stone.sum() }
 
 fn Model.capacity(self, at: Int) -> Int {
   match @layout.stations[at] {
@@ -130,6 +148,7 @@ pub fn Model.run_minute(edit self) {
   }
 
   @minute += 1
+  for at in 0..@places.size { @serve(at) }
 }
 
 fn Model.feed(self) -> FeedSpec? { @feeds.last_where(feed => feed.from_minute <= @minute) }
@@ -217,19 +236,24 @@ fn Model.sieve(edit self, at: Int, screen: ScreenSpec, moisture: Int) {
 
 pub fn Model.clean_screen(edit self, at: Int) { @places[at].clogged = 0 }
 
+fn Model.is_within_limits(self, at: Int, order: Order) -> Bool {
+  kg = @loose_kg(at)
+  kg > 0 and order.limits.all(limit => {
+    last = @layout.sieve_microns.find(limit.sieve_microns) else panic("it's one of the sieves")
+    passing = @places[at].stone[..=last].sum()
+    limit.min_percent_passing * kg <= 100 * passing <= limit.max_percent_passing * kg
+  })
+}
+
+// Returns why an ordinary truck can't load from a station, if it can't.
+pub fn Model.load_fault(self, at: Int, order: Order) -> Fault? {
+  has_stone = @loose_kg(at) >= order.kg and @is_within_limits(at, order)
+  if @layout.stations[at] is not :pile(_) or not has_stone { return :not_offered }
+  if @waiting_on(at).is_empty() { none } else { :spoken_for }
+}
+
 pub fn Model.offers(self, order: Order) -> List<Int> {
-  var piles = List<Int>()
-  for at, spec in @layout.stations {
-    is_within_limits = order.limits.all(limit => {
-      last = @layout.sieve_microns.find(limit.sieve_microns) else panic("it's one of the sieves")
-      passing = @places[at].stone[..=last].sum()
-      limit.min_percent_passing * @kg(at) <= 100 * passing <= limit.max_percent_passing * @kg(at)
-    })
-
-    if spec is :pile(_) and @kg(at) >= order.kg and is_within_limits { piles.push(at) }
-  }
-
-  piles
+  List.filled_by(@places.size, at => Int(at)).filter(at => @load_fault(at, order) is none)
 }
 
 pub fn Model.load(edit self, pile: Int, kg: Int) -> List<Int> {
@@ -239,10 +263,77 @@ pub fn Model.load(edit self, pile: Int, kg: Int) -> List<Int> {
   stone
 }
 
+// Returns the places of a pile's waiting bookings, in the order that it serves them.
+fn Model.waiting_on(self, pile: Int) -> List<Int> {
+  var waiting = List<Int>()
+  for place, ticket in @tickets {
+    booking = ticket.booking
+    is_waiting = booking.pile == pile
+      and booking.first_minute <= @minute
+      and ticket.stone.is_empty()
+      and @is_within_limits(pile, booking.order)
+      and booking.order.kg + @kg(pile) - @loose_kg(pile) <= @capacity(pile)
+    if is_waiting { waiting.push(place) }
+  }
+
+  waiting.sorted_by(place => (@tickets[place].booking.first_minute, place))
+}
+
+fn Model.serve(edit self, pile: Int) {
+  for _ in 0..@tickets.size {
+    next = @waiting_on(pile).first() else return
+    kg = @tickets[next].booking.order.kg
+    if kg > @loose_kg(pile) { return }
+
+    stone = divided(kg, @places[pile].stone)
+    @remove(pile, stone)
+    @tickets[next].stone = stone
+    @tickets[next].set_aside_at = @minute
+  }
+}
+
+// The booking's order and minute have to be good ones.
+pub fn Model.book(edit self, booking: Booking) fails Fault {
+  if booking.ticket < 1 { fail :bad_ticket }
+  if @tickets.any(open => open.booking.ticket == booking.ticket) { fail :already_open }
+  :pile(pile) = @layout.stations[booking.pile] else fail :not_a_pile
+  if booking.order.kg > pile.capacity_kg { fail :over_capacity }
+
+  first_minute = if booking.first_minute < @minute { @minute } else { booking.first_minute }
+  @tickets.push(Ticket { booking: Booking { ..booking, first_minute } })
+  @serve(booking.pile)
+}
+
+fn Model.place_of(self, ticket: Int) -> Int fails Fault {
+  @tickets.find_where(open => open.booking.ticket == ticket) else fail :not_open
+}
+
+pub fn Model.collect(edit self, ticket: Int) -> List<Int> fails Fault {
+  place = @place_of(ticket)
+  if @tickets[place].stone.is_empty() { fail :not_set_aside }
+
+  stone = @tickets.remove(place).stone
+  @trucked_kg += stone.sum()
+  stone
+}
+
+pub fn Model.cancel(edit self, ticket: Int) fails Fault {
+  cancelled = @tickets.remove(@place_of(ticket))
+  @add(cancelled.booking.pile, cancelled.stone)
+  @serve(cancelled.booking.pile)
+}
+
+fn Ticket.report(self) -> OpenBooking {
+  if @stone.is_empty() { return OpenBooking { booking: @booking } }
+
+  set_aside = SetAside { minute: @set_aside_at, kg_by_class: @stone.map(kg => Kg(kg)) }
+  OpenBooking { booking: @booking, set_aside }
+}
+
 pub fn Model.report(self) -> Report {
   stations = List.filled_by(@places.size, at => StationReport {
     kg: @kg(at),
-    kg_by_class: @places[at].stone,
+    kg_by_class: @all_stone(at),
     is_full: @is_full(at),
     is_stopped: outlets_of(@layout.stations[at]).any(outlet => @is_full(outlet)),
     handled_kg: @places[at].handled_kg,
@@ -257,6 +348,6 @@ pub fn Model.report(self) -> Report {
     trucked_kg: @trucked_kg,
     stations,
     is_feed_held_back: @is_feed_held_back,
-    bookings: [],
+    bookings: @tickets.map(ticket => ticket.report()),
   }
 }

@@ -4,7 +4,7 @@ import random
 import ./feed { FeedSpec }
 import ./layout { CrusherSpec, Layout, PileSpec, ScreenSpec, StationSpec }
 import ./order { Limit, Order }
-import ./plant { Collection, Plan, Plant }
+import ./plant { Booking, Collection, Plan, Plant }
 
 const sieve_microns: List<Int> = [4000, 10_000, 20_000, 200_000]
 const pile_count = 3
@@ -110,6 +110,20 @@ pub fn random_truck(edit rng: random.Rng) -> Collection {
     arrives_minute: rng.below(70),
     order: Order { kg: 1 + rng.below(9000), limits: [limit] },
   }
+}
+
+// It's usually for a pile, and its ticket is often one that's been used. A small one is there for
+// what rounding does to a pile that's nearly empty.
+pub fn random_booking(edit rng: random.Rng, layout: Layout) -> Booking {
+  var pile = rng.below(layout.stations.size)
+  for _ in 0..8 {
+    if layout.stations[pile] is not :pile(_) { pile = rng.below(layout.stations.size) }
+  }
+
+  var order = random_truck(edit rng).order
+  if rng.below(3) == 0 { order.limits = [] }
+  if rng.below(3) == 0 { order.kg = 1 + rng.below(60) }
+  Booking { ticket: rng.below(9), pile, order, first_minute: rng.below(3) * rng.below(35) }
 }
 
 pub fn random_plan(edit rng: random.Rng) -> Plan {
