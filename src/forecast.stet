@@ -5,6 +5,9 @@ pub data Collection {
   // A minute that has passed means that it's waiting now.
   arrives_minute: Int,
   order: Order,
+  // The open booking that it collects, which has to be for the same order. An ordinary truck has
+  // none.
+  ticket: Int? = none,
 }
 
 // What the office expects from now on.
@@ -24,12 +27,25 @@ spec fn Collection.is_valid(self, sieves: Sieves) -> Bool {
   0 <= @arrives_minute <= last_minute and @order.is_valid(sieves)
 }
 
+// Whether a truck is valid, and any ticket that it names is open for its order and isn't named by
+// one of the `others`.
+spec fn Plant.can_expect(self, truck: Collection, others: [Collection]) -> Bool {
+  truck.is_valid(@sieves)
+    and if truck.ticket is some(ticket) {
+      (any open in @bookings {
+        open.booking.ticket == ticket and open.booking.order.is_same_as(truck.order)
+      }) and every other in others { other.ticket != ticket }
+    }
+}
+
 spec fn Plant.can_play(self, plan: Plan) -> Bool {
   @now <= plan.until_minute <= last_minute
     and 0 <= plan.loader_free_minute <= last_minute
     and TonnesPerHour.of(plan.loader_tonnes_per_hour) is some(rate)
     and rate >= 1
-    and every collection in plan.collections { collection.is_valid(@sieves) }
+    and every truck, collection in plan.collections {
+      @can_expect(collection, plan.collections[..truck])
+    }
 }
 
 pub data Loading { pile: Int, starts_minute: Int, ends_minute: Int, kg_by_class: List<Int> }
@@ -46,14 +62,17 @@ spec fn Loading.is_apart_from(self, other: Loading) -> Bool {
 // When a truck will be loaded, or else why it still isn't at the plan's last minute.
 pub type Outlook =
   | loads(Loading)
-  // It hasn't arrived.
+  // It hasn't arrived, or its booking's first minute hasn't come.
   | not_due
   // Its stone is there, but the loader is busy.
   | queued
-  // A pile has the right mixture, but too little of it.
+  // A pile's loose stone has the right mixture, but there's too little of it. Here and below, a
+  // booked truck only counts its own pile.
   | too_little_stone
-  // No pile has the right mixture.
+  // No pile's loose stone has the right mixture.
   | no_such_stone
+  // There's enough good loose stone, but a waiting booking comes first.
+  | spoken_for
 
 pub data FullPile { pile: Int, minute: Int }
 
@@ -202,7 +221,7 @@ fn Trial.new(plant: Plant, plan: Plan) -> Trial fails Problem {
   }
 
   for truck, collection in plan.collections {
-    checking(:collection(truck), () => collection.check(plant.sieves))
+    checking(:collection(truck), () => plant.check_truck(collection, plan.collections[..truck]))
   }
 
   var trial = Trial {
@@ -223,9 +242,15 @@ fn Trial.new(plant: Plant, plan: Plan) -> Trial fails Problem {
   trial
 }
 
-fn Collection.check(self, sieves: Sieves) fails Fault {
-  _ = checked_minute(@arrives_minute)
-  @order.check(sieves)
+fn Plant.check_truck(self, truck: Collection, others: [Collection]) fails Fault {
+  claim succeeds == @can_expect(truck, others)
+
+  _ = checked_minute(truck.arrives_minute)
+  truck.order.check(@sieves)
+  ticket = truck.ticket else return
+  place = @find_booking(ticket) else fail :not_open
+  if others.any(other => other.ticket == ticket) { fail :named_twice }
+  if not @bookings[place].booking.order.is_same_as(truck.order) { fail :other_order }
 }
 
 fn Trial.is_over(self) -> Bool { @plant.now >= @until }
@@ -295,8 +320,16 @@ fn Trial.load_next(edit self) {
     if @collections[truck].arrives_minute > now { return }
 
     order = @collections[truck].order
-    pile = @plant.first_offer(order) else continue
-    kg_by_class = @plant.fill_truck(pile, order)
+    (pile, kg_by_class) = if @collections[truck].ticket is some(ticket) {
+      booked = @plant.find_booking(ticket) else never
+      if @plant.bookings[booked].set_aside is none { continue }
+
+      (@plant.bookings[booked].booking.pile, @plant.hand_over(booked))
+    } else {
+      offered = @plant.first_offer(order) else continue
+      (offered, @plant.fill_truck(offered, order))
+    }
+
     @loader_free_at = now + (order.kg * 60).ceil_div(@loader_rate * 1000)
     @loadings[truck] = Loading {
       pile,
@@ -315,9 +348,30 @@ fn Trial.outlook(self, truck: Size) -> Outlook {
 
   if @loadings[truck] is some(loading) { return :loads(loading) }
 
-  Collection { arrives_minute, order } = @collections[truck]
+  Collection { arrives_minute, order, ticket } = @collections[truck]
   if arrives_minute > @plant.now { return :not_due }
+  if ticket is some(number) {
+    return @plant.booked_reason(@plant.find_booking(number) else never)
+  }
+
   if @plant.first_offer(order) is not none { return :queued }
-  if @plant.first_offer(order.sample()) is not none { return :too_little_stone }
+  if @plant.has_in_stock(order) { return :spoken_for }
+  if @plant.has_in_stock(order.sample()) { return :too_little_stone }
   :no_such_stone
+}
+
+// Returns why a booking's truck, which has arrived, hasn't been loaded.
+fn Plant.booked_reason(self, place: Size) -> Outlook {
+  require place < @bookings.size
+
+  claim result is not :loads(_)
+
+  Booking { pile, order, first_minute, .. } = @bookings[place].booking
+  if first_minute > @now { return :not_due }
+  if @bookings[place].set_aside is not none { return :queued }
+  if not @is_in_stock(order.sample(), pile) { return :no_such_stone }
+  if not @is_in_stock(order, pile) { return :too_little_stone }
+
+  // It can only be first in line if this minute's load brought the pile within its limits.
+  if @first_waiting(pile) == place { :queued } else { :spoken_for }
 }

@@ -1,6 +1,10 @@
+import ./order { Order }
 import ./plant { Collection, FullPile, Loading, Outlook, Plan, Plant }
-import ./problem { Problem }
-import ./samples { chip_plant, chips, dust, pile, plan_of, plant_of, starts, truck }
+import ./problem { Fault, Problem }
+import ./samples {
+  any_stone, booked_truck, booking, chip_plant, chips, dust, fine_stone, lone_pile, pile, plan_of,
+  plant_of, starts, truck,
+}
 
 test "a truck waits until there's enough of its stone" {
   forecast = chip_plant(1_000_000).forecast(plan_of([truck(5, chips(15_000))], 60))
@@ -99,5 +103,104 @@ test "a bad plan is refused" {
   expect plant.forecast(plan_of([truck(0, chips(0))], 5)) fails Problem {
     subject: :collection(0),
     fault: :bad_weight,
+  }
+}
+
+test "a booked truck takes only its own stone, and queues for the loader as any other does" {
+  var plant = lone_pile([10_000, 0], grading: [0, 1])
+  booked = booking(1, fine_stone(8000), 0)
+  plant.book(booked)
+
+  forecast = plant.forecast(plan_of([booked_truck(8, booked), truck(7, any_stone(9000))], 20))
+  loading = Loading { pile: 0, starts_minute: 9, ends_minute: 11, kg_by_class: [8000, 0] }
+  expect forecast.trucks[0] == Outlook.loads(loading) and forecast.at_end.bookings == []
+  expect plant.report().bookings.size == 1
+}
+
+test "a booking that no truck names stays open, and keeps its stone from an ordinary truck" {
+  var plant = lone_pile([10_000, 0])
+  plant.book(booking(1, any_stone(8000), 0))
+  forecast = plant.forecast(plan_of([truck(0, any_stone(8000))], 20))
+  expect forecast.trucks == [Outlook.too_little_stone]
+  expect forecast.at_end.bookings == plant.report().bookings
+}
+
+test "a booked truck isn't due until its booking's first minute, which comes before any load" {
+  var plant = lone_pile([10_000, 0])
+  booked = booking(1, any_stone(8000), 30)
+  plant.book(booked)
+  expect plant.forecast(plan_of([booked_truck(0, booked)], 29)).trucks == [Outlook.not_due]
+  expect starts(plant.forecast(plan_of([booked_truck(0, booked)], 40))) == [30]
+
+  trucks = [truck(30, any_stone(5000)), booked_truck(31, booked)]
+  expect starts(plant.forecast(plan_of(trucks, 40))) == [-1, 31]
+}
+
+test "a booked truck whose limits aren't met is told that there's no such stone" {
+  var plant = lone_pile([5000, 5000])
+  booked = booking(1, fine_stone(8000), 0)
+  plant.book(booked)
+  plant.book(booking(2, any_stone(4000), 0))
+  expect plant.forecast(plan_of([booked_truck(0, booked)], 10)).trucks == [Outlook.no_such_stone]
+}
+
+test "a booked truck's reason looks only at its own pile" {
+  var plant = plant_of([pile(99_999, [0, 30_000, 0]), pile(99_999, [40_000, 40_000, 0])], [])
+  bookings = [
+    booking(1, chips(20_000), 0),
+    booking(2, any_stone(10_001), 0),
+    booking(3, any_stone(10_000), 0),
+    booking(4, dust(1), 0),
+  ]
+
+  for booked in bookings { plant.book(booked) }
+  trucks = bookings.map(booked => booked_truck(0, booked))
+    + [truck(0, any_stone(10_000)), truck(0, chips(10_000)), truck(0, chips(10_001))]
+  reasons = plant.forecast(Plan { ..plan_of(trucks, 5), loader_free_minute: 6 }).trucks
+  expect reasons[..4] == [Outlook.queued, :too_little_stone, :spoken_for, :no_such_stone]
+  expect reasons[4..] == [Outlook.queued, :spoken_for, :too_little_stone]
+}
+
+test "a booking that a load has just brought within its limits is next for the loader" {
+  var plant = lone_pile([2, 1])
+  booked = booking(1, fine_stone(1), 0)
+  plant.book(booked)
+  trucks = [truck(0, any_stone(2)), truck(0, any_stone(1)), booked_truck(0, booked)]
+  expect plant.forecast(plan_of(trucks, 0)).trucks[1..] == [Outlook.spoken_for, :queued]
+  expect starts(plant.forecast(plan_of(trucks, 5))) == [0, -1, 1]
+}
+
+test "a truck has to name an open ticket for its own order, that no other truck names" {
+  var plant = lone_pile([10_000, 0])
+  booked = booking(1, any_stone(8000), 30)
+  plant.book(booked)
+  good = booked_truck(0, booked)
+  (first, second, fault) = each<(Collection, Collection, Fault)>(
+    (good, Collection { ..good, ticket: 2 }, :not_open),
+    (good, Collection { ..good, ticket: 0 }, :not_open),
+    (good, good, :named_twice),
+    (truck(0, any_stone(1)), Collection { ..good, order: any_stone(7000) }, :other_order),
+    (truck(0, any_stone(1)), Collection { ..good, order: fine_stone(8000) }, :other_order),
+  )
+
+  expect plant.forecast(plan_of([first, second], 40)) fails Problem {
+    subject: :collection(1),
+    fault,
+  }
+
+  expect plant.quote(plan_of([first], 40), second) fails Problem { subject: :order, fault }
+}
+
+test "a truck has to have all of its booking's limits, but may list them in any order" {
+  var plant = plant_of([pile(99_999, [0, 30_000, 0])], [])
+  order = chips(100)
+  plant.book(booking(1, order, 0))
+  reordered = booking(1, Order { ..order, limits: order.limits.reversed() }, 0)
+  expect starts(plant.forecast(plan_of([booked_truck(0, reordered)], 0))) == [0]
+
+  looser = booking(1, Order { ..order, limits: order.limits[..1] }, 0)
+  expect plant.forecast(plan_of([booked_truck(0, looser)], 0)) fails Problem {
+    fault: :other_order,
+    ..,
   }
 }

@@ -64,6 +64,14 @@ fn Plant.is_offered(self, order: Order, at: Int) -> Bool {
   @is_in_stock(order, at) and @first_waiting(at) is none
 }
 
+fn Plant.has_in_stock(self, order: Order) -> Bool {
+  for at in 0..@stations.size {
+    if @is_in_stock(order, at) { return true }
+  }
+
+  false
+}
+
 // Returns whether a pile's loose stone would do for the order, even if it's spoken for.
 fn Plant.is_in_stock(self, order: Order, at: Int) -> Bool {
   claim result == @has_stone_for(order, at)

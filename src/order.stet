@@ -79,6 +79,13 @@ pub fn Order.check(self, sieves: Sieves) fails Fault {
   }
 }
 
+// Returns whether both have the same weight and the same limits, however those are listed.
+pub fn Order.is_same_as(self, other: Order) -> Bool {
+  @kg == other.kg
+    and @limits.all(limit => other.limits.has(limit))
+    and other.limits.all(limit => @limits.has(limit))
+}
+
 // Returns the smallest order for the same stone, which only the mixture can rule out.
 pub fn Order.sample(self) -> Order { Order { kg: 1, limits: @limits } }
 

@@ -28,6 +28,8 @@ pub table Fault  | message: Str {
   not_open       | "that ticket isn't open"
   spoken_for     | "its loose stone is spoken for by a waiting booking"
   not_set_aside  | "its stone hasn't been set aside yet"
+  named_twice    | "another truck names that ticket"
+  other_order    | "that ticket was booked for a different order"
 }
 
 // What was wrong. A ticket has its own number, and any other is a position in the list that was

@@ -26,7 +26,7 @@ pub data Quote {
 // Says what would happen if one more truck were added to the end of the plan. To ask how soon the
 // stone could be ready, have it arrive now.
 export fn Plant.quote(self, plan: Plan, enquiry: Collection) -> Quote fails Problem {
-  claim succeeds == (@can_play(plan) and enquiry.is_valid(@sieves))
+  claim succeeds == (@can_play(plan) and @can_expect(enquiry, plan.collections))
 
   // The truck gets the stone that it asks about, and its own pile is never called unwanted.
   claim if succeeds and result.outlook is :loads(loading) {
@@ -42,7 +42,7 @@ export fn Plant.quote(self, plan: Plan, enquiry: Collection) -> Quote fails Prob
     every grown in result.alongside { grown.adds_up() }
   }
 
-  checking(:order, () => enquiry.check(@sieves))
+  checking(:order, () => @check_truck(enquiry, plan.collections))
   without = @forecast(plan)
 
   extra = plan.collections.size

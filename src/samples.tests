@@ -87,6 +87,10 @@ pub fn truck(arrives_minute: Int, order: Order) -> Collection {
   Collection { arrives_minute, order }
 }
 
+pub fn booked_truck(arrives_minute: Int, booked: Booking) -> Collection {
+  Collection { arrives_minute, order: booked.order, ticket: booked.ticket }
+}
+
 // Its loader moves 5,000 kg a minute.
 pub fn plan_of(collections: [Collection], until_minute: Int) -> Plan {
   Plan { collections, loader_tonnes_per_hour: 300, until_minute }

@@ -63,6 +63,9 @@ static crushers_Limit limits_dust[] = {{4000, 85, 100}};
 
 #define ORDER(tonnes, product_limits) {.kg = (tonnes) * 1000, .limits = LIST(product_limits)}
 
+// An ordinary truck, which names no ticket.
+#define TRUCK(minute, ...) {.arrives_minute = minute, .order = __VA_ARGS__}
+
 #define FEED(from, rate, moisture)                                                                \
   {                                                                                               \
     .from_minute = from, .tonnes_per_hour = rate, .moisture_percent = moisture,                   \

@@ -198,7 +198,7 @@ static void test_largest_numbers(void) {
   crushers_Layout huge_layout = {LIST(sieves), LIST(huge), 0};
   crushers_Plant plant = fed_plant(&huge_layout, last_minute - 500, (crushers_FeedSpec){0, most_rate, 100, LIST(parts)});
 
-  crushers_Collection truck = {0, {most_kg, LIST(limits_dust)}};
+  crushers_Collection truck = TRUCK(0, {most_kg, LIST(limits_dust)});
   crushers_ForecastOrProblem forecast = crushers_Plant_forecast(&plant, &(crushers_Plan){{&truck, 1, 0}, 1, last_minute, 0});
   EXPECT(forecast.kind == crushers_ForecastOrProblem_ok);
   EXPECT(forecast.ok.trucks.data[0].kind == crushers_Outlook_loads);
@@ -214,7 +214,7 @@ static void test_long_plan(void) {
   enum { TRUCKS = 30 * 24 * 4 };
   static crushers_Collection trucks[TRUCKS];
   crushers_Order orders[] = {ORDER(29, limits_20), ORDER(18, limits_10), ORDER(14, limits_dust)};
-  for (int at = 0; at < TRUCKS; at++) trucks[at] = (crushers_Collection){at * 15, orders[at % 3]};
+  for (int at = 0; at < TRUCKS; at++) trucks[at] = (crushers_Collection)TRUCK(at * 15, orders[at % 3]);
 
   crushers_Plant plant = fed_plant(&layout, 0, (crushers_FeedSpec)FEED(0, 120, 2));
   crushers_ForecastOrProblem forecast = crushers_Plant_forecast(&plant, &(crushers_Plan){LIST(trucks), 300, TRUCKS * 15, 0});

@@ -17,12 +17,12 @@ typedef struct {
 } Ticket;
 
 static const Ticket tickets[] = {
-  {102, "20 mm", {AT(7, 35), ORDER(28, limits_20)}},
-  {103, "10 mm", {AT(7, 45), ORDER(28, limits_10)}},
-  {104, "20 mm", {AT(8, 0), ORDER(20, limits_20)}},
-  {105, "dust", {AT(9, 30), ORDER(28, limits_dust)}},
-  {106, "10 mm", {AT(11, 0), ORDER(20, limits_10)}},
-  {107, "dust", {AT(13, 0), ORDER(28, limits_dust)}},
+  {102, "20 mm", TRUCK(AT(7, 35), ORDER(28, limits_20))},
+  {103, "10 mm", TRUCK(AT(7, 45), ORDER(28, limits_10))},
+  {104, "20 mm", TRUCK(AT(8, 0), ORDER(20, limits_20))},
+  {105, "dust", TRUCK(AT(9, 30), ORDER(28, limits_dust))},
+  {106, "10 mm", TRUCK(AT(11, 0), ORDER(20, limits_10))},
+  {107, "dust", TRUCK(AT(13, 0), ORDER(28, limits_dust))},
 };
 
 static void give_up(const crushers_Problem *problem) {
@@ -50,6 +50,7 @@ static void print_outlook(const crushers_Outlook *outlook) {
   case crushers_Outlook_queued: puts("not today: the loader is busy"); break;
   case crushers_Outlook_too_little_stone: puts("not today: there won't be enough"); break;
   case crushers_Outlook_no_such_stone: puts("not today: no pile is within its limits"); break;
+  case crushers_Outlook_spoken_for: puts("not today: its stone is spoken for"); break;
   }
 }
 
@@ -163,7 +164,7 @@ int main(int argc, char **argv) {
   int64_t now = AT(7, 30);
   done = crushers_Plant_run_until(plant, now);
   CHECK(done);
-  crushers_Collection first = {now, {19640, LIST(limits_20)}};
+  crushers_Collection first = TRUCK(now, {19640, LIST(limits_20)});
   crushers_QuoteOrProblem quote = crushers_Plant_quote(plant, &plan, &first);
   CHECK(quote);
   printf("Ticket #101 for 19.64 t of 20 mm ");
@@ -180,9 +181,9 @@ int main(int argc, char **argv) {
   crushers_drop_Report(&report);
 
   puts("\nIf one more truck came now");
-  answer_caller(plant, &plan, "20 mm", (crushers_Collection){now, ORDER(28, limits_20)});
-  answer_caller(plant, &plan, "10 mm", (crushers_Collection){now, ORDER(28, limits_10)});
-  answer_caller(plant, &plan, "dust", (crushers_Collection){now, ORDER(28, limits_dust)});
+  answer_caller(plant, &plan, "20 mm", (crushers_Collection)TRUCK(now, ORDER(28, limits_20)));
+  answer_caller(plant, &plan, "10 mm", (crushers_Collection)TRUCK(now, ORDER(28, limits_10)));
+  answer_caller(plant, &plan, "dust", (crushers_Collection)TRUCK(now, ORDER(28, limits_dust)));
 
   print_forecast(plant, &plan);
   crushers_drop_Plant(plant);

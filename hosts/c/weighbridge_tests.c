@@ -29,7 +29,7 @@ static void print_soaked_board(int64_t feed_into) {
 static void test_truck_in_rain(void) {
   crushers_Plant plant = sample_plant(JAW, 2, 7);
   crushers_Plan plan = {.loader_tonnes_per_hour = 300, .until_minute = AT(16, 0)};
-  crushers_Collection truck = {AT(9, 42), ORDER(28, limits_10)};
+  crushers_Collection truck = TRUCK(AT(9, 42), ORDER(28, limits_10));
   crushers_QuoteOrProblem quote = crushers_Plant_quote(&plant, &plan, &truck);
   CHECK(quote);
   EXPECT(quote.ok.outlook.kind == crushers_Outlook_loads);
@@ -65,7 +65,7 @@ static bool try_promise(int64_t moisture, crushers_Collection truck) {
     for (size_t class = 0; class < COUNT(sieves); class++) EXPECT(load.ok.data[class] == promised->kg_by_class.data[class]);
     crushers_drop_IntList(&load.ok);
 
-    crushers_QuoteOrProblem next = crushers_Plant_quote(&plant, &plan, &(crushers_Collection){0, {.kg = 1}});
+    crushers_QuoteOrProblem next = crushers_Plant_quote(&plant, &plan, &(crushers_Collection)TRUCK(0, {.kg = 1}));
     CHECK(next);
     EXPECT(next.ok.outlook.kind == crushers_Outlook_loads && next.ok.outlook.loads.starts_minute == promised->ends_minute);
     crushers_drop_Quote(&next.ok);
@@ -82,7 +82,7 @@ static void test_promises_are_kept(void) {
     for (size_t at = 0; at < COUNT(orders); at++) {
       int kept = 0;
       for (int minute = AT(7, 0); minute < AT(12, 0); minute += 7) {
-        kept += try_promise(moisture, (crushers_Collection){minute, orders[at]});
+        kept += try_promise(moisture, (crushers_Collection)TRUCK(minute, orders[at]));
       }
 
       EXPECT(kept > 0);
