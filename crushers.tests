@@ -6,11 +6,13 @@ import ./src/layout { Layout }
 import ./src/model { Model }
 import ./src/order { Order }
 import ./src/plant {
-  Buildup, Forecast, FullPile, HeldBack, Loading, Mover, Outlook, Plan, Plant, Report,
+  Booking, BookingOutlook, Buildup, Collection, Forecast, FullPile, HeldBack, Loading, Mover,
+  OpenBooking, Outlook, Plan, Plant, Report,
 }
 import ./src/problem { Subject }
 import ./src/random_plants {
-  outlets_of, random_booking, random_feeds, random_layout, random_plan, random_plant, random_truck,
+  book_at_random, outlets_of, random_booking, random_feeds, random_layout, random_plan,
+  random_plan_for, random_plant, random_truck,
 }
 
 fn loading_of(outlook: Outlook) -> Loading? {
@@ -104,9 +106,16 @@ fn work_day(edit plant: Plant, layout: Layout, plan: Plan) -> Forecast {
   var loadings = List<Loading?>.filled(plan.collections.size, none)
   var busy_until = plan.loader_free_minute, full_piles = List<FullPile>()
   var held_back = List<HeldBack>()
+  var bookings = plant.report().bookings
   start = plant.report().minute
   for minute in start..=plan.until_minute {
     plant.run_until(minute)
+    for open in plant.report().bookings {
+      for edit seen in bookings {
+        if seen.booking == open.booking { seen.set_aside = open.set_aside }
+      }
+    }
+
     for mover in held_in_report(plant.report()) {
       if minute > start and held_back.all(held => held.mover != mover) {
         held_back.push(HeldBack { mover, minute: minute - 1 })
@@ -123,13 +132,13 @@ fn work_day(edit plant: Plant, layout: Layout, plan: Plan) -> Forecast {
     var ready = List<Int>()
     for truck, collection in plan.collections {
       is_waiting = collection.arrives_minute <= minute and loadings[truck] is none
-      if is_waiting and not plant.offers(collection.order).is_empty() { ready.push(truck) }
+      if is_waiting and pile_for(plant, collection) is not none { ready.push(truck) }
     }
 
     if minute < busy_until { continue }
     next = ready.min_by(truck => (plan.collections[truck].arrives_minute, truck)) else continue
-    order = plan.collections[next].order
-    pile = plant.offers(order)[0]
+    Collection { order, ticket, .. } = plan.collections[next]
+    pile = pile_for(plant, plan.collections[next]) else panic("it's ready")
     busy_until = minute
     while (busy_until - minute) * plan.loader_tonnes_per_hour * 1000 < order.kg * 60 {
       busy_until += 1
@@ -139,7 +148,11 @@ fn work_day(edit plant: Plant, layout: Layout, plan: Plan) -> Forecast {
       pile,
       starts_minute: minute,
       ends_minute: busy_until,
-      kg_by_class: plant.load(pile, order),
+      kg_by_class: if ticket is some(number) {
+        plant.collect(number)
+      } else {
+        plant.load(pile, order)
+      },
     }
   }
 
@@ -148,19 +161,65 @@ fn work_day(edit plant: Plant, layout: Layout, plan: Plan) -> Forecast {
     trucks.push(
       if loadings[truck] is some(loading) {
         :loads(loading)
-      } else if collection.arrives_minute > plan.until_minute {
-        :not_due
-      } else if not plant.offers(collection.order).is_empty() {
-        :queued
-      } else if not piles_like(plant, collection.order).is_empty() {
-        :too_little_stone
       } else {
-        :no_such_stone
+        reason_for(plant, layout, collection)
       }
     )
   }
 
-  Forecast { trucks, full_piles, at_end: plant.report(), held_back }
+  Forecast {
+    trucks,
+    full_piles,
+    at_end: plant.report(),
+    held_back,
+    bookings: bookings.map(seen => BookingOutlook {
+      ticket: seen.booking.ticket,
+      set_aside_minute: seen.set_aside?.minute,
+    }),
+  }
+}
+
+fn booking_of(plant: Plant, truck: Collection) -> OpenBooking? {
+  plant.report().bookings.first_where(open => open.booking.ticket == truck.ticket)
+}
+
+// Returns where a truck could load now.
+fn pile_for(plant: Plant, truck: Collection) -> Int? {
+  open = booking_of(plant, truck) else return plant.offers(truck.order).first()
+  if open.set_aside is none { none } else { open.booking.pile }
+}
+
+// Returns why a truck isn't loaded.
+fn reason_for(plant: Plant, layout: Layout, truck: Collection) -> Outlook {
+  now = plant.report()
+  booked = booking_of(plant, truck)?.booking
+  if max(truck.arrives_minute, booked?.first_minute else 0) > now.minute { return :not_due }
+  if pile_for(plant, truck) is not none { return :queued }
+
+  piles = piles_like(plant, layout, truck.order).filter(pile => pile == (booked?.pile else pile))
+  if piles.is_empty() { return :no_such_stone }
+  if piles.all(pile => now.stations[pile].loose_kg_by_class.sum() < truck.order.kg) {
+    return :too_little_stone
+  }
+
+  own = booked else return :spoken_for
+  if first_waiting(plant, layout, own.pile) == own { :queued } else { :spoken_for }
+}
+
+fn first_waiting(plant: Plant, layout: Layout, pile: Int) -> Booking? {
+  :pile(spec) = layout.stations[pile] else return none
+  now = plant.report()
+  aside_kg = now.stations[pile].kg - now.stations[pile].loose_kg_by_class.sum()
+  due = now.bookings
+    .filter(open => open.set_aside is none and open.booking.first_minute <= now.minute)
+    .map(open => open.booking)
+  waiting = due.filter(booking => {
+    booking.pile == pile
+      and piles_like(plant, layout, booking.order).has(pile)
+      and booking.order.kg + aside_kg <= spec.capacity_kg
+  })
+
+  waiting.min_by(booking => booking.first_minute)
 }
 
 fn held_in_report(report: Report) -> List<Mover> {
@@ -173,15 +232,24 @@ fn held_in_report(report: Report) -> List<Mover> {
   movers
 }
 
-// Returns the piles that have the order's mixture, however little of it.
-fn piles_like(plant: Plant, order: Order) -> List<Int> { plant.offers(Order { ..order, kg: 1 }) }
+// Returns the piles whose loose stone has the order's mixture, however little there is and whoever
+// is waiting for it.
+fn piles_like(plant: Plant, layout: Layout, order: Order) -> List<Int> {
+  var stations = copy layout.stations
+  for at, station in plant.report().stations {
+    if edit stations[at] is :pile(spec) { spec.stock_kg = station.loose_kg_by_class }
+  }
+
+  Plant.new(Layout { ..layout, stations }, 0).offers(Order { ..order, kg: 1 })
+}
 
 test "a day that goes as planned is just as the forecast said" (seed: u32) {
   var rng = random.new(seed)
   layout = random_layout(edit rng)
   var plant = random_plant(edit rng, layout)
+  book_at_random(edit rng, edit plant, layout)
   plant.run_until(rng.below(30))
-  plan = random_plan(edit rng)
+  plan = random_plan_for(edit rng, plant)
 
   forecast = plant.forecast(plan)
   expect forecast == work_day(edit plant, layout, plan)
@@ -191,7 +259,8 @@ test "asking again, on a day that goes as planned, gives each truck the same ans
   var rng = random.new(seed)
   layout = random_layout(edit rng)
   var plant = random_plant(edit rng, layout)
-  plan = random_plan(edit rng)
+  book_at_random(edit rng, edit plant, layout)
+  plan = random_plan_for(edit rng, plant)
   promised = plant.forecast(plan).trucks
 
   so_far = work_day(edit plant, layout, Plan { ..plan, until_minute: rng.below(61) })
@@ -227,7 +296,7 @@ test "what a quote lists alongside is what has piled up when its truck loads" (s
 
   var unwanted = List<Buildup>()
   for pile, after in work_day(edit plant, layout, extended).at_end.stations {
-    is_wanted = loading?.pile == pile or piles_like(plant, enquiry.order).has(pile)
+    is_wanted = loading?.pile == pile or piles_like(plant, layout, enquiry.order).has(pile)
     if is_wanted or layout.stations[pile] is not :pile(_) or after.kg <= before[pile].kg {
       continue
     }

@@ -105,6 +105,12 @@ spec fn is_in_order(listed: [HeldBack]) -> Bool {
   }
 }
 
+pub data BookingOutlook {
+  ticket: Int,
+  // When its stone was or will be set aside, or none if it isn't by the plan's last minute.
+  set_aside_minute: Int?,
+}
+
 pub data Forecast {
   // These are in the order of the plan's collections.
   trucks: List<Outlook>,
@@ -115,6 +121,8 @@ pub data Forecast {
   // What a loop holds back in the minutes that the forecast runs, each with the first such minute,
   // earliest first. A tie goes to the feed, and then by the layout's order.
   held_back: List<HeldBack>,
+  // Each booking that's open now, in the order booked.
+  bookings: List<BookingOutlook>,
 }
 
 // Plays the plan out on a copy of the plant.
@@ -160,6 +168,7 @@ export fn Plant.forecast(self, plan: Plan) -> Forecast fails Problem {
     trucks: List.filled_by(plan.collections.size, truck => trial.outlook(truck)),
     full_piles: trial.full_piles,
     at_end: trial.plant.report(),
+    bookings: @bookings.map(open => trial.booking_outlook(open.booking.ticket)),
     held_back: trial.held_back,
   }
 }
@@ -180,6 +189,8 @@ type Trial {
   began_at: ProofOnly<Int>,
   full_piles: List<FullPile> = [],
   held_back: List<HeldBack> = [],
+  // The bookings that these trucks have closed, as they were just before.
+  collected: List<OpenBooking> = [],
 }
   claim @loadings.size == @collections.size and @loader_rate >= 1 and @plant.now <= @until
   claim @first_free_at <= max(@plant.now, @loader_free_at)
@@ -324,6 +335,7 @@ fn Trial.load_next(edit self) {
       booked = @plant.find_booking(ticket) else never
       if @plant.bookings[booked].set_aside is none { continue }
 
+      @collected.push(@plant.bookings[booked])
       (@plant.bookings[booked].booking.pile, @plant.hand_over(booked))
     } else {
       offered = @plant.first_offer(order) else continue
@@ -374,4 +386,10 @@ fn Plant.booked_reason(self, place: Size) -> Outlook {
 
   // It can only be first in line if this minute's load brought the pile within its limits.
   if @first_waiting(pile) == place { :queued } else { :spoken_for }
+}
+
+fn Trial.booking_outlook(self, ticket: Int) -> BookingOutlook {
+  found = @collected.first_where(closed => closed.booking.ticket == ticket)
+    else @plant.bookings.first_where(open => open.booking.ticket == ticket)
+  BookingOutlook { ticket, set_aside_minute: found?.set_aside?.minute }
 }

@@ -1,5 +1,5 @@
 import ./order { Order }
-import ./plant { Collection, FullPile, Loading, Outlook, Plan, Plant }
+import ./plant { BookingOutlook, Collection, FullPile, Loading, Outlook, Plan, Plant }
 import ./problem { Fault, Problem }
 import ./samples {
   any_stone, booked_truck, booking, chip_plant, chips, dust, fine_stone, lone_pile, pile, plan_of,
@@ -203,4 +203,27 @@ test "a truck has to have all of its booking's limits, but may list them in any 
     fault: :other_order,
     ..,
   }
+}
+
+test "a forecast says when each open booking's stone is set aside, in the order booked" {
+  var plant = lone_pile([10_000, 0], grading: [1, 0])
+  second = booking(2, any_stone(12_000), 2)
+  plant.book(booking(1, any_stone(20_000), 0))
+  plant.book(second)
+  plant.run_until(5)
+  plant.book(booking(3, any_stone(5000), 0))
+
+  // A booking is still listed if its truck collects it meanwhile.
+  trucks = each(List<Collection>(), [booked_truck(25, second)])
+  expect plant.forecast(plan_of(trucks, 40)).bookings
+    == [set_aside(1, 10), set_aside(2, 22), set_aside(3, 27)]
+  expect plant.forecast(plan_of(trucks, 26)).bookings[2] == set_aside(3, none)
+
+  plant.cancel(1)
+  plant.run_until(6)
+  expect plant.forecast(plan_of(trucks, 40)).bookings == [set_aside(2, 5), set_aside(3, 7)]
+}
+
+fn set_aside(ticket: Int, minute: Int?) -> BookingOutlook {
+  BookingOutlook { ticket, set_aside_minute: minute }
 }

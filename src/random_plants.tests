@@ -5,6 +5,7 @@ import ./feed { FeedSpec }
 import ./layout { CrusherSpec, Layout, PileSpec, ScreenSpec, StationSpec }
 import ./order { Limit, Order }
 import ./plant { Booking, Collection, Plan, Plant }
+import ./samples { booked_truck }
 
 const sieve_microns: List<Int> = [4000, 10_000, 20_000, 200_000]
 const pile_count = 3
@@ -135,6 +136,26 @@ pub fn random_plan(edit rng: random.Rng) -> Plan {
     until_minute: 60,
     loader_free_minute: if rng.below(3) == 0 { rng.below(70) } else { 0 },
   }
+}
+
+// Tries some bookings on a plant, of which a few may be refused. Half of the time, it tries none.
+pub fn book_at_random(edit rng: random.Rng, edit plant: Plant, layout: Layout) {
+  for _ in 0..rng.below(2) * rng.below(12) {
+    plant.book(random_booking(edit rng, layout)) catch _ {}
+  }
+}
+
+// Returns a random plan that also has a truck for most of the plant's bookings.
+pub fn random_plan_for(edit rng: random.Rng, plant: Plant) -> Plan {
+  var plan = random_plan(edit rng)
+  for open in plant.report().bookings {
+    if rng.below(4) == 0 { continue }
+
+    place = rng.below(plan.collections.size + 1)
+    plan.collections.insert(place, booked_truck(rng.below(70), open.booking))
+  }
+
+  plan
 }
 
 pub fn outlets_of(spec: StationSpec) -> List<Int> {
