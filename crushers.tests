@@ -11,7 +11,7 @@ import ./src/plant {
 }
 import ./src/problem { Subject }
 import ./src/random_plants {
-  book_at_random, outlets_of, random_booking, random_feeds, random_layout, random_plan,
+  book_at_random, outlets_of, random_booking, random_enquiry, random_feeds, random_layout,
   random_plan_for, random_plant, random_truck,
 }
 
@@ -281,9 +281,11 @@ test "what a quote lists alongside is what has piled up when its truck loads" (s
   var rng = random.new(seed)
   layout = random_layout(edit rng)
   var plant = random_plant(edit rng, layout)
+  book_at_random(edit rng, edit plant, layout)
   plant.run_until(rng.below(30))
-  plan = random_plan(edit rng)
-  enquiry = random_truck(edit rng)
+  plan = random_plan_for(edit rng, plant)
+  enquiry = random_enquiry(edit rng, plant, plan)
+  own_pile = booking_of(plant, enquiry)?.booking.pile
 
   quote = plant.quote(plan, enquiry)
   loading = loading_of(quote.outlook)
@@ -296,7 +298,9 @@ test "what a quote lists alongside is what has piled up when its truck loads" (s
 
   var unwanted = List<Buildup>()
   for pile, after in work_day(edit plant, layout, extended).at_end.stations {
-    is_wanted = loading?.pile == pile or piles_like(plant, layout, enquiry.order).has(pile)
+    is_wanted = loading?.pile == pile
+      or own_pile == pile
+      or piles_like(plant, layout, enquiry.order).has(pile)
     if is_wanted or layout.stations[pile] is not :pile(_) or after.kg <= before[pile].kg {
       continue
     }
@@ -316,9 +320,11 @@ test "what a quote lists alongside is what has piled up when its truck loads" (s
 
 test "a quote is what the forecast says once its truck is in the plan" (seed: u32) {
   var rng = random.new(seed)
-  plant = random_plant(edit rng, random_layout(edit rng))
-  plan = random_plan(edit rng)
-  enquiry = random_truck(edit rng)
+  layout = random_layout(edit rng)
+  var plant = random_plant(edit rng, layout)
+  book_at_random(edit rng, edit plant, layout)
+  plan = random_plan_for(edit rng, plant)
+  enquiry = random_enquiry(edit rng, plant, plan)
 
   quote = plant.quote(plan, enquiry)
   before = plant.forecast(plan).trucks

@@ -3,7 +3,8 @@ part of plant
 // Stone that collects on another pile while an order waits.
 pub data Buildup {
   pile: Int,
-  // How much heavier it gets, after what the expected trucks take from it.
+  // How much heavier it gets, after what the expected trucks take from it. Stone that's set aside
+  // there counts.
   gained_kg: Int,
   // The same for each size class, finest first. A class that's taken faster than it's made is
   // negative.
@@ -51,10 +52,15 @@ export fn Plant.quote(self, plan: Plan, enquiry: Collection) -> Quote fails Prob
 
   outlook = trial.outlook(extra)
 
-  // The order's own stone isn't unwanted, whether or not there's enough of it yet.
+  // The order's own stone isn't unwanted, whether or not there's enough of it yet, and even if it's
+  // spoken for.
   var alongside = buildups(self, trial.plant)
-  alongside.retain(grown => not trial.plant.is_offered(enquiry.order.sample(), grown.pile))
+  alongside.retain(grown => not trial.plant.is_in_stock(enquiry.order.sample(), grown.pile))
   if outlook is :loads(loading) { alongside.retain(grown => grown.pile != loading.pile) }
+  if enquiry.ticket is some(ticket) {
+    own_pile = @bookings[@find_booking(ticket) else never].booking.pile
+    alongside.retain(grown => grown.pile != own_pile)
+  }
 
   while not trial.is_over() { trial.advance() }
   var delayed = List<Int>()

@@ -1,7 +1,10 @@
 import ./feed { FeedSpec }
-import ./plant { Buildup, Outlook, Quote }
+import ./plant { Booking, Buildup, Outlook, Plan, Quote }
 import ./problem { Problem }
-import ./samples { chip_plant, chips, dry_feed, dust, pile, plan_of, plant_of, truck }
+import ./samples {
+  any_stone, booked_truck, booking, chip_plant, chips, dry_feed, dust, fine_stone, lone_pile, pile,
+  plan_of, plant_of, truck,
+}
 
 fn start_of(quote: Quote) -> Int? {
   if quote.outlook is :loads(loading) { loading.starts_minute } else { none }
@@ -69,4 +72,38 @@ test "a bad enquiry is refused" {
     subject: :order,
     fault: :bad_weight,
   }
+}
+
+test "a quote says that it would hold up a booked truck whose first minute hasn't come" {
+  var plant = lone_pile([10_000, 0])
+  booked = booking(1, any_stone(8000), 30)
+  plant.book(booked)
+  quote = plant.quote(plan_of([booked_truck(0, booked)], 40), truck(0, any_stone(5000)))
+  expect start_of(quote) == 0 and quote.delayed == [0]
+}
+
+test "a quote's truck may name a ticket" {
+  var plant = chip_plant(1_000_000)
+  booked = Booking { ..booking(1, chips(15_000), 0), pile: 2 }
+  plant.book(booked)
+  quote = plant.quote(plan_of([truck(0, chips(750))], 600), booked_truck(0, booked))
+  expect start_of(quote) == 20 and quote.delayed == [0]
+  expect quote.alongside == [dust_gain(5000, is_full: false)]
+}
+
+test "an order's own stone isn't unwanted when it's spoken for, but other stone is" {
+  var plant = chip_plant(1_000_000)
+  plant.book(Booking { ..booking(1, chips(15_000), 0), pile: 2 })
+  plant.book(Booking { ..booking(2, dust(2000), 0), pile: 3 })
+  quote = plant.quote(plan_of([], 10), truck(0, chips(1000)))
+  expect quote.outlook == Outlook.spoken_for
+  expect quote.alongside == [dust_gain(2500, is_full: false)]
+}
+
+test "a booked truck's own pile isn't unwanted, whatever its loose stone is like" {
+  var plant = lone_pile([10_000, 0], grading: [0, 1])
+  booked = booking(1, fine_stone(8000), 0)
+  plant.book(booked)
+  quote = plant.quote(Plan { ..plan_of([], 10), loader_free_minute: 11 }, booked_truck(0, booked))
+  expect quote.outlook == Outlook.queued and quote.alongside == []
 }

@@ -158,6 +158,17 @@ pub fn random_plan_for(edit rng: random.Rng, plant: Plant) -> Plan {
   plan
 }
 
+// Returns one more truck for a plan. It often names a ticket, if the plan has left one.
+pub fn random_enquiry(edit rng: random.Rng, plant: Plant, plan: Plan) -> Collection {
+  unnamed = plant.report().bookings
+    .filter(open => plan.collections.all(truck => truck.ticket != open.booking.ticket))
+  if rng.below(2) == 0 and rng.choice(unnamed) is some(open) {
+    return booked_truck(rng.below(70), open.booking)
+  }
+
+  random_truck(edit rng)
+}
+
 pub fn outlets_of(spec: StationSpec) -> List<Int> {
   match spec {
     :crusher(crusher) => [crusher.outlet]
