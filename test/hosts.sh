@@ -16,8 +16,10 @@ dist/tests
 compile weighbridge
 dist/weighbridge > dist/dry.txt
 dist/weighbridge rain > dist/rain.txt
+dist/weighbridge booked > dist/booked.txt
 diff hosts/c/expected/dry.txt dist/dry.txt
 diff hosts/c/expected/rain.txt dist/rain.txt
+diff hosts/c/expected/booked.txt dist/booked.txt
 
 compile weighbridge_tests
 dist/weighbridge_tests > dist/held_back.txt

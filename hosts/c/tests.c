@@ -97,6 +97,12 @@ static void test_bad_numbers_are_refused(void) {
     EXPECT(crushers_Plant_clean_screen(&plant, bad[at]).kind == crushers_NothingOrProblem_failed);
     EXPECT(crushers_Plant_offers(&plant, &order).kind == crushers_IntListOrProblem_failed);
     EXPECT(crushers_Plant_load(&plant, bad[at], &(crushers_Order){.kg = 1}).kind == crushers_IntListOrProblem_failed);
+    EXPECT(crushers_Plant_collect(&plant, bad[at]).kind == crushers_IntListOrProblem_failed);
+    EXPECT(crushers_Plant_cancel(&plant, bad[at]).kind == crushers_NothingOrProblem_failed);
+    crushers_Booking bookings[] = {{1, bad[at], {.kg = 1}, 0}, {1, PILE_20, order, 0}, {1, PILE_20, {.kg = 1}, bad[at]}};
+    for (size_t each = 0; each < COUNT(bookings); each++) {
+      EXPECT(crushers_Plant_book(&plant, &bookings[each]).kind == crushers_NothingOrProblem_failed);
+    }
   }
 
   crushers_IntListOrProblem load = crushers_Plant_load(&plant, PILE_20, &(crushers_Order)ORDER(1, limits_dust));
@@ -186,6 +192,93 @@ static void test_clogged_deck_holds_jaw_back(void) {
   crushers_drop_Plant(&plant);
 }
 
+static void book(crushers_Plant *plant, int64_t ticket, int64_t pile, crushers_Order order, int64_t first_minute) {
+  EXPECT(crushers_Plant_book(plant, &(crushers_Booking){ticket, pile, order, first_minute}).kind == crushers_NothingOrProblem_ok);
+}
+
+static crushers_Collection booked_truck(int64_t minute, crushers_Order order, int64_t ticket) {
+  return (crushers_Collection){minute, order, {.is_some = true, .value = ticket}};
+}
+
+static crushers_Forecast forecast_of(const crushers_Plant *plant, crushers_CollectionList trucks, int64_t until) {
+  crushers_ForecastOrProblem forecast = crushers_Plant_forecast(plant, &(crushers_Plan){trucks, 300, until, 0});
+  EXPECT(forecast.kind == crushers_ForecastOrProblem_ok);
+  return forecast.ok;
+}
+
+static void expect_starts(const crushers_Forecast *forecast, const int64_t *minutes) {
+  for (size_t at = 0; at < forecast->trucks.size; at++) {
+    const crushers_Outlook *outlook = &forecast->trucks.data[at];
+    EXPECT(outlook->kind == crushers_Outlook_loads && outlook->loads.starts_minute == minutes[at]);
+  }
+}
+
+static int64_t set_aside_minute(const crushers_Forecast *forecast, size_t at) {
+  EXPECT(at < forecast->bookings.size);
+  crushers_IntOrNone minute = forecast->bookings.data[at].set_aside_minute;
+  return minute.is_some ? minute.value : NEVER;
+}
+
+static void test_small_loads_do_not_overtake_a_booking(void) {
+  crushers_Plant plant = sample_plant(2, 20000);
+  crushers_Order large = ORDER(28, limits_10), small = ORDER(10, limits_10);
+  crushers_Collection trucks[] = {TRUCK(AT(7, 0), large), TRUCK(AT(7, 5), small), TRUCK(AT(7, 23), small), TRUCK(AT(7, 41), small)};
+  crushers_CollectionList list = LIST(trucks);
+  crushers_Forecast forecast = forecast_of(&plant, list, AT(12, 0));
+  expect_starts(&forecast, (int64_t[]){AT(8, 41), AT(7, 19), AT(7, 36), AT(7, 53)});
+  crushers_drop_Forecast(&forecast);
+
+  book(&plant, 1, PILE_10, large, AT(7, 0));
+  trucks[0] = booked_truck(AT(7, 0), large, 1);
+  forecast = forecast_of(&plant, list, AT(12, 0));
+  EXPECT(set_aside_minute(&forecast, 0) == AT(7, 49));
+  expect_starts(&forecast, (int64_t[]){AT(7, 49), AT(8, 6), AT(8, 24), AT(8, 41)});
+  crushers_drop_Forecast(&forecast);
+
+  forecast = forecast_of(&plant, list, AT(7, 30));
+  EXPECT(set_aside_minute(&forecast, 0) == NEVER);
+  int reasons[] = {
+    crushers_Outlook_too_little_stone, crushers_Outlook_spoken_for, crushers_Outlook_spoken_for, crushers_Outlook_not_due,
+  };
+  for (size_t at = 0; at < COUNT(trucks); at++) EXPECT(forecast.trucks.data[at].kind == reasons[at]);
+  crushers_drop_Forecast(&forecast);
+
+  EXPECT(crushers_Plant_run_until(&plant, AT(7, 30)).kind == crushers_NothingOrProblem_ok);
+  crushers_IntListOrProblem offers = crushers_Plant_offers(&plant, &small);
+  EXPECT(offers.kind == crushers_IntListOrProblem_ok && offers.ok.size == 0);
+  crushers_drop_IntList(&offers.ok);
+  crushers_IntListOrProblem load = crushers_Plant_collect(&plant, 1);
+  EXPECT(load.kind == crushers_IntListOrProblem_failed && load.failed.fault == crushers_Fault_not_set_aside);
+  crushers_drop_Plant(&plant);
+}
+
+static void expect_dust_bin_fills(const crushers_Forecast *forecast, int64_t minute) {
+  EXPECT(forecast->full_piles.size == 1);
+  EXPECT(forecast->full_piles.data[0].pile == DUST_BIN && forecast->full_piles.data[0].minute == minute);
+}
+
+// The bin holds three of these bookings, so the fourth doesn't stop it from being drawn down.
+static void test_overbooked_dust_bin(void) {
+  crushers_Plant plant = sample_plant(2, 20000);
+  crushers_Order order = ORDER(28, limits_dust);
+  for (int ticket = 1; ticket <= 4; ticket++) book(&plant, ticket, DUST_BIN, order, AT(7, 0));
+
+  crushers_Forecast forecast = forecast_of(&plant, (crushers_CollectionList){0}, AT(12, 0));
+  int64_t minutes[] = {AT(8, 5), AT(9, 8), AT(10, 12), NEVER};
+  for (size_t at = 0; at < COUNT(minutes); at++) EXPECT(set_aside_minute(&forecast, at) == minutes[at]);
+  expect_dust_bin_fills(&forecast, AT(10, 25));
+  crushers_drop_Forecast(&forecast);
+
+  crushers_Collection trucks[] = {
+    TRUCK(AT(7, 0), ORDER(5, limits_dust)), booked_truck(AT(7, 0), order, 4), booked_truck(AT(11, 30), order, 1),
+  };
+  forecast = forecast_of(&plant, (crushers_CollectionList)LIST(trucks), AT(12, 0));
+  expect_starts(&forecast, (int64_t[]){AT(10, 23), AT(11, 59), AT(11, 30)});
+  expect_dust_bin_fills(&forecast, AT(10, 36));
+  crushers_drop_Forecast(&forecast);
+  crushers_drop_Plant(&plant);
+}
+
 // Every weight, rate and minute is the largest that's allowed.
 static void test_largest_numbers(void) {
   const int64_t most_kg = 3000000000, most_rate = 3000000, last_minute = 1000000000;
@@ -232,6 +325,8 @@ int main(void) {
   test_full_dust_bin_holds_nothing_back();
   test_open_cone_holds_jaw_back();
   test_clogged_deck_holds_jaw_back();
+  test_small_loads_do_not_overtake_a_booking();
+  test_overbooked_dust_bin();
   test_largest_numbers();
   test_long_plan();
   puts("The C tests passed.");

@@ -1,4 +1,5 @@
-// Prints the clerk's board for a day at the sample quarry. Give it "rain" for a wet morning.
+// Prints the clerk's board for a day at the sample quarry. Give it "rain" for a wet morning, or
+// "booked" for the same morning with stone put aside for #106.
 #include <inttypes.h>
 #include <stdio.h>
 #include <stdlib.h>
@@ -54,6 +55,22 @@ static void print_outlook(const crushers_Outlook *outlook) {
   }
 }
 
+static void print_bookings(const crushers_Report *report) {
+  for (size_t at = 0; at < report->bookings.size; at++) {
+    const crushers_OpenBooking *open = &report->bookings.data[at];
+    printf("  #%" PRId64 " has %.1f t booked on the %s from ", open->booking.ticket, open->booking.order.kg / 1000.0,
+           names[open->booking.pile]);
+    print_time(open->booking.first_minute);
+    if (open->set_aside.is_some) {
+      printf(", set aside at ");
+      print_time(open->set_aside.value.minute);
+      puts(".");
+    } else {
+      puts(", not set aside yet.");
+    }
+  }
+}
+
 static void print_piles(const crushers_Report *report) {
   printf("\nPiles at ");
   print_time(report->minute);
@@ -70,6 +87,7 @@ static void print_piles(const crushers_Report *report) {
     puts(pile->is_full ? "  full" : "");
   }
 
+  print_bookings(report);
   if (report->is_feed_held_back) puts("  The feed is held back by a loop.");
   for (size_t at = 0; at < PILE_20; at++) {
     const crushers_StationReport *machine = &report->stations.data[at];
@@ -92,6 +110,18 @@ static void print_forecast(const crushers_Plant *plant, const crushers_Plan *pla
     print_time(ticket->collection.arrives_minute);
     printf("  ");
     print_outlook(&forecast.ok.trucks.data[at]);
+  }
+
+  for (size_t at = 0; at < forecast.ok.bookings.size; at++) {
+    const crushers_BookingOutlook *booking = &forecast.ok.bookings.data[at];
+    printf("  The stone for #%" PRId64, booking->ticket);
+    if (booking->set_aside_minute.is_some) {
+      printf(" is set aside at ");
+      print_time(booking->set_aside_minute.value);
+      puts(".");
+    } else {
+      puts(" isn't set aside today.");
+    }
   }
 
   for (size_t at = 0; at < forecast.ok.full_piles.size; at++) {
@@ -132,17 +162,27 @@ static void answer_caller(const crushers_Plant *plant, const crushers_Plan *plan
 // Call this when a truck's loading starts, for the weight that was ordered, as forecasts assume. By
 // the time it's weighed out, rain may have put the pile outside the order's limits.
 static crushers_IntListOrProblem load_truck(crushers_Plant *plant, crushers_Plan *plan, const crushers_Loading *loading,
-                                            const crushers_Order *order) {
+                                            const crushers_Collection *truck) {
   crushers_NothingOrProblem done = crushers_Plant_run_until(plant, loading->starts_minute);
   CHECK(done);
   plan->loader_free_minute = loading->ends_minute;
-  return crushers_Plant_load(plant, loading->pile, order);
+  if (truck->ticket.is_some) return crushers_Plant_collect(plant, truck->ticket.value);
+  return crushers_Plant_load(plant, loading->pile, &truck->order);
+}
+
+// Books a truck's order on a pile, and has the truck name the ticket.
+static void book_truck(crushers_Plant *plant, crushers_Collection *truck, int64_t ticket, int64_t pile,
+                       int64_t first_minute) {
+  crushers_NothingOrProblem done = crushers_Plant_book(plant, &(crushers_Booking){ticket, pile, truck->order, first_minute});
+  CHECK(done);
+  truck->ticket = (crushers_IntOrNone){.is_some = true, .value = ticket};
 }
 
 int main(int argc, char **argv) {
-  bool is_raining = argc == 2 && strcmp(argv[1], "rain") == 0;
+  bool is_booked = argc == 2 && strcmp(argv[1], "booked") == 0;
+  bool is_raining = is_booked || (argc == 2 && strcmp(argv[1], "rain") == 0);
   if (argc > 1 && !is_raining) {
-    fputs("usage: weighbridge [rain]\n", stderr);
+    fputs("usage: weighbridge [rain | booked]\n", stderr);
     return 2;
   }
 
@@ -170,11 +210,14 @@ int main(int argc, char **argv) {
   printf("Ticket #101 for 19.64 t of 20 mm ");
   print_outlook(&quote.ok.outlook);
   if (quote.ok.outlook.kind == crushers_Outlook_loads) {
-    crushers_IntListOrProblem load = load_truck(plant, &plan, &quote.ok.outlook.loads, &first.order);
+    crushers_IntListOrProblem load = load_truck(plant, &plan, &quote.ok.outlook.loads, &first);
     CHECK(load);
     crushers_drop_IntList(&load.ok);
   }
   crushers_drop_Quote(&quote.ok);
+
+  // Rain will have spoiled the 10 mm pile by the time that #106 comes, but it's still good at 09:00.
+  if (is_booked) book_truck(plant, &collections[4], tickets[4].number, PILE_10, AT(9, 0));
 
   crushers_Report report = crushers_Plant_report(plant);
   print_piles(&report);

@@ -36,7 +36,7 @@ static void test_truck_in_rain(void) {
   const crushers_Loading *promised = &quote.ok.outlook.loads;
   EXPECT(promised->starts_minute == AT(9, 42) && promised->ends_minute == AT(9, 48));
 
-  crushers_IntListOrProblem load = load_truck(&plant, &plan, promised, &truck.order);
+  crushers_IntListOrProblem load = load_truck(&plant, &plan, promised, &truck);
   EXPECT(load.kind == crushers_IntListOrProblem_ok);
   EXPECT(load.ok.data[0] == 4106 && load.ok.data[1] == 23894);
   crushers_drop_IntList(&load.ok);
@@ -60,7 +60,7 @@ static bool try_promise(int64_t moisture, crushers_Collection truck) {
   bool is_promised = quote.ok.outlook.kind == crushers_Outlook_loads;
   if (is_promised) {
     const crushers_Loading *promised = &quote.ok.outlook.loads;
-    crushers_IntListOrProblem load = load_truck(&plant, &plan, promised, &truck.order);
+    crushers_IntListOrProblem load = load_truck(&plant, &plan, promised, &truck);
     EXPECT(load.kind == crushers_IntListOrProblem_ok);
     for (size_t class = 0; class < COUNT(sieves); class++) EXPECT(load.ok.data[class] == promised->kg_by_class.data[class]);
     crushers_drop_IntList(&load.ok);
@@ -90,7 +90,36 @@ static void test_promises_are_kept(void) {
   }
 }
 
+// The pile is outside this truck's limits when it comes, but its stone was set aside in time.
+static void test_booked_truck_in_rain(void) {
+  crushers_Plant plant = sample_plant(JAW, 2, 7);
+  crushers_Collection collections[COUNT(tickets)];
+  for (size_t at = 0; at < COUNT(tickets); at++) collections[at] = tickets[at].collection;
+  crushers_Plan plan = {.collections = LIST(collections), .loader_tonnes_per_hour = 300, .until_minute = AT(16, 0)};
+  crushers_Loading first = {.pile = PILE_20, .starts_minute = AT(7, 30), .ends_minute = AT(7, 34)};
+  crushers_IntListOrProblem load = load_truck(&plant, &plan, &first, &(crushers_Collection)TRUCK(0, {19640, LIST(limits_20)}));
+  CHECK(load);
+  crushers_drop_IntList(&load.ok);
+
+  book_truck(&plant, &collections[4], 106, PILE_10, AT(9, 0));
+  crushers_ForecastOrProblem forecast = crushers_Plant_forecast(&plant, &plan);
+  CHECK(forecast);
+  for (size_t at = 0; at < COUNT(tickets); at++) {
+    EXPECT(forecast.ok.trucks.data[at].kind == crushers_Outlook_loads);
+    const crushers_Loading *promised = &forecast.ok.trucks.data[at].loads;
+    load = load_truck(&plant, &plan, promised, &collections[at]);
+    CHECK(load);
+    for (size_t class = 0; class < COUNT(sieves); class++) EXPECT(load.ok.data[class] == promised->kg_by_class.data[class]);
+    if (tickets[at].number == 106) EXPECT(load.ok.data[0] == 2523 && load.ok.data[1] == 17477);
+    crushers_drop_IntList(&load.ok);
+  }
+
+  crushers_drop_Forecast(&forecast.ok);
+  crushers_drop_Plant(&plant);
+}
+
 int main(void) {
+  test_booked_truck_in_rain();
   test_promises_are_kept();
   test_truck_in_rain();
   print_soaked_board(JAW);
