@@ -76,6 +76,16 @@ fn Plant.find_booking(self, ticket: Int) -> Size? {
   @bookings.find_where(open => open.booking.ticket == ticket)
 }
 
+// Returns the place of each ticket whose stone is set aside.
+fn Plant.ready_tickets(self) -> Map<Int, Size> {
+  var ready = Map<Int, Size>()
+  for place, open in @bookings {
+    if open.set_aside is not none { ready[open.booking.ticket] = place }
+  }
+
+  ready
+}
+
 fn Plant.serve_piles(edit self) {
   if @bookings.is_empty() { return }
 
@@ -109,7 +119,7 @@ fn Plant.first_waiting(self, pile: Size) -> Size? {
   for place, open in @bookings {
     Booking { order, first_minute, .. } = open.booking
     if open.booking.pile != pile or first_minute > latest or open.set_aside is not none { continue }
-    if order.kg > most_kg or not order.sample().can_come_from(loose, @sieves) { continue }
+    if order.kg > most_kg or not order.accepts_mixture(loose, @sieves) { continue }
 
     // One that was booked later only comes ahead of this if its first minute is earlier.
     first = place

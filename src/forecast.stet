@@ -324,21 +324,22 @@ fn Trial.note_full_piles(edit self) {
 // If the loader is free, it takes the truck that has waited longest of those whose stone is ready.
 fn Trial.load_next(edit self) {
   now = @plant.now
-  if now < @loader_free_at { return }
+  first = @queue.first() else return
+  if now < @loader_free_at or now < @collections[first].arrives_minute { return }
 
+  for_sale = @plant.for_sale()
+  ready = @plant.ready_tickets()
   for place in 0..@queue.size {
     truck = @queue[place]
     if @collections[truck].arrives_minute > now { return }
 
     order = @collections[truck].order
     (pile, kg_by_class) = if @collections[truck].ticket is some(ticket) {
-      booked = @plant.find_booking(ticket) else never
-      if @plant.bookings[booked].set_aside is none { continue }
-
+      booked = ready.get(ticket) else continue
       @collected.push(@plant.bookings[booked])
       (@plant.bookings[booked].booking.pile, @plant.hand_over(booked))
     } else {
-      offered = @plant.first_offer(order) else continue
+      offered = @plant.first_offer(order, for_sale) else continue
       (offered, @plant.fill_truck(offered, order))
     }
 
@@ -366,7 +367,7 @@ fn Trial.outlook(self, truck: Size) -> Outlook {
     return @plant.booked_reason(@plant.find_booking(number) else never)
   }
 
-  if @plant.first_offer(order) is not none { return :queued }
+  if @plant.first_offer(order, @plant.for_sale()) is not none { return :queued }
   if @plant.has_in_stock(order) { return :spoken_for }
   if @plant.has_in_stock(order.sample()) { return :too_little_stone }
   :no_such_stone

@@ -47,12 +47,37 @@ export fn Plant.offers(self, order: Order) -> List<Int> fails Problem {
   piles
 }
 
-fn Plant.first_offer(self, order: Order) -> Size? {
+// For each station, the stone that an ordinary truck could load from it now, if there's any for
+// sale. It's worked out once for a whole queue of trucks.
+type ForSale = List<List<Kg>?>
+
+spec fn Plant.sells(self, for_sale: ForSale) -> Bool {
+  for_sale.size == @stations.size and every at, slot in for_sale {
+    is_open = @layout.stations[at] is :pile(_) and @first_waiting(at) is none
+    if slot is some(stone) { is_open and stone == @yard.bins[at].loose() } else { not is_open }
+  }
+}
+
+fn Plant.for_sale(self) -> ForSale {
+  claim @sells(result)
+
+  ForSale.filled_by(@stations.size, at => {
+    if @stations[at].role is :pile and @first_waiting(at) is none {
+      @yard.bins[at].loose()
+    } else {
+      none
+    }
+  })
+}
+
+fn Plant.first_offer(self, order: Order, for_sale: ForSale) -> Size? {
+  proved require @sells(for_sale)
+
   claim if result is some(pile) { @can_fill(order, pile) }
   claim every at in 0..(result else @stations.size) { not @can_fill(order, at) }
 
-  for at in 0..@stations.size {
-    if @is_offered(order, at) { return at }
+  for at, slot in for_sale {
+    if slot is some(stone) and order.can_come_from(stone, @sieves) { return at }
   }
 
   none

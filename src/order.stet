@@ -94,7 +94,16 @@ pub fn Order.can_come_from(self, stone: [Kg], sieves: Sieves) -> Bool {
 
   claim result == @is_met_by(stone, sieves)
 
-  1 <= @kg <= stone.sum() and @limits.all(limit => limit.is_kept_by(stone, sieves))
+  1 <= @kg <= stone.sum() and @accepts_mixture(stone, sieves)
+}
+
+// Returns whether there's some stone, and it's within the limits, however little of it there is.
+pub fn Order.accepts_mixture(self, stone: [Kg], sieves: Sieves) -> Bool {
+  require stone.size == sieves.class_count(), stone.sum() <= max_kg
+
+  claim result == (stone.sum() >= 1 and every limit in @limits { limit.allows(stone, sieves, 0) })
+
+  stone.sum() >= 1 and @limits.all(limit => limit.is_kept_by(stone, sieves))
 }
 
 fn Limit.is_kept_by(self, stone: [Kg], sieves: Sieves) -> Bool {
