@@ -94,7 +94,7 @@ pub fn Order.can_come_from(self, stone: [Kg], sieves: Sieves) -> Bool {
 
   claim result == @is_met_by(stone, sieves)
 
-  1 <= @kg <= stone.sum() and @accepts_mixture(stone, sieves)
+  1 <= @kg <= stone.sum() and @limits.all(limit => limit.is_kept_by(stone, sieves))
 }
 
 // Returns whether there's some stone, and it's within the limits, however little of it there is.
