@@ -18,6 +18,17 @@ pub data OpenBooking { booking: Booking, set_aside: SetAside? = none }
 
 // Opens a booking. Its stone is set aside once its turn comes and there's enough, which may be now.
 export fn Plant.book(edit self, booking: Booking) fails Problem {
+  claim if fails { identical(self, old self) }
+  claim succeeds == (old self).can_book(booking)
+  claim if succeeds {
+    @bookings.size == old @bookings.size + 1
+      and @bookings[@bookings.size - 1].booking
+        == Booking { ..booking, first_minute: max(booking.first_minute, @now) }
+  }
+
+  // **Stone that's set aside is safe.**
+  claim keeps_bookings(@bookings, old @bookings) and @has_moved_nothing_since(old self)
+
   Booking { ticket, pile, order, first_minute } = booking
   subject = Subject.ticket(ticket)
   if ticket < 1 { fail Problem { subject, fault: :bad_ticket } }
@@ -38,6 +49,17 @@ export fn Plant.book(edit self, booking: Booking) fails Problem {
 // each size class. As with `load`, call it when loading starts, and set your plan's
 // `loader_free_minute`.
 export fn Plant.collect(edit self, ticket: Int) -> List<Int> fails Problem {
+  claim if fails { identical(self, old self) }
+  claim succeeds
+    == any open in old @bookings { open.booking.ticket == ticket and open.set_aside is not none }
+
+  // **Stone that's set aside is safe.** The truck gets its own, and all other bookings keep theirs.
+  claim every place, open in old @bookings {
+    if succeeds and open.booking.ticket == ticket { @is_after_collection(old self, place, result) }
+  }
+
+  claim @is_held_back_like(old self)
+
   subject = Subject.ticket(ticket)
   place = @find_booking(ticket) else fail Problem { subject, fault: :not_open }
   if @bookings[place].set_aside is none { fail Problem { subject, fault: :not_set_aside } }
@@ -49,15 +71,33 @@ fn Plant.hand_over(edit self, place: Size) -> List<Int> {
   require place < @bookings.size
   proved require @bookings[place].set_aside is not none
 
+  claim @is_after_collection(old self, place, result)
+  claim @now == old @now and identical(@sieves, old @sieves) and @is_held_back_like(old self)
+
   pile = @bookings[place].booking.pile
   kept = @bookings[place].set_aside else never
   @close(place)
+  spec before = @yard.bins
   @yard.truck_away(pile, kept.kg_by_class)
+  proof loops_after_move(@loops, before, @yard.bins, pile, none, kept.kg_by_class.sum())
   kept.kg_by_class.map(kg => Int(kg))
 }
 
 // Closes a booking, and makes any stone that was set aside for it loose again.
 export fn Plant.cancel(edit self, ticket: Int) fails Problem {
+  claim if fails { identical(self, old self) }
+  claim succeeds == (old self).is_open(ticket)
+
+  // **Stone that's set aside is safe.** All other bookings keep theirs.
+  claim every place, open in old @bookings {
+    if open.booking.ticket == ticket {
+      @bookings.size == old @bookings.size - 1
+        and keeps_bookings(@bookings, (old @bookings).without(place))
+    }
+  }
+
+  claim @has_moved_nothing_since(old self)
+
   place = @find_booking(ticket) else fail Problem { subject: :ticket(ticket), fault: :not_open }
   pile = @bookings[place].booking.pile
   @close(place)
@@ -67,17 +107,39 @@ export fn Plant.cancel(edit self, ticket: Int) fails Problem {
 fn Plant.close(edit self, place: Size) {
   require place < @bookings.size
 
+  claim @bookings == (old @bookings).without(place) and @has_moved_nothing_since(old self)
+  claim if old @bookings[place].set_aside is some(kept) {
+    @yard.bins[old @bookings[place].booking.pile].has_loose(kept.kg_by_class)
+  }
+
+  spec before = @yard.bins
+  proof kept_without(@bookings, place)
   closed = @bookings.remove(place)
   if closed.set_aside is some(kept) { @yard.release(closed.booking.pile, kept.kg_by_class) }
+  proof loops_after_move(@loops, before, @yard.bins, none, none, 0)
 }
 
 // Returns a ticket's place among the open bookings.
 fn Plant.find_booking(self, ticket: Int) -> Size? {
+  claim if result is some(place) {
+    place < @bookings.size and @bookings[place].booking.ticket == ticket
+  }
+
+  claim every place, open in @bookings {
+    if open.booking.ticket == ticket { result == place }
+  }
+
   @bookings.find_where(open => open.booking.ticket == ticket)
 }
 
 // Returns the place of each ticket whose stone is set aside.
 fn Plant.ready_tickets(self) -> Map<Int, Size> {
+  claim every ticket, place in result {
+    place < @bookings.size
+      and @bookings[place].booking.ticket == ticket
+      and @bookings[place].set_aside is not none
+  }
+
   var ready = Map<Int, Size>()
   for place, open in @bookings {
     if open.set_aside is not none { ready[open.booking.ticket] = place }
@@ -87,9 +149,15 @@ fn Plant.ready_tickets(self) -> Map<Int, Size> {
 }
 
 fn Plant.serve_piles(edit self) {
+  claim @bookings.size == old @bookings.size and keeps_bookings(@bookings, old @bookings)
+  claim @has_moved_nothing_since(old self)
+
   if @bookings.is_empty() { return }
 
   for at in 0..@stations.size {
+    invariant @bookings.size == old @bookings.size and keeps_bookings(@bookings, old @bookings)
+    invariant @has_moved_nothing_since(old self)
+
     if @stations[at].role is :pile { @serve(at) }
   }
 }
@@ -98,9 +166,15 @@ fn Plant.serve_piles(edit self) {
 fn Plant.serve(edit self, pile: Size) {
   require pile < @stations.size
 
+  claim @bookings.size == old @bookings.size and keeps_bookings(@bookings, old @bookings)
+  claim @has_moved_nothing_since(old self)
+
   // Each pass starts from the head of the line, since rounding the last booking's stone can bring
   // what's left within the limits of one that was passed over.
   loop {
+    invariant @bookings.size == old @bookings.size and keeps_bookings(@bookings, old @bookings)
+    invariant @has_moved_nothing_since(old self)
+
     place = @first_waiting(pile) else return
     if @bookings[place].booking.order.kg > weight_of(@yard.bins[pile].loose()) { return }
 
@@ -112,11 +186,23 @@ fn Plant.serve(edit self, pile: Size) {
 fn Plant.first_waiting(self, pile: Size) -> Size? {
   require pile < @stations.size
 
+  claim if result is some(place) {
+    place < @bookings.size
+      and @bookings[place].booking.pile == pile
+      and @is_waiting(@bookings[place])
+  }
+
   bin = @yard.bins[pile]
   loose = bin.loose()
   most_kg = bin.capacity - weight_of(bin.aside)
   var first: Size? = none, latest = Int(@now)
   for place, open in @bookings {
+    invariant if first is some(found) {
+      found < place and @bookings[found].booking.pile == pile and @is_waiting(@bookings[found])
+    }
+
+    invariant latest <= @now
+
     Booking { order, first_minute, .. } = open.booking
     if open.booking.pile != pile or first_minute > latest or open.set_aside is not none { continue }
     if order.kg > most_kg or not order.accepts_mixture(loose, @sieves) { continue }
@@ -131,9 +217,17 @@ fn Plant.first_waiting(self, pile: Size) -> Size? {
 
 fn Plant.set_aside(edit self, place: Size) {
   require place < @bookings.size
+  proved require @is_waiting(@bookings[place])
+  proved require @has_stone_for(@bookings[place].booking.order, @bookings[place].booking.pile)
+
+  claim @bookings.size == old @bookings.size and keeps_bookings(@bookings, old @bookings)
+  claim @has_moved_nothing_since(old self)
 
   Booking { pile, order, .. } = @bookings[place].booking
-  stone = scoop(@yard.bins[pile].loose(), order.kg)
+  stone = @scoop_for(pile, order)
+  spec before = self
   @yard.set_aside(pile, stone)
   @bookings[place].set_aside = SetAside { minute: @now, kg_by_class: stone }
+  proof kept_with(before.bookings, @bookings, place)
+  proof loops_after_move(@loops, before.yard.bins, @yard.bins, none, none, 0)
 }

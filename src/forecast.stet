@@ -27,15 +27,29 @@ spec fn Collection.is_valid(self, sieves: Sieves) -> Bool {
   0 <= @arrives_minute <= last_minute and @order.is_valid(sieves)
 }
 
-// Whether a truck is valid, and any ticket that it names is open for its order and isn't named by
-// one of the `others`.
+// Whether any ticket that a truck names is open, for the same order.
+spec fn Plant.is_booked_for(self, truck: Collection) -> Bool {
+  if truck.ticket is some(ticket) {
+    any open in @bookings {
+      open.booking.ticket == ticket and open.booking.order.is_like(truck.order)
+    }
+  }
+}
+
+// Whether a truck can join the `others` in a plan.
 spec fn Plant.can_expect(self, truck: Collection, others: [Collection]) -> Bool {
   truck.is_valid(@sieves)
-    and if truck.ticket is some(ticket) {
-      (any open in @bookings {
-        open.booking.ticket == ticket and open.booking.order.is_same_as(truck.order)
-      }) and every other in others { other.ticket != ticket }
+    and @is_booked_for(truck)
+    and every other in others { truck.ticket is none or other.ticket != truck.ticket }
+}
+
+// Whether no two trucks name the same ticket.
+spec fn have_own_bookings(trucks: [Collection]) -> Bool {
+  every later in 0..trucks.size {
+    every earlier in 0..later {
+      trucks[later].ticket is none or trucks[earlier].ticket != trucks[later].ticket
     }
+  }
 }
 
 spec fn Plant.can_play(self, plan: Plan) -> Bool {
@@ -43,9 +57,8 @@ spec fn Plant.can_play(self, plan: Plan) -> Bool {
     and 0 <= plan.loader_free_minute <= last_minute
     and TonnesPerHour.of(plan.loader_tonnes_per_hour) is some(rate)
     and rate >= 1
-    and every truck, collection in plan.collections {
-      @can_expect(collection, plan.collections[..truck])
-    }
+    and have_own_bookings(plan.collections)
+    and every truck in plan.collections { truck.is_valid(@sieves) and @is_booked_for(truck) }
 }
 
 pub data Loading { pile: Int, starts_minute: Int, ends_minute: Int, kg_by_class: List<Int> }
@@ -196,7 +209,13 @@ type Trial {
   claim @first_free_at <= max(@plant.now, @loader_free_at)
   claim @began_at <= @plant.now and is_in_order(@held_back)
   claim every held in @held_back { @began_at <= held.minute < @plant.now }
-  claim every truck in @queue { truck < @collections.size }
+  claim has_no_repeats(@queue)
+  claim every truck in @queue { truck < @collections.size and @loadings[truck] is none }
+  // A truck's ticket is its own, and stays open for its order until it's loaded.
+  claim have_own_bookings(@collections)
+  claim every truck, collection in @collections {
+    if @loadings[truck] is none { @plant.is_booked_for(collection) }
+  }
   claim every method {
     identical(@plant.layout, old @plant.layout)
       and identical(@collections, old @collections)

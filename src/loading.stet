@@ -117,6 +117,9 @@ export fn Plant.load(edit self, pile: Int, order: Order) -> List<Int> fails Prob
   }
 
   claim if succeeds { @yard.trucked.sum() == old @yard.trucked.sum() + order.kg }
+
+  // **Stone that's set aside is safe.**
+  claim @bookings == old @bookings
   claim @is_held_back_like(old self)
 
   checking(:order, () => order.check(@sieves))
@@ -135,6 +138,20 @@ fn Plant.fill_truck(edit self, pile: Size, order: Order) -> List<Int> {
   claim order.is_filled_by(result, @sieves) and @is_after_load(old self, pile, result)
   claim @yard.trucked.sum() == old @yard.trucked.sum() + order.kg
   claim @now == old @now and identical(@sieves, old @sieves) and @is_held_back_like(old self)
+  claim @bookings == old @bookings
+
+  stone = @scoop_for(pile, order)
+  spec before = @yard.bins
+  @yard.truck_away(pile, stone)
+  proof loops_after_move(@loops, before, @yard.bins, pile, none, order.kg)
+  stone.map(kg => Int(kg))
+}
+
+// Returns an order's weight of a pile's loose stone, for a truck or a booking.
+fn Plant.scoop_for(self, pile: Size, order: Order) -> List<Kg> {
+  proved require @has_stone_for(order, pile)
+
+  claim order.is_filled_by(result, @sieves) and @yard.bins[pile].has_loose(result)
 
   loose = @yard.bins[pile].loose()
   stone = scoop(loose, order.kg)
@@ -142,8 +159,5 @@ fn Plant.fill_truck(edit self, pile: Size, order: Order) -> List<Int> {
     scoop_keeps_limit(limit, loose, stone, @sieves)
   }
 
-  spec before = @yard.bins
-  @yard.truck_away(pile, stone)
-  proof loops_after_move(@loops, before, @yard.bins, pile, none, order.kg)
-  stone.map(kg => Int(kg))
+  stone
 }

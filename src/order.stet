@@ -79,8 +79,16 @@ pub fn Order.check(self, sieves: Sieves) fails Fault {
   }
 }
 
-// Returns whether both have the same weight and the same limits, however those are listed.
+// Whether both have the same weight and the same limits, however those are listed.
+pub spec fn Order.is_like(self, other: Order) -> Bool {
+  @kg == other.kg
+    and every limit in @limits { other.limits.has(limit) }
+    and every limit in other.limits { @limits.has(limit) }
+}
+
 pub fn Order.is_same_as(self, other: Order) -> Bool {
+  claim result == @is_like(other)
+
   @kg == other.kg
     and @limits.all(limit => other.limits.has(limit))
     and other.limits.all(limit => @limits.has(limit))

@@ -1,12 +1,12 @@
 // Runs the plant a minute at a time.
 
-part booking, forecast, loading, quote, report
+part booking, forecast, loading, proofs/bookings, quote, report
 
 import ./feed { Feed, FeedSpec, checked_feeds, feed_at, kg_in_minute }
-import ./layout { Layout }
+import ./layout { Layout, StationSpec }
 import ./loops {
-  Loop, are_separate, are_within_limits, capacity_of, find_loops, held_in, is_circuit,
-  limit_each_circuit, loops_after_move, part_holds_less,
+  Loop, are_separate, are_within_limits, capacity_of, find_loops, has_no_repeats, held_in,
+  is_circuit, limit_each_circuit, loops_after_move, part_holds_less,
 }
 import ./order { Order, scoop_keeps_limit }
 import ./problem {
@@ -15,8 +15,8 @@ import ./problem {
 }
 import ./sieves { Sieves }
 import ./station { Station }
-import ./stone { Kg, Percent, is_grading, scoop, share_out, weight_of }
-import ./yard { Yard }
+import ./stone { Kg, Percent, is_grading, is_part_of, scoop, share_out, weight_of }
+import ./yard { Bin, Yard, have_same_aside }
 
 // A plant, and the stone in it at the start of one minute.
 pub type Plant {
@@ -52,6 +52,13 @@ pub type Plant {
   // A pile is never held back.
   claim every station in @stations {
     if station.is_held_back { station.role is not :pile }
+  }
+  claim have_own_tickets(@bookings)
+  claim every open in @bookings { open.fits(@layout.stations, @sieves) }
+  // **Stone that's set aside is safe.** Each booking's is in its pile, and none of that is loose.
+  claim are_kept_in(@bookings, @yard.bins)
+  claim every at, bin in @yard.bins {
+    if @layout.stations[at] is not :pile(_) { bin.is_all_loose() }
   }
   claim every method { identical(@layout, old @layout) }
 
@@ -131,7 +138,10 @@ pub proof fn no_circuit_fills(plant: Plant, circuit: List<Size>) {
 
 // Makes a plant whose machines are empty and clean. It has no feed until you set one.
 export fn Plant.new(layout: Layout, minute: Int) -> Plant fails Problem {
-  claim if succeeds { identical(result.layout, layout) and result.now == minute }
+  claim if succeeds {
+    identical(result.layout, layout) and result.now == minute and result.bookings.is_empty()
+  }
+
   claim if succeeds {
     not result.is_feed_held_back and every station in result.stations { not station.is_held_back }
   }
@@ -155,6 +165,8 @@ export fn Plant.new(layout: Layout, minute: Int) -> Plant fails Problem {
   var yard = Yard.new(sieves.class_count(), stations.map(station => station.capacity))
   for at, spec in layout.stations {
     invariant yard.bins.size == stations.size
+    invariant every bin in yard.bins { bin.is_all_loose() }
+
     invariant every each, bin in yard.bins {
       if each >= at or stations[each].role is not :pile { bin.stone.sum() == 0 }
     }
@@ -178,6 +190,7 @@ export fn Plant.new(layout: Layout, minute: Int) -> Plant fails Problem {
 export fn Plant.set_feeds(edit self, feeds: [FeedSpec]) fails Problem {
   claim if fails { identical(self, old self) }
   claim identical(@yard, old @yard) and @is_held_back_like(old self)
+  claim @bookings == old @bookings
 
   @feeds = checked_feeds(feeds, @sieves)
 }
@@ -189,8 +202,15 @@ export fn Plant.run_until(edit self, minute: Int) fails Problem {
   claim @yard.trucked == old @yard.trucked
   claim if minute == old @now { @is_held_back_like(old self) }
 
+  // **Stone that's set aside is safe.**
+  claim @bookings.size == old @bookings.size and keeps_bookings(@bookings, old @bookings)
+
   end = checking(:plant, () => @checked_future(minute))
-  while @now < end { @run_minute() }
+  while @now < end {
+    invariant @bookings.size == old @bookings.size and keeps_bookings(@bookings, old @bookings)
+
+    @run_minute()
+  }
 }
 
 fn Plant.checked_future(self, minute: Int) -> Minute fails Fault {
@@ -203,6 +223,7 @@ fn Plant.run_minute(edit self) {
   require @now < last_minute
 
   claim @now == old @now + 1
+  claim @bookings.size == old @bookings.size and keeps_bookings(@bookings, old @bookings)
 
   // **A full bin stops whatever feeds it,** all through a minute in which it can't make room first.
   claim every at, station in @stations {
@@ -364,6 +385,7 @@ fn Plant.work(edit self, at: Size, moisture: Percent) -> Bool {
       @yard.convey(at, cut.over, over, cut.over)
       proof loops_after_move(@loops, before, @yard.bins, at, over, cut.over.sum())
       spec between = @yard.bins
+      prove is_part_of(cut.under, between[at].stone)
       @yard.convey(at, cut.under, under, cut.under)
       proof loops_after_move(@loops, between, @yard.bins, at, under, cut.under.sum())
       @stations[at].count_handled(kg)
@@ -416,7 +438,7 @@ fn Plant.is_stopped(self, at: Size) -> Bool {
 // Clears a screen's mesh, as the crew would by hand.
 export fn Plant.clean_screen(edit self, station: Int) fails Problem {
   // **No stone goes missing.** Only `load` and `collect` put any on a truck.
-  claim identical(@yard, old @yard)
+  claim identical(@yard, old @yard) and @bookings == old @bookings
   claim @is_held_back_like(old self)
 
   if 0 <= station < @stations.size and edit @stations[station].role is :screen(screen) {

@@ -47,6 +47,10 @@ export fn Plant.report(self) -> Report {
       and station.is_stopped == @feeds_full_bin(at)
   }
 
+  // It shows each open booking, and the stone that's set aside for none of them.
+  claim result.bookings == @bookings
+  claim every at, station in result.stations { station.loose_kg_by_class == @yard.bins[at].loose() }
+
   // What's held back is what the last minute found.
   claim result.is_feed_held_back == @is_feed_held_back
   claim every at, station in result.stations { station.is_held_back == @stations[at].is_held_back }

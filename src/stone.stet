@@ -24,6 +24,12 @@ pub spec fn is_part_of(part: [Kg], whole: [Kg]) -> Bool {
   part.size == whole.size and every class in 0..whole.size { part[class] <= whole[class] }
 }
 
+pub proof fn part_weighs_less(part: [Kg], whole: [Kg]) {
+  require is_part_of(part, whole)
+
+  claim part.sum() <= whole.sum()
+}
+
 // Whether what passes each sieve in `share` is within half a kilogram of the proportions in
 // `whole`.
 pub spec fn is_fair_share(share: [Kg], whole: [Kg]) -> Bool {

@@ -1,7 +1,9 @@
 // Keeps all of the stone. Its fields can only be changed here, so the claims on Bin and Yard hold
 // whatever the machines and the trucks do.
 
-import ./stone { Kg, is_part_of, is_same_or_finer, left_after, mixed, no_stone, weight_of }
+import ./stone {
+  Kg, is_part_of, is_same_or_finer, left_after, mixed, no_stone, part_weighs_less, weight_of,
+}
 
 // What a machine or a pile holds.
 pub type Bin {
@@ -15,11 +17,20 @@ pub type Bin {
   // **Stone that's set aside is safe,** since it's always still in the bin.
   claim is_part_of(@aside, @stone)
 
-pub fn Bin.loose(self) -> List<Kg> { left_after(@stone, @aside) }
+pub fn Bin.loose(self) -> List<Kg> {
+  claim result.size == @stone.size and result.sum() == @stone.sum() - @aside.sum()
+  claim every class, kg in result { kg == @stone[class] - @aside[class] }
+
+  left_after(@stone, @aside)
+}
 
 // Whether all of `stone` is loose in the bin.
 pub spec fn Bin.has_loose(self, stone: [Kg]) -> Bool {
   stone.size == @stone.size and every class, kg in stone { kg <= @stone[class] - @aside[class] }
+}
+
+pub spec fn Bin.is_all_loose(self) -> Bool {
+  every kg in @aside { kg == 0 }
 }
 
 pub fn Bin.kg(self) -> Kg {
@@ -85,10 +96,32 @@ pub spec fn is_move(before: [Bin], after: [Bin], from: Size?, into: Size?, kg: I
     }
 }
 
+// Whether each bin has the same stone set aside.
+pub spec fn have_same_aside(after: [Bin], before: [Bin]) -> Bool {
+  after.size == before.size and every at, bin in after { identical(bin.aside, before[at].aside) }
+}
+
+// Whether the bins differ only in that one has set `stone` aside, which is loose in `looser`.
+pub spec fn is_set_aside(bins: [Bin], looser: [Bin], pile: Size, stone: [Kg]) -> Bool {
+  bins.size == looser.size and every at, bin in bins {
+    was = looser[at]
+    bin.capacity == was.capacity
+      and identical(bin.stone, was.stone)
+      and if at == pile {
+        bin.aside.size == stone.size
+          and was.aside.size == stone.size
+          and every class, kg in bin.aside { kg == was.aside[class] + stone[class] }
+      } else {
+        identical(bin.aside, was.aside)
+      }
+  }
+}
+
 // Returns a yard whose bins are empty.
 pub fn Yard.new(class_count: Size, capacities: [Kg]) -> Yard {
   claim result.bins.size == capacities.size and result.fed.size == class_count
   claim every at, bin in result.bins { bin.capacity == capacities[at] and bin.stone.sum() == 0 }
+  claim every bin in result.bins { bin.is_all_loose() }
 
   Yard {
     bins: capacities.map(capacity => Bin {
@@ -110,7 +143,7 @@ pub fn Yard.tip(edit self, into: Size, stone: [Kg]) {
   require into < @bins.size
   proved require @bins[into].has_room_for(stone)
 
-  claim is_move(old @bins, @bins, none, into, stone.sum())
+  claim is_move(old @bins, @bins, none, into, stone.sum()) and have_same_aside(@bins, old @bins)
   claim @fed.sum() == old @fed.sum() + stone.sum() and @trucked == old @trucked
 
   if @fed_kg() > Int.max_value() - weight_of(stone) { panic("2^63 kg has been fed in") }
@@ -121,11 +154,22 @@ pub fn Yard.tip(edit self, into: Size, stone: [Kg]) {
 // Takes stone from one bin, and delivers it to another, either as it was or broken.
 pub fn Yard.convey(edit self, from: Size, taken: [Kg], into: Size, delivered: [Kg]) {
   require from < @bins.size, into < @bins.size
-  proved require @bins[from].has_loose(taken) and is_same_or_finer(delivered, taken)
+  proved require @bins[from].is_all_loose()
+  proved require is_part_of(taken, @bins[from].stone) and is_same_or_finer(delivered, taken)
   proved require @bins[into].has_room_for(delivered)
 
-  claim is_move(old @bins, @bins, from, into, taken.sum())
+  claim is_move(old @bins, @bins, from, into, taken.sum()) and have_same_aside(@bins, old @bins)
   claim @fed == old @fed and @trucked == old @trucked
+  claim every at, bin in @bins {
+    bin.capacity == old @bins[at].capacity
+      and if at != from and at != into { identical(bin, old @bins[at]) }
+  }
+
+  claim every class, kg in taken {
+    if from != into {
+      @bins[from].stone[class] == old @bins[from].stone[class] - kg
+    }
+  }
 
   @bins[from].remove(taken)
   @bins[into].add(delivered)
@@ -136,7 +180,7 @@ pub fn Yard.truck_away(edit self, from: Size, stone: [Kg]) {
   require from < @bins.size
   proved require @bins[from].has_loose(stone)
 
-  claim is_move(old @bins, @bins, from, none, stone.sum())
+  claim is_move(old @bins, @bins, from, none, stone.sum()) and have_same_aside(@bins, old @bins)
   claim @trucked.sum() == old @trucked.sum() + stone.sum() and @fed == old @fed
 
   @bins[from].remove(stone)
@@ -148,6 +192,10 @@ pub fn Yard.set_aside(edit self, at: Size, stone: [Kg]) {
   require at < @bins.size
   proved require @bins[at].has_loose(stone)
 
+  claim is_set_aside(@bins, old @bins, at, stone)
+  claim @fed == old @fed and @trucked == old @trucked
+
+  proof part_weighs_less(stone, @bins[at].loose())
   @bins[at].aside = mixed(@bins[at].aside, stone)
 }
 
@@ -155,6 +203,9 @@ pub fn Yard.set_aside(edit self, at: Size, stone: [Kg]) {
 pub fn Yard.release(edit self, at: Size, stone: [Kg]) {
   require at < @bins.size
   proved require is_part_of(stone, @bins[at].aside)
+
+  claim is_set_aside(old @bins, @bins, at, stone)
+  claim @fed == old @fed and @trucked == old @trucked
 
   @bins[at].aside = left_after(@bins[at].aside, stone)
 }

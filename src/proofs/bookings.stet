@@ -1,0 +1,129 @@
+// The terms that the claims about bookings use.
+
+part of plant
+
+// Whether it's a valid order on a pile, and any stone that's set aside for it fills that order.
+spec fn OpenBooking.fits(self, specs: [StationSpec], sieves: Sieves) -> Bool {
+  Booking { ticket, pile, order, first_minute } = @booking
+  ticket >= 1
+    and 0 <= pile < specs.size
+    and specs[pile] is :pile(_)
+    and order.is_valid(sieves)
+    and 0 <= first_minute <= last_minute
+    and if @set_aside is some(kept) {
+      kept.kg_by_class.size == sieves.microns.size
+        and order.is_filled_by(kept.kg_by_class, sieves)
+        and kept.minute >= first_minute
+    }
+}
+
+spec fn have_own_tickets(bookings: [OpenBooking]) -> Bool {
+  every later in 0..bookings.size {
+    every earlier in 0..later {
+      bookings[earlier].booking.ticket != bookings[later].booking.ticket
+    }
+  }
+}
+
+// How much of one size class is set aside for it on a station.
+spec fn OpenBooking.kg_aside(self, at: Int, class: Int) -> Int {
+  claim result >= 0
+
+  if @booking.pile == at and @set_aside is some(kept) {
+    kept.kg_by_class.get(class) else 0
+  } else {
+    0
+  }
+}
+
+// Whether what each bin has set aside is just its bookings' stone.
+spec fn are_kept_in(bookings: [OpenBooking], bins: [Bin]) -> Bool {
+  every at, bin in bins {
+    every class, kg in bin.aside { kg == bookings.sum(open => open.kg_aside(at, class)) }
+  }
+}
+
+// Whether `after` starts with the bookings in `before`, and any stone that they had is as it was.
+spec fn keeps_bookings(after: [OpenBooking], before: [OpenBooking]) -> Bool {
+  after.size >= before.size and every place, was in before {
+    after[place].booking == was.booking and if was.set_aside is not none { after[place] == was }
+  }
+}
+
+spec fn Plant.is_open(self, ticket: Int) -> Bool {
+  any open in @bookings { open.booking.ticket == ticket }
+}
+
+spec fn Plant.can_book(self, booking: Booking) -> Bool {
+  Booking { ticket, pile, order, first_minute } = booking
+  ticket >= 1
+    and not @is_open(ticket)
+    and 0 <= pile < @stations.size
+    and @layout.stations[pile] is :pile(spec)
+    and order.is_valid(@sieves)
+    and order.kg <= spec.capacity_kg
+    and 0 <= first_minute <= last_minute
+}
+
+spec fn Plant.is_waiting(self, open: OpenBooking) -> Bool {
+  Booking { pile, order, first_minute, .. } = open.booking
+  if not 0 <= pile < @stations.size { return false }
+
+  bin = @yard.bins[pile]
+  first_minute <= @now
+    and open.set_aside is none
+    and bin.loose().sum() >= 1
+    and every limit in order.limits { limit.allows(bin.loose(), @sieves, 0) }
+    and order.kg + bin.aside.sum() <= @layout.stations[pile].capacity()
+}
+
+// Whether all that differs from `before` is its bookings, and which stone is set aside.
+spec fn Plant.has_moved_nothing_since(self, before: Plant) -> Bool {
+  @now == before.now
+    and identical(@stations, before.stations)
+    and @is_feed_held_back == before.is_feed_held_back
+    and identical(@sieves, before.sieves)
+    and @yard.fed == before.yard.fed
+    and @yard.trucked == before.yard.trucked
+    and @yard.bins.size == before.yard.bins.size
+    and every at, bin in @yard.bins { identical(bin.stone, before.yard.bins[at].stone) }
+}
+
+// Whether one of the bookings in `before` has been closed, and `load` is its stone, which has gone
+// from its pile to a truck.
+spec fn Plant.is_after_collection(self, before: Plant, place: Size, load: [Int]) -> Bool {
+  place < before.bookings.size
+    and before.bookings[place].set_aside is some(kept)
+    and load == kept.kg_by_class
+    and before.bookings[place].booking.order.is_filled_by(load, before.sieves)
+    and @is_after_load(before, before.bookings[place].booking.pile, load)
+    and @yard.trucked.sum() == before.yard.trucked.sum() + load.sum()
+    and @bookings == before.bookings.without(place)
+}
+
+// What's set aside without one booking.
+proof fn kept_without(bookings: [OpenBooking], place: Size) {
+  require place < bookings.size
+
+  claim every at: Int {
+    every class: Int {
+      rest = bookings.without(place).sum(open => open.kg_aside(at, class))
+      rest >= 0
+        and bookings.sum(open => open.kg_aside(at, class))
+          == rest + bookings[place].kg_aside(at, class)
+    }
+  }
+}
+
+// What's set aside once one booking has changed.
+proof fn kept_with(before: [OpenBooking], after: [OpenBooking], place: Size) {
+  require place < before.size, after.size == before.size
+  require every other in 0..before.size { other == place or after[other] == before[other] }
+
+  claim every at: Int {
+    every class: Int {
+      after.sum(open => open.kg_aside(at, class)) - after[place].kg_aside(at, class)
+        == before.sum(open => open.kg_aside(at, class)) - before[place].kg_aside(at, class)
+    }
+  }
+}
