@@ -29,6 +29,9 @@ export fn Plant.book(edit self, booking: Booking) fails Problem {
   // **Stone that's set aside is safe.**
   claim keeps_bookings(@bookings, old @bookings) and @has_moved_nothing_since(old self)
 
+  // No booking is left waiting for stone that's there.
+  claim if succeeds { @is_served(booking.pile) }
+
   Booking { ticket, pile, order, first_minute } = booking
   subject = Subject.ticket(ticket)
   if ticket < 1 { fail Problem { subject, fault: :bad_ticket } }
@@ -98,6 +101,11 @@ export fn Plant.cancel(edit self, ticket: Int) fails Problem {
 
   claim @has_moved_nothing_since(old self)
 
+  // No booking is left waiting for stone that's there.
+  claim every open in old @bookings {
+    if open.booking.ticket == ticket { @is_served(open.booking.pile) }
+  }
+
   place = @find_booking(ticket) else fail Problem { subject: :ticket(ticket), fault: :not_open }
   pile = @bookings[place].booking.pile
   @close(place)
@@ -151,12 +159,14 @@ fn Plant.ready_tickets(self) -> Map<Int, Size> {
 fn Plant.serve_piles(edit self) {
   claim @bookings.size == old @bookings.size and keeps_bookings(@bookings, old @bookings)
   claim @has_moved_nothing_since(old self)
+  claim every pile in 0..@stations.size { @is_served(pile) }
 
   if @bookings.is_empty() { return }
 
   for at in 0..@stations.size {
     invariant @bookings.size == old @bookings.size and keeps_bookings(@bookings, old @bookings)
     invariant @has_moved_nothing_since(old self)
+    invariant every pile in 0..at { @is_served(pile) }
 
     if @stations[at].role is :pile { @serve(at) }
   }
@@ -168,12 +178,13 @@ fn Plant.serve(edit self, pile: Size) {
 
   claim @bookings.size == old @bookings.size and keeps_bookings(@bookings, old @bookings)
   claim @has_moved_nothing_since(old self)
+  claim @is_served(pile) and @differs_only_on(old self, pile)
 
   // Each pass starts from the head of the line, since rounding the last booking's stone can bring
   // what's left within the limits of one that was passed over.
   loop {
     invariant @bookings.size == old @bookings.size and keeps_bookings(@bookings, old @bookings)
-    invariant @has_moved_nothing_since(old self)
+    invariant @has_moved_nothing_since(old self) and @differs_only_on(old self, pile)
 
     place = @first_waiting(pile) else return
     if @bookings[place].booking.order.kg > weight_of(@yard.bins[pile].loose()) { return }
@@ -186,11 +197,8 @@ fn Plant.serve(edit self, pile: Size) {
 fn Plant.first_waiting(self, pile: Size) -> Size? {
   require pile < @stations.size
 
-  claim if result is some(place) {
-    place < @bookings.size
-      and @bookings[place].booking.pile == pile
-      and @is_waiting(@bookings[place])
-  }
+  claim if result is some(place) { @is_next(place) and @bookings[place].booking.pile == pile }
+  claim (result is not none) == @is_spoken_for(pile)
 
   bin = @yard.bins[pile]
   loose = bin.loose()
@@ -201,7 +209,14 @@ fn Plant.first_waiting(self, pile: Size) -> Size? {
       found < place and @bookings[found].booking.pile == pile and @is_waiting(@bookings[found])
     }
 
-    invariant latest <= @now
+    invariant latest
+      == if first is some(found) { @bookings[found].booking.first_minute - 1 } else { @now }
+    invariant every seen in 0..place {
+      if @bookings[seen].booking.pile == pile and @is_waiting(@bookings[seen]) {
+        minute = @bookings[seen].booking.first_minute
+        first is some(found) and (minute > latest + 1 or (minute == latest + 1 and found <= seen))
+      }
+    }
 
     Booking { order, first_minute, .. } = open.booking
     if open.booking.pile != pile or first_minute > latest or open.set_aside is not none { continue }
@@ -217,11 +232,15 @@ fn Plant.first_waiting(self, pile: Size) -> Size? {
 
 fn Plant.set_aside(edit self, place: Size) {
   require place < @bookings.size
-  proved require @is_waiting(@bookings[place])
+
+  // **Nobody jumps a waiting booking.** All stone that's set aside is set aside here.
+  proved require @is_next(place)
   proved require @has_stone_for(@bookings[place].booking.order, @bookings[place].booking.pile)
 
   claim @bookings.size == old @bookings.size and keeps_bookings(@bookings, old @bookings)
   claim @has_moved_nothing_since(old self)
+  claim @differs_only_on(old self, old @bookings[place].booking.pile)
+  claim @bookings[place].set_aside is some(kept) and kept.minute == @now
 
   Booking { pile, order, .. } = @bookings[place].booking
   stone = @scoop_for(pile, order)

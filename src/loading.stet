@@ -9,7 +9,7 @@ spec fn Plant.has_stone_for(self, order: Order, at: Int) -> Bool {
 
 // Whether it has that stone, and no booking is waiting for it.
 spec fn Plant.can_fill(self, order: Order, at: Int) -> Bool {
-  @has_stone_for(order, at) and @first_waiting(at) is none
+  @has_stone_for(order, at) and not @is_spoken_for(at)
 }
 
 // Whether its bins are as they were in `before`, except that `load` has left one pile.
@@ -53,7 +53,7 @@ type ForSale = List<List<Kg>?>
 
 spec fn Plant.sells(self, for_sale: ForSale) -> Bool {
   for_sale.size == @stations.size and every at, slot in for_sale {
-    is_open = @layout.stations[at] is :pile(_) and @first_waiting(at) is none
+    is_open = @layout.stations[at] is :pile(_) and not @is_spoken_for(at)
     if slot is some(stone) { is_open and stone == @yard.bins[at].loose() } else { not is_open }
   }
 }
@@ -132,7 +132,8 @@ export fn Plant.load(edit self, pile: Int, order: Order) -> List<Int> fails Prob
 }
 
 fn Plant.fill_truck(edit self, pile: Size, order: Order) -> List<Int> {
-  // **Nobody is offered the wrong stone.** Every load, real or forecast, is taken here.
+  // **Nobody is offered the wrong stone.** Every ordinary load, real or forecast, is taken here, so
+  // none jumps a waiting booking.
   proved require @can_fill(order, pile)
 
   claim order.is_filled_by(result, @sieves) and @is_after_load(old self, pile, result)

@@ -205,9 +205,17 @@ export fn Plant.run_until(edit self, minute: Int) fails Problem {
   // **Stone that's set aside is safe.**
   claim @bookings.size == old @bookings.size and keeps_bookings(@bookings, old @bookings)
 
+  // No booking is left waiting for stone that's there.
+  claim if @now > old @now {
+    every pile in 0..@stations.size { @is_served(pile) }
+  }
+
   end = checking(:plant, () => @checked_future(minute))
   while @now < end {
     invariant @bookings.size == old @bookings.size and keeps_bookings(@bookings, old @bookings)
+    invariant if @now > old @now {
+      every pile in 0..@stations.size { @is_served(pile) }
+    }
 
     @run_minute()
   }
@@ -224,6 +232,7 @@ fn Plant.run_minute(edit self) {
 
   claim @now == old @now + 1
   claim @bookings.size == old @bookings.size and keeps_bookings(@bookings, old @bookings)
+  claim every pile in 0..@stations.size { @is_served(pile) }
 
   // **A full bin stops whatever feeds it,** all through a minute in which it can't make room first.
   claim every at, station in @stations {

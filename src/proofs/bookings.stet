@@ -77,6 +77,48 @@ spec fn Plant.is_waiting(self, open: OpenBooking) -> Bool {
     and order.kg + bin.aside.sum() <= @layout.stations[pile].capacity()
 }
 
+spec fn Plant.is_spoken_for(self, pile: Int) -> Bool {
+  any open in @bookings { open.booking.pile == pile and @is_waiting(open) }
+}
+
+// Whether a booking is waiting, and no other that's waiting on its pile comes ahead of it.
+spec fn Plant.is_next(self, place: Size) -> Bool {
+  place < @bookings.size and @is_waiting(@bookings[place]) and every other, open in @bookings {
+    (own, rival) = (@bookings[place].booking, open.booking)
+    if rival.pile == own.pile and @is_waiting(open) {
+      own.first_minute < rival.first_minute
+        or (own.first_minute == rival.first_minute and place <= other)
+    }
+  }
+}
+
+// Whether the booking that's next on a pile, if any, only waits because there's too little stone.
+spec fn Plant.is_served(self, pile: Int) -> Bool {
+  every place, open in @bookings {
+    if open.booking.pile == pile and @is_next(place) {
+      not @has_stone_for(open.booking.order, pile)
+    }
+  }
+}
+
+// Whether every station but `pile` has the bin and the bookings that it had in `before`.
+spec fn Plant.differs_only_on(self, before: Plant, pile: Size) -> Bool {
+  @bookings.size == before.bookings.size
+    and @yard.bins.size == before.yard.bins.size
+    and every place, open in @bookings {
+      open.booking.pile == pile or open == before.bookings[place]
+    }
+    and every at, bin in @yard.bins { at == pile or identical(bin, before.yard.bins[at]) }
+}
+
+// **A booking never locks a full pile.** If one is waiting there, there's enough for it. So once
+// the pile has been served, none is, and ordinary trucks can draw it down.
+pub proof fn full_pile_is_not_spoken_for(plant: Plant, pile: Size) {
+  require plant.is_full(pile), plant.is_served(pile)
+
+  claim plant.first_waiting(pile) is none
+}
+
 // Whether all that differs from `before` is its bookings, and which stone is set aside.
 spec fn Plant.has_moved_nothing_since(self, before: Plant) -> Bool {
   @now == before.now
