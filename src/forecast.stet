@@ -68,6 +68,18 @@ spec fn Loading.suits(self, collection: Collection, sieves: Sieves) -> Bool {
     and collection.order.is_filled_by(@kg_by_class, sieves)
 }
 
+// Whether it's from the pile that was booked for any ticket that the truck names, isn't before that
+// booking's first minute, and is the very stone that's set aside for it, if any is yet.
+spec fn Loading.honors(self, truck: Collection, bookings: [OpenBooking]) -> Bool {
+  every open in bookings {
+    if truck.ticket == open.booking.ticket {
+      @pile == open.booking.pile
+        and @starts_minute >= open.booking.first_minute
+        and if open.set_aside is some(kept) { @kg_by_class == kept.kg_by_class }
+    }
+  }
+}
+
 spec fn Loading.is_apart_from(self, other: Loading) -> Bool {
   @ends_minute <= other.starts_minute or other.ends_minute <= @starts_minute
 }
@@ -152,6 +164,18 @@ export fn Plant.forecast(self, plan: Plan) -> Forecast fails Problem {
     }
   }
 
+  // **Stone that's set aside is safe.** A booked truck gets its own.
+  claim if succeeds {
+    every truck, outlook in result.trucks {
+      if outlook is :loads(loading) { loading.honors(plan.collections[truck], @bookings) }
+    }
+  }
+
+  claim if succeeds {
+    result.bookings.size == @bookings.size
+      and every place, open in @bookings { result.bookings[place].ticket == open.booking.ticket }
+  }
+
   // The loader is never promised for a minute that has passed, or before it's free.
   claim if succeeds {
     every outlook in result.trucks {
@@ -200,6 +224,8 @@ type Trial {
   first_free_at: ProofOnly<Int>,
   // The plant's minute when the trial began.
   began_at: ProofOnly<Int>,
+  // The bookings that were open then.
+  first_bookings: ProofOnly<List<OpenBooking>>,
   full_piles: List<FullPile> = [],
   held_back: List<HeldBack> = [],
   // The bookings that these trucks have closed, as they were just before.
@@ -212,7 +238,7 @@ type Trial {
   claim has_no_repeats(@queue)
   claim every truck in @queue { truck < @collections.size and @loadings[truck] is none }
   // A truck's ticket is its own, and stays open for its order until it's loaded.
-  claim have_own_bookings(@collections)
+  claim have_own_bookings(@collections) and agree_with(@plant.bookings, @first_bookings)
   claim every truck, collection in @collections {
     if @loadings[truck] is none { @plant.is_booked_for(collection) }
   }
@@ -222,10 +248,12 @@ type Trial {
       and @until == old @until
       and identical(@first_free_at, old @first_free_at)
       and identical(@began_at, old @began_at)
+      and identical(@first_bookings, old @first_bookings)
   }
   claim every truck, slot in @loadings {
     if slot is some(loading) {
       loading.suits(@collections[truck], @plant.sieves)
+        and loading.honors(@collections[truck], @first_bookings)
         and @first_free_at <= loading.starts_minute
         and loading.ends_minute <= @loader_free_at
     }
@@ -239,7 +267,9 @@ type Trial {
 fn Trial.new(plant: Plant, plan: Plan) -> Trial fails Problem {
   claim succeeds == plant.can_play(plan)
   claim if succeeds {
-    result.until == plan.until_minute and result.began_at == plant.now
+    result.until == plan.until_minute
+      and result.began_at == plant.now
+      and identical(result.first_bookings, plant.bookings)
   }
 
   claim if succeeds {
@@ -264,6 +294,7 @@ fn Trial.new(plant: Plant, plan: Plan) -> Trial fails Problem {
     loader_free_at: checking(:plan, () => checked_minute(plan.loader_free_minute)),
     first_free_at: proof_only(max(plant.now, plan.loader_free_minute)),
     began_at: proof_only(plant.now),
+    first_bookings: proof_only(plant.bookings),
   }
 
   trial.queue.sort_by(truck => plan.collections[truck].arrives_minute)

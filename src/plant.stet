@@ -54,7 +54,7 @@ pub type Plant {
     if station.is_held_back { station.role is not :pile }
   }
   claim have_own_tickets(@bookings)
-  claim every open in @bookings { open.fits(@layout.stations, @sieves) }
+  claim every open in @bookings { open.fits(@layout.stations, @sieves, @now) }
   // **Stone that's set aside is safe.** Each booking's is in its pile, and none of that is loose.
   claim are_kept_in(@bookings, @yard.bins)
   claim every at, bin in @yard.bins {

@@ -32,6 +32,7 @@ export fn Plant.quote(self, plan: Plan, enquiry: Collection) -> Quote fails Prob
   // The truck gets the stone that it asks about, and its own pile is never called unwanted.
   claim if succeeds and result.outlook is :loads(loading) {
     loading.suits(enquiry, @sieves)
+      and loading.honors(enquiry, @bookings)
       and every grown in result.alongside { grown.pile != loading.pile }
   }
 

@@ -3,7 +3,7 @@
 part of plant
 
 // Whether it's a valid order on a pile, and any stone that's set aside for it fills that order.
-spec fn OpenBooking.fits(self, specs: [StationSpec], sieves: Sieves) -> Bool {
+spec fn OpenBooking.fits(self, specs: [StationSpec], sieves: Sieves, now: Int) -> Bool {
   Booking { ticket, pile, order, first_minute } = @booking
   ticket >= 1
     and 0 <= pile < specs.size
@@ -13,7 +13,7 @@ spec fn OpenBooking.fits(self, specs: [StationSpec], sieves: Sieves) -> Bool {
     and if @set_aside is some(kept) {
       kept.kg_by_class.size == sieves.microns.size
         and order.is_filled_by(kept.kg_by_class, sieves)
-        and kept.minute >= first_minute
+        and first_minute <= kept.minute <= now
     }
 }
 
@@ -47,6 +47,17 @@ spec fn are_kept_in(bookings: [OpenBooking], bins: [Bin]) -> Bool {
 spec fn keeps_bookings(after: [OpenBooking], before: [OpenBooking]) -> Bool {
   after.size >= before.size and every place, was in before {
     after[place].booking == was.booking and if was.set_aside is not none { after[place] == was }
+  }
+}
+
+// Whether each ticket that's in both has the same booking, and any stone that it had is as it was.
+spec fn agree_with(after: [OpenBooking], before: [OpenBooking]) -> Bool {
+  every open in after {
+    every was in before {
+      if was.booking.ticket == open.booking.ticket {
+        open.booking == was.booking and if was.set_aside is not none { open == was }
+      }
+    }
   }
 }
 
