@@ -298,18 +298,29 @@ static void test_largest_numbers(void) {
   EXPECT(forecast.ok.at_end.trucked_kg == most_kg && forecast.ok.at_end.stations.data[2].is_full);
   expect_balance(&forecast.ok.at_end);
   crushers_drop_Forecast(&forecast.ok);
+
+  book(&plant, INT64_MAX, 2, truck.order, last_minute);
+  EXPECT(crushers_Plant_run_until(&plant, last_minute).kind == crushers_NothingOrProblem_ok);
+  crushers_IntListOrProblem load = crushers_Plant_collect(&plant, INT64_MAX);
+  EXPECT(load.kind == crushers_IntListOrProblem_ok && load.ok.data[0] == most_kg);
+  crushers_drop_IntList(&load.ok);
   crushers_drop_Plant(&plant);
 }
 
 // A truck comes every quarter of an hour, day and night, for a month. Together they take about the
 // mix that the plant makes, so that neither large pile fills.
-static void test_long_plan(void) {
+static void test_long_plan(bool is_booked) {
   enum { TRUCKS = 30 * 24 * 4 };
   static crushers_Collection trucks[TRUCKS];
   crushers_Order orders[] = {ORDER(29, limits_20), ORDER(18, limits_10), ORDER(14, limits_dust)};
   for (int at = 0; at < TRUCKS; at++) trucks[at] = (crushers_Collection)TRUCK(at * 15, orders[at % 3]);
 
   crushers_Plant plant = fed_plant(&layout, 0, (crushers_FeedSpec)FEED(0, 120, 2));
+  for (int at = 0; is_booked && at < TRUCKS; at++) {
+    book(&plant, at + 1, PILE_20 + at % 3, trucks[at].order, at * 15);
+    trucks[at] = booked_truck(at * 15, trucks[at].order, at + 1);
+  }
+
   crushers_ForecastOrProblem forecast = crushers_Plant_forecast(&plant, &(crushers_Plan){LIST(trucks), 300, TRUCKS * 15, 0});
   EXPECT(forecast.kind == crushers_ForecastOrProblem_ok);
   for (int at = 0; at < TRUCKS; at++) EXPECT(forecast.ok.trucks.data[at].kind == crushers_Outlook_loads);
@@ -328,6 +339,7 @@ int main(void) {
   test_small_loads_do_not_overtake_a_booking();
   test_overbooked_dust_bin();
   test_largest_numbers();
-  test_long_plan();
+  test_long_plan(false);
+  test_long_plan(true);
   puts("The C tests passed.");
 }
