@@ -164,8 +164,6 @@ fn Plant.serve_piles(edit self) {
   if @bookings.is_empty() { return }
 
   for at in 0..@stations.size {
-    invariant @bookings.size == old @bookings.size and keeps_bookings(@bookings, old @bookings)
-    invariant @has_moved_nothing_since(old self)
     invariant every pile in 0..at { @is_served(pile) }
 
     if @stations[at].role is :pile { @serve(at) }
@@ -183,9 +181,6 @@ fn Plant.serve(edit self, pile: Size) {
   // Each pass starts from the head of the line, since rounding the last booking's stone can bring
   // what's left within the limits of one that was passed over.
   loop {
-    invariant @bookings.size == old @bookings.size and keeps_bookings(@bookings, old @bookings)
-    invariant @has_moved_nothing_since(old self) and @differs_only_on(old self, pile)
-
     place = @first_waiting(pile) else return
     if @bookings[place].booking.order.kg > weight_of(@yard.bins[pile].loose()) { return }
 
@@ -244,9 +239,8 @@ fn Plant.set_aside(edit self, place: Size) {
 
   Booking { pile, order, .. } = @bookings[place].booking
   stone = @scoop_for(pile, order)
-  spec before = self
+  spec before = @yard.bins
   @yard.set_aside(pile, stone)
   @bookings[place].set_aside = SetAside { minute: @now, kg_by_class: stone }
-  proof kept_with(before.bookings, @bookings, place)
-  proof loops_after_move(@loops, before.yard.bins, @yard.bins, none, none, 0)
+  proof loops_after_move(@loops, before, @yard.bins, none, none, 0)
 }

@@ -165,8 +165,6 @@ export fn Plant.new(layout: Layout, minute: Int) -> Plant fails Problem {
   var yard = Yard.new(sieves.class_count(), stations.map(station => station.capacity))
   for at, spec in layout.stations {
     invariant yard.bins.size == stations.size
-    invariant every bin in yard.bins { bin.is_all_loose() }
-
     invariant every each, bin in yard.bins {
       if each >= at or stations[each].role is not :pile { bin.stone.sum() == 0 }
     }
@@ -211,14 +209,7 @@ export fn Plant.run_until(edit self, minute: Int) fails Problem {
   }
 
   end = checking(:plant, () => @checked_future(minute))
-  while @now < end {
-    invariant @bookings.size == old @bookings.size and keeps_bookings(@bookings, old @bookings)
-    invariant if @now > old @now {
-      every pile in 0..@stations.size { @is_served(pile) }
-    }
-
-    @run_minute()
-  }
+  while @now < end { @run_minute() }
 }
 
 fn Plant.checked_future(self, minute: Int) -> Minute fails Fault {

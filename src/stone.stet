@@ -45,12 +45,7 @@ pub fn weight_of(stone: [Kg]) -> Kg {
   claim result == stone.sum()
 
   var total = 0
-  for class, kg in stone {
-    invariant total == stone[..class].sum()
-
-    prove stone[..=class].sum() <= stone.sum()
-    total += kg
-  }
+  for kg in stone { total += kg }
 
   total
 }

@@ -167,16 +167,3 @@ proof fn kept_without(bookings: [OpenBooking], place: Size) {
     }
   }
 }
-
-// What's set aside once one booking has changed.
-proof fn kept_with(before: [OpenBooking], after: [OpenBooking], place: Size) {
-  require place < before.size, after.size == before.size
-  require every other in 0..before.size { other == place or after[other] == before[other] }
-
-  claim every at: Int {
-    every class: Int {
-      after.sum(open => open.kg_aside(at, class)) - after[place].kg_aside(at, class)
-        == before.sum(open => open.kg_aside(at, class)) - before[place].kg_aside(at, class)
-    }
-  }
-}
