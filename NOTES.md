@@ -33,6 +33,7 @@ None.
 - A plan or a quote is refused if a truck names a ticket that isn't open, that another truck names, or whose booking has a different order. Two orders are the same if they have the same weight and the same limits, however those are listed.
 - A forecast lists each booking that's open now, in the order booked, with the minute when its stone was or will be set aside, if that's by the end.
 - A truck that's left unloaded is "not due" if it hasn't arrived, or its booking's first minute hasn't come. Its stone is "spoken for" if there's enough good loose stone, but a waiting booking comes first. A booked truck's reason looks only at its own pile. If a load in the plan's last minute has just brought that pile within its limits, and nobody is ahead of it, it's "queued".
+- A pile with no loose stone has no mixture, as an empty one hasn't. So if all of its stone is set aside for others, a truck is told "no such stone".
 - A quote doesn't list a booked truck's own pile as unwanted, or any pile whose loose stone has the order's mixture, even if that's spoken for. A pile's gain includes what's set aside there.
 - A forecast counts a pile as full even if a truck draws from it in that same minute.
 - A screen stops if either of its outlets is full, even one that nothing would go to.
