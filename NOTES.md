@@ -1,7 +1,7 @@
 # Notes
 
 ## Open questions
-None.
+- **May a move take stone that a booking is waiting for?** The ticket on moves doesn't list that among its refusals, but rule 10 says that only bookings get that stone. So it's refused as "spoken for", as a load is. To record such a move, the office has to cancel the waiting bookings first, and they lose their places in line. Allowing it would need an exception to rule 10.
 
 ## Rules that must always hold
 1. **No stone goes missing.** Every kilogram fed in is in a machine, a pile or a truck.
@@ -15,6 +15,9 @@ None.
 9. **Stone that's set aside is safe.** It stays exactly as it is, and goes on no truck but its own, until it's collected or cancelled.
 10. **Nobody jumps a waiting booking.** While a booking is waiting, only bookings ahead of it get that pile's loose stone.
 11. **With no bookings, every answer is as it was** before there were any.
+12. **A move adds to one pile exactly what it takes from the other,** class by class.
+13. **A refused move changes nothing.**
+14. **With no moves, every answer is as it was** before there were any.
 
 ## Other rules
 - An order's limits are a grading envelope: the least and the most of the stone, in whole percent by weight, that may pass each named sieve. A pile that's exactly on a limit meets it.
@@ -24,17 +27,19 @@ None.
 - The office calls `load` when loading starts, for the weight ordered, and the load leaves its pile in that minute. Loading takes whole minutes, rounded up. The plant doesn't remember the loader, so a plan says when it's next free.
 - A booking has a ticket number, a pile, an order and a first minute. A minute that has passed is recorded as now. It's open until it's collected or cancelled, which frees its number.
 - A booking is refused for a number that's below 1 or open already, a station that isn't a pile, a bad order or minute, or more than the pile can hold. Collecting and cancelling are refused if the ticket isn't open, and collecting also until its stone is set aside. A refusal changes nothing.
-- A pile's stone is either set aside for one booking, or loose. Both take up its room, and count in its reported weight and mixture. New stone is loose, and so is a cancelled booking's. Only loose stone is offered, loaded or judged against an order.
-- A booking is waiting while its first minute has come, its stone isn't set aside, there's loose stone within its limits, and the pile could hold its weight beside what's set aside there. Meanwhile its pile isn't offered, and an ordinary load from it is refused.
+- A pile's stone is either set aside for one booking, or loose. Both take up its room, and count in its reported weight and mixture. New stone is loose, and so is moved stone, and a cancelled booking's. Only loose stone is offered, loaded, moved or judged against an order.
+- A booking is waiting while its first minute has come, its stone isn't set aside, there's loose stone within its limits, and the pile could hold its weight beside what's set aside there. Meanwhile its pile isn't offered, and an ordinary load or a move from it is refused.
 - A pile serves its waiting bookings by first minute, and then in the order booked. Each gets its whole weight at once, mixed as a load would be, or else those behind it wait too. One that isn't waiting is passed over, and keeps its place. Serving doesn't use the loader.
-- A pile is served when the plant reaches a new minute, before any truck loads, and after each booking or cancellation on that pile. A load or a collection doesn't serve it.
-- Rounding a load to whole kilograms can bring the stone that's left within a booking's limits. So each time that stone is set aside, the pile starts again from the head of its line.
+- A pile is served when the plant reaches a new minute, before any truck loads, after each booking or cancellation on that pile, and after each move to it. A load, a collection or a move from it doesn't serve it.
+- Rounding a load or a move to whole kilograms can bring the stone that's left within a booking's limits. So each time that stone is set aside, the pile starts again from the head of its line.
 - A truck that names a ticket is ready once its stone is set aside, takes only that, and queues for the loader as any other does. A booking that no truck names stays open.
 - A plan or a quote is refused if a truck names a ticket that isn't open, that another truck names, or whose booking has a different order. Two orders are the same if they have the same weight and the same limits, however those are listed.
 - A forecast lists each booking that's open now, in the order booked, with the minute when its stone was or will be set aside, if that's by the end.
 - A truck that's left unloaded is "not due" if it hasn't arrived, or its booking's first minute hasn't come. Its stone is "spoken for" if there's enough good loose stone, but a waiting booking comes first. A booked truck's reason looks only at its own pile. If a load in the plan's last minute has just brought that pile within its limits, and nobody is ahead of it, it's "queued".
 - A pile with no loose stone has no mixture, as an empty one hasn't. So if all of its stone is set aside for others, a truck is told "no such stone".
 - A quote doesn't list a booked truck's own pile as unwanted, or any pile whose loose stone has the order's mixture, even if that's spoken for. A pile's gain includes what's set aside there.
+- A move takes a weight of one pile's loose stone, mixed as a load would be, to any other pile, whatever that holds and wherever the layout leads. It happens in the current minute, takes no time and doesn't use the loader. It counts as neither fed nor trucked, and a plan can't include one.
+- A move is refused whole for the first of these that applies: a station that isn't a pile, the same pile twice, a bad weight, more than the first pile's loose stone, more than the second has room for, or a booking that's waiting on the first.
 - A forecast counts a pile as full even if a truck draws from it in that same minute.
 - A screen stops if either of its outlets is full, even one that nothing would go to.
 - Rock that the plant has no room for stays in the quarry, and isn't made up later.
@@ -51,4 +56,4 @@ None.
 - Each minute's stone is rounded to whole kilograms of each class, so a class that would get under a kilogram a minute may get none. But a working crusher breaks at least a kilogram of each class that it takes and can break, and a working screen passes at least a kilogram if any can fall through. So a loop that has a way out runs empty once its feed stops, unless its mesh is fully clogged.
 - Nothing is saved, so after a restart the office makes its calls again.
 - Plans run for days. Nothing refuses a longer one, though it may be slow.
-- A bin or a load can be up to 3 million tonnes, a rate 3 million tonnes an hour, and a minute a billion, so that the arithmetic fits in 64 bits.
+- A bin, a load or a move can be up to 3 million tonnes, a rate 3 million tonnes an hour, and a minute a billion, so that the arithmetic fits in 64 bits.
