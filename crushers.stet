@@ -17,5 +17,6 @@ export fn describe(refusal: Problem) -> Text {
     :collection(at) => "collection {at}: {refusal.fault.message}"
     :feed(at) => "feed {at}: {refusal.fault.message}"
     :ticket(number) => "ticket {number}: {refusal.fault.message}"
+    :move => "the move: {refusal.fault.message}"
   }
 }

@@ -397,6 +397,7 @@ test "a message names its subject" {
     (:order, "the order"),
     (:plan, "the plan"),
     (:ticket(106), "ticket 106"),
+    (:move, "the move"),
   ] {
     expect describe(Problem { subject, fault: :bad_minute })
       == "{name}: a minute has to be from 0 to a billion"

@@ -36,10 +36,8 @@ export fn Plant.book(edit self, booking: Booking) fails Problem {
   subject = Subject.ticket(ticket)
   if ticket < 1 { fail Problem { subject, fault: :bad_ticket } }
   if @find_booking(ticket) is not none { fail Problem { subject, fault: :already_open } }
-  if not (0 <= pile < @stations.size and @stations[pile].role is :pile) {
-    fail Problem { subject: :station(pile), fault: :not_a_pile }
-  }
 
+  _ = @checked_pile(pile)
   checking(:order, () => order.check(@sieves))
   minute = checking(subject, () => checked_minute(first_minute))
   if order.kg > @stations[pile].capacity { fail Problem { subject, fault: :over_capacity } }

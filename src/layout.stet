@@ -31,7 +31,7 @@ pub data ScreenSpec {
   undersize_outlet: Int,
 }
 
-// A stockpile or a product bin, which only trucks draw from.
+// A stockpile or a product bin, which only trucks and moves draw from.
 pub data PileSpec {
   capacity_kg: Int,
   // What it starts with, in kilograms of each size class. Leave it empty for an empty pile.

@@ -1,6 +1,6 @@
 // Runs the plant a minute at a time.
 
-part booking, forecast, loading, proofs/bookings, quote, report
+part booking, forecast, loading, moving, proofs/bookings, quote, report
 
 import ./feed { Feed, FeedSpec, checked_feeds, feed_at, kg_in_minute }
 import ./layout { Layout, StationSpec }
@@ -10,8 +10,8 @@ import ./loops {
 }
 import ./order { Order, scoop_keeps_limit }
 import ./problem {
-  Fault, Minute, Problem, Subject, TonnesPerHour, checked_minute, checked_rate, checking,
-  last_minute,
+  Fault, Minute, Problem, Subject, TonnesPerHour, checked_minute, checked_rate, checked_weight,
+  checking, last_minute,
 }
 import ./sieves { Sieves }
 import ./station { Station }
@@ -216,6 +216,14 @@ fn Plant.checked_future(self, minute: Int) -> Minute fails Fault {
   checked = checked_minute(minute)
   if checked < @now { fail :in_the_past }
   checked
+}
+
+fn Plant.checked_pile(self, at: Int) -> Size fails Problem {
+  if not (0 <= at < @stations.size and @stations[at].role is :pile) {
+    fail Problem { subject: :station(at), fault: :not_a_pile }
+  }
+
+  at
 }
 
 fn Plant.run_minute(edit self) {

@@ -30,11 +30,22 @@ pub table Fault  | message: Str {
   not_set_aside  | "its stone hasn't been set aside yet"
   named_twice    | "another truck names that ticket"
   other_order    | "that ticket was booked for a different order"
+  same_pile      | "it has to go to a different pile"
+  over_loose     | "that's more than the pile's loose stone"
+  no_room        | "that's more than the pile has room for"
 }
 
 // What was wrong. A ticket has its own number, and any other is a position in the list that was
 // passed.
-pub type Subject = plant | station(Int) | feed(Int) | order | plan | collection(Int) | ticket(Int)
+pub type Subject =
+  | plant
+  | station(Int)
+  | feed(Int)
+  | order
+  | plan
+  | collection(Int)
+  | ticket(Int)
+  | move
 
 pub data Problem { subject: Subject, fault: Fault }
 

@@ -151,11 +151,10 @@ pub fn Yard.tip(edit self, into: Size, stone: [Kg]) {
   add_to_tally(edit @fed, stone)
 }
 
-// Takes stone from one bin, and delivers it to another, either as it was or broken.
+// Takes loose stone from one bin, and delivers it to another, either as it was or broken.
 pub fn Yard.convey(edit self, from: Size, taken: [Kg], into: Size, delivered: [Kg]) {
   require from < @bins.size, into < @bins.size
-  proved require @bins[from].is_all_loose()
-  proved require is_part_of(taken, @bins[from].stone) and is_same_or_finer(delivered, taken)
+  proved require @bins[from].has_loose(taken) and is_same_or_finer(delivered, taken)
   proved require @bins[into].has_room_for(delivered)
 
   claim is_move(old @bins, @bins, from, into, taken.sum()) and have_same_aside(@bins, old @bins)
