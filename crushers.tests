@@ -11,8 +11,8 @@ import ./src/plant {
 }
 import ./src/problem { Subject }
 import ./src/random_plants {
-  book_at_random, outlets_of, random_booking, random_enquiry, random_feeds, random_layout,
-  random_plan_for, random_plant, random_truck,
+  book_at_random, move_at_random, outlets_of, random_booking, random_enquiry, random_feeds,
+  random_layout, random_move, random_plan_for, random_plant, random_truck,
 }
 
 fn loading_of(outlook: Outlook) -> Loading? {
@@ -55,6 +55,17 @@ fn deal_with_ticket(edit rng: random.Rng, edit plant: Plant, edit model: Model) 
   expect plant.report() == model.report()
 }
 
+// Tries a move on both, and expects the same answer.
+fn try_move(edit rng: random.Rng, edit plant: Plant, edit model: Model) {
+  (from, into, kg) = random_move(edit rng, plant, model.layout)
+  stone = model.move(from, into, kg) catch fault {
+    expect plant.move(from, into, kg) fails Problem { fault, .. }
+    return
+  }
+
+  expect plant.move(from, into, kg) == stone
+}
+
 test "a plant agrees with the plain model, to the kilogram, whatever the office does" (seed: u32) {
   var rng = random.new(seed)
   layout = random_layout(edit rng)
@@ -64,8 +75,13 @@ test "a plant agrees with the plain model, to the kilogram, whatever the office 
   plant.set_feeds(model.feeds)
 
   has_bookings = each(false, true)
+  has_moves = each(false, true)
   for _ in 0..60 {
     if has_bookings { deal_with_ticket(edit rng, edit plant, edit model) }
+    if has_moves {
+      try_move(edit rng, edit plant, edit model)
+      expect plant.report() == model.report()
+    }
 
     at = rng.below(layout.stations.size)
     match rng.below(12) {
@@ -249,6 +265,7 @@ test "a day that goes as planned is just as the forecast said" (seed: u32) {
   var plant = random_plant(edit rng, layout)
   book_at_random(edit rng, edit plant, layout)
   plant.run_until(rng.below(30))
+  move_at_random(edit rng, edit plant, layout)
   plan = random_plan_for(edit rng, plant)
 
   forecast = plant.forecast(plan)
@@ -283,6 +300,7 @@ test "what a quote lists alongside is what has piled up when its truck loads" (s
   var plant = random_plant(edit rng, layout)
   book_at_random(edit rng, edit plant, layout)
   plant.run_until(rng.below(30))
+  move_at_random(edit rng, edit plant, layout)
   plan = random_plan_for(edit rng, plant)
   enquiry = random_enquiry(edit rng, plant, plan)
   own_pile = booking_of(plant, enquiry)?.booking.pile

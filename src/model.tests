@@ -323,6 +323,23 @@ pub fn Model.cancel(edit self, ticket: Int) fails Fault {
   @serve(cancelled.booking.pile)
 }
 
+fn Model.is_pile(self, at: Int) -> Bool { @layout.stations.get(at) is some(:pile(_)) }
+
+pub fn Model.move(edit self, from: Int, into: Int, kg: Int) -> List<Int> fails Fault {
+  if not @is_pile(from) or not @is_pile(into) { fail :not_a_pile }
+  if from == into { fail :same_pile }
+  if kg < 1 or kg > 3_000_000_000 { fail :bad_weight }
+  if kg > @loose_kg(from) { fail :over_loose }
+  if @kg(into) + kg > @capacity(into) { fail :no_room }
+  if not @waiting_on(from).is_empty() { fail :spoken_for }
+
+  stone = divided(kg, @places[from].stone)
+  @remove(from, stone)
+  @add(into, stone)
+  @serve(into)
+  stone
+}
+
 fn Ticket.report(self) -> OpenBooking {
   if @stone.is_empty() { return OpenBooking { booking: @booking } }
 

@@ -113,18 +113,40 @@ pub fn random_truck(edit rng: random.Rng) -> Collection {
   }
 }
 
-// It's usually for a pile, and its ticket is often one that's been used. A small one is there for
-// what rounding does to a pile that's nearly empty.
-pub fn random_booking(edit rng: random.Rng, layout: Layout) -> Booking {
+// Once in a while, it's a machine.
+fn random_pile(edit rng: random.Rng, layout: Layout) -> Int {
   var pile = rng.below(layout.stations.size)
   for _ in 0..8 {
     if layout.stations[pile] is not :pile(_) { pile = rng.below(layout.stations.size) }
   }
 
+  pile
+}
+
+// It's usually for a pile, and its ticket is often one that's been used. A small one is there for
+// what rounding does to a pile that's nearly empty.
+pub fn random_booking(edit rng: random.Rng, layout: Layout) -> Booking {
+  pile = random_pile(edit rng, layout)
   var order = random_truck(edit rng).order
   if rng.below(3) == 0 { order.limits = [] }
   if rng.below(3) == 0 { order.kg = 1 + rng.below(60) }
   Booking { ticket: rng.below(9), pile, order, first_minute: rng.below(3) * rng.below(35) }
+}
+
+// Returns where a move is from, where it goes, and its weight. That's often within a kilogram of
+// all the loose stone, or of all the room.
+pub fn random_move(edit rng: random.Rng, plant: Plant, layout: Layout) -> (Int, Int, Int) {
+  (from, into) = (random_pile(edit rng, layout), random_pile(edit rng, layout))
+  stations = plant.report().stations
+  loose_kg = stations[from].loose_kg_by_class.sum()
+  room = if layout.stations[into] is :pile(spec) { spec.capacity_kg - stations[into].kg } else { 1 }
+  kg = match rng.below(4) {
+    0 => loose_kg + rng.below(3) - 1
+    1 => room + rng.below(3) - 1
+    else => rng.below(min(loose_kg, room) + 1)
+  }
+
+  (from, into, kg)
 }
 
 pub fn random_plan(edit rng: random.Rng) -> Plan {
@@ -142,6 +164,14 @@ pub fn random_plan(edit rng: random.Rng) -> Plan {
 pub fn book_at_random(edit rng: random.Rng, edit plant: Plant, layout: Layout) {
   for _ in 0..rng.below(2) * rng.below(12) {
     plant.book(random_booking(edit rng, layout)) catch _ {}
+  }
+}
+
+// The same, for moves.
+pub fn move_at_random(edit rng: random.Rng, edit plant: Plant, layout: Layout) {
+  for _ in 0..rng.below(2) * rng.below(12) {
+    (from, into, kg) = random_move(edit rng, plant, layout)
+    _ = plant.move(from, into, kg) catch _ {}
   }
 }
 
