@@ -99,6 +99,9 @@ static void test_bad_numbers_are_refused(void) {
     EXPECT(crushers_Plant_load(&plant, bad[at], &(crushers_Order){.kg = 1}).kind == crushers_IntListOrProblem_failed);
     EXPECT(crushers_Plant_collect(&plant, bad[at]).kind == crushers_IntListOrProblem_failed);
     EXPECT(crushers_Plant_cancel(&plant, bad[at]).kind == crushers_NothingOrProblem_failed);
+    EXPECT(crushers_Plant_move(&plant, bad[at], PILE_10, 1).kind == crushers_IntListOrProblem_failed);
+    EXPECT(crushers_Plant_move(&plant, PILE_20, bad[at], 1).kind == crushers_IntListOrProblem_failed);
+    EXPECT(crushers_Plant_move(&plant, PILE_20, PILE_10, bad[at]).kind == crushers_IntListOrProblem_failed);
     crushers_Booking bookings[] = {{1, bad[at], {.kg = 1}, 0}, {1, PILE_20, order, 0}, {1, PILE_20, {.kg = 1}, bad[at]}};
     for (size_t each = 0; each < COUNT(bookings); each++) {
       EXPECT(crushers_Plant_book(&plant, &bookings[each]).kind == crushers_NothingOrProblem_failed);
@@ -279,6 +282,95 @@ static void test_overbooked_dust_bin(void) {
   crushers_drop_Plant(&plant);
 }
 
+enum { SPARE_PILE = STATIONS };
+
+// Returns the dry sample quarry at 07:00, with an empty spare pile that nothing leads to.
+static crushers_Plant plant_with_spare_pile(void) {
+  crushers_StationSpec specs[STATIONS + 1];
+  memcpy(specs, stations, sizeof stations);
+  specs[SPARE_PILE] = (crushers_StationSpec){.kind = crushers_StationSpec_pile, .pile = {.capacity_kg = 2000000}};
+  return fed_plant(&(crushers_Layout){LIST(sieves), LIST(specs), JAW}, AT(7, 0), (crushers_FeedSpec)FEED(0, 120, 2));
+}
+
+static void expect_move(crushers_Plant *plant, int64_t from, int64_t into, int64_t kg, const int64_t kg_by_class[CLASSES]) {
+  crushers_IntListOrProblem moved = crushers_Plant_move(plant, from, into, kg);
+  EXPECT(moved.kind == crushers_IntListOrProblem_ok && moved.ok.size == CLASSES);
+  for (size_t class = 0; class < CLASSES; class++) EXPECT(moved.ok.data[class] == kg_by_class[class]);
+  crushers_drop_IntList(&moved.ok);
+}
+
+static void expect_offers(const crushers_Plant *plant, crushers_Order order, size_t count, const int64_t *piles) {
+  crushers_IntListOrProblem offers = crushers_Plant_offers(plant, &order);
+  EXPECT(offers.kind == crushers_IntListOrProblem_ok && offers.ok.size == count);
+  for (size_t at = 0; at < count; at++) EXPECT(offers.ok.data[at] == piles[at]);
+  crushers_drop_IntList(&offers.ok);
+}
+
+static void test_moving_dust_starts_the_plant_again(void) {
+  crushers_Plant plant = plant_with_spare_pile();
+  EXPECT(crushers_Plant_run_until(&plant, AT(10, 30)).kind == crushers_NothingOrProblem_ok);
+  crushers_Report report = crushers_Plant_report(&plant);
+  EXPECT(report.stations.data[DUST_BIN].is_full && report.stations.data[BOTTOM_DECK].is_stopped);
+  crushers_drop_Report(&report);
+
+  expect_move(&plant, DUST_BIN, SPARE_PILE, 60000, (int64_t[CLASSES]){60000});
+  report = crushers_Plant_report(&plant);
+  EXPECT(report.stations.data[DUST_BIN].kg == 30000 && report.fed_kg == 432000 && report.trucked_kg == 0);
+  for (size_t at = 0; at <= SPARE_PILE; at++) EXPECT(!report.stations.data[at].is_full && !report.stations.data[at].is_stopped);
+  expect_balance(&report);
+  crushers_drop_Report(&report);
+
+  expect_offers(&plant, (crushers_Order)ORDER(28, limits_dust), 2, (int64_t[]){DUST_BIN, SPARE_PILE});
+  expect_offers(&plant, (crushers_Order)ORDER(40, limits_dust), 1, (int64_t[]){SPARE_PILE});
+  crushers_Forecast forecast = forecast_of(&plant, (crushers_CollectionList){0}, AT(16, 0));
+  expect_dust_bin_fills(&forecast, AT(12, 41));
+  crushers_drop_Forecast(&forecast);
+  crushers_drop_Plant(&plant);
+}
+
+static void test_moving_a_spoiled_pile_lets_it_start_afresh(void) {
+  crushers_Plant plant = plant_with_spare_pile();
+  crushers_FeedSpec feeds[] = {FEED(AT(7, 0), 120, 2), FEED(AT(8, 0), 120, 7), FEED(AT(11, 0), 120, 2)};
+  EXPECT(crushers_Plant_set_feeds(&plant, (crushers_FeedSpecSlice){feeds, COUNT(feeds)}).kind == crushers_NothingOrProblem_ok);
+  EXPECT(crushers_Plant_run_until(&plant, AT(11, 0)).kind == crushers_NothingOrProblem_ok);
+  int64_t decks[] = {TOP_DECK, MIDDLE_DECK, BOTTOM_DECK};
+  for (size_t at = 0; at < COUNT(decks); at++) EXPECT(crushers_Plant_clean_screen(&plant, decks[at]).kind == crushers_NothingOrProblem_ok);
+
+  crushers_Collection trucks[] = {TRUCK(AT(11, 0), ORDER(20, limits_10))};
+  crushers_Forecast forecast = forecast_of(&plant, (crushers_CollectionList)LIST(trucks), AT(16, 0));
+  EXPECT(forecast.trucks.data[0].kind == crushers_Outlook_no_such_stone);
+  crushers_drop_Forecast(&forecast);
+
+  expect_move(&plant, PILE_10, SPARE_PILE, 168477, (int64_t[CLASSES]){40169, 128308});
+  EXPECT(crushers_Plant_move(&plant, PILE_10, SPARE_PILE, 1).kind == crushers_IntListOrProblem_failed);
+  forecast = forecast_of(&plant, (crushers_CollectionList)LIST(trucks), AT(16, 0));
+  expect_starts(&forecast, (int64_t[]){AT(11, 35)});
+  EXPECT(forecast.trucks.data[0].loads.pile == PILE_10);
+  crushers_drop_Forecast(&forecast);
+  crushers_drop_Plant(&plant);
+}
+
+static void test_move_to_the_cone_is_refused(void) {
+  crushers_Plant plant = sample_plant(2, 20000);
+  crushers_IntListOrProblem moved = crushers_Plant_move(&plant, PILE_20, CONE, 1);
+  EXPECT(moved.kind == crushers_IntListOrProblem_failed && moved.failed.fault == crushers_Fault_not_a_pile);
+  EXPECT(moved.failed.subject.kind == crushers_Subject_station && moved.failed.subject.station == CONE);
+  crushers_drop_Plant(&plant);
+}
+
+static void test_largest_move(void) {
+  const int64_t most_kg = 3000000000;
+  int64_t stock[CLASSES] = {most_kg - 1, 0, 0, 0, 0, 1};
+  crushers_StationSpec piles[] = {
+    {.kind = crushers_StationSpec_pile, .pile = {most_kg, LIST(stock)}},
+    {.kind = crushers_StationSpec_pile, .pile = {.capacity_kg = most_kg}},
+  };
+  crushers_Plant plant = fed_plant(&(crushers_Layout){LIST(sieves), LIST(piles), 0}, 0, (crushers_FeedSpec)FEED(0, 0, 0));
+  expect_move(&plant, 0, 1, most_kg, stock);
+  expect_move(&plant, 1, 0, most_kg, stock);
+  crushers_drop_Plant(&plant);
+}
+
 // Every weight, rate and minute is the largest that's allowed.
 static void test_largest_numbers(void) {
   const int64_t most_kg = 3000000000, most_rate = 3000000, last_minute = 1000000000;
@@ -338,6 +430,10 @@ int main(void) {
   test_clogged_deck_holds_jaw_back();
   test_small_loads_do_not_overtake_a_booking();
   test_overbooked_dust_bin();
+  test_moving_dust_starts_the_plant_again();
+  test_moving_a_spoiled_pile_lets_it_start_afresh();
+  test_move_to_the_cone_is_refused();
+  test_largest_move();
   test_largest_numbers();
   test_long_plan(false);
   test_long_plan(true);
