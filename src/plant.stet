@@ -43,10 +43,12 @@ pub type Plant {
   }
   // **Nothing holds more than it can,** since each Bin keeps within its capacity.
   claim every at, bin in @yard.bins { bin.capacity == @layout.stations[at].capacity() }
-  // A loop is never more than half full.
+  // A loop is never more than half full, and has no pile in it.
   claim are_separate(@loops) and are_within_limits(@loops, @yard.bins)
   claim every found in @loops {
-    every member in found.members { member < @stations.size }
+    every member in found.members {
+      member < @stations.size and @layout.stations[member] is not :pile(_)
+    }
   }
   claim limit_each_circuit(@loops, @layout.stations)
   // A pile is never held back.

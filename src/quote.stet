@@ -63,6 +63,8 @@ export fn Plant.quote(self, plan: Plan, enquiry: Collection) -> Quote fails Prob
     alongside.retain(grown => grown.pile != own_pile)
   }
 
+  prove every grown in alongside { grown.adds_up() }
+
   while not trial.is_over() { trial.advance() }
   var delayed = List<Int>()
   for truck, expected in without.trucks {
