@@ -119,7 +119,6 @@ fn Plant.close(edit self, place: Size) {
   }
 
   spec before = @yard.bins
-  proof kept_without(@bookings, place)
   closed = @bookings.remove(place)
   if closed.set_aside is some(kept) { @yard.release(closed.booking.pile, kept.kg_by_class) }
   proof loops_after_move(@loops, before, @yard.bins, none, none, 0)
@@ -237,8 +236,6 @@ fn Plant.set_aside(edit self, place: Size) {
 
   Booking { pile, order, .. } = @bookings[place].booking
   stone = @scoop_for(pile, order)
-  spec before = @yard.bins
   @yard.set_aside(pile, stone)
   @bookings[place].set_aside = SetAside { minute: @now, kg_by_class: stone }
-  proof loops_after_move(@loops, before, @yard.bins, none, none, 0)
 }

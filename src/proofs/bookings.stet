@@ -153,17 +153,3 @@ spec fn Plant.is_after_collection(self, before: Plant, place: Size, load: [Int])
     and @yard.trucked.sum() == before.yard.trucked.sum() + load.sum()
     and @bookings == before.bookings.without(place)
 }
-
-// What's set aside without one booking.
-proof fn kept_without(bookings: [OpenBooking], place: Size) {
-  require place < bookings.size
-
-  claim every at: Int {
-    every class: Int {
-      rest = bookings.without(place).sum(open => open.kg_aside(at, class))
-      rest >= 0
-        and bookings.sum(open => open.kg_aside(at, class))
-          == rest + bookings[place].kg_aside(at, class)
-    }
-  }
-}
