@@ -1,5 +1,5 @@
 # Rock Through the Crushers
-A library for a quarry office's C program. Describe your crushers, screens and stockpiles, and it runs the plant a minute at a time. It breaks rock into size classes, sends oversize round again, and clogs screens when the feed is wet. It tells the weighbridge clerk what's on each pile, when each truck will be loaded, and what unwanted sizes pile up meanwhile. It can also put stone aside for a booked truck.
+A library for a quarry office's C program. Describe your crushers, screens and stockpiles, and it runs the plant a minute at a time. It breaks rock into size classes, sends oversize round again, and clogs screens when the feed is wet. It tells the weighbridge clerk what's on each pile, when each truck will be loaded, and what unwanted sizes pile up meanwhile. It can also put stone aside for a booked truck, and record stone that's carted from one pile to another.
 
 ## Try it
     stet release crushers.stet --lib c -o out
@@ -32,6 +32,7 @@ To start your own program, copy hosts/c/quarry.h, which describes the plant, and
 | `book` | Opens a booking, with a ticket number, a pile, an order and a first minute |
 | `collect` | Puts a ticket's set-aside stone on its truck, when loading starts |
 | `cancel` | Closes a booking, and makes any of its stone loose again |
+| `move` | Records that a weight of one pile's loose stone has been carted to another, and gives its weight by class |
 | `report` | Gives the weight and the size mixture in each machine and pile, what's loose, what's stopped or held back, and the open bookings |
 | `forecast` | Gives each expected truck's loading time, or why it has none, when piles fill, when each machine or the feed is first held back, and when each booking's stone is set aside |
 | `quote` | Says when one more truck could load, what piles up meanwhile, and who it would hold up |
@@ -41,6 +42,8 @@ Weights are in kilograms, sizes in microns, and times in minutes from any start 
 Call `load` when a truck's loading starts, for the weight that was ordered, as forecasts assume. Then set the plan's `loader_free_minute` to when the truck will be full. Don't wait until it's weighed out: in rain, the pile may be outside the order's limits by then, and the load would be refused.
 
 For a booked truck, set its `ticket` in the plan or the quote, and call `collect` in place of `load`. Leave `ticket` zeroed for an ordinary truck.
+
+Call `move` when the crew shifts stone, with the pile that it's from, the pile that it goes to, and the weight. It's refused whole unless those are two different piles, the first has that much loose stone, and the second has room for it. Like a load, it's also refused while a booking is waiting on the first pile. A plan can't include a move.
 
 Nothing is saved. After a restart, making the same calls again, in order, rebuilds the same plant.
 
@@ -52,34 +55,36 @@ Nothing is saved. After a restart, making the same calls again, in order, rebuil
 - **A loop** takes in fresh stone only until it's half full, which leaves room for what comes back. Its smallest circuit sets that limit, so a side circuit with small bins can slow the whole loop. Larger bins on that circuit cure it.
 - **Held back** means that a loop's limit cost a machine, or the feed, some work in a minute. Look at the loop that it feeds: a mesh may be clogged, or a crusher set too wide. **Stopped** means that a machine feeds a full bin.
 - **A booking** has its whole weight set aside on its pile, once its first minute has come and there's enough loose stone within its limits. That stone still takes up room, but nothing mixes with it.
-- **A waiting booking** is one whose minute has come, whose limits the loose stone meets, and which the pile could hold beside what's set aside. Waiting bookings are served by first minute, and then in the order booked. Meanwhile the pile is **spoken for**, and ordinary trucks can't load from it, even if no more stone is coming. Cancel the booking to free it.
+- **A waiting booking** is one whose minute has come, whose limits the loose stone meets, and which the pile could hold beside what's set aside. Waiting bookings are served by first minute, and then in the order booked. Meanwhile the pile is **spoken for**, and ordinary trucks can't load from it, nor can its stone be moved, even if no more stone is coming. Cancel the booking to free it.
+- **A move** is mixed as a load would be, and joins the second pile's loose stone, however different that is. It takes no time, doesn't use the loader, and counts as neither fed nor trucked. The second pile then serves its bookings, and the first doesn't. The layout needn't join them, and a spare pile needs nothing leading to it.
 
 The times are only as good as your curves and rates, and haven't been compared with a real plant. For the sample quarry, a day's forecast takes about 2 ms, and a month's about 40 ms. A quote takes twice as long. Both run to the plan's `until_minute`, however soon the trucks load, so a minute of a billion would take many minutes. They also slow with each truck that's left waiting: with a truck every quarter of an hour that can't be served, a week's forecast takes 0.2 s, a month's 4 s, and four months' a minute. Booked trucks that can't be served cost about the same. Each open booking also costs a little each minute, so a month's forecast takes about 0.3 s if every such truck is booked and served.
 
 ## What's proved
 These hold for every call that returns. Capacities, outlets and piles are the ones in the layout that you gave.
 - Every kilogram fed in is in a machine, a pile or a truck. Only `load` and `collect` put any on a truck. A report's weights add up that way, and it shows each station's real mixture.
-- Crushing doesn't change stone's weight, and whatever passed a sieve before still does. No other move makes stone larger either.
+- Crushing doesn't change stone's weight, and whatever passed a sieve before still does. Nothing else makes stone larger either.
 - However little stone there is, a crusher breaks some of each class that it takes and can break, and a working screen passes some if any can fall through. That it has the setting, curve or mesh that you gave is only tested.
 - `offers` lists exactly the piles that have enough loose stone within the order's limits, and no waiting booking. No ordinary load, real or forecast, is taken from any other. What's on the truck has the weight that was ordered, and is within the limits to half a kilogram. `load` takes just that stone, from the pile that you named.
 - Stone that's set aside has its booking's weight, and is within its limits to half a kilogram. It's in that pile, isn't loose, and stays exactly as it is until that ticket is collected or cancelled. `collect` gives just that stone. A report shows each open booking, and what's loose.
-- Stone is only set aside for a waiting booking with none waiting ahead of it. After each new minute, booking or cancellation, the booking that's next on the pile, if any, has too little stone. No booking is then waiting on that pile if it's full, so none can keep it from being drawn down.
+- Stone is only set aside for a waiting booking with none waiting ahead of it. After each new minute, and each booking, cancellation or move to a pile, the booking that's next on the pile, if any, has too little stone. No booking is then waiting on that pile if it's full, so none can keep it from being drawn down.
 - A forecast or a quote loads a booked truck from its own pile, not before its first minute, and with its own stone if that's set aside already. A forecast lists each open booking, in order. The minute that it gives for each is only tested.
-- Nothing holds more than its capacity, and stone only goes where the layout leads.
+- A move adds to one pile exactly what it takes from the other, class by class, and no other station gains or loses any. `move` returns just that stone, which has the weight that you gave, and the first pile's loose mixture to half a kilogram. It takes no time, and counts as neither fed nor trucked. It never takes stone that's set aside, or any from a pile that a booking is waiting on, and it serves no pile but the second.
+- Nothing holds more than its capacity, and the feed and the machines only send stone where the layout leads.
 - A machine does nothing in its turn if a bin that it feeds is full, and no rock is tipped into a full bin. A report calls a station full, or stopped, exactly when it is full, or feeds a bin that is.
 - The machines on any circuit are at most half full between them, so they can never all be waiting for each other's bins. That stone then gets out of the loop is only tested.
-- A machine's turn, or the feed's, counts as held back exactly when it moves less stone than it would have with just the bins' own room. Then it does feed a loop that it isn't part of. Nothing is held back on a new plant, a pile never is, and `load`, `book`, `collect`, `cancel`, `clean_screen`, `set_feeds` and running no minutes leave the answer alone. That each machine's answer gets from its turn to the report is only tested.
+- A machine's turn, or the feed's, counts as held back exactly when it moves less stone than it would have with just the bins' own room. Then it does feed a loop that it isn't part of. Nothing is held back on a new plant, a pile never is, and `load`, `book`, `collect`, `cancel`, `move`, `clean_screen`, `set_feeds` and running no minutes leave the answer alone. That each machine's answer gets from its turn to the report is only tested.
 - A forecast lists nothing as held back twice, or at a minute that it doesn't run, and the list is in order.
 - A forecast or a quote never loads a truck before it arrives, in the past, or before the plan says that the loader is free. No two of a forecast's loadings overlap.
 - A quote never lists the pile that its truck loads from as unwanted, and each gain that it lists is the sum of its size classes.
-- `run_until`, `offers`, `forecast` and `quote` accept every call whose numbers are valid, so long as each ticket that a truck names is open, is for the same order, and isn't named twice. `load` accepts every valid order from a pile that's offered for it. `book` accepts just the valid bookings, with a free number, that the pile could hold. `cancel` accepts just the open tickets, and `collect` just those whose stone is set aside. A refused `set_feeds`, `run_until`, `load`, `book`, `collect` or `cancel` changes nothing.
+- `run_until`, `offers`, `forecast` and `quote` accept every call whose numbers are valid, so long as each ticket that a truck names is open, is for the same order, and isn't named twice. `load` accepts every valid order from a pile that's offered for it. `book` accepts just the valid bookings, with a free number, that the pile could hold. `cancel` accepts just the open tickets, and `collect` just those whose stone is set aside. `move` accepts just the moves of 1 kg or more between two different piles, where the first has the loose stone and no waiting booking, and the second has the room. A refused `set_feeds`, `run_until`, `load`, `book`, `collect`, `cancel` or `move` changes nothing.
 
 No index or sum in the library's own code can fail either, apart from three totals that are checked at run time: all that's been fed in, all that one machine has handled, and the bins along one route. If one reached 2^63 kg, or memory ran out, it would end your program. To survive that, use `crushers_TRY`, which out/crushers_rt.h describes. The proofs take Stet's standard library and its C glue on trust.
 
 ## What's only tested
 Most of these are tried on plants that are wired at random, as well as on worked examples.
 - The amounts that are fed, crushed, sieved, clogged and scoured. After every call, they have to match a plain model to the kilogram, which knows about rates, full bins and loop limits (src/model.tests). So does what's reported as held back, which the model finds by taking each turn again with no loops. That model rounds as the library does, so another in C, which doesn't round, checks the sample quarry while it keeps up with its feed.
-- That a booking's stone is mixed as a load would be, and the minute that a report gives for it. The same model checks those, and that nothing has changed for a plant with no bookings.
+- That a booking's stone is mixed as a load would be, and the minute that a report gives for it. The same model checks those, and that nothing has changed for a plant with no bookings, or no moves.
 - That a plant which has backed up takes in rock and delivers stone again, once its piles and meshes are cleared, and that its machines run empty once the feed stops. That's tried on loops with a way out. A loop with none can keep out the feed for good, as NOTES.md says.
 - That a forecast is what happens on a day that goes as planned: when each truck loads and from which pile, how long that takes, why one doesn't, when piles fill, what's first held back when, and when stone is set aside. Asking again later that day gives each truck the same answer.
 - That a quote agrees with the forecast, which piles it lists alongside, how much they gain, and who it holds up.
