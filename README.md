@@ -61,23 +61,44 @@ Nothing is saved. After a restart, making the same calls again, in order, rebuil
 The times are only as good as your curves and rates, and haven't been compared with a real plant. For the sample quarry, a day's forecast takes about 2 ms, and a month's about 40 ms. A quote takes twice as long. Both run to the plan's `until_minute`, however soon the trucks load, so a minute of a billion would take many minutes. They also slow with each truck that's left waiting: with a truck every quarter of an hour that can't be served, a week's forecast takes 0.2 s, a month's 4 s, and four months' a minute. Booked trucks that can't be served cost about the same. Each open booking also costs a little each minute, so a month's forecast takes about 0.3 s if every such truck is booked and served.
 
 ## What's proved
-These hold for every call that returns. Capacities, outlets and piles are the ones in the layout that you gave.
-- Every kilogram fed in is in a machine, a pile or a truck. Only `load` and `collect` put any on a truck. A report's weights add up that way, and it shows each station's real mixture.
+These hold for every call that returns, with the capacities and outlets in the layout that you gave. They don't say how much stone is made, or how soon. That's only tested, as the next section says.
+
+**Stone**
+- Every kilogram fed in is in a machine, a pile or a truck. Only `load` and `collect` put any on a truck. A report's weights add up that way, and it shows each station's real mixture. That a pile starts with the stock that you gave is only tested.
 - Crushing doesn't change stone's weight, and whatever passed a sieve before still does. Nothing else makes stone larger either.
-- However little stone there is, a crusher breaks some of each class that it takes and can break, and a working screen passes some if any can fall through. That it has the setting, curve or mesh that you gave is only tested.
-- `offers` lists exactly the piles that have enough loose stone within the order's limits, and no waiting booking. No ordinary load, real or forecast, is taken from any other. What's on the truck has the weight that was ordered, and is within the limits to half a kilogram. `load` takes just that stone, from the pile that you named.
-- Stone that's set aside has its booking's weight, and is within its limits to half a kilogram. It's in that pile, isn't loose, and stays exactly as it is until that ticket is collected or cancelled. `collect` gives just that stone. A report shows each open booking, and what's loose.
-- Stone is only set aside for a waiting booking with none waiting ahead of it. After each new minute, and each booking, cancellation or move to a pile, the booking that's next on the pile, if any, has too little stone. No booking is then waiting on that pile if it's full, so none can keep it from being drawn down.
-- A forecast or a quote loads a booked truck from its own pile, not before its first minute, and with its own stone if that's set aside already. A forecast lists each open booking, in order. The minute that it gives for each is only tested.
-- A move adds to one pile exactly what it takes from the other, class by class, and no other station gains or loses any. `move` returns just that stone, which has the weight that you gave, and the first pile's loose mixture to half a kilogram. It takes no time, and counts as neither fed nor trucked. It never takes stone that's set aside, or any from a pile that a booking is waiting on, and it serves no pile but the second.
 - Nothing holds more than its capacity, and the feed and the machines only send stone where the layout leads.
-- A machine does nothing in its turn if a bin that it feeds is full, and no rock is tipped into a full bin. A report calls a station full, or stopped, exactly when it is full, or feeds a bin that is.
+
+**Machines and loops**
+- A machine does nothing in its turn if a bin that it feeds is full, and no rock is tipped into a full bin. A report calls a station full exactly when it is, and stopped exactly when it feeds a full bin.
+- However little stone there is, crushing breaks some of each class that it can, and sieving passes some if any can fall through. That each machine uses your setting, curve or mesh, and sends the result to the right outlet, is only tested.
 - The machines on any circuit are at most half full between them, so they can never all be waiting for each other's bins. That stone then gets out of the loop is only tested.
-- A machine's turn, or the feed's, counts as held back exactly when it moves less stone than it would have with just the bins' own room. Then it does feed a loop that it isn't part of. Nothing is held back on a new plant, a pile never is, and `load`, `book`, `collect`, `cancel`, `move`, `clean_screen`, `set_feeds` and running no minutes leave the answer alone. That each machine's answer gets from its turn to the report is only tested.
-- A forecast lists nothing as held back twice, or at a minute that it doesn't run, and the list is in order.
-- A forecast or a quote never loads a truck before it arrives, in the past, or before the plan says that the loader is free. No two of a forecast's loadings overlap.
+- In its turn, a machine or the feed counts as held back exactly when a loop's limit makes it move less stone. It's only tested that the limit is no tighter than "How it models the plant" says, that only real loops have one, and that each machine's answer reaches the report.
+- Nothing is held back on a new plant, and a pile never is. Only running another minute changes what's held back.
+
+**Loads and moves**
+- `offers` lists exactly the piles that have enough loose stone within the order's limits, and no waiting booking. No ordinary load, real or forecast, is taken from any other pile.
+- A load has the weight that was ordered, and is within the limits to half a kilogram. `load` takes just that stone, from the pile that you named.
+- A move adds to one pile exactly what it takes from the other, class by class, and no other station gains or loses any. `move` returns just that stone. It has the weight that you gave, and the first pile's loose mixture, to half a kilogram at each sieve.
+- A move takes no time, and counts as neither fed nor trucked. It never takes stone that's set aside, or any from a pile that a booking is waiting on. Only the second pile's bookings are served.
+
+**Bookings**
+- Stone that's set aside has its booking's weight, and is within its limits to half a kilogram. It stays on its pile, exactly as it is, until that ticket is collected or cancelled. `collect` gives just that stone. A report shows each open booking, and what's loose.
+- Stone is only set aside for a waiting booking with none waiting ahead of it. A booking stops waiting if rain or a move takes the pile outside its limits, and others can then have that stone.
+- Once a pile has been served, the first booking that's still waiting there has too little stone. A pile is served at each new minute, and after each booking, cancellation or move to it.
+- A full pile that has just been served has no waiting booking, so its loose stone is for sale. But set-aside stone can fill a pile, and stop the plant, until it's collected or cancelled.
+
+**Forecasts and quotes**
+- Neither loads a truck before it arrives, in the past, or before the plan says that the loader is free. No two of a forecast's loadings overlap.
+- If either loads a booked truck, that's from its own pile, not before its first minute, and with its own stone if that's set aside already.
+- A forecast lists each open booking, in order. It lists what's held back in order too, never twice, and only at minutes that it runs.
 - A quote never lists the pile that its truck loads from as unwanted, and each gain that it lists is the sum of its size classes.
-- `run_until`, `offers`, `forecast` and `quote` accept every call whose numbers are valid, so long as each ticket that a truck names is open, is for the same order, and isn't named twice. `load` accepts every valid order from a pile that's offered for it. `book` accepts just the valid bookings, with a free number, that the pile could hold. `cancel` accepts just the open tickets, and `collect` just those whose stone is set aside. `move` accepts just the moves of 1 kg or more between two different piles, where the first has the loose stone and no waiting booking, and the second has the room. A refused `set_feeds`, `run_until`, `load`, `book`, `collect`, `cancel` or `move` changes nothing.
+
+**Which calls are accepted**
+- `run_until`, `offers`, `forecast` and `quote` accept every call whose numbers are valid. Each ticket that a truck names also has to be open, be for the same order, and be named only once.
+- `load` accepts every valid order from a pile that's offered for it.
+- `book` accepts just the valid bookings that have a free number, and that the pile could hold. `cancel` accepts just the open tickets, and `collect` just those whose stone is set aside.
+- `move` accepts just the moves of 1 kg or more between two different piles, where the first has the loose stone and no waiting booking, and the second has the room.
+- A refused `set_feeds`, `run_until`, `load`, `book`, `collect`, `cancel` or `move` changes nothing.
 
 No index or sum in the library's own code can fail either, apart from three totals that are checked at run time: all that's been fed in, all that one machine has handled, and the bins along one route. If one reached 2^63 kg, or memory ran out, it would end your program. To survive that, use `crushers_TRY`, which out/crushers_rt.h describes. The proofs take Stet's standard library and its C glue on trust.
 
