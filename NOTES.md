@@ -1,7 +1,7 @@
 # Notes
 
 ## Open questions
-- **May a move take stone that a booking is waiting for?** The ticket on moves doesn't list that among its refusals, but rule 10 says that only bookings get that stone. So it's refused as "spoken for", as a load is. To record such a move, the office has to cancel the waiting bookings first, and they lose their places in line. Allowing it would need an exception to rule 10.
+None.
 
 ## Rules that must always hold
 1. **No stone goes missing.** Every kilogram fed in is in a machine, a pile or a truck.
@@ -13,7 +13,7 @@
 7. **A loop never slows the plant in silence.** Whenever a loop's limit costs a machine or the feed any work, the report says that it's held back, and never otherwise.
 8. **A forecast says when that starts.** On a day that goes as planned, things are first held back just when the forecast said.
 9. **Stone that's set aside is safe.** It stays exactly as it is, and goes on no truck but its own, until it's collected or cancelled.
-10. **Nobody jumps a waiting booking.** While a booking is waiting, only bookings ahead of it get that pile's loose stone.
+10. **Nobody jumps a waiting booking.** While a booking is waiting, only bookings ahead of it get that pile's loose stone. A move may not take it either.
 11. **With no bookings, every answer is as it was** before there were any.
 12. **A move adds to one pile exactly what it takes from the other,** class by class.
 13. **A refused move changes nothing.**
