@@ -358,6 +358,60 @@ static void test_move_to_the_cone_is_refused(void) {
   crushers_drop_Plant(&plant);
 }
 
+static void set_feeds(crushers_Plant *plant, crushers_FeedSpec *feeds, size_t count) {
+  EXPECT(crushers_Plant_set_feeds(plant, (crushers_FeedSpecSlice){feeds, count}).kind == crushers_NothingOrProblem_ok);
+}
+
+// Runs the plant up to a minute, and returns how much rock is tipped meanwhile.
+static int64_t kg_tipped_by(crushers_Plant *plant, int64_t minute) {
+  crushers_Report before = crushers_Plant_report(plant);
+  EXPECT(crushers_Plant_run_until(plant, minute).kind == crushers_NothingOrProblem_ok);
+  crushers_Report after = crushers_Plant_report(plant);
+  int64_t kg = after.fed_kg - before.fed_kg;
+  crushers_drop_Report(&before);
+  crushers_drop_Report(&after);
+  return kg;
+}
+
+static crushers_Quote quote_of(const crushers_Plant *plant, crushers_CollectionList trucks, int64_t until,
+                               crushers_Collection enquiry) {
+  crushers_QuoteOrProblem quote = crushers_Plant_quote(plant, &(crushers_Plan){trucks, 300, until, 0}, &enquiry);
+  EXPECT(quote.kind == crushers_QuoteOrProblem_ok);
+  return quote.ok;
+}
+
+static const crushers_CollectionList no_trucks = {0};
+
+static void test_entering_the_coming_rain_keeps_the_feed(bool had_break) {
+  crushers_Plant plant = sample_plant(2, 20000);
+  set_feeds(&plant, (crushers_FeedSpec[]){FEED(AT(7, 0), 120, 2), FEED(AT(9, 0), 0, 2)}, had_break ? 2 : 1);
+  EXPECT(kg_tipped_by(&plant, AT(8, 0)) == 120000);
+
+  set_feeds(&plant, &(crushers_FeedSpec)FEED(AT(10, 0), 120, 7), 1);
+  crushers_Quote quote = quote_of(&plant, no_trucks, AT(16, 0), (crushers_Collection)TRUCK(AT(8, 0), ORDER(28, limits_dust)));
+  EXPECT(quote.outlook.kind == crushers_Outlook_loads);
+  EXPECT(quote.outlook.loads.starts_minute == AT(8, 5) && quote.outlook.loads.ends_minute == AT(8, 11));
+  crushers_drop_Quote(&quote);
+  EXPECT(kg_tipped_by(&plant, AT(10, 0)) == 240000);
+  crushers_drop_Plant(&plant);
+}
+
+static void test_empty_schedule_stops_the_feed(void) {
+  crushers_Plant plant = sample_plant(2, 20000);
+  EXPECT(kg_tipped_by(&plant, AT(8, 0)) == 120000);
+  set_feeds(&plant, NULL, 0);
+  EXPECT(kg_tipped_by(&plant, AT(10, 0)) == 0);
+  crushers_drop_Plant(&plant);
+}
+
+static void test_feed_that_had_not_started_is_dropped(void) {
+  crushers_Plant plant = fed_plant(&layout, AT(7, 0), (crushers_FeedSpec)FEED(AT(8, 0), 120, 2));
+  EXPECT(kg_tipped_by(&plant, AT(7, 30)) == 0);
+  set_feeds(&plant, &(crushers_FeedSpec)FEED(AT(9, 0), 120, 2), 1);
+  EXPECT(kg_tipped_by(&plant, AT(9, 0)) == 0);
+  crushers_drop_Plant(&plant);
+}
+
 static void test_largest_move(void) {
   const int64_t most_kg = 3000000000;
   int64_t stock[CLASSES] = {most_kg - 1, 0, 0, 0, 0, 1};
@@ -433,6 +487,10 @@ int main(void) {
   test_moving_dust_starts_the_plant_again();
   test_moving_a_spoiled_pile_lets_it_start_afresh();
   test_move_to_the_cone_is_refused();
+  test_entering_the_coming_rain_keeps_the_feed(false);
+  test_entering_the_coming_rain_keeps_the_feed(true);
+  test_empty_schedule_stops_the_feed();
+  test_feed_that_had_not_started_is_dropped();
   test_largest_move();
   test_largest_numbers();
   test_long_plan(false);
