@@ -71,8 +71,9 @@ test "a plant agrees with the plain model, to the kilogram, whatever the office 
   layout = random_layout(edit rng)
   start = rng.below(30)
   var plant = Plant.new(layout, start), model = Model.new(layout, start)
-  model.feeds = random_feeds(edit rng)
-  plant.set_feeds(model.feeds)
+  first_feeds = random_feeds(edit rng)
+  model.set_feeds(first_feeds)
+  plant.set_feeds(first_feeds)
 
   has_bookings = each(false, true)
   has_moves = each(false, true)
@@ -86,12 +87,13 @@ test "a plant agrees with the plain model, to the kilogram, whatever the office 
     at = rng.below(layout.stations.size)
     match rng.below(12) {
       0 => {
-        // These may all be in the past, or none may be in force yet.
+        // These may all be in the past, or none may have started yet.
         delay = rng.below(2) * model.minute
-        feeds = random_feeds(edit rng)
-        model.feeds = feeds.first_items(rng.below(4))
+        drawn = random_feeds(edit rng)
+        feeds = drawn.first_items(rng.below(4))
           .map(feed => FeedSpec { ..feed, from_minute: feed.from_minute + delay })
-        plant.set_feeds(model.feeds)
+        model.set_feeds(feeds)
+        plant.set_feeds(feeds)
       }
       1 => if layout.stations[at] is :screen(_) {
         model.clean_screen(at)

@@ -18,7 +18,9 @@ data Ticket { booking: Booking, stone: List<Int> = [], set_aside_at: Int = 0 }
 pub type Model {
   pub readonly layout: Layout,
   pub readonly minute: Int,
-  pub feeds: List<FeedSpec> = [],
+  // The feed that's in force, and those that haven't started.
+  feed: FeedSpec? = none,
+  coming: List<FeedSpec> = [],
   circuits: List<List<Int>>,
   places: List<Place>,
   fed_kg: Int,
@@ -148,13 +150,23 @@ pub fn Model.run_minute(edit self) {
   }
 
   @minute += 1
+  @start_feeds()
   for at in 0..@places.size { @serve(at) }
 }
 
-fn Model.feed(self) -> FeedSpec? { @feeds.last_where(feed => feed.from_minute <= @minute) }
+// A feed goes on until another starts, or the office gives an empty schedule.
+pub fn Model.set_feeds(edit self, feeds: [FeedSpec]) {
+  if feeds.is_empty() { @feed = none }
+  @coming = feeds
+  @start_feeds()
+}
+
+fn Model.start_feeds(edit self) {
+  while @coming.first() is some(next) and next.from_minute <= @minute { @feed = @coming.remove(0) }
+}
 
 fn Model.tip(edit self) {
-  feed = @feed() else return
+  feed = @feed else return
   kg = min(@allowance(feed.tonnes_per_hour), @room(quarry, @layout.feed_into))
   @add(@layout.feed_into, divided(kg, feed.grading))
   @fed_kg += kg
@@ -163,7 +175,7 @@ fn Model.tip(edit self) {
 fn Model.work(edit self, at: Int) {
   match @layout.stations[at] {
     :crusher(crusher) => @crush(at, crusher)
-    :screen(screen) => @sieve(at, screen, @feed()?.moisture_percent else 0)
+    :screen(screen) => @sieve(at, screen, @feed?.moisture_percent else 0)
     :pile(_) => {}
   }
 }

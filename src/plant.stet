@@ -192,6 +192,13 @@ export fn Plant.set_feeds(edit self, feeds: [FeedSpec]) fails Problem {
   claim identical(@yard, old @yard) and @is_held_back_like(old self)
   claim @bookings == old @bookings
 
+  // **A schedule that starts later changes nothing before its first minute,** except to drop feeds
+  // that hadn't started.
+  claim @now == old @now and identical(@stations, old @stations)
+  claim if succeeds and feeds.first() is some(first) {
+    every minute in @now..first.from_minute { feed_at(@feeds, minute) == feed_at(old @feeds, @now) }
+  }
+
   @feeds = checked_feeds(feeds, @sieves)
 }
 
