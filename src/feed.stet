@@ -21,6 +21,12 @@ pub fn checked_feeds(specs: [FeedSpec], sieves: Sieves) -> List<Feed> fails Prob
     every feed in result { is_grading(feed.grading, sieves.microns.size) }
   }
 
+  claim if succeeds {
+    result.size == specs.size and every at, feed in result {
+      feed.from == specs[at].from_minute and feed.from >= result[0].from
+    }
+  }
+
   var feeds = List<Feed>()
   for at, spec in specs {
     feed = checking(:feed(at), () => checked_feed(spec, sieves))

@@ -186,7 +186,9 @@ export fn Plant.new(layout: Layout, minute: Int) -> Plant fails Problem {
   }
 }
 
-// Replaces the schedule of feeds, which have to be in order of time. The last goes on for ever.
+// Replaces the schedule of feeds, which have to be in order of time. The last goes on for ever. If
+// the first starts after the plant's current minute, the feed that's in force goes on until then.
+// An empty schedule stops the feed.
 export fn Plant.set_feeds(edit self, feeds: [FeedSpec]) fails Problem {
   claim if fails { identical(self, old self) }
   claim identical(@yard, old @yard) and @is_held_back_like(old self)
@@ -199,7 +201,10 @@ export fn Plant.set_feeds(edit self, feeds: [FeedSpec]) fails Problem {
     every minute in @now..first.from_minute { feed_at(@feeds, minute) == feed_at(old @feeds, @now) }
   }
 
-  @feeds = checked_feeds(feeds, @sieves)
+  var schedule = checked_feeds(feeds, @sieves)
+  starts_later = schedule.first() is some(first) and first.from > @now
+  if starts_later and feed_at(@feeds, @now) is some(in_force) { schedule.insert(0, in_force) }
+  @feeds = schedule
 }
 
 // Runs the plant up to the start of `minute`.

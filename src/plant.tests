@@ -75,9 +75,40 @@ test "a plant with no feed in force is dry" {
   expect plant.report().stations[0].clogged_percent == 30
 
   // The stone that's left in its bin scours the mesh.
+  plant.set_feeds([])
   plant.set_feeds(each(List<FeedSpec>(), [FeedSpec { ..wet, from_minute: 100 }]))
   plant.run_until(50)
   expect plant.report().stations[0].clogged_percent == 20
+}
+
+test "the feed that's in force goes on as it is, however often the next is put off" {
+  wet = FeedSpec { ..dry_feed(0, 60), moisture_percent: 8, grading: [1, 0, 1] }
+  var told_once = crush_and_screen(1_000_000, [wet, dry_feed(40, 30)])
+  var plant = crush_and_screen(1_000_000, [wet, dry_feed(11, 0)])
+  plant.run_until(each(0, 10))
+  plant.set_feeds([dry_feed(20, 90)])
+  plant.run_until(19)
+  plant.set_feeds([dry_feed(40, 30)])
+
+  plant.run_until(60)
+  told_once.run_until(60)
+  expect plant.report() == told_once.report() and plant.report().fed_kg == 50_000
+}
+
+test "a break goes on until a later schedule starts" {
+  var plant = crush_and_screen(1_000_000, [dry_feed(0, 60), dry_feed(10, 0)])
+  plant.run_until(10)
+  plant.set_feeds([dry_feed(20, 60)])
+  plant.run_until(21)
+  expect plant.report().fed_kg == 11_000
+}
+
+test "a schedule that starts now or earlier takes over at once" {
+  var plant = crush_and_screen(1_000_000, [dry_feed(5, 60)])
+  plant.run_until(10)
+  plant.set_feeds([dry_feed(each(0, 5, 9, 10), 30)])
+  plant.run_until(12)
+  expect plant.report().fed_kg == 6000
 }
 
 test "opening stock counts as fed in" {
