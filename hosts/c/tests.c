@@ -412,6 +412,37 @@ static void test_feed_that_had_not_started_is_dropped(void) {
   crushers_drop_Plant(&plant);
 }
 
+static crushers_PlantOrProblem plant_with_cone_curve(int64_t curve[CLASSES]) {
+  crushers_StationSpec specs[STATIONS];
+  memcpy(specs, stations, sizeof specs);
+  specs[CONE].crusher.product.data = curve;
+  return crushers_Plant_new(&(crushers_Layout){LIST(sieves), LIST(specs), JAW}, AT(7, 0));
+}
+
+static void test_curve_as_percent_passing_is_refused(void) {
+  crushers_PlantOrProblem made = plant_with_cone_curve((int64_t[]){18, 40, 75, 98, 100, 100});
+  EXPECT(made.kind == crushers_PlantOrProblem_failed);
+  EXPECT(made.failed.subject.kind == crushers_Subject_station && made.failed.subject.station == CONE);
+
+  int64_t good[][CLASSES] = {{36, 80, 150, 196, 200, 200}, {0, 0, 0, 0, 0, 100}};
+  for (size_t at = 0; at < COUNT(good); at++) {
+    made = plant_with_cone_curve(good[at]);
+    EXPECT(made.kind == crushers_PlantOrProblem_ok);
+    crushers_drop_Plant(&made.ok);
+  }
+}
+
+static void test_grading_as_percent_passing_is_refused(void) {
+  crushers_Plant plant = sample_plant(2, 20000);
+  crushers_FeedSpec feeds[] = {FEED(AT(7, 0), 60, 2), FEED(AT(8, 0), 60, 2)};
+  feeds[1].grading.data = (int64_t[]){3, 6, 10, 18, 40, 100};
+  crushers_NothingOrProblem done = crushers_Plant_set_feeds(&plant, (crushers_FeedSpecSlice){feeds, COUNT(feeds)});
+  EXPECT(done.kind == crushers_NothingOrProblem_failed);
+  EXPECT(done.failed.subject.kind == crushers_Subject_feed && done.failed.subject.feed == 1);
+  EXPECT(kg_tipped_by(&plant, AT(9, 0)) == 240000);
+  crushers_drop_Plant(&plant);
+}
+
 static void test_largest_move(void) {
   const int64_t most_kg = 3000000000;
   int64_t stock[CLASSES] = {most_kg - 1, 0, 0, 0, 0, 1};
@@ -491,6 +522,8 @@ int main(void) {
   test_entering_the_coming_rain_keeps_the_feed(true);
   test_empty_schedule_stops_the_feed();
   test_feed_that_had_not_started_is_dropped();
+  test_curve_as_percent_passing_is_refused();
+  test_grading_as_percent_passing_is_refused();
   test_largest_move();
   test_largest_numbers();
   test_long_plan(false);
