@@ -2,7 +2,7 @@
 
 import random
 import ./src/feed { FeedSpec }
-import ./src/layout { Layout }
+import ./src/layout { Layout, PileSpec }
 import ./src/model { Model }
 import ./src/order { Order }
 import ./src/plant {
@@ -403,6 +403,52 @@ test "a plant that has backed up always moves again once its piles are cleared" 
     if before.stations.any(station => station.kg > 0) {
       expect total_handled(plant.report()) > total_handled(before)
     }
+  }
+}
+
+// Returns 100 parts of stone, shared among the classes in any way.
+fn random_percents(edit rng: random.Rng, class_count: Size) -> List<Int> {
+  var percents = List<Int>()
+  for _ in 1..class_count {
+    percents.push(rng.below(2) * rng.below(101 - percents.sum()))
+  }
+
+  percents.push(100 - percents.sum())
+  rng.shuffle(edit percents)
+  percents
+}
+
+test "a mixture is accepted by class, and never misread if it's percent passing" (seed: u32) {
+  var rng = random.new(seed)
+  layout = random_layout(edit rng)
+  by_class = random_percents(edit rng, layout.sieve_microns.size)
+  passing = List.filled_by(by_class.size, class => by_class[..=class].sum())
+  parts = each(by_class, passing, passing.map(percent => 2 * percent))
+
+  // Stone that's all in the largest class reads the same both ways.
+  would_mislead = parts == passing and passing != by_class
+
+  for at in 0..layout.stations.size {
+    var changed = copy layout
+    if edit changed.stations[at] is :crusher(crusher) { crusher.product = parts }
+    if edit changed.stations[at] is :pile(pile) {
+      pile = PileSpec { capacity_kg: 999, stock_kg: parts }
+    }
+
+    if would_mislead and layout.stations[at] is :crusher(_) {
+      expect Plant.new(changed, 0) fails Problem { subject: :station(at), fault: :not_by_class }
+    } else {
+      expect Plant.new(changed, 0) succeeds
+    }
+  }
+
+  var plant = Plant.new(layout, 0), feeds = random_feeds(edit rng)
+  place = rng.below(feeds.size)
+  feeds[place].grading = parts
+  if would_mislead {
+    expect plant.set_feeds(feeds) fails Problem { subject: :feed(place), fault: :not_by_class }
+  } else {
+    expect plant.set_feeds(feeds) succeeds
   }
 }
 

@@ -33,6 +33,7 @@ pub table Fault  | message: Str {
   same_pile      | "it has to go to a different pile"
   over_loose     | "that's more than the pile's loose stone"
   no_room        | "that's more than the pile has room for"
+  not_by_class   | "this looks like percent passing, but each class's own part is wanted"
 }
 
 // What was wrong. A ticket has its own number, and any other is a position in the list that was
