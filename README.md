@@ -39,6 +39,8 @@ To start your own program, copy hosts/c/quarry.h, which describes the plant, and
 
 Weights are in kilograms, sizes in microns, and times in minutes from any start that you choose. `forecast` and `quote` work on a copy, and change nothing. A bad number is refused with a problem, which `crushers_describe` puts into words. Free each result with its `crushers_drop_…`.
 
+Give a crusher's curve and a feed's grading as each class's own part, finest first. Makers print percent passing, so take the differences: [18, 40, 75, 98, 100, 100] becomes [18, 22, 35, 23, 2, 0]. A list that never falls, ends at 100 and totals more than 100 is refused, since it looks like percent passing. If your parts really have that shape, scale them, for example by doubling each. Percent passing of any other shape isn't caught, such as a list that ends at 99 or is coarsest first. A pile's stock is in kilograms, and may have any shape.
+
 `set_feeds` replaces the schedule. If its first feed starts after the plant's current minute, the feed that's in force goes on until then, with its own rate, moisture and grading, so you can enter just the coming rain. Old feeds that hadn't started are dropped, and that includes breaks. A schedule that starts now or earlier takes over at once, and an empty one stops the feed.
 
 Call `load` when a truck's loading starts, for the weight that was ordered, as forecasts assume. Then set the plan's `loader_free_minute` to when the truck will be full. Don't wait until it's weighed out: in rain, the pile may be outside the order's limits by then, and the load would be refused.

@@ -457,6 +457,8 @@ test "a message names its subject" {
     == "the plant has already run past that minute"
   expect describe(Problem { subject: :collection(2), fault: :bad_percent })
     == "collection 2: a percentage has to be from 0 to 100"
+  expect describe(Problem { subject: :station(2), fault: :not_by_class })
+    == "station 2: this looks like percent passing, but each class's own part is wanted"
   for (subject, name) in [
     (Subject.station(3), "station 3"),
     (:feed(1), "feed 1"),

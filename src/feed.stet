@@ -10,7 +10,7 @@ pub data FeedSpec {
   // This is 0 for a break.
   tonnes_per_hour: Int,
   moisture_percent: Int,
-  // Parts by weight of each size class.
+  // Parts by weight of each size class, and not percent passing.
   grading: List<Int>,
 }
 

@@ -7,7 +7,7 @@ pub data CrusherSpec {
   tonnes_per_hour: Int,
   // A size class whose sieve is no larger than this falls through unbroken.
   setting_microns: Int,
-  // The maker's product curve, as parts by weight of each size class.
+  // The maker's product curve, as parts by weight of each size class, and not as percent passing.
   product: List<Int>,
   outlet: Int,
 }

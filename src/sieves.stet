@@ -48,5 +48,8 @@ pub fn Sieves.checked_grading(self, parts: [Int]) -> List<Kg> fails Fault {
 
   grading = @stone_of(parts, max_kg) else fail :bad_grading
   if grading.sum() == 0 { fail :bad_grading }
+
+  // Makers print curves as percent passing, which would be read here as much coarser stone.
+  if grading.is_sorted() and grading.last() == 100 and grading.sum() > 100 { fail :not_by_class }
   grading
 }

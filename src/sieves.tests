@@ -19,3 +19,20 @@ test "a grading needs a part for each class, and some stone" {
     expect sieves.checked_grading(parts) fails :bad_grading
   }
 }
+
+test "a grading is refused just if it never falls, ends at 100 and totals more" {
+  sieves = Sieves.new([4, 20, 200])
+  expect sieves.checked_grading(each([0, 1, 100], [100, 100, 100])) fails :not_by_class
+  for parts in [
+    [0, 0, 100],
+    [1, 0, 100],
+    [0, 101, 100],
+    [1, 50, 99],
+    [1, 100, 101],
+    [100, 40, 18],
+  ] {
+    expect sieves.checked_grading(parts) succeeds
+  }
+
+  expect sieves.checked_grading([40, 100]) fails :bad_grading
+}
