@@ -22,6 +22,9 @@ pub data Quote {
   alongside: List<Buildup>,
   // The plan's collections that would then load later, or not at all.
   delayed: List<Int>,
+  // The ticket of each open booking whose stone would then be set aside later, or no longer by the
+  // plan's end. They're in the order booked, whether or not their trucks are in the plan.
+  delayed_tickets: List<Int>,
 }
 
 // Says what would happen if one more truck were added to the end of the plan. To ask how soon the
@@ -74,7 +77,7 @@ export fn Plant.quote(self, plan: Plan, enquiry: Collection) -> Quote fails Prob
     if not is_on_time { delayed.push(truck) }
   }
 
-  Quote { outlook, alongside, delayed }
+  Quote { outlook, alongside, delayed, delayed_tickets: [] }
 }
 
 // Returns the piles that are heavier in the later plant.

@@ -443,6 +443,37 @@ static void test_grading_as_percent_passing_is_refused(void) {
   crushers_drop_Plant(&plant);
 }
 
+static void expect_list(crushers_IntList list, size_t count, const int64_t *items) {
+  EXPECT(list.size == count);
+  for (size_t at = 0; at < count; at++) EXPECT(list.data[at] == items[at]);
+}
+
+static void test_quote_lists_the_booking_that_it_delays(void) {
+  crushers_Plant plant = sample_plant(2, 20000);
+  crushers_Collection enquiry = TRUCK(AT(7, 0), ORDER(28, limits_10));
+  book(&plant, 7, PILE_10, enquiry.order, AT(8, 0));
+
+  int64_t ends[] = {AT(16, 0), AT(8, 15), AT(7, 50)};
+  for (size_t at = 0; at < COUNT(ends); at++) {
+    crushers_Quote quote = quote_of(&plant, no_trucks, ends[at], enquiry);
+    EXPECT(quote.outlook.kind == crushers_Outlook_loads && quote.outlook.loads.starts_minute == AT(7, 49));
+    EXPECT(quote.delayed.size == 0);
+    expect_list(quote.delayed_tickets, ends[at] == AT(7, 50) ? 0 : 1, (int64_t[]){7});
+    crushers_drop_Quote(&quote);
+  }
+
+  crushers_Quote quote = quote_of(&plant, no_trucks, AT(16, 0), (crushers_Collection)TRUCK(AT(7, 0), ORDER(28, limits_20)));
+  EXPECT(quote.delayed_tickets.size == 0);
+  crushers_drop_Quote(&quote);
+
+  crushers_Collection trucks[] = {booked_truck(AT(8, 0), enquiry.order, 7)};
+  quote = quote_of(&plant, (crushers_CollectionList)LIST(trucks), AT(16, 0), enquiry);
+  expect_list(quote.delayed, 1, (int64_t[]){0});
+  expect_list(quote.delayed_tickets, 1, (int64_t[]){7});
+  crushers_drop_Quote(&quote);
+  crushers_drop_Plant(&plant);
+}
+
 static void test_largest_move(void) {
   const int64_t most_kg = 3000000000;
   int64_t stock[CLASSES] = {most_kg - 1, 0, 0, 0, 0, 1};
@@ -524,6 +555,7 @@ int main(void) {
   test_feed_that_had_not_started_is_dropped();
   test_curve_as_percent_passing_is_refused();
   test_grading_as_percent_passing_is_refused();
+  test_quote_lists_the_booking_that_it_delays();
   test_largest_move();
   test_largest_numbers();
   test_long_plan(false);
