@@ -14,6 +14,7 @@ import ./src/random_plants {
   book_at_random, move_at_random, outlets_of, random_booking, random_enquiry, random_feeds,
   random_layout, random_move, random_plan_for, random_plant, random_truck,
 }
+import ./src/samples { any_stone, plan_of }
 
 fn loading_of(outlook: Outlook) -> Loading? {
   if outlook is :loads(loading) { loading } else { none }
@@ -354,6 +355,46 @@ test "a quote is what the forecast says once its truck is in the plan" (seed: u3
     was = loading_of(outlook)?.starts_minute else 999
     expect quote.delayed.has(truck) == ((loading_of(after[truck])?.starts_minute else 999) > was)
   }
+}
+
+test "a quote lists just the bookings whose stone comes later if its sale is made" (seed: u32) {
+  var rng = random.new(seed)
+  layout = random_layout(edit rng)
+  var plant = random_plant(edit rng, layout)
+  book_at_random(edit rng, edit plant, layout)
+
+  // Orders only compete if they're sized to the stone that the plant will make.
+  made = plant.forecast(plan_of([], 60)).at_end.stations
+  var most_kg = 1
+  for pile, spec in layout.stations {
+    if spec is not :pile(_) { continue }
+
+    most_kg = max(most_kg, made[pile].kg)
+    for _ in 0..3 {
+      order = any_stone(1 + rng.below(made[pile].kg) / 2)
+      booking = Booking { ticket: rng.below(99), pile, order, first_minute: rng.below(65) }
+      plant.book(booking) catch _ {}
+    }
+  }
+
+  plant.run_until(rng.below(10))
+  plan = random_plan_for(edit rng, plant)
+  enquiry = each(random_enquiry(edit rng, plant, plan), Collection {
+    arrives_minute: rng.below(30),
+    order: any_stone(1 + rng.below(most_kg) / 3),
+  })
+
+  quote = plant.quote(plan, enquiry)
+  var sold = copy plant
+  after = work_day(edit sold, layout, Plan { ..plan, collections: plan.collections + [enquiry] })
+  var later = List<Int>()
+  for place, before in work_day(edit plant, layout, plan).bookings {
+    if (after.bookings[place].set_aside_minute else 999) > (before.set_aside_minute else 999) {
+      later.push(before.ticket)
+    }
+  }
+
+  expect quote.delayed_tickets == later
 }
 
 test "a machine does nothing while a bin that it feeds stays full" (seed: u32) {
