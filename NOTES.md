@@ -19,6 +19,7 @@ None.
 13. **A refused move changes nothing.**
 14. **With no moves, every answer is as it was** before there were any.
 15. **A schedule that starts later changes nothing before its first minute,** except to drop feeds that hadn't started.
+16. **A quote lists exactly the bookings whose stone its truck would delay.**
 
 ## Other rules
 - An order's limits are a grading envelope: the least and the most of the stone, in whole percent by weight, that may pass each named sieve. A pile that's exactly on a limit meets it.

@@ -16,7 +16,7 @@ That prints the clerk's board for a sample quarry, which includes:
           meanwhile the dust bin gains 3.5 t
           it would hold up #102
 
-If a loop slows the plant, the board also has lines such as "The jaw is held back by a loop at 09:54." On the `booked` day, which is the rainy one with a booking, it has "The stone for #106 is set aside at 09:00."
+If a loop slows the plant, the board also has lines such as "The jaw is held back by a loop at 09:54." On the `booked` day, which is the rainy one with a booking, it has "The stone for #106 is set aside at 09:00." There, the quote for 10 mm also says "it would delay the stone booked for #106".
 
 To start your own program, copy hosts/c/quarry.h, which describes the plant, and hosts/c/weighbridge.c. out/crushers.h documents each field.
 
@@ -35,7 +35,7 @@ To start your own program, copy hosts/c/quarry.h, which describes the plant, and
 | `move` | Records that a weight of one pile's loose stone has been carted to another, and gives its weight by class |
 | `report` | Gives the weight and the size mixture in each machine and pile, what's loose, what's stopped or held back, and the open bookings |
 | `forecast` | Gives each expected truck's loading time, or why it has none, when piles fill, when each machine or the feed is first held back, and when each booking's stone is set aside |
-| `quote` | Says when one more truck could load, what piles up meanwhile, and who it would hold up |
+| `quote` | Says when one more truck could load, what piles up meanwhile, which trucks it would hold up, and which bookings' stone it would delay |
 
 Weights are in kilograms, sizes in microns, and times in minutes from any start that you choose. `forecast` and `quote` work on a copy, and change nothing. A bad number is refused with a problem, which `crushers_describe` puts into words. Free each result with its `crushers_drop_…`.
 
@@ -46,6 +46,8 @@ Give a crusher's curve and a feed's grading as each class's own part, finest fir
 Call `load` when a truck's loading starts, for the weight that was ordered, as forecasts assume. Then set the plan's `loader_free_minute` to when the truck will be full. Don't wait until it's weighed out: in rain, the pile may be outside the order's limits by then, and the load would be refused.
 
 For a booked truck, set its `ticket` in the plan or the quote, and call `collect` in place of `load`. Leave `ticket` zeroed for an ordinary truck.
+
+A quote's `delayed_tickets` has each open booking whose stone would be set aside later with the extra truck than without it, or no longer by the plan's end. They're in the order booked, whether or not their trucks are in the plan. A booking that gets no stone by the plan's end either way isn't listed, so let the plan run past the bookings that matter.
 
 Call `move` when the crew shifts stone, with the pile that it's from, the pile that it goes to, and the weight. It's refused whole unless those are two different piles, the first has that much loose stone, and the second has room for it. Like a load, it's also refused while a booking is waiting on the first pile. A plan can't include a move.
 
@@ -112,7 +114,7 @@ Most of these are tried on plants that are wired at random, as well as on worked
 - That a booking's stone is mixed as a load would be, and the minute that a report gives for it. The same model checks those, and that nothing has changed for a plant with no bookings, or no moves.
 - That a plant which has backed up takes in rock and delivers stone again, once its piles and meshes are cleared, and that its machines run empty once the feed stops. That's tried on loops with a way out. A loop with none can keep out the feed for good, as NOTES.md says.
 - That a forecast is what happens on a day that goes as planned: when each truck loads and from which pile, how long that takes, why one doesn't, when piles fill, what's first held back when, and when stone is set aside. Asking again later that day gives each truck the same answer.
-- That a quote agrees with the forecast, which piles it lists alongside, how much they gain, and who it holds up.
+- That a quote agrees with the forecast, which piles it lists alongside, how much they gain, which trucks it holds up, and which bookings it delays.
 - Which layouts and feeds are accepted, and which problem a refusal gives.
 - That the sample's way of calling `load` gives each truck the stone that it was promised, wet or dry, and so does its way of calling `collect` on the `booked` day.
 - That no call leaks memory.

@@ -77,7 +77,15 @@ export fn Plant.quote(self, plan: Plan, enquiry: Collection) -> Quote fails Prob
     if not is_on_time { delayed.push(truck) }
   }
 
-  Quote { outlook, alongside, delayed, delayed_tickets: [] }
+  var delayed_tickets = List<Int>()
+  for expected in without.bookings {
+    before = expected.set_aside_minute else continue
+    is_on_time =
+      trial.booking_outlook(expected.ticket).set_aside_minute is some(after) and after <= before
+    if not is_on_time { delayed_tickets.push(expected.ticket) }
+  }
+
+  Quote { outlook, alongside, delayed, delayed_tickets }
 }
 
 // Returns the piles that are heavier in the later plant.

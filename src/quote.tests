@@ -107,3 +107,28 @@ test "a booked truck's own pile isn't unwanted, whatever its loose stone is like
   quote = plant.quote(Plan { ..plan_of([], 10), loader_free_minute: 11 }, booked_truck(0, booked))
   expect quote.outlook == Outlook.queued and quote.alongside == []
 }
+
+test "a quote lists the bookings that it delays in the order booked, and no others" {
+  var plant = lone_pile([10_000, 0], grading: [1, 0])
+  plant.book(booking(5, any_stone(1000), 0))
+  plant.book(booking(9, any_stone(10_000), 12))
+  plant.book(booking(3, any_stone(12_000), 5))
+  plant.book(booking(4, any_stone(1000), 30))
+  plant.book(booking(1, any_stone(90_000), 31))
+
+  // Tickets 3 and 9 are put back from minutes 5 and 13 to minutes 8 and 18.
+  (until, tickets) =
+    each<(Int, List<Int>)>((4, []), (5, [3]), (12, [3]), (13, [9, 3]), (40, [9, 3]))
+  quote = plant.quote(plan_of([], until), truck(0, any_stone(5000)))
+  expect start_of(quote) == 0 and quote.delayed == [] and quote.delayed_tickets == tickets
+}
+
+test "a booking whose stone would come sooner isn't listed" {
+  // The truck clears away the coarse stone that spoils the pile.
+  var plant = lone_pile([0, 1000], grading: [1, 0])
+  plant.book(booking(1, fine_stone(2000), 0))
+  enquiry = truck(0, any_stone(1000))
+  expect plant.forecast(plan_of([], 20)).bookings[0].set_aside_minute == 9
+  expect plant.forecast(plan_of([enquiry], 20)).bookings[0].set_aside_minute == 2
+  expect plant.quote(plan_of([], each(5, 20)), enquiry).delayed_tickets == []
+}

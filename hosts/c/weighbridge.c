@@ -155,6 +155,9 @@ static void answer_caller(const crushers_Plant *plant, const crushers_Plan *plan
   for (size_t at = 0; at < quote.ok.delayed.size; at++) {
     printf("      it would hold up #%d\n", tickets[quote.ok.delayed.data[at]].number);
   }
+  for (size_t at = 0; at < quote.ok.delayed_tickets.size; at++) {
+    printf("      it would delay the stone booked for #%" PRId64 "\n", quote.ok.delayed_tickets.data[at]);
+  }
 
   crushers_drop_Quote(&quote.ok);
 }

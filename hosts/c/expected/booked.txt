@@ -15,6 +15,7 @@ If one more truck came now
       meanwhile the dust bin gains 8.4 t
       it would hold up #103
       it would hold up #106
+      it would delay the stone booked for #106
   28 t of dust   loads 08:05-08:11 from the dust bin
       it would hold up #105
       it would hold up #107
