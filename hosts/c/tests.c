@@ -474,6 +474,31 @@ static void test_quote_lists_the_booking_that_it_delays(void) {
   crushers_drop_Plant(&plant);
 }
 
+static void expect_gain(const crushers_Quote *quote, size_t at, int64_t pile, int64_t kg) {
+  EXPECT(quote->alongside.data[at].pile == pile && quote->alongside.data[at].gained_kg == kg);
+}
+
+static void test_dust_that_is_all_set_aside_is_still_dust(void) {
+  crushers_Plant plant = sample_plant(2, 20000);
+  for (int ticket = 1; ticket <= 3; ticket++) book(&plant, ticket, DUST_BIN, (crushers_Order)ORDER(30, limits_dust), AT(7, 0));
+
+  crushers_Quote quote = quote_of(&plant, no_trucks, AT(16, 0), (crushers_Collection)TRUCK(AT(7, 0), ORDER(10, limits_dust)));
+  EXPECT(quote.outlook.kind == crushers_Outlook_too_little_stone && quote.alongside.size == 2);
+  expect_gain(&quote, 0, PILE_20, 209460);
+  expect_gain(&quote, 1, PILE_10, 119120);
+  crushers_drop_Quote(&quote);
+
+  crushers_Limit no_dust[] = {{4000, 0, 0}};
+  quote = quote_of(&plant, no_trucks, AT(16, 0), (crushers_Collection)TRUCK(AT(7, 0), ORDER(10, no_dust)));
+  EXPECT(quote.outlook.kind == crushers_Outlook_no_such_stone && quote.alongside.size == 3);
+  expect_gain(&quote, 2, DUST_BIN, 90000);
+  crushers_drop_Quote(&quote);
+
+  EXPECT(crushers_Plant_run_until(&plant, AT(16, 0)).kind == crushers_NothingOrProblem_ok);
+  expect_offers(&plant, (crushers_Order){1, LIST(limits_dust)}, 0, NULL);
+  crushers_drop_Plant(&plant);
+}
+
 static void test_largest_move(void) {
   const int64_t most_kg = 3000000000;
   int64_t stock[CLASSES] = {most_kg - 1, 0, 0, 0, 0, 1};
@@ -556,6 +581,7 @@ int main(void) {
   test_curve_as_percent_passing_is_refused();
   test_grading_as_percent_passing_is_refused();
   test_quote_lists_the_booking_that_it_delays();
+  test_dust_that_is_all_set_aside_is_still_dust();
   test_largest_move();
   test_largest_numbers();
   test_long_plan(false);
