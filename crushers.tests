@@ -11,8 +11,8 @@ import ./src/plant {
 }
 import ./src/problem { Subject }
 import ./src/random_plants {
-  book_at_random, move_at_random, outlets_of, random_booking, random_enquiry, random_feeds,
-  random_layout, random_move, random_plan_for, random_plant, random_truck,
+  book_at_random, book_out_at_random, move_at_random, outlets_of, random_booking, random_enquiry,
+  random_feeds, random_layout, random_move, random_plan_for, random_plant, random_truck,
 }
 import ./src/samples { any_stone, plan_of }
 
@@ -234,6 +234,7 @@ fn first_waiting(plant: Plant, layout: Layout, pile: Int) -> Booking? {
     .map(open => open.booking)
   waiting = due.filter(booking => {
     booking.pile == pile
+      and now.stations[pile].kg > aside_kg
       and piles_like(plant, layout, booking.order).has(pile)
       and booking.order.kg + aside_kg <= spec.capacity_kg
   })
@@ -251,12 +252,20 @@ fn held_in_report(report: Report) -> List<Mover> {
   movers
 }
 
-// Returns the piles whose loose stone has the order's mixture, however little there is and whoever
-// is waiting for it.
+// Returns the piles that have the order's mixture, however little there is and whoever it's for.
+// That goes by a pile's loose stone, or if there's none, by the stone of all of its bookings.
 fn piles_like(plant: Plant, layout: Layout, order: Order) -> List<Int> {
   var stations = copy layout.stations
   for at, station in plant.report().stations {
-    if edit stations[at] is :pile(spec) { spec.stock_kg = station.loose_kg_by_class }
+    var stone = copy station.loose_kg_by_class
+    if stone.sum() == 0 {
+      for open in plant.report().bookings.filter(each => each.booking.pile == at) {
+        kept = open.set_aside else continue
+        for class, kg in kept.kg_by_class { stone[class] += kg }
+      }
+    }
+
+    if edit stations[at] is :pile(spec) { spec.stock_kg = stone }
   }
 
   Plant.new(Layout { ..layout, stations }, 0).offers(Order { ..order, kg: 1 })
@@ -269,6 +278,7 @@ test "a day that goes as planned is just as the forecast said" (seed: u32) {
   book_at_random(edit rng, edit plant, layout)
   plant.run_until(rng.below(30))
   move_at_random(edit rng, edit plant, layout)
+  if each(false, true) { book_out_at_random(edit rng, edit plant, layout) }
   plan = random_plan_for(edit rng, plant)
 
   forecast = plant.forecast(plan)
@@ -304,6 +314,7 @@ test "what a quote lists alongside is what has piled up when its truck loads" (s
   book_at_random(edit rng, edit plant, layout)
   plant.run_until(rng.below(30))
   move_at_random(edit rng, edit plant, layout)
+  if each(false, true) { book_out_at_random(edit rng, edit plant, layout) }
   plan = random_plan_for(edit rng, plant)
   enquiry = random_enquiry(edit rng, plant, plan)
   own_pile = booking_of(plant, enquiry)?.booking.pile

@@ -5,7 +5,7 @@ import ./feed { FeedSpec }
 import ./layout { CrusherSpec, Layout, PileSpec, ScreenSpec, StationSpec }
 import ./order { Limit, Order }
 import ./plant { Booking, Collection, Plan, Plant }
-import ./samples { booked_truck }
+import ./samples { any_stone, booked_truck }
 
 const sieve_microns: List<Int> = [4000, 10_000, 20_000, 200_000]
 const pile_count = 3
@@ -172,6 +172,27 @@ pub fn move_at_random(edit rng: random.Rng, edit plant: Plant, layout: Layout) {
   for _ in 0..rng.below(2) * rng.below(12) {
     (from, into, kg) = random_move(edit rng, plant, layout)
     _ = plant.move(from, into, kg) catch _ {}
+  }
+}
+
+// On most piles, it books all of the loose stone, or all that could ever be loose, in two lots. So
+// those piles tend to have nothing but stone that's set aside.
+pub fn book_out_at_random(edit rng: random.Rng, edit plant: Plant, layout: Layout) {
+  for pile, station in plant.report().stations {
+    :pile(spec) = layout.stations[pile] else continue
+    if rng.below(4) == 0 { continue }
+
+    kg = station.loose_kg_by_class.sum() + rng.below(2) * (spec.capacity_kg - station.kg)
+    first_kg = rng.below(kg + 1)
+    for lot, lot_kg in [first_kg, kg - first_kg] {
+      if lot_kg == 0 { continue }
+      plant.book(Booking {
+        ticket: 100 + 2 * pile + lot,
+        pile,
+        order: any_stone(lot_kg),
+        first_minute: 0,
+      })
+    }
   }
 }
 
