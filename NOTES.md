@@ -29,7 +29,7 @@ None.
 - The office calls `load` when loading starts, for the weight ordered, and the load leaves its pile in that minute. Loading takes whole minutes, rounded up. The plant doesn't remember the loader, so a plan says when it's next free.
 - A booking has a ticket number, a pile, an order and a first minute. A minute that has passed is recorded as now. It's open until it's collected or cancelled, which frees its number.
 - A booking is refused for a number that's below 1 or open already, a station that isn't a pile, a bad order or minute, or more than the pile can hold. Collecting and cancelling are refused if the ticket isn't open, and collecting also until its stone is set aside. A refusal changes nothing.
-- A pile's stone is either set aside for one booking, or loose. Both take up its room, and count in its reported weight and mixture. New stone is loose, and so is moved stone, and a cancelled booking's. Only loose stone is offered, loaded, moved or judged against an order.
+- A pile's stone is either set aside for one booking, or loose. Both take up its room, and count in its reported weight and mixture. New stone is loose, and so is moved stone, and a cancelled booking's. Only loose stone is offered, loaded, moved or set aside.
 - A booking is waiting while its first minute has come, its stone isn't set aside, there's loose stone within its limits, and the pile could hold its weight beside what's set aside there. Meanwhile its pile isn't offered, and an ordinary load or a move from it is refused.
 - A pile serves its waiting bookings by first minute, and then in the order booked. Each gets its whole weight at once, mixed as a load would be, or else those behind it wait too. One that isn't waiting is passed over, and keeps its place. Serving doesn't use the loader.
 - A pile is served when the plant reaches a new minute, before any truck loads, after each booking or cancellation on that pile, and after each move to it. A load, a collection or a move from it doesn't serve it.
@@ -38,8 +38,8 @@ None.
 - A plan or a quote is refused if a truck names a ticket that isn't open, that another truck names, or whose booking has a different order. Two orders are the same if they have the same weight and the same limits, however those are listed.
 - A forecast lists each booking that's open now, in the order booked, with the minute when its stone was or will be set aside, if that's by the end.
 - A truck that's left unloaded is "not due" if it hasn't arrived, or its booking's first minute hasn't come. Its stone is "spoken for" if there's enough good loose stone, but a waiting booking comes first. A booked truck's reason looks only at its own pile. If a load in the plan's last minute has just brought that pile within its limits, and nobody is ahead of it, it's "queued".
-- A pile with no loose stone has no mixture, as an empty one hasn't. So if all of its stone is set aside for others, a truck is told "no such stone".
-- A quote doesn't list a booked truck's own pile as unwanted, or any pile whose loose stone has the order's mixture, even if that's spoken for. A pile's gain includes what's set aside there.
+- For a truck's reason and a quote's unwanted piles, and nothing else, a pile with no loose stone has the mixture of all that's set aside there. If that's within the order's limits, the truck is told "too little stone". An empty pile has no mixture.
+- A quote doesn't list a booked truck's own pile as unwanted, or any pile that has the order's mixture, even if its stone is spoken for or all set aside. A pile's gain includes what's set aside there.
 - A move takes a weight of one pile's loose stone, mixed as a load would be, to any other pile, whatever that holds and wherever the layout leads. It happens in the current minute, takes no time and doesn't use the loader. It counts as neither fed nor trucked, and a plan can't include one.
 - A move is refused whole for the first of these that applies: a station that isn't a pile, the same pile twice, a bad weight, more than the first pile's loose stone, more than the second has room for, or a booking that's waiting on the first.
 - A forecast counts a pile as full even if a truck draws from it in that same minute.

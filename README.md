@@ -62,6 +62,7 @@ Nothing is saved. After a restart, making the same calls again, in order, rebuil
 - **Held back** means that a loop's limit cost a machine, or the feed, some work in a minute. Look at the loop that it feeds: a mesh may be clogged, or a crusher set too wide. **Stopped** means that a machine feeds a full bin.
 - **A booking** has its whole weight set aside on its pile, once its first minute has come and there's enough loose stone within its limits. That stone still takes up room, but nothing mixes with it.
 - **A waiting booking** is one whose minute has come, whose limits the loose stone meets, and which the pile could hold beside what's set aside. Waiting bookings are served by first minute, and then in the order booked. Meanwhile the pile is **spoken for**, and ordinary trucks can't load from it, nor can its stone be moved, even if no more stone is coming. Cancel the booking to free it.
+- **A pile with no loose stone** is judged by all that's set aside there, but only to explain an answer. If that mixture is within an order's limits, the truck is told "too little stone" and not "no such stone", and a quote doesn't list the pile as unwanted.
 - **A move** is mixed as a load would be, and joins the second pile's loose stone, however different that is. It takes no time, doesn't use the loader, and counts as neither fed nor trucked. The second pile then serves its bookings, and the first doesn't. The layout needn't join them, and a spare pile needs nothing leading to it.
 
 The times are only as good as your curves and rates, and haven't been compared with a real plant. For the sample quarry, a day's forecast takes about 2 ms, and a month's about 40 ms. A quote takes twice as long. Both run to the plan's `until_minute`, however soon the trucks load, so a minute of a billion would take many minutes. They also slow with each truck that's left waiting: with a truck every quarter of an hour that can't be served, a week's forecast takes 0.2 s, a month's 4 s, and four months' a minute. Booked trucks that can't be served cost about the same. Each open booking also costs a little each minute, so a month's forecast takes about 0.3 s if every such truck is booked and served.

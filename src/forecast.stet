@@ -91,10 +91,11 @@ pub type Outlook =
   | not_due
   // Its stone is there, but the loader is busy.
   | queued
-  // A pile's loose stone has the right mixture, but there's too little of it. Here and below, a
-  // booked truck only counts its own pile.
+  // A pile has the right mixture, but too little loose stone. Its mixture is that of its loose
+  // stone, or if it has none, of all that's set aside there. Here and below, a booked truck only
+  // counts its own pile.
   | too_little_stone
-  // No pile's loose stone has the right mixture.
+  // No pile has the right mixture.
   | no_such_stone
   // There's enough good loose stone, but a waiting booking comes first.
   | spoken_for
@@ -419,7 +420,7 @@ fn Trial.outlook(self, truck: Size) -> Outlook {
 
   if @plant.first_offer(order, @plant.for_sale()) is not none { return :queued }
   if @plant.has_in_stock(order) { return :spoken_for }
-  if @plant.has_in_stock(order.sample()) { return :too_little_stone }
+  if @plant.has_mixture_anywhere(order) { return :too_little_stone }
   :no_such_stone
 }
 
@@ -432,7 +433,7 @@ fn Plant.booked_reason(self, place: Size) -> Outlook {
   Booking { pile, order, first_minute, .. } = @bookings[place].booking
   if first_minute > @now { return :not_due }
   if @bookings[place].set_aside is not none { return :queued }
-  if not @is_in_stock(order.sample(), pile) { return :no_such_stone }
+  if not @has_mixture_for(order, pile) { return :no_such_stone }
   if not @is_in_stock(order, pile) { return :too_little_stone }
 
   // It can only be first in line if this minute's load brought the pile within its limits.

@@ -1,5 +1,5 @@
 import ./order { Order }
-import ./plant { BookingOutlook, Collection, FullPile, Loading, Outlook, Plan, Plant }
+import ./plant { Booking, BookingOutlook, Collection, FullPile, Loading, Outlook, Plan, Plant }
 import ./problem { Fault, Problem }
 import ./samples {
   any_stone, booked_truck, booking, chip_plant, chips, dust, fine_stone, lone_pile, pile, plan_of,
@@ -159,6 +159,38 @@ test "a booked truck's reason looks only at its own pile" {
   reasons = plant.forecast(Plan { ..plan_of(trucks, 5), loader_free_minute: 6 }).trucks
   expect reasons[..4] == [Outlook.queued, :too_little_stone, :spoken_for, :no_such_stone]
   expect reasons[4..] == [Outlook.queued, :spoken_for, :too_little_stone]
+}
+
+test "a pile with no loose stone is judged by all that's set aside there, together" {
+  // Ticket 1 gets fine stone, and ticket 2 coarse.
+  var plant = lone_pile([1000, 0], grading: [0, 1])
+  plant.book(booking(1, any_stone(1000), 0))
+  plant.book(booking(2, any_stone(1000), 0))
+  plan = plan_of([truck(0, fine_stone(1, percent: 50)), truck(0, fine_stone(1, percent: 51))], 1)
+  expect plant.forecast(plan).trucks == [Outlook.too_little_stone, :no_such_stone]
+}
+
+test "a kilogram of loose stone decides a pile's mixture, and an empty pile has none" {
+  var plant = lone_pile([1000, 0], grading: [0, 1])
+  expect lone_pile([]).forecast(plan_of([truck(0, any_stone(1))], 0)).trucks
+    == [Outlook.no_such_stone]
+
+  plant.book(booking(1, any_stone(1000), 0))
+  plant.book(booking(2, any_stone(999), 0))
+  plan = plan_of([truck(0, fine_stone(1, percent: 50))], 1)
+  expect plant.forecast(plan).trucks == [Outlook.no_such_stone]
+}
+
+test "a booked truck is only judged by what's set aside on its own pile" {
+  var plant = plant_of([pile(99_999, [1000, 0, 0]), pile(99_999, [0, 1000, 0])], [])
+  plant.book(booking(1, dust(1000), 0))
+  plant.book(Booking { ..booking(2, chips(1000), 0), pile: 1 })
+  late = [booking(3, dust(1), 0), booking(4, chips(1), 0)]
+  for booked in late { plant.book(booked) }
+
+  trucks = late.map(booked => booked_truck(0, booked)) + [truck(0, chips(1))]
+  expect plant.forecast(plan_of(trucks, 5)).trucks
+    == [Outlook.too_little_stone, :no_such_stone, :too_little_stone]
 }
 
 test "a booking that a load has just brought within its limits is next for the loader" {

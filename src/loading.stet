@@ -106,6 +106,25 @@ fn Plant.is_in_stock(self, order: Order, at: Int) -> Bool {
     and order.can_come_from(@yard.bins[at].loose(), @sieves)
 }
 
+// Returns whether a pile has the order's kind of stone, however little and whoever it's for. It
+// goes by the loose stone, or if there's none, by all that's set aside. So it's only for explaining
+// an answer, and never says that stone can be taken.
+fn Plant.has_mixture_for(self, order: Order, at: Int) -> Bool {
+  if not (0 <= at < @stations.size and @stations[at].role is :pile) { return false }
+
+  bin = @yard.bins[at]
+  loose = bin.loose()
+  order.accepts_mixture(if weight_of(loose) > 0 { loose } else { bin.aside }, @sieves)
+}
+
+fn Plant.has_mixture_anywhere(self, order: Order) -> Bool {
+  for at in 0..@stations.size {
+    if @has_mixture_for(order, at) { return true }
+  }
+
+  false
+}
+
 // Takes a truck's load from a pile that's offered for it, and returns the kilograms of each size
 // class on the truck. Call it when loading starts, for the weight that was ordered, as forecasts
 // assume. Then set your plan's `loader_free_minute` to when the truck will be full.

@@ -94,9 +94,6 @@ pub fn Order.is_same_as(self, other: Order) -> Bool {
     and other.limits.all(limit => @limits.has(limit))
 }
 
-// Returns the smallest order for the same stone, which only the mixture can rule out.
-pub fn Order.sample(self) -> Order { Order { kg: 1, limits: @limits } }
-
 pub fn Order.can_come_from(self, stone: [Kg], sieves: Sieves) -> Bool {
   require stone.size == sieves.class_count(), stone.sum() <= max_kg
 
