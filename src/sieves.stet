@@ -47,9 +47,10 @@ pub fn Sieves.checked_grading(self, parts: [Int]) -> List<Kg> fails Fault {
   claim if succeeds { is_grading(result, @microns.size) }
 
   grading = @stone_of(parts, max_kg) else fail :bad_grading
-  if grading.sum() == 0 { fail :bad_grading }
+  total = grading.sum()
+  if total == 0 { fail :bad_grading }
 
   // Makers print curves as percent passing, which would be read here as much coarser stone.
-  if grading.is_sorted() and grading.last() == 100 and grading.sum() > 100 { fail :not_by_class }
+  if grading.is_sorted() and grading.last() == 100 and total > 100 { fail :not_by_class }
   grading
 }
