@@ -59,7 +59,8 @@ Nothing is saved. After a restart, making the same calls again, in order, rebuil
 - **A crusher** lets through the classes within its setting. Each larger class breaks in the proportions of the crusher's product curve, leaving out the part that's larger than that class.
 - **A screen** passes a share of the stone that fits its mesh: its efficiency, times the part of the mesh that's open. The rest rides over. While it works, wet feed clogs it and dry feed clears it.
 - **A loop** takes in fresh stone only until it's half full, which leaves room for what comes back. Its smallest circuit sets that limit, so a side circuit with small bins can slow the whole loop. Larger bins on that circuit cure it.
-- **Held back** means that a loop's limit cost a machine, or the feed, some work in a minute. Look at the loop that it feeds: a mesh may be clogged, or a crusher set too wide. **Stopped** means that a machine feeds a full bin.
+- **Held back** means that a loop's limit cost a machine, or the feed, some work in a minute. Look first for a full bin or a slow machine beyond the loop that it feeds, since either backs stone up into the loop. A report doesn't flag a slow machine, so look for the last one whose bin stays nearly full. If there's neither, look in the loop itself: a mesh may be clogged, or a crusher set too wide.
+- **Stopped** means that a machine feeds a full bin.
 - **A booking** has its whole weight set aside on its pile, once its first minute has come and there's enough loose stone within its limits. That stone still takes up room, but nothing mixes with it.
 - **A waiting booking** is one whose minute has come, whose limits the loose stone meets, and which the pile could hold beside what's set aside. Waiting bookings are served by first minute, and then in the order booked. Meanwhile the pile is **spoken for**, and ordinary trucks can't load from it, nor can its stone be moved, even if no more stone is coming. Cancel the booking to free it.
 - **A pile with no loose stone** is judged by all that's set aside there, but only to explain an answer. If that mixture is within an order's limits, the truck is told "too little stone" and not "no such stone", and a quote doesn't list the pile as unwanted.

@@ -499,6 +499,42 @@ static void test_dust_that_is_all_set_aside_is_still_dust(void) {
   crushers_drop_Plant(&plant);
 }
 
+// Returns the dry sample quarry at 07:00, with a 10 t bin on its cone.
+static crushers_Plant plant_with_small_cone(int64_t dust_bin_kg, int64_t bottom_deck_rate) {
+  crushers_StationSpec specs[STATIONS];
+  memcpy(specs, stations, sizeof specs);
+  specs[CONE].crusher.bin_kg = 10000;
+  specs[DUST_BIN].pile.capacity_kg = dust_bin_kg;
+  specs[BOTTOM_DECK].screen.tonnes_per_hour = bottom_deck_rate;
+  return fed_plant(&(crushers_Layout){LIST(sieves), LIST(specs), JAW}, AT(7, 0), (crushers_FeedSpec)FEED(0, 120, 2));
+}
+
+static void test_full_bin_beyond_the_loop_holds_jaw_back(void) {
+  crushers_Plant plant = plant_with_small_cone(90000, 300);
+  crushers_Forecast forecast = forecast_of(&plant, no_trucks, AT(16, 0));
+  expect_dust_bin_fills(&forecast, AT(10, 25));
+  crushers_drop_Forecast(&forecast);
+  expect_jaw_forecast(&plant, AT(16, 0), AT(10, 46));
+  crushers_drop_Plant(&plant);
+
+  plant = plant_with_small_cone(2000000, 300);
+  expect_jaw_forecast(&plant, AT(16, 0), NEVER);
+  crushers_drop_Plant(&plant);
+}
+
+static void test_slow_machine_beyond_the_loop_holds_jaw_back(void) {
+  crushers_Plant plant = plant_with_small_cone(2000000, 30);
+  crushers_Forecast forecast = forecast_of(&plant, no_trucks, AT(16, 0));
+  EXPECT(forecast.full_piles.size == 0);
+  expect_jaw_forecast(&plant, AT(16, 0), AT(7, 41));
+
+  // README.md tells the crew to look for the last machine whose bin stays nearly full.
+  const crushers_StationReport *slow = &forecast.at_end.stations.data[BOTTOM_DECK];
+  EXPECT(slow->kg == 11500 && !slow->is_full && !slow->is_stopped && !slow->is_held_back);
+  crushers_drop_Forecast(&forecast);
+  crushers_drop_Plant(&plant);
+}
+
 static void test_largest_move(void) {
   const int64_t most_kg = 3000000000;
   int64_t stock[CLASSES] = {most_kg - 1, 0, 0, 0, 0, 1};
@@ -582,6 +618,8 @@ int main(void) {
   test_grading_as_percent_passing_is_refused();
   test_quote_lists_the_booking_that_it_delays();
   test_dust_that_is_all_set_aside_is_still_dust();
+  test_full_bin_beyond_the_loop_holds_jaw_back();
+  test_slow_machine_beyond_the_loop_holds_jaw_back();
   test_largest_move();
   test_largest_numbers();
   test_long_plan(false);
