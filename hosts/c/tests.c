@@ -580,7 +580,7 @@ static void test_largest_numbers(void) {
 // mix that the plant makes, so that neither large pile fills.
 static void test_long_plan(bool is_booked) {
   enum { TRUCKS = 30 * 24 * 4 };
-  static crushers_Collection trucks[TRUCKS];
+  static crushers_Collection trucks[TRUCKS + 1];
   crushers_Order orders[] = {ORDER(29, limits_20), ORDER(18, limits_10), ORDER(14, limits_dust)};
   for (int at = 0; at < TRUCKS; at++) trucks[at] = (crushers_Collection)TRUCK(at * 15, orders[at % 3]);
 
@@ -590,10 +590,25 @@ static void test_long_plan(bool is_booked) {
     trucks[at] = booked_truck(at * 15, trucks[at].order, at + 1);
   }
 
-  crushers_ForecastOrProblem forecast = crushers_Plant_forecast(&plant, &(crushers_Plan){LIST(trucks), 300, TRUCKS * 15, 0});
+  crushers_CollectionList planned = {trucks, TRUCKS, 0};
+  crushers_ForecastOrProblem forecast = crushers_Plant_forecast(&plant, &(crushers_Plan){planned, 300, TRUCKS * 15, 0});
   EXPECT(forecast.kind == crushers_ForecastOrProblem_ok);
   for (int at = 0; at < TRUCKS; at++) EXPECT(forecast.ok.trucks.data[at].kind == crushers_Outlook_loads);
   expect_balance(&forecast.ok.at_end);
+
+  // A quote lists just the bookings that a forecast with its truck puts back.
+  trucks[TRUCKS] = (crushers_Collection)TRUCK(0, ORDER(8, limits_dust));
+  crushers_Quote quote = quote_of(&plant, planned, TRUCKS * 15, trucks[TRUCKS]);
+  crushers_Forecast sold = forecast_of(&plant, (crushers_CollectionList)LIST(trucks), TRUCKS * 15);
+  size_t listed = 0;
+  for (size_t at = 0; at < sold.bookings.size; at++) {
+    if (set_aside_minute(&sold, at) == set_aside_minute(&forecast.ok, at)) continue;
+    EXPECT(listed < quote.delayed_tickets.size && quote.delayed_tickets.data[listed++] == sold.bookings.data[at].ticket);
+  }
+
+  EXPECT(listed == quote.delayed_tickets.size && (listed > 0) == is_booked);
+  crushers_drop_Forecast(&sold);
+  crushers_drop_Quote(&quote);
   crushers_drop_Forecast(&forecast.ok);
   crushers_drop_Plant(&plant);
 }
