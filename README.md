@@ -76,6 +76,9 @@ These hold for every call that returns, with the capacities and outlets in the l
 - Crushing doesn't change stone's weight, and whatever passed a sieve before still does. Nothing else makes stone larger either.
 - Nothing holds more than its capacity, and the feed and the machines only send stone where the layout leads.
 
+**Feeds**
+- Giving a schedule moves no stone, and changes no machine or booking. If it starts later, the feed that's in force stays so, just as it is, until that first minute. Finding which feed is in force is only tested, and so is that the new ones then take over.
+
 **Machines and loops**
 - A machine does nothing in its turn if a bin that it feeds is full, and no rock is tipped into a full bin. A report calls a station full exactly when it is, and stopped exactly when it feeds a full bin.
 - However little stone there is, crushing breaks some of each class that it can, and sieving passes some if any can fall through. That each machine uses your setting, curve or mesh, and sends the result to the right outlet, is only tested.
@@ -117,6 +120,6 @@ Most of these are tried on plants that are wired at random, as well as on worked
 - That a plant which has backed up takes in rock and delivers stone again, once its piles and meshes are cleared, and that its machines run empty once the feed stops. That's tried on loops with a way out. A loop with none can keep out the feed for good, as NOTES.md says.
 - That a forecast is what happens on a day that goes as planned: when each truck loads and from which pile, how long that takes, why one doesn't, when piles fill, what's first held back when, and when stone is set aside. Asking again later that day gives each truck the same answer.
 - That a quote agrees with the forecast, which piles it lists alongside, how much they gain, which trucks it holds up, and which bookings it delays.
-- Which layouts and feeds are accepted, and which problem a refusal gives.
+- Which layouts and feeds are accepted, including that percent passing is refused, and which problem a refusal gives.
 - That the sample's way of calling `load` gives each truck the stone that it was promised, wet or dry, and so does its way of calling `collect` on the `booked` day.
 - That no call leaks memory.
