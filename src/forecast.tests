@@ -3,7 +3,7 @@ import ./plant { Booking, BookingOutlook, Collection, FullPile, Loading, Outlook
 import ./problem { Fault, Problem }
 import ./samples {
   any_stone, booked_truck, booking, chip_plant, chips, dust, fine_stone, lone_pile, pile, plan_of,
-  plant_of, starts, truck,
+  plant_of, starts, truck, two_piles,
 }
 
 test "a truck waits until there's enough of its stone" {
@@ -123,6 +123,20 @@ test "a booking that no truck names stays open, and keeps its stone from an ordi
   forecast = plant.forecast(plan_of([truck(0, any_stone(8000))], 20))
   expect forecast.trucks == [Outlook.too_little_stone]
   expect forecast.at_end.bookings == plant.report().bookings
+}
+
+fn loading_of_4_tonnes(pile: Int, minute: Int) -> Outlook {
+  :loads(Loading { pile, starts_minute: minute, ends_minute: minute + 1, kg_by_class: [4000, 0] })
+}
+
+test "a truck loads from the first pile that would do, unless a booking is waiting there" {
+  var plant = two_piles([5000, 0], [6000, 0])
+  plan = plan_of([truck(0, any_stone(4000)), truck(0, any_stone(4000))], 10)
+  expect plant.forecast(plan).trucks
+    == [loading_of_4_tonnes(pile: 0, minute: 0), loading_of_4_tonnes(pile: 1, minute: 1)]
+
+  plant.book(booking(1, any_stone(8000), 0))
+  expect plant.forecast(plan).trucks == [loading_of_4_tonnes(pile: 1, minute: 0), :spoken_for]
 }
 
 test "a booked truck isn't due until its booking's first minute, which comes before any load" {

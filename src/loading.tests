@@ -1,6 +1,6 @@
 import ./order { Limit, Order }
 import ./problem { Fault, Problem }
-import ./samples { chips, cone, dry_feed, pile, plant_of, weights }
+import ./samples { chips, cone, dry_feed, pile, plant_of, two_piles, weights }
 
 test "a pile is offered up to the very edge of each limit" {
   plant = plant_of(
@@ -31,6 +31,15 @@ test "a truck takes the pile's own mixture" {
 
   now = plant.report()
   expect now.stations[0].kg_by_class == [800, 6800, 400] and now.trucked_kg == 2000
+}
+
+test "rounding a load can tip a pile that's exactly on a limit, but not in whole hundreds" {
+  limits = [Limit { sieve_microns: 10_000, min_percent_passing: 0, max_percent_passing: 15 }]
+  (kg, taken, offered) =
+    each<(Int, List<Int>, List<Int>)>((19_643, [2946, 16_697], []), (19_600, [2940, 16_660], [0]))
+  var plant = two_piles([15_000, 85_000])
+  expect plant.load(0, Order { kg, limits }) == taken
+  expect plant.offers(Order { kg: 20_000, limits }) == offered
 }
 
 test "a load that isn't offered is refused" {

@@ -1,15 +1,10 @@
-import ./layout { Layout }
 import ./problem { Fault, Problem, Subject }
-import ./samples { any_stone, booking, cone, fine_stone, pile, plant_of }
+import ./samples {
+  any_stone, booked_truck, booking, cone, fine_stone, pile, plan_of, plant_of, two_piles,
+}
 
 const a = 0
 const b = 1
-
-// Pile A holds 100 t and pile B holds 10 t, of two size classes, fine and coarse. There's no feed.
-fn two_piles(in_a: [Int], in_b: [Int] = []) -> Plant {
-  stations = [pile(100_000, in_a), pile(10_000, in_b)]
-  Plant.new(Layout { sieve_microns: [10_000, 20_000], stations, feed_into: a }, 0)
-}
 
 fn loose_stone(plant: Plant) -> List<List<Int>> {
   plant.report().stations.map(station => station.loose_kg_by_class)
@@ -111,4 +106,26 @@ test "a booking that isn't waiting doesn't keep stone from being moved" {
   (not_due, spoiled) = (booking(1, any_stone(8000), 1), booking(1, fine_stone(8000), 0))
   plant.book(each(not_due, spoiled))
   expect plant.move(a, b, 10_000) == [5000, 5000]
+}
+
+test "a move may spoil a booking's pile, and others can then have its stone" {
+  var plant = two_piles([5000, 0], [0, 1000])
+  booked = booking(1, fine_stone(8000), 0)
+  plant.book(booked)
+  expect plant.offers(any_stone(5000)) == []
+
+  expect plant.move(b, a, 1000) == [0, 1000]
+  expect plant.offers(any_stone(5000)) == [a]
+  expect plant.report().bookings == [OpenBooking { booking: booked }]
+  expect plant.forecast(plan_of([booked_truck(0, booked)], 10)).trucks == [Outlook.no_such_stone]
+}
+
+test "a move that's wrong in several ways is refused for the first" {
+  var plant = two_piles([5000, 0], [8000, 0])
+  plant.book(booking(1, any_stone(8000), 0))
+  expect plant.move(a, a, 0) fails Problem { subject: :move, fault: :same_pile }
+  expect plant.move(a, b, 0) fails Problem { subject: :move, fault: :bad_weight }
+  expect plant.move(a, b, 5001) fails Problem { subject: :station(a), fault: :over_loose }
+  expect plant.move(a, b, 2001) fails Problem { subject: :station(b), fault: :no_room }
+  expect plant.move(a, b, 2000) fails Problem { subject: :station(a), fault: :spoken_for }
 }

@@ -1,9 +1,9 @@
 import ./feed { FeedSpec }
 import ./plant { Booking, Buildup, Outlook, Plan, Quote }
-import ./problem { Problem }
+import ./problem { Fault, Problem, Subject }
 import ./samples {
   any_stone, booked_truck, booking, chip_plant, chips, dry_feed, dust, fine_stone, lone_pile, pile,
-  plan_of, plant_of, truck,
+  plan_of, plant_of, truck, two_piles,
 }
 
 fn start_of(quote: Quote) -> Int? {
@@ -72,6 +72,13 @@ test "a bad enquiry is refused" {
     subject: :order,
     fault: :bad_weight,
   }
+}
+
+test "a quote checks its own truck before the plan" {
+  plan = Plan { ..plan_of([], 10), loader_tonnes_per_hour: 0 }
+  (kg, subject, fault) =
+    each<(Int, Subject, Fault)>((0, :order, :bad_weight), (1, :plan, :bad_rate))
+  expect two_piles([]).quote(plan, truck(0, any_stone(kg))) fails Problem { subject, fault }
 }
 
 test "a quote says that it would hold up a booked truck whose first minute hasn't come" {

@@ -114,6 +114,12 @@ pub fn lone_pile(stock_kg: [Int], grading: [Int] = []) -> Plant {
   plant
 }
 
+// Pile A holds 100 t and pile B holds 10 t, of two size classes, fine and coarse. There's no feed.
+pub fn two_piles(in_a: [Int], in_b: [Int] = []) -> Plant {
+  stations = [pile(100_000, in_a), pile(10_000, in_b)]
+  Plant.new(Layout { sieve_microns: [10_000, 20_000], stations, feed_into: 0 }, 0)
+}
+
 pub fn any_stone(kg: Int) -> Order { Order { kg, limits: [] } }
 
 // At least `percent` of it has to be fine.

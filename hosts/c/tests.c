@@ -535,6 +535,70 @@ static void test_slow_machine_beyond_the_loop_holds_jaw_back(void) {
   crushers_drop_Plant(&plant);
 }
 
+static void test_past_minute_is_a_place_in_the_queue(void) {
+  crushers_Plant plant = sample_plant(2, 20000);
+  EXPECT(crushers_Plant_run_until(&plant, AT(7, 30)).kind == crushers_NothingOrProblem_ok);
+  crushers_Collection trucks[] = {TRUCK(AT(7, 20), ORDER(28, limits_10))};
+  crushers_CollectionList planned = LIST(trucks);
+
+  crushers_Quote quote = quote_of(&plant, planned, AT(16, 0), (crushers_Collection)TRUCK(AT(7, 30), trucks[0].order));
+  EXPECT(quote.outlook.kind == crushers_Outlook_loads && quote.outlook.loads.starts_minute == AT(8, 37));
+  EXPECT(quote.delayed.size == 0);
+  crushers_drop_Quote(&quote);
+
+  quote = quote_of(&plant, planned, AT(16, 0), (crushers_Collection)TRUCK(0, trucks[0].order));
+  EXPECT(quote.outlook.kind == crushers_Outlook_loads && quote.outlook.loads.starts_minute == AT(7, 49));
+  expect_list(quote.delayed, 1, (int64_t[]){0});
+  crushers_drop_Quote(&quote);
+  crushers_drop_Plant(&plant);
+}
+
+static crushers_Report report_at_nine(int64_t cone_microns) {
+  crushers_Plant plant = sample_plant(2, cone_microns);
+  EXPECT(crushers_Plant_run_until(&plant, AT(9, 0)).kind == crushers_NothingOrProblem_ok);
+  crushers_Report report = crushers_Plant_report(&plant);
+  crushers_drop_Plant(&plant);
+  return report;
+}
+
+static void test_setting_between_sieves_changes_nothing(void) {
+  crushers_Report narrow = report_at_nine(20000), wide = report_at_nine(39000);
+  const crushers_StationReport *made = narrow.stations.data;
+  EXPECT(made[PILE_20].kg == 127736 && made[PILE_10].kg == 69605 && made[DUST_BIN].kg == 52589);
+  EXPECT(wide.fed_kg == narrow.fed_kg);
+  for (size_t at = 0; at < STATIONS; at++) {
+    expect_list(wide.stations.data[at].kg_by_class, CLASSES, made[at].kg_by_class.data);
+    EXPECT(wide.stations.data[at].handled_kg == made[at].handled_kg);
+  }
+
+  crushers_drop_Report(&narrow);
+  crushers_drop_Report(&wide);
+}
+
+static void test_slow_machine_is_not_flagged(void) {
+  crushers_StationSpec specs[STATIONS];
+  memcpy(specs, stations, sizeof specs);
+  specs[BOTTOM_DECK].screen.tonnes_per_hour = 30;
+  specs[DUST_BIN].pile.capacity_kg = 2000000;
+  crushers_Plant plant = fed_plant(&(crushers_Layout){LIST(sieves), LIST(specs), JAW}, AT(7, 0), (crushers_FeedSpec)FEED(0, 120, 2));
+
+  int64_t tipped_kg = 0;
+  for (int minute = AT(7, 0); minute <= AT(16, 0); minute++) {
+    tipped_kg += kg_tipped_by(&plant, minute);
+    crushers_Report report = crushers_Plant_report(&plant);
+    EXPECT(!report.is_feed_held_back);
+    for (size_t at = 0; at < STATIONS; at++) {
+      const crushers_StationReport *station = &report.stations.data[at];
+      EXPECT(!station->is_full && !station->is_stopped && !station->is_held_back);
+    }
+
+    crushers_drop_Report(&report);
+  }
+
+  EXPECT(tipped_kg == 607908);
+  crushers_drop_Plant(&plant);
+}
+
 static void test_largest_move(void) {
   const int64_t most_kg = 3000000000;
   int64_t stock[CLASSES] = {most_kg - 1, 0, 0, 0, 0, 1};
@@ -635,6 +699,9 @@ int main(void) {
   test_dust_that_is_all_set_aside_is_still_dust();
   test_full_bin_beyond_the_loop_holds_jaw_back();
   test_slow_machine_beyond_the_loop_holds_jaw_back();
+  test_past_minute_is_a_place_in_the_queue();
+  test_setting_between_sieves_changes_nothing();
+  test_slow_machine_is_not_flagged();
   test_largest_move();
   test_largest_numbers();
   test_long_plan(false);
