@@ -378,7 +378,7 @@ fn Trial.load_next(edit self) {
   first = @queue.first() else return
   if now < @loader_free_at or now < @collections[first].arrives_minute { return }
 
-  for_sale = @plant.for_sale()
+  shortlist = @plant.shortlist()
   ready = @plant.ready_tickets()
   for place in 0..@queue.size {
     truck = @queue[place]
@@ -390,7 +390,7 @@ fn Trial.load_next(edit self) {
       @collected.push(@plant.bookings[booked])
       (@plant.bookings[booked].booking.pile, @plant.hand_over(booked))
     } else {
-      offered = @plant.first_offer(order, for_sale) else continue
+      offered = @plant.first_offer(order, shortlist) else continue
       (offered, @plant.fill_truck(offered, order))
     }
 
@@ -414,14 +414,9 @@ fn Trial.outlook(self, truck: Size) -> Outlook {
 
   Collection { arrives_minute, order, ticket } = @collections[truck]
   if arrives_minute > @plant.now { return :not_due }
-  if ticket is some(number) {
-    return @plant.booked_reason(@plant.find_booking(number) else never)
-  }
 
-  if @plant.first_offer(order, @plant.for_sale()) is not none { return :queued }
-  if @plant.has_in_stock(order) { return :spoken_for }
-  if @plant.has_mixture_anywhere(order) { return :too_little_stone }
-  :no_such_stone
+  number = ticket else return reason_from(@plant.best_supply(order))
+  @plant.booked_reason(@plant.find_booking(number) else never)
 }
 
 // Returns why a booking's truck, which has arrived, hasn't been loaded.
@@ -433,11 +428,17 @@ fn Plant.booked_reason(self, place: Size) -> Outlook {
   Booking { pile, order, first_minute, .. } = @bookings[place].booking
   if first_minute > @now { return :not_due }
   if @bookings[place].set_aside is not none { return :queued }
-  if not @has_mixture_for(order, pile) { return :no_such_stone }
-  if not @is_in_stock(order, pile) { return :too_little_stone }
 
-  // It can only be first in line if this minute's load brought the pile within its limits.
-  if @first_waiting(pile) == place { :queued } else { :spoken_for }
+  // It can be first in line itself, if this minute's load brought the pile within its limits.
+  supply = @supply(order, @stock_at(pile) else never)
+  if supply == :spoken_for(place) { :queued } else { reason_from(supply) }
+}
+
+table reason_from(supply: Supply) -> Outlook {
+  :wrong_mixture    => :no_such_stone
+  :too_little_loose => :too_little_stone
+  :spoken_for(_)    => :spoken_for
+  :offered          => :queued
 }
 
 fn Trial.booking_outlook(self, ticket: Int) -> BookingOutlook {

@@ -1,17 +1,5 @@
 part of plant
 
-// Whether a station is a pile whose loose stone is what the order asks for.
-spec fn Plant.has_stone_for(self, order: Order, at: Int) -> Bool {
-  0 <= at < @stations.size
-    and @layout.stations[at] is :pile(_)
-    and order.is_met_by(@yard.bins[at].loose(), @sieves)
-}
-
-// Whether it has that stone, and no booking is waiting for it.
-spec fn Plant.can_fill(self, order: Order, at: Int) -> Bool {
-  @has_stone_for(order, at) and not @is_spoken_for(at)
-}
-
 // Whether its bins are as they were in `before`, except that `load` has left one pile.
 spec fn Plant.is_after_load(self, before: Plant, pile: Int, load: [Int]) -> Bool {
   @yard.bins.size == before.yard.bins.size and every at, bin in @yard.bins {
@@ -41,88 +29,10 @@ export fn Plant.offers(self, order: Order) -> List<Int> fails Problem {
   checking(:order, () => order.check(@sieves))
   var piles = List<Int>()
   for at in 0..@stations.size {
-    if @is_offered(order, at) { piles.push(at) }
+    if @stock_at(at) is some(stock) and @is_offered(order, stock) { piles.push(at) }
   }
 
   piles
-}
-
-// For each station, the stone that an ordinary truck could load from it now, if there's any for
-// sale. It's worked out once for a whole queue of trucks.
-type ForSale = List<List<Kg>?>
-
-spec fn Plant.sells(self, for_sale: ForSale) -> Bool {
-  for_sale.size == @stations.size and every at, slot in for_sale {
-    is_open = @layout.stations[at] is :pile(_) and not @is_spoken_for(at)
-    if slot is some(stone) { is_open and stone == @yard.bins[at].loose() } else { not is_open }
-  }
-}
-
-fn Plant.for_sale(self) -> ForSale {
-  claim @sells(result)
-
-  ForSale.filled_by(@stations.size, at => {
-    if @stations[at].role is :pile and @first_waiting(at) is none {
-      @yard.bins[at].loose()
-    } else {
-      none
-    }
-  })
-}
-
-fn Plant.first_offer(self, order: Order, for_sale: ForSale) -> Size? {
-  proved require @sells(for_sale)
-
-  claim if result is some(pile) { @can_fill(order, pile) }
-  claim every at in 0..(result else @stations.size) { not @can_fill(order, at) }
-
-  for at, slot in for_sale {
-    if slot is some(stone) and order.can_come_from(stone, @sieves) { return at }
-  }
-
-  none
-}
-
-fn Plant.is_offered(self, order: Order, at: Int) -> Bool {
-  claim result == @can_fill(order, at)
-
-  @is_in_stock(order, at) and @first_waiting(at) is none
-}
-
-fn Plant.has_in_stock(self, order: Order) -> Bool {
-  for at in 0..@stations.size {
-    if @is_in_stock(order, at) { return true }
-  }
-
-  false
-}
-
-// Returns whether a pile's loose stone would do for the order, even if it's spoken for.
-fn Plant.is_in_stock(self, order: Order, at: Int) -> Bool {
-  claim result == @has_stone_for(order, at)
-
-  0 <= at < @stations.size
-    and @stations[at].role is :pile
-    and order.can_come_from(@yard.bins[at].loose(), @sieves)
-}
-
-// Returns whether a pile has the order's kind of stone, however little and whoever it's for. It
-// goes by the loose stone, or if there's none, by all that's set aside. So it's only for explaining
-// an answer, and never says that stone can be taken.
-fn Plant.has_mixture_for(self, order: Order, at: Int) -> Bool {
-  if not (0 <= at < @stations.size and @stations[at].role is :pile) { return false }
-
-  bin = @yard.bins[at]
-  loose = bin.loose()
-  order.accepts_mixture(if weight_of(loose) > 0 { loose } else { bin.aside }, @sieves)
-}
-
-fn Plant.has_mixture_anywhere(self, order: Order) -> Bool {
-  for at in 0..@stations.size {
-    if @has_mixture_for(order, at) { return true }
-  }
-
-  false
 }
 
 // Takes a truck's load from a pile that's offered for it, and returns the kilograms of each size
@@ -142,12 +52,13 @@ export fn Plant.load(edit self, pile: Int, order: Order) -> List<Int> fails Prob
   claim @is_held_back_like(old self)
 
   checking(:order, () => order.check(@sieves))
-  if not @is_offered(order, pile) {
-    fault: Fault = if @is_in_stock(order, pile) { :spoken_for } else { :not_offered }
-    fail Problem { subject: :station(pile), fault }
+  subject = Subject.station(pile)
+  stock = @stock_at(pile) else fail Problem { subject, fault: :not_offered }
+  match @supply(order, stock) {
+    :wrong_mixture | :too_little_loose => fail Problem { subject, fault: :not_offered }
+    :spoken_for(_) => fail Problem { subject, fault: :spoken_for }
+    :offered => @fill_truck(pile, order)
   }
-
-  @fill_truck(pile, order)
 }
 
 fn Plant.fill_truck(edit self, pile: Size, order: Order) -> List<Int> {

@@ -94,14 +94,6 @@ pub fn Order.is_same_as(self, other: Order) -> Bool {
     and other.limits.all(limit => @limits.has(limit))
 }
 
-pub fn Order.can_come_from(self, stone: [Kg], sieves: Sieves) -> Bool {
-  require stone.size == sieves.class_count(), stone.sum() <= max_kg
-
-  claim result == @is_met_by(stone, sieves)
-
-  1 <= @kg <= stone.sum() and @limits.all(limit => limit.is_kept_by(stone, sieves))
-}
-
 // Returns whether there's some stone, and it's within the limits, however little of it there is.
 pub fn Order.accepts_mixture(self, stone: [Kg], sieves: Sieves) -> Bool {
   require stone.size == sieves.class_count(), stone.sum() <= max_kg

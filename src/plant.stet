@@ -1,6 +1,6 @@
 // Runs the plant a minute at a time.
 
-part booking, forecast, loading, moving, proofs/bookings, quote, report
+part booking, forecast, loading, moving, proofs/bookings, quote, report, supply
 
 import ./feed { Feed, FeedSpec, checked_feeds, feed_at, kg_in_minute }
 import ./layout { Layout, StationSpec }

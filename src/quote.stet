@@ -59,7 +59,11 @@ export fn Plant.quote(self, plan: Plan, enquiry: Collection) -> Quote fails Prob
   // The order's own stone isn't unwanted, whether or not there's enough of it yet, and even if it's
   // spoken for, or all set aside.
   var alongside = buildups(self, trial.plant)
-  alongside.retain(grown => not trial.plant.has_mixture_for(enquiry.order, grown.pile))
+  alongside.retain(grown => {
+    trial.plant.stock_at(grown.pile) is some(stock)
+      and trial.plant.supply(enquiry.order, stock) is :wrong_mixture
+  })
+
   if outlook is :loads(loading) { alongside.retain(grown => grown.pile != loading.pile) }
   if enquiry.ticket is some(ticket) {
     own_pile = @bookings[@find_booking(ticket) else never].booking.pile
