@@ -1,6 +1,6 @@
 // Runs the plant a minute at a time.
 
-part booking, forecast, loading, moving, proofs/bookings, quote, report, supply
+part booking, flow, forecast, loading, moving, proofs/bookings, quote, report, supply, turns
 
 import ./feed { Feed, FeedSpec, checked_feeds, feed_at, kg_in_minute }
 import ./layout { Layout, StationSpec }
@@ -13,10 +13,13 @@ import ./problem {
   Fault, Minute, Problem, Subject, TonnesPerHour, checked_minute, checked_rate, checked_weight,
   checking, last_minute,
 }
+import ./screen { Cut, Screen }
 import ./sieves { Sieves }
 import ./station { Station }
-import ./stone { Kg, Percent, is_grading, is_part_of, scoop, share_out, weight_of }
-import ./yard { Bin, Yard, have_same_aside }
+import ./stone {
+  Kg, Percent, is_grading, is_part_of, is_same_or_finer, scoop, share_out, weight_of,
+}
+import ./yard { Bin, Yard, have_same_aside, is_move }
 
 // A plant, and the stone in it at the start of one minute.
 pub type Plant {
@@ -81,36 +84,6 @@ spec fn Plant.is_stopped_for_minute(self, at: Int) -> Bool {
     @layout.stations[at].feeds(to)
       and @is_full(to)
       and (to > at or @layout.stations[to] is :pile(_))
-  }
-}
-
-// Whether the office's layout leads from a station into a loop that it isn't part of.
-spec fn Plant.feeds_other_loop(self, at: Size) -> Bool {
-  at < @stations.size and any found in @loops {
-    any to in found.members { @layout.stations[at].feeds(to) and found.is_entered(to, at) }
-  }
-}
-
-// How much rock would be tipped now, if loops had no limit.
-spec fn Plant.tip_without_limits(self) -> Int {
-  feed = feed_at(@feeds, @now) else return 0
-  min(kg_in_minute(feed.tonnes_per_hour, @now), @yard.bins[@feed_into].room())
-}
-
-// How much a station would work now, from these same bins, if loops had no limit.
-spec fn Plant.work_without_limits(self, at: Int) -> Int {
-  if not 0 <= at < @stations.size { return 0 }
-
-  bins = @yard.bins
-  most = min(kg_in_minute(@stations[at].tonnes_per_hour, @now), bins[at].kg())
-  match @stations[at].role {
-    :crusher(crusher) => min(most, bins[crusher.outlet].room())
-    :screen(screen) => {
-      (over, under) = (bins[screen.oversize_outlet], bins[screen.undersize_outlet])
-      cut = screen.sieve(bins[at].stone, most, over.room(), under.room())
-      cut.over.sum() + cut.under.sum()
-    }
-    :pile => 0
   }
 }
 
@@ -280,172 +253,6 @@ fn Plant.work_in_turn(edit self, moisture: Percent) {
 
     @stations[at].is_held_back = @work(at, moisture)
   }
-}
-
-// Rock that there's no room for stays in the quarry, and isn't made up later. Returns whether a
-// loop held any back.
-fn Plant.tip_feed(edit self) -> Bool {
-  // **A full bin stops whatever feeds it.**
-  claim if (old self).is_full(@layout.feed_into) { identical(self, old self) }
-
-  claim result == (@yard.fed.sum() - old @yard.fed.sum() < (old self).tip_without_limits())
-
-  // The clerk isn't sent to look at a loop unless the rock goes into one.
-  claim if result {
-    any found in @loops { found.is_entered(@layout.feed_into, none) }
-  }
-
-  claim @now == old @now and identical(@stations, old @stations)
-
-  claim every at in 0..@stations.size {
-    if (old self).is_full(at) { @is_full(at) }
-  }
-
-  // Rock only comes in where the office said.
-  claim every at, bin in @yard.bins {
-    if at != @layout.feed_into { identical(bin, old @yard.bins[at]) }
-  }
-
-  feed = feed_at(@feeds, @now) else return false
-  most = kg_in_minute(feed.tonnes_per_hour, @now)
-  kg = min(most, @room_in(@feed_into, from: none))
-  is_held_back = kg < min(most, @yard.bins[@feed_into].room())
-  if kg == 0 { return is_held_back }
-
-  spec before = @yard.bins
-  @yard.tip(@feed_into, share_out(kg, feed.grading))
-  proof loops_after_move(@loops, before, @yard.bins, none, @feed_into, kg)
-  is_held_back
-}
-
-// Does one minute's work at a station, and returns whether a loop held it back.
-fn Plant.work(edit self, at: Size, moisture: Percent) -> Bool {
-  require at < @stations.size
-
-  // **A full bin stops whatever feeds it.**
-  claim if (old self).feeds_full_bin(at) { identical(self, old self) and not result }
-
-  // **A loop never slows the plant in silence,** and is never blamed for what it didn't cost.
-  claim result
-    == (old @yard.bins[at].kg() - @yard.bins[at].kg() < (old self).work_without_limits(at))
-
-  // The clerk isn't sent to a machine unless it has stone for a loop that it isn't part of.
-  claim if result { @yard.bins[at].kg() > 0 and @feeds_other_loop(at) }
-
-  claim @now == old @now and @is_feed_held_back == old @is_feed_held_back
-
-  // Stone only goes where the office's layout leads.
-  claim every other, bin in @yard.bins {
-    if other != at and not @layout.stations[at].feeds(other) {
-      identical(bin, old @yard.bins[other])
-    }
-  }
-
-  // It draws on no bin but its own, and a pile does nothing.
-  claim every other, bin in @yard.bins {
-    if other != at or @layout.stations[at] is :pile(_) {
-      bin.stone.sum() >= old @yard.bins[other].stone.sum()
-    }
-  }
-
-  claim every other, station in @stations {
-    if other != at { identical(station, old @stations[other]) }
-  }
-
-  // **No stone goes missing.** A machine can't book any as fed in or trucked away.
-  claim @yard.fed == old @yard.fed and @yard.trucked == old @yard.trucked
-
-  stone = @yard.bins[at].stone
-  most: Kg = min(kg_in_minute(@stations[at].tonnes_per_hour, @now), weight_of(stone))
-  if most == 0 { return false }
-
-  spec before = @yard.bins
-  match @stations[at].role {
-    :crusher(crusher) => {
-      kg = min(most, @room_in(crusher.outlet, from: at))
-      is_held_back = kg < min(most, @yard.bins[crusher.outlet].room())
-      if kg == 0 { return is_held_back }
-
-      taken = scoop(stone, kg)
-      @yard.convey(at, taken, crusher.outlet, crusher.crush(taken))
-      proof loops_after_move(@loops, before, @yard.bins, at, crusher.outlet, kg)
-      @stations[at].count_handled(kg)
-      is_held_back
-    }
-    :screen(screen) => {
-      (over, under) = (screen.oversize_outlet, screen.undersize_outlet)
-
-      // If both outlets lead into one loop, they share its room.
-      batch: Kg = if @loop_entered(over, from: at) is some(entered) and entered.members.has(under) {
-        min(most, entered.room(@yard.bins))
-      } else {
-        most
-      }
-
-      (over_room, under_room) = (@room_in(over, from: at), @room_in(under, from: at))
-      cut = screen.sieve(stone, batch, over_room, under_room)
-      kg = cut.kg()
-
-      // A loop's limit costs nothing if the other outlet fills first. So if one may have slowed the
-      // screen, this sieves again with just the bins' own room.
-      (over_bin_room, under_bin_room) = (@yard.bins[over].room(), @yard.bins[under].room())
-
-      // That second cut is the same as the first if no limit applied.
-      spec free = screen.sieve(stone, most, over_bin_room, under_bin_room)
-      prove @work_without_limits(at) == free.over.sum() + free.under.sum()
-      prove if batch == most and over_room == over_bin_room and under_room == under_bin_room {
-        kg == free.over.sum() + free.under.sum()
-      }
-
-      is_held_back = kg < most
-        and (batch < most or over_room < over_bin_room or under_room < under_bin_room)
-        and kg < screen.sieve(stone, most, over_bin_room, under_bin_room).kg()
-      prove is_held_back == (kg < @work_without_limits(at))
-      prove if is_held_back { @feeds_other_loop(at) }
-      if kg == 0 { return is_held_back }
-
-      @yard.convey(at, cut.over, over, cut.over)
-      proof loops_after_move(@loops, before, @yard.bins, at, over, cut.over.sum())
-      spec between = @yard.bins
-      prove is_part_of(cut.under, between[at].stone)
-      @yard.convey(at, cut.under, under, cut.under)
-      proof loops_after_move(@loops, between, @yard.bins, at, under, cut.under.sum())
-      @stations[at].count_handled(kg)
-      if edit @stations[at].role is :screen(worn) { worn.wear(moisture) }
-      is_held_back
-    }
-    :pile => false
-  }
-}
-
-// Returns how much a station will take from another, or from the quarry.
-fn Plant.room_in(self, into: Size, from: Size?) -> Kg {
-  require into < @stations.size
-
-  claim result <= @yard.bins[into].capacity - @yard.bins[into].stone.sum()
-  claim every found in @loops {
-    if found.is_entered(into, from) { result <= found.limit - held_in(found.members, @yard.bins) }
-  }
-
-  claim result == @yard.bins[into].room() or any found in @loops { found.is_entered(into, from) }
-
-  room = @yard.bins[into].room()
-  if @loop_entered(into, from) is some(entered) {
-    min(room, entered.room(@yard.bins))
-  } else {
-    room
-  }
-}
-
-// Returns the loop that stone would join by this move, if it isn't in that loop already.
-fn Plant.loop_entered(self, into: Size, from: Size?) -> read Loop? {
-  claim if result is some(found) { @loops.has(found) and found.is_entered(into, from) }
-  claim every found in @loops {
-    if found.is_entered(into, from) { result == found }
-  }
-
-  found = try @loops.first_where(each => each.members.has(into))
-  if from is some(source) and found.members.has(source) { none } else { found }
 }
 
 // Returns whether a station feeds a bin that's full.
