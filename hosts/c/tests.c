@@ -1,25 +1,5 @@
 // Tests the library from C: against a plain model, on bad input, and at its largest sizes.
-#include <stdio.h>
-#include <stdlib.h>
-#include <string.h>
-
-#include "expect.h"
-#include "quarry.h"
-
-enum { CLASSES = COUNT(sieves), STATIONS = COUNT(stations) };
-
-static crushers_Plant fed_plant(const crushers_Layout *from, int64_t minute, crushers_FeedSpec feed) {
-  crushers_PlantOrProblem made = crushers_Plant_new(from, minute);
-  EXPECT(made.kind == crushers_PlantOrProblem_ok);
-  EXPECT(crushers_Plant_set_feeds(&made.ok, (crushers_FeedSpecSlice){&feed, 1}).kind == crushers_NothingOrProblem_ok);
-  return made.ok;
-}
-
-static void expect_balance(const crushers_Report *report) {
-  int64_t held = 0;
-  for (size_t at = 0; at < report->stations.size; at++) held += report->stations.data[at].kg;
-  EXPECT(report->fed_kg == held + report->trucked_kg);
-}
+#include "testing.h"
 
 // A plain model of the README's words, in fractions of a kilogram. It knows nothing of rates or
 // full bins, so it only fits a plant that keeps up with its feed. src/model.tests covers those, but
@@ -70,7 +50,7 @@ static void test_against_model(int64_t moisture) {
   }
 
   crushers_Plant plant = fed_plant(&layout, 0, (crushers_FeedSpec)FEED(0, 120, moisture));
-  EXPECT(crushers_Plant_run_until(&plant, MINUTES).kind == crushers_NothingOrProblem_ok);
+  run_until(&plant, MINUTES);
   crushers_Report report = crushers_Plant_report(&plant);
   EXPECT(report.fed_kg == 12000 + MINUTES * KG_A_MINUTE);
   expect_balance(&report);
@@ -116,54 +96,33 @@ static void test_bad_numbers_are_refused(void) {
   crushers_drop_Text(&text);
 
   // The plant is still there, and as it was.
-  crushers_IntListOrProblem offers = crushers_Plant_offers(&plant, &(crushers_Order)ORDER(12, limits_20));
-  EXPECT(offers.kind == crushers_IntListOrProblem_ok && offers.ok.size == 1 && offers.ok.data[0] == PILE_20);
-  crushers_drop_IntList(&offers.ok);
+  expect_offers(&plant, (crushers_Order)ORDER(12, limits_20), 1, (int64_t[]){PILE_20});
   crushers_drop_Plant(&plant);
-}
-
-// Returns the sample quarry at 07:00, with 120 t/h of its usual rock.
-static crushers_Plant sample_plant(int64_t moisture, int64_t cone_microns) {
-  crushers_StationSpec specs[STATIONS];
-  memcpy(specs, stations, sizeof specs);
-  specs[CONE].crusher.setting_microns = cone_microns;
-  return fed_plant(&(crushers_Layout){LIST(sieves), LIST(specs), JAW}, AT(7, 0), (crushers_FeedSpec)FEED(0, 120, moisture));
 }
 
 // Runs the plant up to a minute, and expects that the jaw alone is held back, or else nothing.
 static void expect_jaw_held_back(crushers_Plant *plant, int64_t minute, bool is_held_back) {
-  EXPECT(crushers_Plant_run_until(plant, minute).kind == crushers_NothingOrProblem_ok);
+  run_until(plant, minute);
   crushers_Report report = crushers_Plant_report(plant);
   EXPECT(!report.is_feed_held_back);
   for (size_t at = 0; at < STATIONS; at++) EXPECT(report.stations.data[at].is_held_back == (is_held_back && at == JAW));
   crushers_drop_Report(&report);
 }
 
-enum { NEVER = -1 };
-
 // Expects a forecast with no trucks to list the jaw alone, at a minute, or else nothing.
 static void expect_jaw_forecast(const crushers_Plant *plant, int64_t until, int64_t minute) {
-  crushers_ForecastOrProblem forecast =
-    crushers_Plant_forecast(plant, &(crushers_Plan){.loader_tonnes_per_hour = 300, .until_minute = until});
-  EXPECT(forecast.kind == crushers_ForecastOrProblem_ok);
-  EXPECT(forecast.ok.held_back.size == (minute == NEVER ? 0 : 1));
+  crushers_Forecast forecast = forecast_of(plant, plan_of(NO_TRUCKS, until));
+  EXPECT(forecast.held_back.size == (minute == NEVER ? 0 : 1));
   if (minute != NEVER) {
-    const crushers_HeldBack *held = &forecast.ok.held_back.data[0];
+    const crushers_HeldBack *held = &forecast.held_back.data[0];
     EXPECT(held->mover.kind == crushers_Mover_machine && held->mover.machine == JAW && held->minute == minute);
   }
 
-  crushers_drop_Forecast(&forecast.ok);
-}
-
-static bool is_stopped(const crushers_Plant *plant, size_t at) {
-  crushers_Report report = crushers_Plant_report(plant);
-  bool result = report.stations.data[at].is_stopped;
-  crushers_drop_Report(&report);
-  return result;
+  crushers_drop_Forecast(&forecast);
 }
 
 static void test_full_dust_bin_holds_nothing_back(void) {
-  crushers_Plant plant = sample_plant(2, 20000);
+  crushers_Plant plant = sample_plant();
   expect_jaw_forecast(&plant, AT(12, 0), NEVER);
   for (int minute = AT(7, 0); minute <= AT(12, 0); minute++) expect_jaw_held_back(&plant, minute, false);
   for (size_t at = JAW; at <= BOTTOM_DECK; at++) EXPECT(is_stopped(&plant, at));
@@ -171,7 +130,9 @@ static void test_full_dust_bin_holds_nothing_back(void) {
 }
 
 static void test_open_cone_holds_jaw_back(void) {
-  crushers_Plant plant = sample_plant(2, 40000);
+  Quarry quarry = sample_quarry();
+  quarry.stations[CONE].crusher.setting_microns = 40000;
+  crushers_Plant plant = plant_of(quarry);
   expect_jaw_forecast(&plant, AT(16, 0), AT(7, 13));
   expect_jaw_forecast(&plant, AT(7, 13), NEVER);
   expect_jaw_held_back(&plant, AT(7, 13), false);
@@ -182,12 +143,14 @@ static void test_open_cone_holds_jaw_back(void) {
 }
 
 static void test_clogged_deck_holds_jaw_back(void) {
-  crushers_Plant plant = sample_plant(12, 20000);
+  Quarry quarry = sample_quarry();
+  quarry.moisture_percent = 12;
+  crushers_Plant plant = plant_of(quarry);
   expect_jaw_forecast(&plant, AT(13, 0), AT(9, 54));
   expect_jaw_held_back(&plant, AT(12, 0), true);
   expect_jaw_forecast(&plant, AT(13, 0), AT(12, 0));
 
-  EXPECT(crushers_Plant_clean_screen(&plant, TOP_DECK).kind == crushers_NothingOrProblem_ok);
+  clean_screen(&plant, TOP_DECK);
   for (int minute = AT(12, 0); minute <= AT(12, 22); minute++) {
     expect_jaw_held_back(&plant, minute, minute <= AT(12, 1) || minute == AT(12, 22));
   }
@@ -195,50 +158,22 @@ static void test_clogged_deck_holds_jaw_back(void) {
   crushers_drop_Plant(&plant);
 }
 
-static void book(crushers_Plant *plant, int64_t ticket, int64_t pile, crushers_Order order, int64_t first_minute) {
-  EXPECT(crushers_Plant_book(plant, &(crushers_Booking){ticket, pile, order, first_minute}).kind == crushers_NothingOrProblem_ok);
-}
-
-static crushers_Collection booked_truck(int64_t minute, crushers_Order order, int64_t ticket) {
-  return (crushers_Collection){minute, order, {.is_some = true, .value = ticket}};
-}
-
-static crushers_Forecast forecast_of(const crushers_Plant *plant, crushers_CollectionList trucks, int64_t until) {
-  crushers_ForecastOrProblem forecast = crushers_Plant_forecast(plant, &(crushers_Plan){trucks, 300, until, 0});
-  EXPECT(forecast.kind == crushers_ForecastOrProblem_ok);
-  return forecast.ok;
-}
-
-static void expect_starts(const crushers_Forecast *forecast, const int64_t *minutes) {
-  for (size_t at = 0; at < forecast->trucks.size; at++) {
-    const crushers_Outlook *outlook = &forecast->trucks.data[at];
-    EXPECT(outlook->kind == crushers_Outlook_loads && outlook->loads.starts_minute == minutes[at]);
-  }
-}
-
-static int64_t set_aside_minute(const crushers_Forecast *forecast, size_t at) {
-  EXPECT(at < forecast->bookings.size);
-  crushers_IntOrNone minute = forecast->bookings.data[at].set_aside_minute;
-  return minute.is_some ? minute.value : NEVER;
-}
-
 static void test_small_loads_do_not_overtake_a_booking(void) {
-  crushers_Plant plant = sample_plant(2, 20000);
+  crushers_Plant plant = sample_plant();
   crushers_Order large = ORDER(28, limits_10), small = ORDER(10, limits_10);
   crushers_Collection trucks[] = {TRUCK(AT(7, 0), large), TRUCK(AT(7, 5), small), TRUCK(AT(7, 23), small), TRUCK(AT(7, 41), small)};
-  crushers_CollectionList list = LIST(trucks);
-  crushers_Forecast forecast = forecast_of(&plant, list, AT(12, 0));
+  crushers_Forecast forecast = forecast_of(&plant, plan_of(ALL_OF(trucks), AT(12, 0)));
   expect_starts(&forecast, (int64_t[]){AT(8, 41), AT(7, 19), AT(7, 36), AT(7, 53)});
   crushers_drop_Forecast(&forecast);
 
   book(&plant, 1, PILE_10, large, AT(7, 0));
   trucks[0] = booked_truck(AT(7, 0), large, 1);
-  forecast = forecast_of(&plant, list, AT(12, 0));
+  forecast = forecast_of(&plant, plan_of(ALL_OF(trucks), AT(12, 0)));
   EXPECT(set_aside_minute(&forecast, 0) == AT(7, 49));
   expect_starts(&forecast, (int64_t[]){AT(7, 49), AT(8, 6), AT(8, 24), AT(8, 41)});
   crushers_drop_Forecast(&forecast);
 
-  forecast = forecast_of(&plant, list, AT(7, 30));
+  forecast = forecast_of(&plant, plan_of(ALL_OF(trucks), AT(7, 30)));
   EXPECT(set_aside_minute(&forecast, 0) == NEVER);
   int reasons[] = {
     crushers_Outlook_too_little_stone, crushers_Outlook_spoken_for, crushers_Outlook_spoken_for, crushers_Outlook_not_due,
@@ -246,27 +181,20 @@ static void test_small_loads_do_not_overtake_a_booking(void) {
   for (size_t at = 0; at < COUNT(trucks); at++) EXPECT(forecast.trucks.data[at].kind == reasons[at]);
   crushers_drop_Forecast(&forecast);
 
-  EXPECT(crushers_Plant_run_until(&plant, AT(7, 30)).kind == crushers_NothingOrProblem_ok);
-  crushers_IntListOrProblem offers = crushers_Plant_offers(&plant, &small);
-  EXPECT(offers.kind == crushers_IntListOrProblem_ok && offers.ok.size == 0);
-  crushers_drop_IntList(&offers.ok);
+  run_until(&plant, AT(7, 30));
+  expect_offers(&plant, small, 0, NULL);
   crushers_IntListOrProblem load = crushers_Plant_collect(&plant, 1);
   EXPECT(load.kind == crushers_IntListOrProblem_failed && load.failed.fault == crushers_Fault_not_set_aside);
   crushers_drop_Plant(&plant);
 }
 
-static void expect_dust_bin_fills(const crushers_Forecast *forecast, int64_t minute) {
-  EXPECT(forecast->full_piles.size == 1);
-  EXPECT(forecast->full_piles.data[0].pile == DUST_BIN && forecast->full_piles.data[0].minute == minute);
-}
-
 // The bin holds three of these bookings, so the fourth doesn't stop it from being drawn down.
 static void test_overbooked_dust_bin(void) {
-  crushers_Plant plant = sample_plant(2, 20000);
+  crushers_Plant plant = sample_plant();
   crushers_Order order = ORDER(28, limits_dust);
   for (int ticket = 1; ticket <= 4; ticket++) book(&plant, ticket, DUST_BIN, order, AT(7, 0));
 
-  crushers_Forecast forecast = forecast_of(&plant, (crushers_CollectionList){0}, AT(12, 0));
+  crushers_Forecast forecast = forecast_of(&plant, plan_of(NO_TRUCKS, AT(12, 0)));
   int64_t minutes[] = {AT(8, 5), AT(9, 8), AT(10, 12), NEVER};
   for (size_t at = 0; at < COUNT(minutes); at++) EXPECT(set_aside_minute(&forecast, at) == minutes[at]);
   expect_dust_bin_fills(&forecast, AT(10, 25));
@@ -275,7 +203,7 @@ static void test_overbooked_dust_bin(void) {
   crushers_Collection trucks[] = {
     TRUCK(AT(7, 0), ORDER(5, limits_dust)), booked_truck(AT(7, 0), order, 4), booked_truck(AT(11, 30), order, 1),
   };
-  forecast = forecast_of(&plant, (crushers_CollectionList)LIST(trucks), AT(12, 0));
+  forecast = forecast_of(&plant, plan_of(ALL_OF(trucks), AT(12, 0)));
   expect_starts(&forecast, (int64_t[]){AT(10, 23), AT(11, 59), AT(11, 30)});
   expect_dust_bin_fills(&forecast, AT(10, 36));
   crushers_drop_Forecast(&forecast);
@@ -284,36 +212,20 @@ static void test_overbooked_dust_bin(void) {
 
 enum { SPARE_PILE = STATIONS };
 
-// Returns the dry sample quarry at 07:00, with an empty spare pile that nothing leads to.
-static crushers_Plant plant_with_spare_pile(void) {
-  crushers_StationSpec specs[STATIONS + 1];
-  memcpy(specs, stations, sizeof stations);
-  specs[SPARE_PILE] = (crushers_StationSpec){.kind = crushers_StationSpec_pile, .pile = {.capacity_kg = 2000000}};
-  return fed_plant(&(crushers_Layout){LIST(sieves), LIST(specs), JAW}, AT(7, 0), (crushers_FeedSpec)FEED(0, 120, 2));
-}
-
-static void expect_move(crushers_Plant *plant, int64_t from, int64_t into, int64_t kg, const int64_t kg_by_class[CLASSES]) {
-  crushers_IntListOrProblem moved = crushers_Plant_move(plant, from, into, kg);
-  EXPECT(moved.kind == crushers_IntListOrProblem_ok && moved.ok.size == CLASSES);
-  for (size_t class = 0; class < CLASSES; class++) EXPECT(moved.ok.data[class] == kg_by_class[class]);
-  crushers_drop_IntList(&moved.ok);
-}
-
-static void expect_offers(const crushers_Plant *plant, crushers_Order order, size_t count, const int64_t *piles) {
-  crushers_IntListOrProblem offers = crushers_Plant_offers(plant, &order);
-  EXPECT(offers.kind == crushers_IntListOrProblem_ok && offers.ok.size == count);
-  for (size_t at = 0; at < count; at++) EXPECT(offers.ok.data[at] == piles[at]);
-  crushers_drop_IntList(&offers.ok);
+// The spare pile is empty, and nothing leads to it.
+static Quarry with_spare_pile(Quarry quarry) {
+  quarry.stations[quarry.station_count++] = (crushers_StationSpec){.kind = crushers_StationSpec_pile, .pile = {.capacity_kg = 2000000}};
+  return quarry;
 }
 
 static void test_moving_dust_starts_the_plant_again(void) {
-  crushers_Plant plant = plant_with_spare_pile();
-  EXPECT(crushers_Plant_run_until(&plant, AT(10, 30)).kind == crushers_NothingOrProblem_ok);
+  crushers_Plant plant = plant_of(with_spare_pile(sample_quarry()));
+  run_until(&plant, AT(10, 30));
   crushers_Report report = crushers_Plant_report(&plant);
   EXPECT(report.stations.data[DUST_BIN].is_full && report.stations.data[BOTTOM_DECK].is_stopped);
   crushers_drop_Report(&report);
 
-  expect_move(&plant, DUST_BIN, SPARE_PILE, 60000, (int64_t[CLASSES]){60000});
+  expect_stone(crushers_Plant_move(&plant, DUST_BIN, SPARE_PILE, 60000), (int64_t[CLASSES]){60000});
   report = crushers_Plant_report(&plant);
   EXPECT(report.stations.data[DUST_BIN].kg == 30000 && report.fed_kg == 432000 && report.trucked_kg == 0);
   for (size_t at = 0; at <= SPARE_PILE; at++) EXPECT(!report.stations.data[at].is_full && !report.stations.data[at].is_stopped);
@@ -322,28 +234,28 @@ static void test_moving_dust_starts_the_plant_again(void) {
 
   expect_offers(&plant, (crushers_Order)ORDER(28, limits_dust), 2, (int64_t[]){DUST_BIN, SPARE_PILE});
   expect_offers(&plant, (crushers_Order)ORDER(40, limits_dust), 1, (int64_t[]){SPARE_PILE});
-  crushers_Forecast forecast = forecast_of(&plant, (crushers_CollectionList){0}, AT(16, 0));
+  crushers_Forecast forecast = forecast_of(&plant, plan_of(NO_TRUCKS, AT(16, 0)));
   expect_dust_bin_fills(&forecast, AT(12, 41));
   crushers_drop_Forecast(&forecast);
   crushers_drop_Plant(&plant);
 }
 
 static void test_moving_a_spoiled_pile_lets_it_start_afresh(void) {
-  crushers_Plant plant = plant_with_spare_pile();
+  crushers_Plant plant = plant_of(with_spare_pile(sample_quarry()));
   crushers_FeedSpec feeds[] = {FEED(AT(7, 0), 120, 2), FEED(AT(8, 0), 120, 7), FEED(AT(11, 0), 120, 2)};
-  EXPECT(crushers_Plant_set_feeds(&plant, (crushers_FeedSpecSlice){feeds, COUNT(feeds)}).kind == crushers_NothingOrProblem_ok);
-  EXPECT(crushers_Plant_run_until(&plant, AT(11, 0)).kind == crushers_NothingOrProblem_ok);
+  set_feeds(&plant, feeds, COUNT(feeds));
+  run_until(&plant, AT(11, 0));
   int64_t decks[] = {TOP_DECK, MIDDLE_DECK, BOTTOM_DECK};
-  for (size_t at = 0; at < COUNT(decks); at++) EXPECT(crushers_Plant_clean_screen(&plant, decks[at]).kind == crushers_NothingOrProblem_ok);
+  for (size_t at = 0; at < COUNT(decks); at++) clean_screen(&plant, decks[at]);
 
   crushers_Collection trucks[] = {TRUCK(AT(11, 0), ORDER(20, limits_10))};
-  crushers_Forecast forecast = forecast_of(&plant, (crushers_CollectionList)LIST(trucks), AT(16, 0));
+  crushers_Forecast forecast = forecast_of(&plant, plan_of(ALL_OF(trucks), AT(16, 0)));
   EXPECT(forecast.trucks.data[0].kind == crushers_Outlook_no_such_stone);
   crushers_drop_Forecast(&forecast);
 
-  expect_move(&plant, PILE_10, SPARE_PILE, 168477, (int64_t[CLASSES]){40169, 128308});
+  expect_stone(crushers_Plant_move(&plant, PILE_10, SPARE_PILE, 168477), (int64_t[CLASSES]){40169, 128308});
   EXPECT(crushers_Plant_move(&plant, PILE_10, SPARE_PILE, 1).kind == crushers_IntListOrProblem_failed);
-  forecast = forecast_of(&plant, (crushers_CollectionList)LIST(trucks), AT(16, 0));
+  forecast = forecast_of(&plant, plan_of(ALL_OF(trucks), AT(16, 0)));
   expect_starts(&forecast, (int64_t[]){AT(11, 35)});
   EXPECT(forecast.trucks.data[0].loads.pile == PILE_10);
   crushers_drop_Forecast(&forecast);
@@ -351,53 +263,28 @@ static void test_moving_a_spoiled_pile_lets_it_start_afresh(void) {
 }
 
 static void test_move_to_the_cone_is_refused(void) {
-  crushers_Plant plant = sample_plant(2, 20000);
+  crushers_Plant plant = sample_plant();
   crushers_IntListOrProblem moved = crushers_Plant_move(&plant, PILE_20, CONE, 1);
   EXPECT(moved.kind == crushers_IntListOrProblem_failed && moved.failed.fault == crushers_Fault_not_a_pile);
   EXPECT(moved.failed.subject.kind == crushers_Subject_station && moved.failed.subject.station == CONE);
   crushers_drop_Plant(&plant);
 }
 
-static void set_feeds(crushers_Plant *plant, crushers_FeedSpec *feeds, size_t count) {
-  EXPECT(crushers_Plant_set_feeds(plant, (crushers_FeedSpecSlice){feeds, count}).kind == crushers_NothingOrProblem_ok);
-}
-
-// Runs the plant up to a minute, and returns how much rock is tipped meanwhile.
-static int64_t kg_tipped_by(crushers_Plant *plant, int64_t minute) {
-  crushers_Report before = crushers_Plant_report(plant);
-  EXPECT(crushers_Plant_run_until(plant, minute).kind == crushers_NothingOrProblem_ok);
-  crushers_Report after = crushers_Plant_report(plant);
-  int64_t kg = after.fed_kg - before.fed_kg;
-  crushers_drop_Report(&before);
-  crushers_drop_Report(&after);
-  return kg;
-}
-
-static crushers_Quote quote_of(const crushers_Plant *plant, crushers_CollectionList trucks, int64_t until,
-                               crushers_Collection enquiry) {
-  crushers_QuoteOrProblem quote = crushers_Plant_quote(plant, &(crushers_Plan){trucks, 300, until, 0}, &enquiry);
-  EXPECT(quote.kind == crushers_QuoteOrProblem_ok);
-  return quote.ok;
-}
-
-static const crushers_CollectionList no_trucks = {0};
-
 static void test_entering_the_coming_rain_keeps_the_feed(bool had_break) {
-  crushers_Plant plant = sample_plant(2, 20000);
+  crushers_Plant plant = sample_plant();
   set_feeds(&plant, (crushers_FeedSpec[]){FEED(AT(7, 0), 120, 2), FEED(AT(9, 0), 0, 2)}, had_break ? 2 : 1);
   EXPECT(kg_tipped_by(&plant, AT(8, 0)) == 120000);
 
   set_feeds(&plant, &(crushers_FeedSpec)FEED(AT(10, 0), 120, 7), 1);
-  crushers_Quote quote = quote_of(&plant, no_trucks, AT(16, 0), (crushers_Collection)TRUCK(AT(8, 0), ORDER(28, limits_dust)));
-  EXPECT(quote.outlook.kind == crushers_Outlook_loads);
-  EXPECT(quote.outlook.loads.starts_minute == AT(8, 5) && quote.outlook.loads.ends_minute == AT(8, 11));
+  crushers_Quote quote = quote_of(&plant, plan_of(NO_TRUCKS, AT(16, 0)), (crushers_Collection)TRUCK(AT(8, 0), ORDER(28, limits_dust)));
+  EXPECT(start_of(&quote.outlook) == AT(8, 5) && quote.outlook.loads.ends_minute == AT(8, 11));
   crushers_drop_Quote(&quote);
   EXPECT(kg_tipped_by(&plant, AT(10, 0)) == 240000);
   crushers_drop_Plant(&plant);
 }
 
 static void test_empty_schedule_stops_the_feed(void) {
-  crushers_Plant plant = sample_plant(2, 20000);
+  crushers_Plant plant = sample_plant();
   EXPECT(kg_tipped_by(&plant, AT(8, 0)) == 120000);
   set_feeds(&plant, NULL, 0);
   EXPECT(kg_tipped_by(&plant, AT(10, 0)) == 0);
@@ -412,28 +299,23 @@ static void test_feed_that_had_not_started_is_dropped(void) {
   crushers_drop_Plant(&plant);
 }
 
-static crushers_PlantOrProblem plant_with_cone_curve(int64_t curve[CLASSES]) {
-  crushers_StationSpec specs[STATIONS];
-  memcpy(specs, stations, sizeof specs);
-  specs[CONE].crusher.product.data = curve;
-  return crushers_Plant_new(&(crushers_Layout){LIST(sieves), LIST(specs), JAW}, AT(7, 0));
-}
-
 static void test_curve_as_percent_passing_is_refused(void) {
-  crushers_PlantOrProblem made = plant_with_cone_curve((int64_t[]){18, 40, 75, 98, 100, 100});
+  Quarry quarry = sample_quarry();
+  quarry.stations[CONE].crusher.product.data = (int64_t[CLASSES]){18, 40, 75, 98, 100, 100};
+  crushers_PlantOrProblem made = try_plant_of(quarry);
   EXPECT(made.kind == crushers_PlantOrProblem_failed);
   EXPECT(made.failed.subject.kind == crushers_Subject_station && made.failed.subject.station == CONE);
 
   int64_t good[][CLASSES] = {{36, 80, 150, 196, 200, 200}, {0, 0, 0, 0, 0, 100}};
   for (size_t at = 0; at < COUNT(good); at++) {
-    made = plant_with_cone_curve(good[at]);
-    EXPECT(made.kind == crushers_PlantOrProblem_ok);
-    crushers_drop_Plant(&made.ok);
+    quarry.stations[CONE].crusher.product.data = good[at];
+    crushers_Plant plant = plant_of(quarry);
+    crushers_drop_Plant(&plant);
   }
 }
 
 static void test_grading_as_percent_passing_is_refused(void) {
-  crushers_Plant plant = sample_plant(2, 20000);
+  crushers_Plant plant = sample_plant();
   crushers_FeedSpec feeds[] = {FEED(AT(7, 0), 60, 2), FEED(AT(8, 0), 60, 2)};
   feeds[1].grading.data = (int64_t[]){3, 6, 10, 18, 40, 100};
   crushers_NothingOrProblem done = crushers_Plant_set_feeds(&plant, (crushers_FeedSpecSlice){feeds, COUNT(feeds)});
@@ -443,88 +325,76 @@ static void test_grading_as_percent_passing_is_refused(void) {
   crushers_drop_Plant(&plant);
 }
 
-static void expect_list(crushers_IntList list, size_t count, const int64_t *items) {
-  EXPECT(list.size == count);
-  for (size_t at = 0; at < count; at++) EXPECT(list.data[at] == items[at]);
-}
-
 static void test_quote_lists_the_booking_that_it_delays(void) {
-  crushers_Plant plant = sample_plant(2, 20000);
+  crushers_Plant plant = sample_plant();
   crushers_Collection enquiry = TRUCK(AT(7, 0), ORDER(28, limits_10));
   book(&plant, 7, PILE_10, enquiry.order, AT(8, 0));
 
   int64_t ends[] = {AT(16, 0), AT(8, 15), AT(7, 50)};
   for (size_t at = 0; at < COUNT(ends); at++) {
-    crushers_Quote quote = quote_of(&plant, no_trucks, ends[at], enquiry);
-    EXPECT(quote.outlook.kind == crushers_Outlook_loads && quote.outlook.loads.starts_minute == AT(7, 49));
+    crushers_Quote quote = quote_of(&plant, plan_of(NO_TRUCKS, ends[at]), enquiry);
+    EXPECT(start_of(&quote.outlook) == AT(7, 49));
     EXPECT(quote.delayed.size == 0);
     expect_list(quote.delayed_tickets, ends[at] == AT(7, 50) ? 0 : 1, (int64_t[]){7});
     crushers_drop_Quote(&quote);
   }
 
-  crushers_Quote quote = quote_of(&plant, no_trucks, AT(16, 0), (crushers_Collection)TRUCK(AT(7, 0), ORDER(28, limits_20)));
+  crushers_Quote quote = quote_of(&plant, plan_of(NO_TRUCKS, AT(16, 0)), (crushers_Collection)TRUCK(AT(7, 0), ORDER(28, limits_20)));
   EXPECT(quote.delayed_tickets.size == 0);
   crushers_drop_Quote(&quote);
 
   crushers_Collection trucks[] = {booked_truck(AT(8, 0), enquiry.order, 7)};
-  quote = quote_of(&plant, (crushers_CollectionList)LIST(trucks), AT(16, 0), enquiry);
+  quote = quote_of(&plant, plan_of(ALL_OF(trucks), AT(16, 0)), enquiry);
   expect_list(quote.delayed, 1, (int64_t[]){0});
   expect_list(quote.delayed_tickets, 1, (int64_t[]){7});
   crushers_drop_Quote(&quote);
   crushers_drop_Plant(&plant);
 }
 
-static void expect_gain(const crushers_Quote *quote, size_t at, int64_t pile, int64_t kg) {
-  EXPECT(quote->alongside.data[at].pile == pile && quote->alongside.data[at].gained_kg == kg);
-}
-
 static void test_dust_that_is_all_set_aside_is_still_dust(void) {
-  crushers_Plant plant = sample_plant(2, 20000);
+  crushers_Plant plant = sample_plant();
   for (int ticket = 1; ticket <= 3; ticket++) book(&plant, ticket, DUST_BIN, (crushers_Order)ORDER(30, limits_dust), AT(7, 0));
 
-  crushers_Quote quote = quote_of(&plant, no_trucks, AT(16, 0), (crushers_Collection)TRUCK(AT(7, 0), ORDER(10, limits_dust)));
+  crushers_Quote quote = quote_of(&plant, plan_of(NO_TRUCKS, AT(16, 0)), (crushers_Collection)TRUCK(AT(7, 0), ORDER(10, limits_dust)));
   EXPECT(quote.outlook.kind == crushers_Outlook_too_little_stone && quote.alongside.size == 2);
   expect_gain(&quote, 0, PILE_20, 209460);
   expect_gain(&quote, 1, PILE_10, 119120);
   crushers_drop_Quote(&quote);
 
   crushers_Limit no_dust[] = {{4000, 0, 0}};
-  quote = quote_of(&plant, no_trucks, AT(16, 0), (crushers_Collection)TRUCK(AT(7, 0), ORDER(10, no_dust)));
+  quote = quote_of(&plant, plan_of(NO_TRUCKS, AT(16, 0)), (crushers_Collection)TRUCK(AT(7, 0), ORDER(10, no_dust)));
   EXPECT(quote.outlook.kind == crushers_Outlook_no_such_stone && quote.alongside.size == 3);
   expect_gain(&quote, 2, DUST_BIN, 90000);
   crushers_drop_Quote(&quote);
 
-  EXPECT(crushers_Plant_run_until(&plant, AT(16, 0)).kind == crushers_NothingOrProblem_ok);
+  run_until(&plant, AT(16, 0));
   expect_offers(&plant, (crushers_Order){1, LIST(limits_dust)}, 0, NULL);
   crushers_drop_Plant(&plant);
 }
 
-// Returns the dry sample quarry at 07:00, with a 10 t bin on its cone.
-static crushers_Plant plant_with_small_cone(int64_t dust_bin_kg, int64_t bottom_deck_rate) {
-  crushers_StationSpec specs[STATIONS];
-  memcpy(specs, stations, sizeof specs);
-  specs[CONE].crusher.bin_kg = 10000;
-  specs[DUST_BIN].pile.capacity_kg = dust_bin_kg;
-  specs[BOTTOM_DECK].screen.tonnes_per_hour = bottom_deck_rate;
-  return fed_plant(&(crushers_Layout){LIST(sieves), LIST(specs), JAW}, AT(7, 0), (crushers_FeedSpec)FEED(0, 120, 2));
-}
-
 static void test_full_bin_beyond_the_loop_holds_jaw_back(void) {
-  crushers_Plant plant = plant_with_small_cone(90000, 300);
-  crushers_Forecast forecast = forecast_of(&plant, no_trucks, AT(16, 0));
+  Quarry quarry = sample_quarry();
+  quarry.stations[CONE].crusher.bin_kg = 10000;
+  crushers_Plant plant = plant_of(quarry);
+  crushers_Forecast forecast = forecast_of(&plant, plan_of(NO_TRUCKS, AT(16, 0)));
   expect_dust_bin_fills(&forecast, AT(10, 25));
   crushers_drop_Forecast(&forecast);
   expect_jaw_forecast(&plant, AT(16, 0), AT(10, 46));
   crushers_drop_Plant(&plant);
 
-  plant = plant_with_small_cone(2000000, 300);
+  quarry.stations[DUST_BIN].pile.capacity_kg = 2000000;
+  plant = plant_of(quarry);
   expect_jaw_forecast(&plant, AT(16, 0), NEVER);
   crushers_drop_Plant(&plant);
 }
 
 static void test_slow_machine_beyond_the_loop_holds_jaw_back(void) {
-  crushers_Plant plant = plant_with_small_cone(2000000, 30);
-  crushers_Forecast forecast = forecast_of(&plant, no_trucks, AT(16, 0));
+  Quarry quarry = sample_quarry();
+  quarry.stations[CONE].crusher.bin_kg = 10000;
+  quarry.stations[BOTTOM_DECK].screen.tonnes_per_hour = 30;
+  quarry.stations[DUST_BIN].pile.capacity_kg = 2000000;
+  crushers_Plant plant = plant_of(quarry);
+  crushers_Forecast forecast = forecast_of(&plant, plan_of(NO_TRUCKS, AT(16, 0)));
   EXPECT(forecast.full_piles.size == 0);
   expect_jaw_forecast(&plant, AT(16, 0), AT(7, 41));
 
@@ -536,33 +406,35 @@ static void test_slow_machine_beyond_the_loop_holds_jaw_back(void) {
 }
 
 static void test_past_minute_is_a_place_in_the_queue(void) {
-  crushers_Plant plant = sample_plant(2, 20000);
-  EXPECT(crushers_Plant_run_until(&plant, AT(7, 30)).kind == crushers_NothingOrProblem_ok);
+  crushers_Plant plant = sample_plant();
+  run_until(&plant, AT(7, 30));
   crushers_Collection trucks[] = {TRUCK(AT(7, 20), ORDER(28, limits_10))};
-  crushers_CollectionList planned = LIST(trucks);
+  crushers_Plan plan = plan_of(ALL_OF(trucks), AT(16, 0));
 
-  crushers_Quote quote = quote_of(&plant, planned, AT(16, 0), (crushers_Collection)TRUCK(AT(7, 30), trucks[0].order));
-  EXPECT(quote.outlook.kind == crushers_Outlook_loads && quote.outlook.loads.starts_minute == AT(8, 37));
+  crushers_Quote quote = quote_of(&plant, plan, (crushers_Collection)TRUCK(AT(7, 30), trucks[0].order));
+  EXPECT(start_of(&quote.outlook) == AT(8, 37));
   EXPECT(quote.delayed.size == 0);
   crushers_drop_Quote(&quote);
 
-  quote = quote_of(&plant, planned, AT(16, 0), (crushers_Collection)TRUCK(0, trucks[0].order));
-  EXPECT(quote.outlook.kind == crushers_Outlook_loads && quote.outlook.loads.starts_minute == AT(7, 49));
+  quote = quote_of(&plant, plan, (crushers_Collection)TRUCK(0, trucks[0].order));
+  EXPECT(start_of(&quote.outlook) == AT(7, 49));
   expect_list(quote.delayed, 1, (int64_t[]){0});
   crushers_drop_Quote(&quote);
   crushers_drop_Plant(&plant);
 }
 
-static crushers_Report report_at_nine(int64_t cone_microns) {
-  crushers_Plant plant = sample_plant(2, cone_microns);
-  EXPECT(crushers_Plant_run_until(&plant, AT(9, 0)).kind == crushers_NothingOrProblem_ok);
+static crushers_Report report_at_nine_with_cone_at(int64_t microns) {
+  Quarry quarry = sample_quarry();
+  quarry.stations[CONE].crusher.setting_microns = microns;
+  crushers_Plant plant = plant_of(quarry);
+  run_until(&plant, AT(9, 0));
   crushers_Report report = crushers_Plant_report(&plant);
   crushers_drop_Plant(&plant);
   return report;
 }
 
 static void test_setting_between_sieves_changes_nothing(void) {
-  crushers_Report narrow = report_at_nine(20000), wide = report_at_nine(39000);
+  crushers_Report narrow = report_at_nine_with_cone_at(20000), wide = report_at_nine_with_cone_at(39000);
   const crushers_StationReport *made = narrow.stations.data;
   EXPECT(made[PILE_20].kg == 127736 && made[PILE_10].kg == 69605 && made[DUST_BIN].kg == 52589);
   EXPECT(wide.fed_kg == narrow.fed_kg);
@@ -576,11 +448,10 @@ static void test_setting_between_sieves_changes_nothing(void) {
 }
 
 static void test_slow_machine_is_not_flagged(void) {
-  crushers_StationSpec specs[STATIONS];
-  memcpy(specs, stations, sizeof specs);
-  specs[BOTTOM_DECK].screen.tonnes_per_hour = 30;
-  specs[DUST_BIN].pile.capacity_kg = 2000000;
-  crushers_Plant plant = fed_plant(&(crushers_Layout){LIST(sieves), LIST(specs), JAW}, AT(7, 0), (crushers_FeedSpec)FEED(0, 120, 2));
+  Quarry quarry = sample_quarry();
+  quarry.stations[BOTTOM_DECK].screen.tonnes_per_hour = 30;
+  quarry.stations[DUST_BIN].pile.capacity_kg = 2000000;
+  crushers_Plant plant = plant_of(quarry);
 
   int64_t tipped_kg = 0;
   for (int minute = AT(7, 0); minute <= AT(16, 0); minute++) {
@@ -607,8 +478,8 @@ static void test_largest_move(void) {
     {.kind = crushers_StationSpec_pile, .pile = {.capacity_kg = most_kg}},
   };
   crushers_Plant plant = fed_plant(&(crushers_Layout){LIST(sieves), LIST(piles), 0}, 0, (crushers_FeedSpec)FEED(0, 0, 0));
-  expect_move(&plant, 0, 1, most_kg, stock);
-  expect_move(&plant, 1, 0, most_kg, stock);
+  expect_stone(crushers_Plant_move(&plant, 0, 1, most_kg), stock);
+  expect_stone(crushers_Plant_move(&plant, 1, 0, most_kg), stock);
   crushers_drop_Plant(&plant);
 }
 
@@ -625,18 +496,16 @@ static void test_largest_numbers(void) {
   crushers_Plant plant = fed_plant(&huge_layout, last_minute - 500, (crushers_FeedSpec){0, most_rate, 100, LIST(parts)});
 
   crushers_Collection truck = TRUCK(0, {most_kg, LIST(limits_dust)});
-  crushers_ForecastOrProblem forecast = crushers_Plant_forecast(&plant, &(crushers_Plan){{&truck, 1, 0}, 1, last_minute, 0});
-  EXPECT(forecast.kind == crushers_ForecastOrProblem_ok);
-  EXPECT(forecast.ok.trucks.data[0].kind == crushers_Outlook_loads);
-  EXPECT(forecast.ok.at_end.trucked_kg == most_kg && forecast.ok.at_end.stations.data[2].is_full);
-  expect_balance(&forecast.ok.at_end);
-  crushers_drop_Forecast(&forecast.ok);
+  crushers_Plan plan = {.collections = {&truck, 1, 0}, .loader_tonnes_per_hour = 1, .until_minute = last_minute};
+  crushers_Forecast forecast = forecast_of(&plant, plan);
+  EXPECT(forecast.trucks.data[0].kind == crushers_Outlook_loads);
+  EXPECT(forecast.at_end.trucked_kg == most_kg && forecast.at_end.stations.data[2].is_full);
+  expect_balance(&forecast.at_end);
+  crushers_drop_Forecast(&forecast);
 
   book(&plant, INT64_MAX, 2, truck.order, last_minute);
-  EXPECT(crushers_Plant_run_until(&plant, last_minute).kind == crushers_NothingOrProblem_ok);
-  crushers_IntListOrProblem load = crushers_Plant_collect(&plant, INT64_MAX);
-  EXPECT(load.kind == crushers_IntListOrProblem_ok && load.ok.data[0] == most_kg);
-  crushers_drop_IntList(&load.ok);
+  run_until(&plant, last_minute);
+  expect_stone(crushers_Plant_collect(&plant, INT64_MAX), (int64_t[CLASSES]){most_kg});
   crushers_drop_Plant(&plant);
 }
 
@@ -654,26 +523,25 @@ static void test_long_plan(bool is_booked) {
     trucks[at] = booked_truck(at * 15, trucks[at].order, at + 1);
   }
 
-  crushers_CollectionList planned = {trucks, TRUCKS, 0};
-  crushers_ForecastOrProblem forecast = crushers_Plant_forecast(&plant, &(crushers_Plan){planned, 300, TRUCKS * 15, 0});
-  EXPECT(forecast.kind == crushers_ForecastOrProblem_ok);
-  for (int at = 0; at < TRUCKS; at++) EXPECT(forecast.ok.trucks.data[at].kind == crushers_Outlook_loads);
-  expect_balance(&forecast.ok.at_end);
+  crushers_Plan plan = plan_of((crushers_CollectionList){trucks, TRUCKS, 0}, TRUCKS * 15);
+  crushers_Forecast forecast = forecast_of(&plant, plan);
+  for (int at = 0; at < TRUCKS; at++) EXPECT(forecast.trucks.data[at].kind == crushers_Outlook_loads);
+  expect_balance(&forecast.at_end);
 
   // A quote lists just the bookings that a forecast with its truck puts back.
   trucks[TRUCKS] = (crushers_Collection)TRUCK(0, ORDER(8, limits_dust));
-  crushers_Quote quote = quote_of(&plant, planned, TRUCKS * 15, trucks[TRUCKS]);
-  crushers_Forecast sold = forecast_of(&plant, (crushers_CollectionList)LIST(trucks), TRUCKS * 15);
+  crushers_Quote quote = quote_of(&plant, plan, trucks[TRUCKS]);
+  crushers_Forecast sold = forecast_of(&plant, plan_of(ALL_OF(trucks), TRUCKS * 15));
   size_t listed = 0;
   for (size_t at = 0; at < sold.bookings.size; at++) {
-    if (set_aside_minute(&sold, at) == set_aside_minute(&forecast.ok, at)) continue;
+    if (set_aside_minute(&sold, at) == set_aside_minute(&forecast, at)) continue;
     EXPECT(listed < quote.delayed_tickets.size && quote.delayed_tickets.data[listed++] == sold.bookings.data[at].ticket);
   }
 
   EXPECT(listed == quote.delayed_tickets.size && (listed > 0) == is_booked);
   crushers_drop_Forecast(&sold);
   crushers_drop_Quote(&quote);
-  crushers_drop_Forecast(&forecast.ok);
+  crushers_drop_Forecast(&forecast);
   crushers_drop_Plant(&plant);
 }
 
