@@ -1,41 +1,8 @@
-// Tests the library from C: against a plain model, on bad input, and at its largest sizes.
+// Tests the library from C, mostly on the sample quarry.
+#include "model.h"
 #include "testing.h"
 
-// A plain model of the README's words, in fractions of a kilogram. It knows nothing of rates or
-// full bins, so it only fits a plant that keeps up with its feed. src/model.tests covers those, but
-// rounds as the library does, so this one shows that the rounding doesn't add up to much.
-typedef struct {
-  double kg[STATIONS][CLASSES];
-  double clogged_percent[STATIONS];
-} Model;
-
-static void model_crusher(Model *model, size_t at, const crushers_CrusherSpec *crusher) {
-  for (size_t from = 0; from < CLASSES; from++) {
-    double kg = model->kg[at][from], parts = 0;
-    model->kg[at][from] = 0;
-    if (sieves[from] <= crusher->setting_microns) {
-      model->kg[crusher->outlet][from] += kg;
-      continue;
-    }
-
-    for (size_t to = 0; to <= from; to++) parts += crusher->product.data[to];
-    for (size_t to = 0; to <= from; to++) model->kg[crusher->outlet][to] += kg * crusher->product.data[to] / parts;
-  }
-}
-
-static void model_screen(Model *model, size_t at, const crushers_ScreenSpec *screen, int64_t moisture) {
-  double passes = screen->efficiency_percent / 100.0 * (1 - model->clogged_percent[at] / 100);
-  for (size_t class = 0; class < CLASSES; class++) {
-    double under = sieves[class] <= screen->mesh_microns ? model->kg[at][class] * passes : 0;
-    model->kg[screen->undersize_outlet][class] += under;
-    model->kg[screen->oversize_outlet][class] += model->kg[at][class] - under;
-    model->kg[at][class] = 0;
-  }
-
-  if (moisture > screen->wet_above_percent) {
-    model->clogged_percent[at] += (moisture - screen->wet_above_percent) * screen->clogs_percent_per_hour / 60.0;
-  }
-}
+// ---- Crushing and sieving ----
 
 static void test_against_model(int64_t moisture) {
   enum { MINUTES = 150, KG_A_MINUTE = 2000 };
@@ -67,38 +34,62 @@ static void test_against_model(int64_t moisture) {
   crushers_drop_Plant(&plant);
 }
 
-static void test_bad_numbers_are_refused(void) {
-  crushers_Plant plant = fed_plant(&layout, 0, (crushers_FeedSpec)FEED(0, 120, 2));
-  int64_t bad[] = {INT64_MIN, -1, INT64_MAX};
-  for (size_t at = 0; at < COUNT(bad); at++) {
-    crushers_Order order = {.kg = bad[at]};
-    EXPECT(crushers_Plant_new(&layout, bad[at]).kind == crushers_PlantOrProblem_failed);
-    EXPECT(crushers_Plant_run_until(&plant, bad[at]).kind == crushers_NothingOrProblem_failed);
-    EXPECT(crushers_Plant_clean_screen(&plant, bad[at]).kind == crushers_NothingOrProblem_failed);
-    EXPECT(crushers_Plant_offers(&plant, &order).kind == crushers_IntListOrProblem_failed);
-    EXPECT(crushers_Plant_load(&plant, bad[at], &(crushers_Order){.kg = 1}).kind == crushers_IntListOrProblem_failed);
-    EXPECT(crushers_Plant_collect(&plant, bad[at]).kind == crushers_IntListOrProblem_failed);
-    EXPECT(crushers_Plant_cancel(&plant, bad[at]).kind == crushers_NothingOrProblem_failed);
-    EXPECT(crushers_Plant_move(&plant, bad[at], PILE_10, 1).kind == crushers_IntListOrProblem_failed);
-    EXPECT(crushers_Plant_move(&plant, PILE_20, bad[at], 1).kind == crushers_IntListOrProblem_failed);
-    EXPECT(crushers_Plant_move(&plant, PILE_20, PILE_10, bad[at]).kind == crushers_IntListOrProblem_failed);
-    crushers_Booking bookings[] = {{1, bad[at], {.kg = 1}, 0}, {1, PILE_20, order, 0}, {1, PILE_20, {.kg = 1}, bad[at]}};
-    for (size_t each = 0; each < COUNT(bookings); each++) {
-      EXPECT(crushers_Plant_book(&plant, &bookings[each]).kind == crushers_NothingOrProblem_failed);
-    }
+static crushers_Report report_at_nine_with_cone_at(int64_t microns) {
+  Quarry quarry = sample_quarry();
+  quarry.stations[CONE].crusher.setting_microns = microns;
+  crushers_Plant plant = plant_of(quarry);
+  run_until(&plant, AT(9, 0));
+  crushers_Report report = crushers_Plant_report(&plant);
+  crushers_drop_Plant(&plant);
+  return report;
+}
+
+static void test_setting_between_sieves_changes_nothing(void) {
+  crushers_Report narrow = report_at_nine_with_cone_at(20000), wide = report_at_nine_with_cone_at(39000);
+  const crushers_StationReport *made = narrow.stations.data;
+  EXPECT(made[PILE_20].kg == 127736 && made[PILE_10].kg == 69605 && made[DUST_BIN].kg == 52589);
+  EXPECT(wide.fed_kg == narrow.fed_kg);
+  for (size_t at = 0; at < STATIONS; at++) {
+    expect_list(wide.stations.data[at].kg_by_class, CLASSES, made[at].kg_by_class.data);
+    EXPECT(wide.stations.data[at].handled_kg == made[at].handled_kg);
   }
 
-  crushers_IntListOrProblem load = crushers_Plant_load(&plant, PILE_20, &(crushers_Order)ORDER(1, limits_dust));
-  EXPECT(load.kind == crushers_IntListOrProblem_failed && load.failed.fault == crushers_Fault_not_offered);
-  crushers_Text text = crushers_describe(&load.failed);
-  const char *message = "station 5: it isn't a pile with enough stone within the order's limits";
-  EXPECT(text.size == strlen(message) && memcmp(text.data, message, text.size) == 0);
-  crushers_drop_Text(&text);
+  crushers_drop_Report(&narrow);
+  crushers_drop_Report(&wide);
+}
 
-  // The plant is still there, and as it was.
-  expect_offers(&plant, (crushers_Order)ORDER(12, limits_20), 1, (int64_t[]){PILE_20});
+// ---- Feeds ----
+
+static void test_entering_the_coming_rain_keeps_the_feed(bool had_break) {
+  crushers_Plant plant = sample_plant();
+  set_feeds(&plant, (crushers_FeedSpec[]){FEED(AT(7, 0), 120, 2), FEED(AT(9, 0), 0, 2)}, had_break ? 2 : 1);
+  EXPECT(kg_tipped_by(&plant, AT(8, 0)) == 120000);
+
+  set_feeds(&plant, &(crushers_FeedSpec)FEED(AT(10, 0), 120, 7), 1);
+  crushers_Quote quote = quote_of(&plant, plan_of(NO_TRUCKS, AT(16, 0)), (crushers_Collection)TRUCK(AT(8, 0), ORDER(28, limits_dust)));
+  EXPECT(start_of(&quote.outlook) == AT(8, 5) && quote.outlook.loads.ends_minute == AT(8, 11));
+  crushers_drop_Quote(&quote);
+  EXPECT(kg_tipped_by(&plant, AT(10, 0)) == 240000);
   crushers_drop_Plant(&plant);
 }
+
+static void test_empty_schedule_stops_the_feed(void) {
+  crushers_Plant plant = sample_plant();
+  EXPECT(kg_tipped_by(&plant, AT(8, 0)) == 120000);
+  set_feeds(&plant, NULL, 0);
+  EXPECT(kg_tipped_by(&plant, AT(10, 0)) == 0);
+  crushers_drop_Plant(&plant);
+}
+
+static void test_feed_that_had_not_started_is_dropped(void) {
+  crushers_Plant plant = fed_plant(&layout, AT(7, 0), (crushers_FeedSpec)FEED(AT(8, 0), 120, 2));
+  EXPECT(kg_tipped_by(&plant, AT(7, 30)) == 0);
+  set_feeds(&plant, &(crushers_FeedSpec)FEED(AT(9, 0), 120, 2), 1);
+  EXPECT(kg_tipped_by(&plant, AT(9, 0)) == 0);
+  crushers_drop_Plant(&plant);
+}
+
+// ---- What's held back ----
 
 // Runs the plant up to a minute, and expects that the jaw alone is held back, or else nothing.
 static void expect_jaw_held_back(crushers_Plant *plant, int64_t minute, bool is_held_back) {
@@ -158,6 +149,64 @@ static void test_clogged_deck_holds_jaw_back(void) {
   crushers_drop_Plant(&plant);
 }
 
+static void test_full_bin_beyond_the_loop_holds_jaw_back(void) {
+  Quarry quarry = sample_quarry();
+  quarry.stations[CONE].crusher.bin_kg = 10000;
+  crushers_Plant plant = plant_of(quarry);
+  crushers_Forecast forecast = forecast_of(&plant, plan_of(NO_TRUCKS, AT(16, 0)));
+  expect_dust_bin_fills(&forecast, AT(10, 25));
+  crushers_drop_Forecast(&forecast);
+  expect_jaw_forecast(&plant, AT(16, 0), AT(10, 46));
+  crushers_drop_Plant(&plant);
+
+  quarry.stations[DUST_BIN].pile.capacity_kg = 2000000;
+  plant = plant_of(quarry);
+  expect_jaw_forecast(&plant, AT(16, 0), NEVER);
+  crushers_drop_Plant(&plant);
+}
+
+static void test_slow_machine_beyond_the_loop_holds_jaw_back(void) {
+  Quarry quarry = sample_quarry();
+  quarry.stations[CONE].crusher.bin_kg = 10000;
+  quarry.stations[BOTTOM_DECK].screen.tonnes_per_hour = 30;
+  quarry.stations[DUST_BIN].pile.capacity_kg = 2000000;
+  crushers_Plant plant = plant_of(quarry);
+  crushers_Forecast forecast = forecast_of(&plant, plan_of(NO_TRUCKS, AT(16, 0)));
+  EXPECT(forecast.full_piles.size == 0);
+  expect_jaw_forecast(&plant, AT(16, 0), AT(7, 41));
+
+  // README.md tells the crew to look for the last machine whose bin stays nearly full.
+  const crushers_StationReport *slow = &forecast.at_end.stations.data[BOTTOM_DECK];
+  EXPECT(slow->kg == 11500 && !slow->is_full && !slow->is_stopped && !slow->is_held_back);
+  crushers_drop_Forecast(&forecast);
+  crushers_drop_Plant(&plant);
+}
+
+static void test_slow_machine_is_not_flagged(void) {
+  Quarry quarry = sample_quarry();
+  quarry.stations[BOTTOM_DECK].screen.tonnes_per_hour = 30;
+  quarry.stations[DUST_BIN].pile.capacity_kg = 2000000;
+  crushers_Plant plant = plant_of(quarry);
+
+  int64_t tipped_kg = 0;
+  for (int minute = AT(7, 0); minute <= AT(16, 0); minute++) {
+    tipped_kg += kg_tipped_by(&plant, minute);
+    crushers_Report report = crushers_Plant_report(&plant);
+    EXPECT(!report.is_feed_held_back);
+    for (size_t at = 0; at < STATIONS; at++) {
+      const crushers_StationReport *station = &report.stations.data[at];
+      EXPECT(!station->is_full && !station->is_stopped && !station->is_held_back);
+    }
+
+    crushers_drop_Report(&report);
+  }
+
+  EXPECT(tipped_kg == 607908);
+  crushers_drop_Plant(&plant);
+}
+
+// ---- Bookings ----
+
 static void test_small_loads_do_not_overtake_a_booking(void) {
   crushers_Plant plant = sample_plant();
   crushers_Order large = ORDER(28, limits_10), small = ORDER(10, limits_10);
@@ -209,6 +258,8 @@ static void test_overbooked_dust_bin(void) {
   crushers_drop_Forecast(&forecast);
   crushers_drop_Plant(&plant);
 }
+
+// ---- Moves ----
 
 enum { SPARE_PILE = STATIONS };
 
@@ -262,66 +313,23 @@ static void test_moving_a_spoiled_pile_lets_it_start_afresh(void) {
   crushers_drop_Plant(&plant);
 }
 
-static void test_move_to_the_cone_is_refused(void) {
-  crushers_Plant plant = sample_plant();
-  crushers_IntListOrProblem moved = crushers_Plant_move(&plant, PILE_20, CONE, 1);
-  EXPECT(moved.kind == crushers_IntListOrProblem_failed && moved.failed.fault == crushers_Fault_not_a_pile);
-  EXPECT(moved.failed.subject.kind == crushers_Subject_station && moved.failed.subject.station == CONE);
-  crushers_drop_Plant(&plant);
-}
+// ---- Quotes ----
 
-static void test_entering_the_coming_rain_keeps_the_feed(bool had_break) {
+static void test_past_minute_is_a_place_in_the_queue(void) {
   crushers_Plant plant = sample_plant();
-  set_feeds(&plant, (crushers_FeedSpec[]){FEED(AT(7, 0), 120, 2), FEED(AT(9, 0), 0, 2)}, had_break ? 2 : 1);
-  EXPECT(kg_tipped_by(&plant, AT(8, 0)) == 120000);
+  run_until(&plant, AT(7, 30));
+  crushers_Collection trucks[] = {TRUCK(AT(7, 20), ORDER(28, limits_10))};
+  crushers_Plan plan = plan_of(ALL_OF(trucks), AT(16, 0));
 
-  set_feeds(&plant, &(crushers_FeedSpec)FEED(AT(10, 0), 120, 7), 1);
-  crushers_Quote quote = quote_of(&plant, plan_of(NO_TRUCKS, AT(16, 0)), (crushers_Collection)TRUCK(AT(8, 0), ORDER(28, limits_dust)));
-  EXPECT(start_of(&quote.outlook) == AT(8, 5) && quote.outlook.loads.ends_minute == AT(8, 11));
+  crushers_Quote quote = quote_of(&plant, plan, (crushers_Collection)TRUCK(AT(7, 30), trucks[0].order));
+  EXPECT(start_of(&quote.outlook) == AT(8, 37));
+  EXPECT(quote.delayed.size == 0);
   crushers_drop_Quote(&quote);
-  EXPECT(kg_tipped_by(&plant, AT(10, 0)) == 240000);
-  crushers_drop_Plant(&plant);
-}
 
-static void test_empty_schedule_stops_the_feed(void) {
-  crushers_Plant plant = sample_plant();
-  EXPECT(kg_tipped_by(&plant, AT(8, 0)) == 120000);
-  set_feeds(&plant, NULL, 0);
-  EXPECT(kg_tipped_by(&plant, AT(10, 0)) == 0);
-  crushers_drop_Plant(&plant);
-}
-
-static void test_feed_that_had_not_started_is_dropped(void) {
-  crushers_Plant plant = fed_plant(&layout, AT(7, 0), (crushers_FeedSpec)FEED(AT(8, 0), 120, 2));
-  EXPECT(kg_tipped_by(&plant, AT(7, 30)) == 0);
-  set_feeds(&plant, &(crushers_FeedSpec)FEED(AT(9, 0), 120, 2), 1);
-  EXPECT(kg_tipped_by(&plant, AT(9, 0)) == 0);
-  crushers_drop_Plant(&plant);
-}
-
-static void test_curve_as_percent_passing_is_refused(void) {
-  Quarry quarry = sample_quarry();
-  quarry.stations[CONE].crusher.product.data = (int64_t[CLASSES]){18, 40, 75, 98, 100, 100};
-  crushers_PlantOrProblem made = try_plant_of(quarry);
-  EXPECT(made.kind == crushers_PlantOrProblem_failed);
-  EXPECT(made.failed.subject.kind == crushers_Subject_station && made.failed.subject.station == CONE);
-
-  int64_t good[][CLASSES] = {{36, 80, 150, 196, 200, 200}, {0, 0, 0, 0, 0, 100}};
-  for (size_t at = 0; at < COUNT(good); at++) {
-    quarry.stations[CONE].crusher.product.data = good[at];
-    crushers_Plant plant = plant_of(quarry);
-    crushers_drop_Plant(&plant);
-  }
-}
-
-static void test_grading_as_percent_passing_is_refused(void) {
-  crushers_Plant plant = sample_plant();
-  crushers_FeedSpec feeds[] = {FEED(AT(7, 0), 60, 2), FEED(AT(8, 0), 60, 2)};
-  feeds[1].grading.data = (int64_t[]){3, 6, 10, 18, 40, 100};
-  crushers_NothingOrProblem done = crushers_Plant_set_feeds(&plant, (crushers_FeedSpecSlice){feeds, COUNT(feeds)});
-  EXPECT(done.kind == crushers_NothingOrProblem_failed);
-  EXPECT(done.failed.subject.kind == crushers_Subject_feed && done.failed.subject.feed == 1);
-  EXPECT(kg_tipped_by(&plant, AT(9, 0)) == 240000);
+  quote = quote_of(&plant, plan, (crushers_Collection)TRUCK(0, trucks[0].order));
+  EXPECT(start_of(&quote.outlook) == AT(7, 49));
+  expect_list(quote.delayed, 1, (int64_t[]){0});
+  crushers_drop_Quote(&quote);
   crushers_drop_Plant(&plant);
 }
 
@@ -372,103 +380,76 @@ static void test_dust_that_is_all_set_aside_is_still_dust(void) {
   crushers_drop_Plant(&plant);
 }
 
-static void test_full_bin_beyond_the_loop_holds_jaw_back(void) {
-  Quarry quarry = sample_quarry();
-  quarry.stations[CONE].crusher.bin_kg = 10000;
-  crushers_Plant plant = plant_of(quarry);
-  crushers_Forecast forecast = forecast_of(&plant, plan_of(NO_TRUCKS, AT(16, 0)));
-  expect_dust_bin_fills(&forecast, AT(10, 25));
-  crushers_drop_Forecast(&forecast);
-  expect_jaw_forecast(&plant, AT(16, 0), AT(10, 46));
-  crushers_drop_Plant(&plant);
+// ---- Bad input ----
 
-  quarry.stations[DUST_BIN].pile.capacity_kg = 2000000;
-  plant = plant_of(quarry);
-  expect_jaw_forecast(&plant, AT(16, 0), NEVER);
-  crushers_drop_Plant(&plant);
-}
-
-static void test_slow_machine_beyond_the_loop_holds_jaw_back(void) {
-  Quarry quarry = sample_quarry();
-  quarry.stations[CONE].crusher.bin_kg = 10000;
-  quarry.stations[BOTTOM_DECK].screen.tonnes_per_hour = 30;
-  quarry.stations[DUST_BIN].pile.capacity_kg = 2000000;
-  crushers_Plant plant = plant_of(quarry);
-  crushers_Forecast forecast = forecast_of(&plant, plan_of(NO_TRUCKS, AT(16, 0)));
-  EXPECT(forecast.full_piles.size == 0);
-  expect_jaw_forecast(&plant, AT(16, 0), AT(7, 41));
-
-  // README.md tells the crew to look for the last machine whose bin stays nearly full.
-  const crushers_StationReport *slow = &forecast.at_end.stations.data[BOTTOM_DECK];
-  EXPECT(slow->kg == 11500 && !slow->is_full && !slow->is_stopped && !slow->is_held_back);
-  crushers_drop_Forecast(&forecast);
-  crushers_drop_Plant(&plant);
-}
-
-static void test_past_minute_is_a_place_in_the_queue(void) {
-  crushers_Plant plant = sample_plant();
-  run_until(&plant, AT(7, 30));
-  crushers_Collection trucks[] = {TRUCK(AT(7, 20), ORDER(28, limits_10))};
-  crushers_Plan plan = plan_of(ALL_OF(trucks), AT(16, 0));
-
-  crushers_Quote quote = quote_of(&plant, plan, (crushers_Collection)TRUCK(AT(7, 30), trucks[0].order));
-  EXPECT(start_of(&quote.outlook) == AT(8, 37));
-  EXPECT(quote.delayed.size == 0);
-  crushers_drop_Quote(&quote);
-
-  quote = quote_of(&plant, plan, (crushers_Collection)TRUCK(0, trucks[0].order));
-  EXPECT(start_of(&quote.outlook) == AT(7, 49));
-  expect_list(quote.delayed, 1, (int64_t[]){0});
-  crushers_drop_Quote(&quote);
-  crushers_drop_Plant(&plant);
-}
-
-static crushers_Report report_at_nine_with_cone_at(int64_t microns) {
-  Quarry quarry = sample_quarry();
-  quarry.stations[CONE].crusher.setting_microns = microns;
-  crushers_Plant plant = plant_of(quarry);
-  run_until(&plant, AT(9, 0));
-  crushers_Report report = crushers_Plant_report(&plant);
-  crushers_drop_Plant(&plant);
-  return report;
-}
-
-static void test_setting_between_sieves_changes_nothing(void) {
-  crushers_Report narrow = report_at_nine_with_cone_at(20000), wide = report_at_nine_with_cone_at(39000);
-  const crushers_StationReport *made = narrow.stations.data;
-  EXPECT(made[PILE_20].kg == 127736 && made[PILE_10].kg == 69605 && made[DUST_BIN].kg == 52589);
-  EXPECT(wide.fed_kg == narrow.fed_kg);
-  for (size_t at = 0; at < STATIONS; at++) {
-    expect_list(wide.stations.data[at].kg_by_class, CLASSES, made[at].kg_by_class.data);
-    EXPECT(wide.stations.data[at].handled_kg == made[at].handled_kg);
-  }
-
-  crushers_drop_Report(&narrow);
-  crushers_drop_Report(&wide);
-}
-
-static void test_slow_machine_is_not_flagged(void) {
-  Quarry quarry = sample_quarry();
-  quarry.stations[BOTTOM_DECK].screen.tonnes_per_hour = 30;
-  quarry.stations[DUST_BIN].pile.capacity_kg = 2000000;
-  crushers_Plant plant = plant_of(quarry);
-
-  int64_t tipped_kg = 0;
-  for (int minute = AT(7, 0); minute <= AT(16, 0); minute++) {
-    tipped_kg += kg_tipped_by(&plant, minute);
-    crushers_Report report = crushers_Plant_report(&plant);
-    EXPECT(!report.is_feed_held_back);
-    for (size_t at = 0; at < STATIONS; at++) {
-      const crushers_StationReport *station = &report.stations.data[at];
-      EXPECT(!station->is_full && !station->is_stopped && !station->is_held_back);
+static void test_bad_numbers_are_refused(void) {
+  crushers_Plant plant = fed_plant(&layout, 0, (crushers_FeedSpec)FEED(0, 120, 2));
+  int64_t bad[] = {INT64_MIN, -1, INT64_MAX};
+  for (size_t at = 0; at < COUNT(bad); at++) {
+    crushers_Order order = {.kg = bad[at]};
+    EXPECT(crushers_Plant_new(&layout, bad[at]).kind == crushers_PlantOrProblem_failed);
+    EXPECT(crushers_Plant_run_until(&plant, bad[at]).kind == crushers_NothingOrProblem_failed);
+    EXPECT(crushers_Plant_clean_screen(&plant, bad[at]).kind == crushers_NothingOrProblem_failed);
+    EXPECT(crushers_Plant_offers(&plant, &order).kind == crushers_IntListOrProblem_failed);
+    EXPECT(crushers_Plant_load(&plant, bad[at], &(crushers_Order){.kg = 1}).kind == crushers_IntListOrProblem_failed);
+    EXPECT(crushers_Plant_collect(&plant, bad[at]).kind == crushers_IntListOrProblem_failed);
+    EXPECT(crushers_Plant_cancel(&plant, bad[at]).kind == crushers_NothingOrProblem_failed);
+    EXPECT(crushers_Plant_move(&plant, bad[at], PILE_10, 1).kind == crushers_IntListOrProblem_failed);
+    EXPECT(crushers_Plant_move(&plant, PILE_20, bad[at], 1).kind == crushers_IntListOrProblem_failed);
+    EXPECT(crushers_Plant_move(&plant, PILE_20, PILE_10, bad[at]).kind == crushers_IntListOrProblem_failed);
+    crushers_Booking bookings[] = {{1, bad[at], {.kg = 1}, 0}, {1, PILE_20, order, 0}, {1, PILE_20, {.kg = 1}, bad[at]}};
+    for (size_t each = 0; each < COUNT(bookings); each++) {
+      EXPECT(crushers_Plant_book(&plant, &bookings[each]).kind == crushers_NothingOrProblem_failed);
     }
-
-    crushers_drop_Report(&report);
   }
 
-  EXPECT(tipped_kg == 607908);
+  crushers_IntListOrProblem load = crushers_Plant_load(&plant, PILE_20, &(crushers_Order)ORDER(1, limits_dust));
+  EXPECT(load.kind == crushers_IntListOrProblem_failed && load.failed.fault == crushers_Fault_not_offered);
+  crushers_Text text = crushers_describe(&load.failed);
+  const char *message = "station 5: it isn't a pile with enough stone within the order's limits";
+  EXPECT(text.size == strlen(message) && memcmp(text.data, message, text.size) == 0);
+  crushers_drop_Text(&text);
+
+  // The plant is still there, and as it was.
+  expect_offers(&plant, (crushers_Order)ORDER(12, limits_20), 1, (int64_t[]){PILE_20});
   crushers_drop_Plant(&plant);
 }
+
+static void test_move_to_the_cone_is_refused(void) {
+  crushers_Plant plant = sample_plant();
+  crushers_IntListOrProblem moved = crushers_Plant_move(&plant, PILE_20, CONE, 1);
+  EXPECT(moved.kind == crushers_IntListOrProblem_failed && moved.failed.fault == crushers_Fault_not_a_pile);
+  EXPECT(moved.failed.subject.kind == crushers_Subject_station && moved.failed.subject.station == CONE);
+  crushers_drop_Plant(&plant);
+}
+
+static void test_curve_as_percent_passing_is_refused(void) {
+  Quarry quarry = sample_quarry();
+  quarry.stations[CONE].crusher.product.data = (int64_t[CLASSES]){18, 40, 75, 98, 100, 100};
+  crushers_PlantOrProblem made = try_plant_of(quarry);
+  EXPECT(made.kind == crushers_PlantOrProblem_failed);
+  EXPECT(made.failed.subject.kind == crushers_Subject_station && made.failed.subject.station == CONE);
+
+  int64_t good[][CLASSES] = {{36, 80, 150, 196, 200, 200}, {0, 0, 0, 0, 0, 100}};
+  for (size_t at = 0; at < COUNT(good); at++) {
+    quarry.stations[CONE].crusher.product.data = good[at];
+    crushers_Plant plant = plant_of(quarry);
+    crushers_drop_Plant(&plant);
+  }
+}
+
+static void test_grading_as_percent_passing_is_refused(void) {
+  crushers_Plant plant = sample_plant();
+  crushers_FeedSpec feeds[] = {FEED(AT(7, 0), 60, 2), FEED(AT(8, 0), 60, 2)};
+  feeds[1].grading.data = (int64_t[]){3, 6, 10, 18, 40, 100};
+  crushers_NothingOrProblem done = crushers_Plant_set_feeds(&plant, (crushers_FeedSpecSlice){feeds, COUNT(feeds)});
+  EXPECT(done.kind == crushers_NothingOrProblem_failed);
+  EXPECT(done.failed.subject.kind == crushers_Subject_feed && done.failed.subject.feed == 1);
+  EXPECT(kg_tipped_by(&plant, AT(9, 0)) == 240000);
+  crushers_drop_Plant(&plant);
+}
+
+// ---- The largest sizes ----
 
 static void test_largest_move(void) {
   const int64_t most_kg = 3000000000;
@@ -548,28 +529,35 @@ static void test_long_plan(bool is_booked) {
 int main(void) {
   test_against_model(2);
   test_against_model(7);
-  test_bad_numbers_are_refused();
-  test_full_dust_bin_holds_nothing_back();
-  test_open_cone_holds_jaw_back();
-  test_clogged_deck_holds_jaw_back();
-  test_small_loads_do_not_overtake_a_booking();
-  test_overbooked_dust_bin();
-  test_moving_dust_starts_the_plant_again();
-  test_moving_a_spoiled_pile_lets_it_start_afresh();
-  test_move_to_the_cone_is_refused();
+  test_setting_between_sieves_changes_nothing();
+
   test_entering_the_coming_rain_keeps_the_feed(false);
   test_entering_the_coming_rain_keeps_the_feed(true);
   test_empty_schedule_stops_the_feed();
   test_feed_that_had_not_started_is_dropped();
-  test_curve_as_percent_passing_is_refused();
-  test_grading_as_percent_passing_is_refused();
-  test_quote_lists_the_booking_that_it_delays();
-  test_dust_that_is_all_set_aside_is_still_dust();
+
+  test_full_dust_bin_holds_nothing_back();
+  test_open_cone_holds_jaw_back();
+  test_clogged_deck_holds_jaw_back();
   test_full_bin_beyond_the_loop_holds_jaw_back();
   test_slow_machine_beyond_the_loop_holds_jaw_back();
-  test_past_minute_is_a_place_in_the_queue();
-  test_setting_between_sieves_changes_nothing();
   test_slow_machine_is_not_flagged();
+
+  test_small_loads_do_not_overtake_a_booking();
+  test_overbooked_dust_bin();
+
+  test_moving_dust_starts_the_plant_again();
+  test_moving_a_spoiled_pile_lets_it_start_afresh();
+
+  test_past_minute_is_a_place_in_the_queue();
+  test_quote_lists_the_booking_that_it_delays();
+  test_dust_that_is_all_set_aside_is_still_dust();
+
+  test_bad_numbers_are_refused();
+  test_move_to_the_cone_is_refused();
+  test_curve_as_percent_passing_is_refused();
+  test_grading_as_percent_passing_is_refused();
+
   test_largest_move();
   test_largest_numbers();
   test_long_plan(false);
