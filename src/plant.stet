@@ -1,6 +1,7 @@
 // Runs the plant a minute at a time.
 
-part booking, flow, forecast, loading, moving, proofs/bookings, quote, report, supply, turns
+part booking, flow, forecast, held_back, loading, moving, plan, proofs/bookings, quote, report
+part supply, trial, turns
 
 import ./feed { Feed, FeedSpec, checked_feeds, feed_at, kg_in_minute }
 import ./layout { Layout, StationSpec }
