@@ -112,7 +112,7 @@ export fn Plant.forecast(self, plan: Plan) -> Forecast fails Problem {
   }
 
   var trial = Trial.new(self, plan)
-  while not trial.is_over() { trial.advance() }
+  trial.run_to_end()
 
   Forecast {
     trucks: List.filled_by(plan.collections.size, truck => trial.outlook(truck)),

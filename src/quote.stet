@@ -52,67 +52,84 @@ export fn Plant.quote(self, plan: Plan, enquiry: Collection) -> Quote fails Prob
 
   extra = plan.collections.size
   var trial = Trial.new(self, Plan { ..plan, collections: plan.collections + [enquiry] })
-  while trial.loadings[extra] is none and not trial.is_over() { trial.advance() }
-
+  trial.run_until_loaded(extra)
   outlook = trial.outlook(extra)
+  alongside = @unwanted_buildups(trial.plant, enquiry.order, @own_pile(enquiry, outlook))
 
-  // The order's own stone isn't unwanted, whether or not there's enough of it yet, and even if it's
-  // spoken for, or all set aside.
-  var alongside = buildups(self, trial.plant)
-  alongside.retain(grown => {
-    trial.plant.stock_at(grown.pile) is some(stock)
-      and trial.plant.supply(enquiry.order, stock) is :wrong_mixture
+  trial.run_to_end()
+  Quote {
+    outlook,
+    alongside,
+    delayed: trial.delayed_trucks(without),
+    delayed_tickets: trial.delayed_tickets(without),
+  }
+}
+
+// Returns the pile that a truck loads from, or else any that it's booked on.
+fn Plant.own_pile(self, truck: Collection, outlook: Outlook) -> Int? {
+  proved require @is_booked_for(truck)
+
+  if outlook is :loads(loading) { return loading.pile }
+
+  ticket = try truck.ticket
+  @bookings[@find_booking(ticket) else never].booking.pile
+}
+
+// Returns the piles of other stone that are heavier in the later plant. The order's own stone isn't
+// unwanted, whether or not there's enough of it yet, and even if it's spoken for, or all set aside.
+fn Plant.unwanted_buildups(self, later: Plant, order: Order, own_pile: Int?) -> List<Buildup> {
+  proved require identical(@layout, later.layout)
+
+  claim every grown in result { grown.adds_up() and grown.pile != own_pile }
+
+  var unwanted = List<Buildup>()
+  for pile in 0..@stations.size {
+    stock = later.stock_at(pile) else continue
+    grown = buildup_on(pile, @yard.bins[pile], later.yard.bins[pile]) else continue
+    if pile != own_pile and later.supply(order, stock) is :wrong_mixture { unwanted.push(grown) }
+  }
+
+  unwanted
+}
+
+// Returns none unless the pile has grown heavier.
+fn buildup_on(pile: Size, before: Bin, after: Bin) -> Buildup? {
+  proved require before.stone.size == after.stone.size
+
+  claim if result is some(grown) { grown.pile == pile and grown.adds_up() }
+
+  if after.kg() <= before.kg() { return none }
+
+  Buildup {
+    pile,
+    gained_kg: after.kg() - before.kg(),
+    gained_kg_by_class: List.filled_by(
+      after.stone.size,
+      class => after.stone[class] - before.stone[class],
+    ),
+    is_full: after.is_full(),
+  }
+}
+
+// Returns the trucks that load later in this trial than in the forecast.
+fn Trial.delayed_trucks(self, without: Forecast) -> List<Int> {
+  proved require without.trucks.size <= @loadings.size
+
+  List.filled_by(without.trucks.size, truck => Int(truck)).filter(truck => {
+    without.trucks[truck] is :loads(was)
+      and is_late(@loadings[truck]?.starts_minute, due: was.starts_minute)
   })
-
-  if outlook is :loads(loading) { alongside.retain(grown => grown.pile != loading.pile) }
-  if enquiry.ticket is some(ticket) {
-    own_pile = @bookings[@find_booking(ticket) else never].booking.pile
-    alongside.retain(grown => grown.pile != own_pile)
-  }
-
-  prove every grown in alongside { grown.adds_up() }
-
-  while not trial.is_over() { trial.advance() }
-  var delayed = List<Int>()
-  for truck, expected in without.trucks {
-    :loads(before) = expected else continue
-    is_on_time =
-      trial.loadings[truck] is some(after) and after.starts_minute <= before.starts_minute
-    if not is_on_time { delayed.push(truck) }
-  }
-
-  var delayed_tickets = List<Int>()
-  for expected in without.bookings {
-    before = expected.set_aside_minute else continue
-    is_on_time =
-      trial.booking_outlook(expected.ticket).set_aside_minute is some(after) and after <= before
-    if not is_on_time { delayed_tickets.push(expected.ticket) }
-  }
-
-  Quote { outlook, alongside, delayed, delayed_tickets }
 }
 
-// Returns the piles that are heavier in the later plant.
-fn buildups(earlier: Plant, later: Plant) -> List<Buildup> {
-  proved require identical(earlier.layout, later.layout)
-
-  claim every grown in result { grown.adds_up() }
-
-  var grown = List<Buildup>()
-  for pile, station in earlier.stations {
-    (before, after) = (earlier.yard.bins[pile], later.yard.bins[pile])
-    if station.role is not :pile or after.kg() <= before.kg() { continue }
-
-    grown.push(Buildup {
-      pile,
-      gained_kg: after.kg() - before.kg(),
-      gained_kg_by_class: List.filled_by(
-        after.stone.size,
-        class => after.stone[class] - before.stone[class],
-      ),
-      is_full: after.is_full(),
+// Returns the bookings whose stone is set aside later in this trial than in the forecast.
+fn Trial.delayed_tickets(self, without: Forecast) -> List<Int> {
+  without.bookings
+    .filter(was => {
+      was.set_aside_minute is some(due)
+        and is_late(@booking_outlook(was.ticket).set_aside_minute, due)
     })
-  }
-
-  grown
+    .map(was => was.ticket)
 }
+
+// Whether something happens after it was due, or never.
+fn is_late(minute: Int?, due: Int) -> Bool { not (minute is some(actual) and actual <= due) }

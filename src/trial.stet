@@ -97,6 +97,19 @@ fn Trial.new(plant: Plant, plan: Plan) -> Trial fails Problem {
 
 fn Trial.is_over(self) -> Bool { @plant.now >= @until }
 
+fn Trial.run_to_end(edit self) {
+  claim @plant.now == @until
+
+  while not @is_over() { @advance() }
+}
+
+// Stops once the truck has started loading, or else at the end.
+fn Trial.run_until_loaded(edit self, truck: Size) {
+  require truck < @collections.size
+
+  while @loadings[truck] is none and not @is_over() { @advance() }
+}
+
 fn Trial.advance(edit self) {
   require not @is_over()
 
