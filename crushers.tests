@@ -2,25 +2,17 @@
 
 import random
 import ./src/feed { FeedSpec }
-import ./src/layout { Layout, PileSpec }
+import ./src/foreman { booking_of, piles_like, work_day }
+import ./src/layout { PileSpec }
 import ./src/model { Model }
 import ./src/order { Order }
-import ./src/plant {
-  Booking, BookingOutlook, Buildup, Collection, Forecast, FullPile, HeldBack, Loading, Mover,
-  OpenBooking, Outlook, Plan, Plant, Report,
-}
+import ./src/plant { Booking, Buildup, Collection, Loading, Outlook, Plan, Plant, Report }
 import ./src/problem { Subject }
 import ./src/random_plants {
-  book_at_random, book_out_at_random, move_at_random, outlets_of, random_booking, random_enquiry,
-  random_feeds, random_layout, random_move, random_plan_for, random_plant, random_truck,
+  outlets_of, random_booking, random_day, random_enquiry, random_feeds, random_layout, random_move,
+  random_plan_for, random_plant, random_truck,
 }
 import ./src/samples { any_stone, plan_of }
-
-fn loading_of(outlook: Outlook) -> Loading? {
-  if outlook is :loads(loading) { loading } else { none }
-}
-
-fn total_handled(report: Report) -> Int { report.stations.sum(station => station.handled_kg) }
 
 // Books, collects or cancels a ticket on both, and expects the same answer.
 fn deal_with_ticket(edit rng: random.Rng, edit plant: Plant, edit model: Model) {
@@ -119,181 +111,36 @@ test "a plant agrees with the plain model, to the kilogram, whatever the office 
   }
 }
 
-// Works through a plan on the real plant, and returns what happened. This is a foreman who knows
-// nothing of forecasts, and looks round the yard once a minute.
-fn work_day(edit plant: Plant, layout: Layout, plan: Plan) -> Forecast {
-  var loadings = List<Loading?>.filled(plan.collections.size, none)
-  var busy_until = plan.loader_free_minute, full_piles = List<FullPile>()
-  var held_back = List<HeldBack>()
-  var bookings = plant.report().bookings
-  start = plant.report().minute
-  for minute in start..=plan.until_minute {
-    plant.run_until(minute)
-    for open in plant.report().bookings {
-      for edit seen in bookings {
-        if seen.booking == open.booking { seen.set_aside = open.set_aside }
-      }
-    }
-
-    for mover in held_in_report(plant.report()) {
-      if minute > start and held_back.all(held => held.mover != mover) {
-        held_back.push(HeldBack { mover, minute: minute - 1 })
-      }
-    }
-
-    for pile, station in plant.report().stations {
-      is_full = layout.stations[pile] is :pile(spec) and station.kg == spec.capacity_kg
-      if is_full and full_piles.all(full => full.pile != pile) {
-        full_piles.push(FullPile { pile, minute })
-      }
-    }
-
-    var ready = List<Int>()
-    for truck, collection in plan.collections {
-      is_waiting = collection.arrives_minute <= minute and loadings[truck] is none
-      if is_waiting and pile_for(plant, collection) is not none { ready.push(truck) }
-    }
-
-    if minute < busy_until { continue }
-    next = ready.min_by(truck => (plan.collections[truck].arrives_minute, truck)) else continue
-    Collection { order, ticket, .. } = plan.collections[next]
-    pile = pile_for(plant, plan.collections[next]) else panic("it's ready")
-    busy_until = minute
-    while (busy_until - minute) * plan.loader_tonnes_per_hour * 1000 < order.kg * 60 {
-      busy_until += 1
-    }
-
-    loadings[next] = Loading {
-      pile,
-      starts_minute: minute,
-      ends_minute: busy_until,
-      kg_by_class: if ticket is some(number) {
-        plant.collect(number)
-      } else {
-        plant.load(pile, order)
-      },
-    }
-  }
-
-  var trucks = List<Outlook>()
-  for truck, collection in plan.collections {
-    trucks.push(
-      if loadings[truck] is some(loading) {
-        :loads(loading)
-      } else {
-        reason_for(plant, layout, collection)
-      }
-    )
-  }
-
-  Forecast {
-    trucks,
-    full_piles,
-    at_end: plant.report(),
-    held_back,
-    bookings: bookings.map(seen => BookingOutlook {
-      ticket: seen.booking.ticket,
-      set_aside_minute: seen.set_aside?.minute,
-    }),
-  }
+fn loading_of(outlook: Outlook) -> Loading? {
+  if outlook is :loads(loading) { loading } else { none }
 }
 
-fn booking_of(plant: Plant, truck: Collection) -> OpenBooking? {
-  plant.report().bookings.first_where(open => open.booking.ticket == truck.ticket)
-}
-
-// Returns where a truck could load now.
-fn pile_for(plant: Plant, truck: Collection) -> Int? {
-  open = booking_of(plant, truck) else return plant.offers(truck.order).first()
-  if open.set_aside is none { none } else { open.booking.pile }
-}
-
-// Returns why a truck isn't loaded.
-fn reason_for(plant: Plant, layout: Layout, truck: Collection) -> Outlook {
-  now = plant.report()
-  booked = booking_of(plant, truck)?.booking
-  if max(truck.arrives_minute, booked?.first_minute else 0) > now.minute { return :not_due }
-  if pile_for(plant, truck) is not none { return :queued }
-
-  piles = piles_like(plant, layout, truck.order).filter(pile => pile == (booked?.pile else pile))
-  if piles.is_empty() { return :no_such_stone }
-  if piles.all(pile => now.stations[pile].loose_kg_by_class.sum() < truck.order.kg) {
-    return :too_little_stone
+// A minute of none means never.
+fn is_put_back(before: Int?, after: Int?) -> Bool {
+  match (before, after) {
+    (none, _) => false
+    (some(_), none) => true
+    (some(earlier), some(later)) => later > earlier
   }
-
-  own = booked else return :spoken_for
-  if first_waiting(plant, layout, own.pile) == own { :queued } else { :spoken_for }
-}
-
-fn first_waiting(plant: Plant, layout: Layout, pile: Int) -> Booking? {
-  :pile(spec) = layout.stations[pile] else return none
-  now = plant.report()
-  aside_kg = now.stations[pile].kg - now.stations[pile].loose_kg_by_class.sum()
-  due = now.bookings
-    .filter(open => open.set_aside is none and open.booking.first_minute <= now.minute)
-    .map(open => open.booking)
-  waiting = due.filter(booking => {
-    booking.pile == pile
-      and now.stations[pile].kg > aside_kg
-      and piles_like(plant, layout, booking.order).has(pile)
-      and booking.order.kg + aside_kg <= spec.capacity_kg
-  })
-
-  waiting.min_by(booking => booking.first_minute)
-}
-
-fn held_in_report(report: Report) -> List<Mover> {
-  var movers = List<Mover>()
-  if report.is_feed_held_back { movers.push(:feed) }
-  for at, station in report.stations {
-    if station.is_held_back { movers.push(:machine(at)) }
-  }
-
-  movers
-}
-
-// Returns the piles that have the order's mixture, however little there is and whoever it's for.
-// That goes by a pile's loose stone, or if there's none, by the stone of all of its bookings.
-fn piles_like(plant: Plant, layout: Layout, order: Order) -> List<Int> {
-  var stations = copy layout.stations
-  for at, station in plant.report().stations {
-    var stone = copy station.loose_kg_by_class
-    if stone.sum() == 0 {
-      for open in plant.report().bookings.filter(each => each.booking.pile == at) {
-        kept = open.set_aside else continue
-        for class, kg in kept.kg_by_class { stone[class] += kg }
-      }
-    }
-
-    if edit stations[at] is :pile(spec) { spec.stock_kg = stone }
-  }
-
-  Plant.new(Layout { ..layout, stations }, 0).offers(Order { ..order, kg: 1 })
 }
 
 test "a day that goes as planned is just as the forecast said" (seed: u32) {
   var rng = random.new(seed)
-  layout = random_layout(edit rng)
-  var plant = random_plant(edit rng, layout)
-  book_at_random(edit rng, edit plant, layout)
-  plant.run_until(rng.below(30))
-  move_at_random(edit rng, edit plant, layout)
-  if each(false, true) { book_out_at_random(edit rng, edit plant, layout) }
-  plan = random_plan_for(edit rng, plant)
+  var day = random_day(edit rng)
+  day.get_under_way(edit rng, books_out: each(false, true))
+  plan = random_plan_for(edit rng, day.plant)
 
-  forecast = plant.forecast(plan)
-  expect forecast == work_day(edit plant, layout, plan)
+  forecast = day.plant.forecast(plan)
+  expect forecast == work_day(edit day.plant, day.layout, plan)
 }
 
 test "asking again, on a day that goes as planned, gives each truck the same answer" (seed: u32) {
   var rng = random.new(seed)
-  layout = random_layout(edit rng)
-  var plant = random_plant(edit rng, layout)
-  book_at_random(edit rng, edit plant, layout)
-  plan = random_plan_for(edit rng, plant)
-  promised = plant.forecast(plan).trucks
+  var day = random_day(edit rng)
+  plan = random_plan_for(edit rng, day.plant)
+  promised = day.plant.forecast(plan).trucks
 
-  so_far = work_day(edit plant, layout, Plan { ..plan, until_minute: rng.below(61) })
+  so_far = work_day(edit day.plant, day.layout, Plan { ..plan, until_minute: rng.below(61) })
   var rest = Plan { ..plan, collections: [] }, still_promised = List<Outlook>()
   for truck, outlook in so_far.trucks {
     if outlook is :loads(loading) {
@@ -304,24 +151,20 @@ test "asking again, on a day that goes as planned, gives each truck the same ans
     }
   }
 
-  expect plant.forecast(rest).trucks == still_promised
+  expect day.plant.forecast(rest).trucks == still_promised
 }
 
 test "what a quote lists alongside is what has piled up when its truck loads" (seed: u32) {
   var rng = random.new(seed)
-  layout = random_layout(edit rng)
-  var plant = random_plant(edit rng, layout)
-  book_at_random(edit rng, edit plant, layout)
-  plant.run_until(rng.below(30))
-  move_at_random(edit rng, edit plant, layout)
-  if each(false, true) { book_out_at_random(edit rng, edit plant, layout) }
-  plan = random_plan_for(edit rng, plant)
-  enquiry = random_enquiry(edit rng, plant, plan)
-  own_pile = booking_of(plant, enquiry)?.booking.pile
+  var day = random_day(edit rng)
+  day.get_under_way(edit rng, books_out: each(false, true))
+  plan = random_plan_for(edit rng, day.plant)
+  enquiry = random_enquiry(edit rng, day.plant, plan)
+  own_pile = booking_of(day.plant, enquiry)?.booking.pile
 
-  quote = plant.quote(plan, enquiry)
+  quote = day.plant.quote(plan, enquiry)
   loading = loading_of(quote.outlook)
-  before = plant.report().stations
+  before = day.plant.report().stations
   extended = Plan {
     ..plan,
     collections: plan.collections + [enquiry],
@@ -329,11 +172,11 @@ test "what a quote lists alongside is what has piled up when its truck loads" (s
   }
 
   var unwanted = List<Buildup>()
-  for pile, after in work_day(edit plant, layout, extended).at_end.stations {
+  for pile, after in work_day(edit day.plant, day.layout, extended).at_end.stations {
     is_wanted = loading?.pile == pile
       or own_pile == pile
-      or piles_like(plant, layout, enquiry.order).has(pile)
-    if is_wanted or layout.stations[pile] is not :pile(_) or after.kg <= before[pile].kg {
+      or piles_like(day.plant, day.layout, enquiry.order).has(pile)
+    if is_wanted or day.layout.stations[pile] is not :pile(_) or after.kg <= before[pile].kg {
       continue
     }
 
@@ -352,55 +195,52 @@ test "what a quote lists alongside is what has piled up when its truck loads" (s
 
 test "a quote is what the forecast says once its truck is in the plan" (seed: u32) {
   var rng = random.new(seed)
-  layout = random_layout(edit rng)
-  var plant = random_plant(edit rng, layout)
-  book_at_random(edit rng, edit plant, layout)
-  plan = random_plan_for(edit rng, plant)
-  enquiry = random_enquiry(edit rng, plant, plan)
+  var day = random_day(edit rng)
+  plan = random_plan_for(edit rng, day.plant)
+  enquiry = random_enquiry(edit rng, day.plant, plan)
 
-  quote = plant.quote(plan, enquiry)
-  before = plant.forecast(plan).trucks
-  after = plant.forecast(Plan { ..plan, collections: plan.collections + [enquiry] }).trucks
+  quote = day.plant.quote(plan, enquiry)
+  before = day.plant.forecast(plan).trucks
+  after = day.plant.forecast(Plan { ..plan, collections: plan.collections + [enquiry] }).trucks
   expect quote.outlook == after[before.size]
   for truck, outlook in before {
-    was = loading_of(outlook)?.starts_minute else 999
-    expect quote.delayed.has(truck) == ((loading_of(after[truck])?.starts_minute else 999) > was)
+    expect quote.delayed.has(truck)
+      == is_put_back(loading_of(outlook)?.starts_minute, loading_of(after[truck])?.starts_minute)
   }
 }
 
 test "a quote lists just the bookings whose stone comes later if its sale is made" (seed: u32) {
   var rng = random.new(seed)
-  layout = random_layout(edit rng)
-  var plant = random_plant(edit rng, layout)
-  book_at_random(edit rng, edit plant, layout)
+  var day = random_day(edit rng)
 
   // Orders only compete if they're sized to the stone that the plant will make.
-  made = plant.forecast(plan_of([], 60)).at_end.stations
+  made = day.plant.forecast(plan_of([], 60)).at_end.stations
   var most_kg = 1
-  for pile, spec in layout.stations {
+  for pile, spec in day.layout.stations {
     if spec is not :pile(_) { continue }
 
     most_kg = max(most_kg, made[pile].kg)
     for _ in 0..3 {
       order = any_stone(1 + rng.below(made[pile].kg) / 2)
       booking = Booking { ticket: rng.below(99), pile, order, first_minute: rng.below(65) }
-      plant.book(booking) catch _ {}
+      day.plant.book(booking) catch _ {}
     }
   }
 
-  plant.run_until(rng.below(10))
-  plan = random_plan_for(edit rng, plant)
-  enquiry = each(random_enquiry(edit rng, plant, plan), Collection {
+  day.plant.run_until(rng.below(10))
+  plan = random_plan_for(edit rng, day.plant)
+  enquiry = each(random_enquiry(edit rng, day.plant, plan), Collection {
     arrives_minute: rng.below(30),
     order: any_stone(1 + rng.below(most_kg) / 3),
   })
 
-  quote = plant.quote(plan, enquiry)
-  var sold = copy plant
-  after = work_day(edit sold, layout, Plan { ..plan, collections: plan.collections + [enquiry] })
+  quote = day.plant.quote(plan, enquiry)
+  var sold = copy day.plant
+  after =
+    work_day(edit sold, day.layout, Plan { ..plan, collections: plan.collections + [enquiry] })
   var later = List<Int>()
-  for place, before in work_day(edit plant, layout, plan).bookings {
-    if (after.bookings[place].set_aside_minute else 999) > (before.set_aside_minute else 999) {
+  for place, before in work_day(edit day.plant, day.layout, plan).bookings {
+    if is_put_back(before.set_aside_minute, after.bookings[place].set_aside_minute) {
       later.push(before.ticket)
     }
   }
@@ -427,6 +267,8 @@ test "a machine does nothing while a bin that it feeds stays full" (seed: u32) {
     }
   }
 }
+
+fn total_handled(report: Report) -> Int { report.stations.sum(station => station.handled_kg) }
 
 test "a plant that has backed up always moves again once its piles are cleared" (seed: u32) {
   var rng = random.new(seed)

@@ -160,15 +160,33 @@ pub fn random_plan(edit rng: random.Rng) -> Plan {
   }
 }
 
+// A plant, and the layout that it was made from.
+pub data Day { layout: Layout, plant: Plant }
+
+// Returns a random plant at minute 0, with its feeds and any bookings.
+pub fn random_day(edit rng: random.Rng) -> Day {
+  layout = random_layout(edit rng)
+  var plant = random_plant(edit rng, layout)
+  book_at_random(edit rng, edit plant, layout)
+  Day { layout, plant }
+}
+
+// Runs the plant for up to half an hour, and tries some moves. It may then book most piles out.
+pub fn Day.get_under_way(edit self, edit rng: random.Rng, books_out: Bool) {
+  @plant.run_until(rng.below(30))
+  move_at_random(edit rng, edit @plant, @layout)
+  if books_out { book_out_at_random(edit rng, edit @plant, @layout) }
+}
+
 // Tries some bookings on a plant, of which a few may be refused. Half of the time, it tries none.
-pub fn book_at_random(edit rng: random.Rng, edit plant: Plant, layout: Layout) {
+fn book_at_random(edit rng: random.Rng, edit plant: Plant, layout: Layout) {
   for _ in 0..rng.below(2) * rng.below(12) {
     plant.book(random_booking(edit rng, layout)) catch _ {}
   }
 }
 
 // The same, for moves.
-pub fn move_at_random(edit rng: random.Rng, edit plant: Plant, layout: Layout) {
+fn move_at_random(edit rng: random.Rng, edit plant: Plant, layout: Layout) {
   for _ in 0..rng.below(2) * rng.below(12) {
     (from, into, kg) = random_move(edit rng, plant, layout)
     _ = plant.move(from, into, kg) catch _ {}
@@ -177,7 +195,7 @@ pub fn move_at_random(edit rng: random.Rng, edit plant: Plant, layout: Layout) {
 
 // On most piles, it books all of the loose stone, or all that could ever be loose, in two lots. So
 // those piles tend to have nothing but stone that's set aside.
-pub fn book_out_at_random(edit rng: random.Rng, edit plant: Plant, layout: Layout) {
+fn book_out_at_random(edit rng: random.Rng, edit plant: Plant, layout: Layout) {
   for pile, station in plant.report().stations {
     :pile(spec) = layout.stations[pile] else continue
     if rng.below(4) == 0 { continue }
