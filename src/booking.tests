@@ -1,12 +1,12 @@
 import ./problem { Fault, Problem, Subject }
-import ./samples { any_stone, booking, cone, dust, fine_stone, lone_pile, pile, plant_of }
+import ./samples { any_stone, booking, cone, dust, fine_stone, pile, plant_of, small_yard }
 
 fn open_tickets(plant: Plant) -> List<Int> {
   plant.report().bookings.map(open => open.booking.ticket)
 }
 
 test "a report lists the open bookings in the order booked, and a minute that has passed is now" {
-  var plant = lone_pile([0, 0])
+  var plant = small_yard([0, 0])
   plant.run_until(5)
   plant.book(booking(7, any_stone(10), 30))
   plant.book(booking(3, any_stone(20), 0))
@@ -15,7 +15,7 @@ test "a report lists the open bookings in the order booked, and a minute that ha
 }
 
 test "cancelling frees a ticket's number, and leaves the others in order" {
-  var plant = lone_pile([10_000, 0])
+  var plant = small_yard([10_000, 0])
   for ticket in 1..=3 { plant.book(booking(ticket, any_stone(8000), 30)) }
   plant.cancel(1)
   expect open_tickets(plant) == [2, 3]
@@ -25,7 +25,7 @@ test "cancelling frees a ticket's number, and leaves the others in order" {
 }
 
 test "a bad booking is refused, and changes nothing" {
-  var plant = lone_pile([10_000, 0])
+  var plant = small_yard([10_000, 0])
   plant.book(booking(1, any_stone(8000), 30))
   before = plant.report()
   good = booking(2, any_stone(1), 0)
@@ -34,7 +34,7 @@ test "a bad booking is refused, and changes nothing" {
     (Booking { ..good, ticket: 0 }, :ticket(0), :bad_ticket),
     (Booking { ..good, ticket: -1 }, :ticket(-1), :bad_ticket),
     (Booking { ..good, pile: -1 }, :station(-1), :not_a_pile),
-    (Booking { ..good, pile: 1 }, :station(1), :not_a_pile),
+    (Booking { ..good, pile: 2 }, :station(2), :not_a_pile),
     (Booking { ..good, order: any_stone(0) }, :order, :bad_weight),
     (Booking { ..good, order: any_stone(100_001) }, :ticket(2), :over_capacity),
     (Booking { ..good, first_minute: -1 }, :ticket(2), :bad_minute),
@@ -54,7 +54,7 @@ test "a machine can't be booked" {
 }
 
 test "a ticket that isn't open can't be cancelled" {
-  var plant = lone_pile([10_000, 0])
+  var plant = small_yard([10_000, 0])
   plant.book(booking(1, any_stone(8000), 30))
   expect plant.cancel(2) fails Problem { subject: :ticket(2), fault: :not_open }
   expect open_tickets(plant) == [1]
@@ -67,7 +67,7 @@ fn set_aside_minutes(plant: Plant) -> List<Int> {
 
 // At minute 8, it has 8 t of fine stone set aside as ticket 1, and has been buried in coarse.
 fn buried_booking() -> Plant {
-  var plant = lone_pile([10_000, 0], grading: [0, 1])
+  var plant = small_yard([10_000, 0], grading: [0, 1])
   plant.book(booking(1, fine_stone(8000), 0))
   expect set_aside_minutes(plant) == [0]
 
@@ -97,7 +97,7 @@ test "cancelling makes the stone loose again" {
 
 // At minute 5, it has 15 t of fine stone, and three bookings that are waiting.
 fn three_in_line() -> Plant {
-  var plant = lone_pile([10_000, 0], grading: [1, 0])
+  var plant = small_yard([10_000, 0], grading: [1, 0])
   plant.book(booking(1, any_stone(20_000), 0))
   plant.book(booking(2, any_stone(12_000), 2))
   plant.run_until(5)
@@ -126,7 +126,7 @@ test "cancelling a booking serves those behind it at once" {
 }
 
 test "a pile serves by first minute, and then in the order booked" {
-  var plant = lone_pile([0, 0], grading: [1, 0])
+  var plant = small_yard([0, 0], grading: [1, 0])
   for (ticket, minute) in [(9, 3), (8, 2), (7, 3), (6, 2)] {
     plant.book(booking(ticket, any_stone(5000), minute))
   }
@@ -136,7 +136,7 @@ test "a pile serves by first minute, and then in the order booked" {
 }
 
 test "a booking whose limits aren't met is passed over" {
-  var plant = lone_pile([5000, 5000])
+  var plant = small_yard([5000, 5000])
   plant.book(booking(1, fine_stone(8000), 0))
   plant.book(booking(2, any_stone(4000), 0))
   expect plant.report().bookings.map(open => open.set_aside)
@@ -145,7 +145,7 @@ test "a booking whose limits aren't met is passed over" {
 }
 
 test "a booking is only waiting if the pile could hold it beside what's set aside" {
-  var plant = lone_pile([70_000, 0])
+  var plant = small_yard([70_000, 0])
   plant.book(booking(1, any_stone(60_000), 0))
   kg = each(40_000, 40_001)
   plant.book(booking(2, any_stone(kg), 0))
@@ -153,7 +153,7 @@ test "a booking is only waiting if the pile could hold it beside what's set asid
 }
 
 test "a booking that's passed over keeps its place, even if rounding is what ends its wait" {
-  var plant = lone_pile([2, 1])
+  var plant = small_yard([2, 1])
   kg = each(1, 2)
   plant.book(booking(1, fine_stone(kg), 1))
   plant.book(booking(2, any_stone(2), 1))
@@ -190,7 +190,7 @@ test "collecting gives the stone that was set aside, whatever the loose stone is
 }
 
 test "a ticket can't be collected until its stone is set aside" {
-  var plant = lone_pile([10_000, 0])
+  var plant = small_yard([10_000, 0])
   plant.book(booking(1, any_stone(8000), 30))
   before = plant.report()
   expect plant.collect(1) fails Problem { subject: :ticket(1), fault: :not_set_aside }
@@ -207,7 +207,7 @@ test "a ticket can be collected while another booking is waiting on its pile" {
 }
 
 test "stone that's set aside fills its pile, and the feed starts again once it's collected" {
-  var plant = lone_pile([99_000, 0], grading: [0, 1])
+  var plant = small_yard([99_000, 0], grading: [0, 1])
   plant.book(booking(1, any_stone(100_000), 0))
   plant.run_until(10)
   expect plant.report().fed_kg == 100_000 and plant.report().stations[0].is_full

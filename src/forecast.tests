@@ -2,8 +2,8 @@ import ./order { Order }
 import ./plant { Booking, BookingOutlook, Collection, FullPile, Loading, Outlook, Plan, Plant }
 import ./problem { Fault, Problem }
 import ./samples {
-  any_stone, booked_truck, booking, chip_plant, chips, dust, fine_stone, lone_pile, pile, plan_of,
-  plant_of, starts, truck, two_piles,
+  any_stone, booked_truck, booking, chip_plant, chips, dust, fine_stone, pile, plan_of, plant_of,
+  small_yard, starts, truck,
 }
 
 test "a truck waits until there's enough of its stone" {
@@ -107,7 +107,7 @@ test "a bad plan is refused" {
 }
 
 test "a booked truck takes only its own stone, and queues for the loader as any other does" {
-  var plant = lone_pile([10_000, 0], grading: [0, 1])
+  var plant = small_yard([10_000, 0], grading: [0, 1])
   booked = booking(1, fine_stone(8000), 0)
   plant.book(booked)
 
@@ -118,7 +118,7 @@ test "a booked truck takes only its own stone, and queues for the loader as any 
 }
 
 test "a booking that no truck names stays open, and keeps its stone from an ordinary truck" {
-  var plant = lone_pile([10_000, 0])
+  var plant = small_yard([10_000, 0])
   plant.book(booking(1, any_stone(8000), 0))
   forecast = plant.forecast(plan_of([truck(0, any_stone(8000))], 20))
   expect forecast.trucks == [Outlook.too_little_stone]
@@ -130,7 +130,7 @@ fn loading_of_4_tonnes(pile: Int, minute: Int) -> Outlook {
 }
 
 test "a truck loads from the first pile that would do, unless a booking is waiting there" {
-  var plant = two_piles([5000, 0], [6000, 0])
+  var plant = small_yard([5000, 0], [6000, 0])
   plan = plan_of([truck(0, any_stone(4000)), truck(0, any_stone(4000))], 10)
   expect plant.forecast(plan).trucks
     == [loading_of_4_tonnes(pile: 0, minute: 0), loading_of_4_tonnes(pile: 1, minute: 1)]
@@ -140,7 +140,7 @@ test "a truck loads from the first pile that would do, unless a booking is waiti
 }
 
 test "a booked truck isn't due until its booking's first minute, which comes before any load" {
-  var plant = lone_pile([10_000, 0])
+  var plant = small_yard([10_000, 0])
   booked = booking(1, any_stone(8000), 30)
   plant.book(booked)
   expect plant.forecast(plan_of([booked_truck(0, booked)], 29)).trucks == [Outlook.not_due]
@@ -151,7 +151,7 @@ test "a booked truck isn't due until its booking's first minute, which comes bef
 }
 
 test "a booked truck whose limits aren't met is told that there's no such stone" {
-  var plant = lone_pile([5000, 5000])
+  var plant = small_yard([5000, 5000])
   booked = booking(1, fine_stone(8000), 0)
   plant.book(booked)
   plant.book(booking(2, any_stone(4000), 0))
@@ -177,7 +177,7 @@ test "a booked truck's reason looks only at its own pile" {
 
 test "a pile with no loose stone is judged by all that's set aside there, together" {
   // Ticket 1 gets fine stone, and ticket 2 coarse.
-  var plant = lone_pile([1000, 0], grading: [0, 1])
+  var plant = small_yard([1000, 0], grading: [0, 1])
   plant.book(booking(1, any_stone(1000), 0))
   plant.book(booking(2, any_stone(1000), 0))
   plan = plan_of([truck(0, fine_stone(1, percent: 50)), truck(0, fine_stone(1, percent: 51))], 1)
@@ -185,8 +185,8 @@ test "a pile with no loose stone is judged by all that's set aside there, togeth
 }
 
 test "a kilogram of loose stone decides a pile's mixture, and an empty pile has none" {
-  var plant = lone_pile([1000, 0], grading: [0, 1])
-  expect lone_pile([]).forecast(plan_of([truck(0, any_stone(1))], 0)).trucks
+  var plant = small_yard([1000, 0], grading: [0, 1])
+  expect small_yard([]).forecast(plan_of([truck(0, any_stone(1))], 0)).trucks
     == [Outlook.no_such_stone]
 
   plant.book(booking(1, any_stone(1000), 0))
@@ -208,7 +208,7 @@ test "a booked truck is only judged by what's set aside on its own pile" {
 }
 
 test "a booking that a load has just brought within its limits is next for the loader" {
-  var plant = lone_pile([2, 1])
+  var plant = small_yard([2, 1])
   booked = booking(1, fine_stone(1), 0)
   plant.book(booked)
   trucks = [truck(0, any_stone(2)), truck(0, any_stone(1)), booked_truck(0, booked)]
@@ -217,7 +217,7 @@ test "a booking that a load has just brought within its limits is next for the l
 }
 
 test "a truck has to name an open ticket for its own order, that no other truck names" {
-  var plant = lone_pile([10_000, 0])
+  var plant = small_yard([10_000, 0])
   booked = booking(1, any_stone(8000), 30)
   plant.book(booked)
   good = booked_truck(0, booked)
@@ -252,7 +252,7 @@ test "a truck has to have all of its booking's limits, but may list them in any 
 }
 
 test "a forecast says when each open booking's stone is set aside, in the order booked" {
-  var plant = lone_pile([10_000, 0], grading: [1, 0])
+  var plant = small_yard([10_000, 0], grading: [1, 0])
   second = booking(2, any_stone(12_000), 2)
   plant.book(booking(1, any_stone(20_000), 0))
   plant.book(second)

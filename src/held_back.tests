@@ -2,22 +2,14 @@
 // the sample quarry.
 
 import ./feed { FeedSpec }
-import ./layout { CrusherSpec, Layout, ScreenSpec, StationSpec }
+import ./layout { CrusherSpec, ScreenSpec, StationSpec }
 import ./order { Order }
 import ./plant { HeldBack, Plant }
-import ./samples { cone, deck, dry_feed, pile, plan_of, weights }
-
-// Returns a plant with sieves of 10, 20 and 40 mm, which is fed at its first station.
-fn plant_with(stations: [StationSpec], feeds: [FeedSpec]) -> Plant {
-  var plant =
-    Plant.new(Layout { sieve_microns: [10_000, 20_000, 40_000], stations, feed_into: 0 }, 0)
-  plant.set_feeds(feeds)
-  plant
-}
+import ./samples { cone, deck, dry_feed, pile, plan_of, plant_of, weights }
 
 // It's set too wide to break anything, so its loop has no way out.
 fn open_crusher(outlet: Int) -> StationSpec {
-  :crusher(CrusherSpec { ..cone(outlet), bin_kg: 6000, setting_microns: 40_000 })
+  :crusher(CrusherSpec { ..cone(outlet), bin_kg: 6000, setting_microns: 200_000 })
 }
 
 fn screen_with(bin_kg: Int, over: Int, under: Int) -> StationSpec {
@@ -26,7 +18,7 @@ fn screen_with(bin_kg: Int, over: Int, under: Int) -> StationSpec {
 
 // The loop holds 5 t, and is fed a tonne a minute for ten minutes.
 fn fed_loop() -> Plant {
-  plant_with(
+  plant_of(
     [open_crusher(1), screen_with(4000, over: 0, under: 2), pile(1_000_000)],
     [dry_feed(0, 60), dry_feed(10, 0)],
   )
@@ -34,7 +26,7 @@ fn fed_loop() -> Plant {
 
 // A screen in front of that loop sends it 500 kg a minute, and as much to the pile.
 fn screened_loop(pile_kg: Int = 1_000_000, grading: [Int] = [1, 0, 1]) -> Plant {
-  plant_with(
+  plant_of(
     [
       screen_with(10_000, over: 1, under: 3),
       open_crusher(2),
@@ -126,7 +118,7 @@ test "a forecast lists only the minutes that it runs" {
 
 test "a forecast lists the earliest first, and a tie goes to the feed and then by the layout" {
   // Three loops in a row. Each passes its fines to the next, and the last never lets them out.
-  var plant = plant_with(
+  var plant = plant_of(
     [
       open_crusher(1),
       screen_with(4000, over: 0, under: 2),

@@ -1,6 +1,6 @@
 import ./order { Limit, Order }
 import ./problem { Fault, Problem }
-import ./samples { chips, cone, dry_feed, pile, plant_of, two_piles, weights }
+import ./samples { chips, cone, dry_feed, pile, plant_of, small_yard, weights }
 
 test "a pile is offered up to the very edge of each limit" {
   plant = plant_of(
@@ -37,7 +37,7 @@ test "rounding a load can tip a pile that's exactly on a limit, but not in whole
   limits = [Limit { sieve_microns: 10_000, min_percent_passing: 0, max_percent_passing: 15 }]
   (kg, taken, offered) =
     each<(Int, List<Int>, List<Int>)>((19_643, [2946, 16_697], []), (19_600, [2940, 16_660], [0]))
-  var plant = two_piles([15_000, 85_000])
+  var plant = small_yard([15_000, 85_000])
   expect plant.load(0, Order { kg, limits }) == taken
   expect plant.offers(Order { kg: 20_000, limits }) == offered
 }

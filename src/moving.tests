@@ -1,8 +1,9 @@
 import ./problem { Fault, Problem, Subject }
 import ./samples {
-  any_stone, booked_truck, booking, cone, fine_stone, pile, plan_of, plant_of, two_piles,
+  any_stone, booked_truck, booking, cone, fine_stone, pile, plan_of, plant_of, small_yard,
 }
 
+// The small yard's piles.
 const a = 0
 const b = 1
 
@@ -15,7 +16,7 @@ fn booking_on_b(ticket: Int, order: Order) -> Booking {
 }
 
 test "a move takes the first pile's own mixture, and mixes it into the second" {
-  var plant = two_piles([6000, 2000], [0, 2000])
+  var plant = small_yard([6000, 2000], [0, 2000])
   expect plant.move(a, b, 4000) == [3000, 1000]
   expect loose_stone(plant) == [[3000, 1000], [3000, 3000]]
   expect plant.offers(fine_stone(6000, percent: 50)) == [b]
@@ -25,7 +26,7 @@ test "a move takes the first pile's own mixture, and mixes it into the second" {
 }
 
 test "stone that's set aside can't be moved" {
-  var plant = two_piles([10_000, 0])
+  var plant = small_yard([10_000, 0])
   plant.book(booking(1, any_stone(8000), 0))
   expect plant.move(a, b, 2001) fails Problem { subject: :station(a), fault: :over_loose }
   expect plant.move(a, b, 2000) == [2000, 0]
@@ -33,7 +34,7 @@ test "stone that's set aside can't be moved" {
 }
 
 test "the second pile serves its bookings at once" {
-  var plant = two_piles([10_000, 0], [3000, 0])
+  var plant = small_yard([10_000, 0], [3000, 0])
   plant.book(booking_on_b(1, any_stone(5000)))
   expect plant.report().bookings[0].set_aside is none
 
@@ -43,7 +44,7 @@ test "the second pile serves its bookings at once" {
 }
 
 test "the first pile isn't served until the next minute" {
-  var plant = two_piles([2, 1])
+  var plant = small_yard([2, 1])
   plant.book(booking(1, fine_stone(1), 0))
 
   // Rounding takes the only coarse kilogram, which leaves just what the booking wants.
@@ -56,7 +57,7 @@ test "the first pile isn't served until the next minute" {
 }
 
 test "a bad move is refused, and changes nothing" {
-  var plant = two_piles([20_000, 0], [3000, 0])
+  var plant = small_yard([20_000, 0], [3000, 0])
   before = plant.report()
   (from, into, kg, subject, fault) = each<(Int, Int, Int, Subject, Fault)>(
     (a, b, 7001, :station(b), :no_room),
@@ -83,7 +84,7 @@ test "stone can't be moved to or from a machine" {
 }
 
 test "stone that's set aside on the second pile takes up room, and nothing mixes with it" {
-  var plant = two_piles([0, 20_000], [8000, 0])
+  var plant = small_yard([0, 20_000], [8000, 0])
   plant.book(booking_on_b(1, fine_stone(8000)))
   expect plant.move(a, b, 2001) fails Problem { subject: :station(b), fault: :no_room }
   expect plant.move(a, b, 2000) == [0, 2000]
@@ -91,7 +92,7 @@ test "stone that's set aside on the second pile takes up room, and nothing mixes
 }
 
 test "a move doesn't jump a booking that's waiting on the first pile" {
-  var plant = two_piles([5000, 0])
+  var plant = small_yard([5000, 0])
   plant.book(booking(1, any_stone(8000), 0))
   before = plant.report()
   expect plant.move(a, b, 1) fails Problem { subject: :station(a), fault: :spoken_for }
@@ -102,14 +103,14 @@ test "a move doesn't jump a booking that's waiting on the first pile" {
 }
 
 test "a booking that isn't waiting doesn't keep stone from being moved" {
-  var plant = two_piles([5000, 5000])
+  var plant = small_yard([5000, 5000])
   (not_due, spoiled) = (booking(1, any_stone(8000), 1), booking(1, fine_stone(8000), 0))
   plant.book(each(not_due, spoiled))
   expect plant.move(a, b, 10_000) == [5000, 5000]
 }
 
 test "a move may spoil a booking's pile, and others can then have its stone" {
-  var plant = two_piles([5000, 0], [0, 1000])
+  var plant = small_yard([5000, 0], [0, 1000])
   booked = booking(1, fine_stone(8000), 0)
   plant.book(booked)
   expect plant.offers(any_stone(5000)) == []
@@ -121,7 +122,7 @@ test "a move may spoil a booking's pile, and others can then have its stone" {
 }
 
 test "a move that's wrong in several ways is refused for the first" {
-  var plant = two_piles([5000, 0], [8000, 0])
+  var plant = small_yard([5000, 0], [8000, 0])
   plant.book(booking(1, any_stone(8000), 0))
   expect plant.move(a, a, 0) fails Problem { subject: :move, fault: :same_pile }
   expect plant.move(a, b, 0) fails Problem { subject: :move, fault: :bad_weight }

@@ -2,8 +2,8 @@ import ./feed { FeedSpec }
 import ./plant { Booking, Buildup, Outlook, Plan, Quote }
 import ./problem { Fault, Problem, Subject }
 import ./samples {
-  any_stone, booked_truck, booking, chip_plant, chips, dry_feed, dust, fine_stone, lone_pile, pile,
-  plan_of, plant_of, truck, two_piles,
+  any_stone, booked_truck, booking, chip_plant, chips, dry_feed, dust, fine_stone, pile, plan_of,
+  plant_of, small_yard, truck,
 }
 
 fn start_of(quote: Quote) -> Int? {
@@ -78,11 +78,11 @@ test "a quote checks its own truck before the plan" {
   plan = Plan { ..plan_of([], 10), loader_tonnes_per_hour: 0 }
   (kg, subject, fault) =
     each<(Int, Subject, Fault)>((0, :order, :bad_weight), (1, :plan, :bad_rate))
-  expect two_piles([]).quote(plan, truck(0, any_stone(kg))) fails Problem { subject, fault }
+  expect small_yard([]).quote(plan, truck(0, any_stone(kg))) fails Problem { subject, fault }
 }
 
 test "a quote says that it would hold up a booked truck whose first minute hasn't come" {
-  var plant = lone_pile([10_000, 0])
+  var plant = small_yard([10_000, 0])
   booked = booking(1, any_stone(8000), 30)
   plant.book(booked)
   quote = plant.quote(plan_of([booked_truck(0, booked)], 40), truck(0, any_stone(5000)))
@@ -108,7 +108,7 @@ test "an order's own stone isn't unwanted when it's spoken for, but other stone 
 }
 
 test "a booked truck's own pile isn't unwanted, whatever its loose stone is like" {
-  var plant = lone_pile([10_000, 0], grading: [0, 1])
+  var plant = small_yard([10_000, 0], grading: [0, 1])
   booked = booking(1, fine_stone(8000), 0)
   plant.book(booked)
   quote = plant.quote(Plan { ..plan_of([], 10), loader_free_minute: 11 }, booked_truck(0, booked))
@@ -116,7 +116,7 @@ test "a booked truck's own pile isn't unwanted, whatever its loose stone is like
 }
 
 test "a quote lists the bookings that it delays in the order booked, and no others" {
-  var plant = lone_pile([10_000, 0], grading: [1, 0])
+  var plant = small_yard([10_000, 0], grading: [1, 0])
   plant.book(booking(5, any_stone(1000), 0))
   plant.book(booking(9, any_stone(10_000), 12))
   plant.book(booking(3, any_stone(12_000), 5))
@@ -132,7 +132,7 @@ test "a quote lists the bookings that it delays in the order booked, and no othe
 
 test "a booking whose stone would come sooner isn't listed" {
   // The truck clears away the coarse stone that spoils the pile.
-  var plant = lone_pile([0, 1000], grading: [1, 0])
+  var plant = small_yard([0, 1000], grading: [1, 0])
   plant.book(booking(1, fine_stone(2000), 0))
   enquiry = truck(0, any_stone(1000))
   expect plant.forecast(plan_of([], 20)).bookings[0].set_aside_minute == 9

@@ -1,4 +1,5 @@
-// Parts of a small plant, for the other tests. Its size classes are dust, chips and lumps.
+// Small plants and their parts, for the other tests. They have three size classes, dust, chips and
+// lumps, except in the small yard at the end of this file.
 
 import ./feed { FeedSpec }
 import ./layout { CrusherSpec, Layout, PileSpec, ScreenSpec, StationSpec }
@@ -43,13 +44,19 @@ pub fn dry_feed(from_minute: Int, tonnes_per_hour: Int) -> FeedSpec {
 }
 
 // Returns a plant at minute 0, which is fed at its first station.
-pub fn plant_of(stations: [StationSpec], feeds: [FeedSpec]) -> Plant {
-  var plant = Plant.new(Layout { sieve_microns, stations, feed_into: 0 }, 0)
+pub fn plant_of(
+  stations: [StationSpec],
+  feeds: [FeedSpec],
+  sieves: [Int] = sieve_microns,
+) -> Plant {
+  var plant = Plant.new(Layout { sieve_microns: sieves, stations, feed_into: 0 }, 0)
   plant.set_feeds(feeds)
   plant
 }
 
 pub fn weights(plant: Plant) -> List<Int> { plant.report().stations.map(station => station.kg) }
+
+pub fn any_stone(kg: Int) -> Order { Order { kg, limits: [] } }
 
 // An order for chips, with at most 10% dust and 5% lumps.
 pub fn chips(kg: Int) -> Order {
@@ -83,6 +90,11 @@ pub fn chip_plant(dust_capacity: Int, moisture_percent: Int = 0) -> Plant {
   )
 }
 
+// It's for station 0.
+pub fn booking(ticket: Int, order: Order, first_minute: Int) -> Booking {
+  Booking { ticket, pile: 0, order, first_minute }
+}
+
 pub fn truck(arrives_minute: Int, order: Order) -> Collection {
   Collection { arrives_minute, order }
 }
@@ -91,7 +103,7 @@ pub fn booked_truck(arrives_minute: Int, booked: Booking) -> Collection {
   Collection { arrives_minute, order: booked.order, ticket: booked.ticket }
 }
 
-// Its loader moves 5,000 kg a minute.
+// Its loader does 5,000 kg a minute.
 pub fn plan_of(collections: [Collection], until_minute: Int) -> Plan {
   Plan { collections, loader_tonnes_per_hour: 300, until_minute }
 }
@@ -105,24 +117,15 @@ pub fn starts(forecast: Forecast) -> List<Int> {
   })
 }
 
-// A plant that's just a 100 t pile, with two size classes, fine and coarse. If it's given a
-// grading, it's fed 1,000 kg of that a minute.
-pub fn lone_pile(stock_kg: [Int], grading: [Int] = []) -> Plant {
-  stations = [pile(100_000, stock_kg)]
-  var plant = Plant.new(Layout { sieve_microns: [10_000, 20_000], stations, feed_into: 0 }, 0)
-  if not grading.is_empty() { plant.set_feeds([FeedSpec { ..dry_feed(0, 60), grading }]) }
-  plant
+// The small yard has two size classes, fine and coarse. Pile A, at station 0, holds 100 t, and pile
+// B, at station 1, holds 10 t. If it's given a grading, A is fed 1,000 kg of that a minute.
+pub fn small_yard(in_a: [Int], in_b: [Int] = [], grading: [Int] = []) -> Plant {
+  var feeds = List<FeedSpec>()
+  if not grading.is_empty() { feeds.push(FeedSpec { ..dry_feed(0, 60), grading }) }
+  plant_of([pile(100_000, in_a), pile(10_000, in_b)], feeds, sieves: [10_000, 20_000])
 }
 
-// Pile A holds 100 t and pile B holds 10 t, of two size classes, fine and coarse. There's no feed.
-pub fn two_piles(in_a: [Int], in_b: [Int] = []) -> Plant {
-  stations = [pile(100_000, in_a), pile(10_000, in_b)]
-  Plant.new(Layout { sieve_microns: [10_000, 20_000], stations, feed_into: 0 }, 0)
-}
-
-pub fn any_stone(kg: Int) -> Order { Order { kg, limits: [] } }
-
-// At least `percent` of it has to be fine.
+// An order in the small yard. At least `percent` of it has to be fine.
 pub fn fine_stone(kg: Int, percent: Int = 90) -> Order {
   Order {
     kg,
@@ -130,9 +133,4 @@ pub fn fine_stone(kg: Int, percent: Int = 90) -> Order {
       Limit { sieve_microns: 10_000, min_percent_passing: percent, max_percent_passing: 100 },
     ],
   }
-}
-
-// It's for station 0.
-pub fn booking(ticket: Int, order: Order, first_minute: Int) -> Booking {
-  Booking { ticket, pile: 0, order, first_minute }
 }
