@@ -270,7 +270,7 @@ test "a machine does nothing while a bin that it feeds stays full" (seed: u32) {
 
 fn total_handled(report: Report) -> Int { report.stations.sum(station => station.handled_kg) }
 
-test "a plant that has backed up always moves again once its piles are cleared" (seed: u32) {
+test "a plant that has backed up always works again once its piles are cleared" (seed: u32) {
   var rng = random.new(seed)
   layout = random_layout(edit rng)
   var plant = random_plant(edit rng, layout)

@@ -27,7 +27,7 @@ export fn Plant.book(edit self, booking: Booking) fails Problem {
   }
 
   // **Stone that's set aside is safe.**
-  claim keeps_bookings(@bookings, old @bookings) and @has_moved_nothing_since(old self)
+  claim keeps_bookings(@bookings, old @bookings) and @differs_only_in_bookings(old self)
 
   // No booking is left waiting for stone that's there.
   claim if succeeds { @is_served(booking.pile) }
@@ -80,7 +80,7 @@ fn Plant.hand_over(edit self, place: Size) -> List<Int> {
   @close(place)
   spec before = @yard.bins
   @yard.truck_away(pile, kept.kg_by_class)
-  proof loops_after_move(@loops, before, @yard.bins, pile, none, kept.kg_by_class.sum())
+  proof loops_after_transfer(@loops, before, @yard.bins, pile, none, kept.kg_by_class.sum())
   kept.kg_by_class.map(kg => Int(kg))
 }
 
@@ -97,7 +97,7 @@ export fn Plant.cancel(edit self, ticket: Int) fails Problem {
     }
   }
 
-  claim @has_moved_nothing_since(old self)
+  claim @differs_only_in_bookings(old self)
 
   // No booking is left waiting for stone that's there.
   claim every open in old @bookings {
@@ -113,7 +113,7 @@ export fn Plant.cancel(edit self, ticket: Int) fails Problem {
 fn Plant.close(edit self, place: Size) {
   require place < @bookings.size
 
-  claim @bookings == (old @bookings).without(place) and @has_moved_nothing_since(old self)
+  claim @bookings == (old @bookings).without(place) and @differs_only_in_bookings(old self)
   claim if old @bookings[place].set_aside is some(kept) {
     @yard.bins[old @bookings[place].booking.pile].has_loose(kept.kg_by_class)
   }
@@ -121,7 +121,7 @@ fn Plant.close(edit self, place: Size) {
   spec before = @yard.bins
   closed = @bookings.remove(place)
   if closed.set_aside is some(kept) { @yard.release(closed.booking.pile, kept.kg_by_class) }
-  proof loops_after_move(@loops, before, @yard.bins, none, none, 0)
+  proof loops_after_transfer(@loops, before, @yard.bins, none, none, 0)
 }
 
 // Returns a ticket's place among the open bookings.
@@ -155,7 +155,7 @@ fn Plant.ready_tickets(self) -> Map<Int, Size> {
 
 fn Plant.serve_piles(edit self) {
   claim @bookings.size == old @bookings.size and keeps_bookings(@bookings, old @bookings)
-  claim @has_moved_nothing_since(old self)
+  claim @differs_only_in_bookings(old self)
   claim every pile in 0..@stations.size { @is_served(pile) }
 
   if @bookings.is_empty() { return }
@@ -172,7 +172,7 @@ fn Plant.serve(edit self, pile: Size) {
   require pile < @stations.size
 
   claim @bookings.size == old @bookings.size and keeps_bookings(@bookings, old @bookings)
-  claim @has_moved_nothing_since(old self)
+  claim @differs_only_in_bookings(old self)
   claim @is_served(pile) and @differs_only_on(old self, pile)
 
   // Each pass starts from the head of the line, since rounding the last booking's stone can bring
@@ -195,28 +195,33 @@ fn Plant.first_waiting(self, pile: Size) -> Size? {
   bin = @yard.bins[pile]
   loose = bin.loose()
   most_kg = bin.capacity - weight_of(bin.aside)
-  var first: Size? = none, latest = Int(@now)
+  var first: Size? = none, earliest_minute = Int.max_value()
   for place, open in @bookings {
     invariant if first is some(found) {
-      found < place and @bookings[found].booking.pile == pile and @is_waiting(@bookings[found])
+      found < place
+        and @bookings[found].booking.pile == pile
+        and @is_waiting(@bookings[found])
+        and earliest_minute == @bookings[found].booking.first_minute
+    } else {
+      earliest_minute == Int.max_value()
     }
 
-    invariant latest
-      == if first is some(found) { @bookings[found].booking.first_minute - 1 } else { @now }
     invariant every seen in 0..place {
       if @bookings[seen].booking.pile == pile and @is_waiting(@bookings[seen]) {
         minute = @bookings[seen].booking.first_minute
-        first is some(found) and (minute > latest + 1 or (minute == latest + 1 and found <= seen))
+        first is some(found)
+          and (minute > earliest_minute or (minute == earliest_minute and found <= seen))
       }
     }
 
+    // One that was booked later only comes ahead if its first minute is earlier.
     Booking { order, first_minute, .. } = open.booking
-    if open.booking.pile != pile or first_minute > latest or open.set_aside is not none { continue }
+    if open.booking.pile != pile or first_minute >= earliest_minute { continue }
+    if first_minute > @now or open.set_aside is not none { continue }
     if order.kg > most_kg or not order.accepts_mixture(loose, @sieves) { continue }
 
-    // One that was booked later only comes ahead of this if its first minute is earlier.
     first = place
-    latest = first_minute - 1
+    earliest_minute = first_minute
   }
 
   first
@@ -230,7 +235,7 @@ fn Plant.set_aside(edit self, place: Size) {
   proved require @has_stone_for(@bookings[place].booking.order, @bookings[place].booking.pile)
 
   claim @bookings.size == old @bookings.size and keeps_bookings(@bookings, old @bookings)
-  claim @has_moved_nothing_since(old self)
+  claim @differs_only_in_bookings(old self)
   claim @differs_only_on(old self, old @bookings[place].booking.pile)
   claim @bookings[place].set_aside is some(kept) and kept.minute == @now
 

@@ -63,7 +63,8 @@ fn Plant.room_in(self, into: Size, from: Size?) -> Room {
   Room { in_bin, allowed: min(in_bin, entered.room(@yard.bins)) }
 }
 
-// Returns the loop that stone would join by this move, if it isn't in that loop already.
+// Returns the loop that stone would join on its way into a station, if it isn't in that loop
+// already.
 fn Plant.loop_entered(self, into: Size, from: Size?) -> read Loop? {
   claim if result is some(found) { @loops.has(found) and found.is_entered(into, from) }
   claim every found in @loops {

@@ -74,7 +74,7 @@ fn Plant.fill_truck(edit self, pile: Size, order: Order) -> List<Int> {
   stone = @scoop_for(pile, order)
   spec before = @yard.bins
   @yard.truck_away(pile, stone)
-  proof loops_after_move(@loops, before, @yard.bins, pile, none, order.kg)
+  proof loops_after_transfer(@loops, before, @yard.bins, pile, none, order.kg)
   stone.map(kg => Int(kg))
 }
 

@@ -6,7 +6,7 @@ part proofs/circuits, proofs/loops
 
 import ./layout { StationSpec }
 import ./station { Station }
-import ./yard { Bin, is_move }
+import ./yard { Bin, is_transfer }
 
 // Stations that can all send stone round to each other.
 pub data Loop {
@@ -41,7 +41,7 @@ pub spec fn are_within_limits(loops: [Loop], bins: [Bin]) -> Bool {
   every found in loops { held_in(found.members, bins) <= found.limit }
 }
 
-// Whether stone would join the loop by this move. A `from` of none is the quarry.
+// Whether stone would join the loop by this transfer. A `from` of none is the quarry.
 pub spec fn Loop.is_entered(self, into: Size, from: Size?) -> Bool {
   @members.has(into) and not (from is some(source) and @members.has(source))
 }

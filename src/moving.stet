@@ -74,7 +74,7 @@ export fn Plant.move(edit self, from: Int, into: Int, kg: Int) -> List<Int> fail
   stone = scoop(loose, weight)
   spec before = @yard.bins
   @yard.convey(source, stone, target, stone)
-  proof loops_after_move(@loops, before, @yard.bins, source, target, weight)
+  proof loops_after_transfer(@loops, before, @yard.bins, source, target, weight)
   @serve(target)
   stone.map(each => Int(each))
 }

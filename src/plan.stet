@@ -4,7 +4,8 @@ part of plant
 
 // A truck that the office expects.
 pub data Collection {
-  // A minute that has passed means that it's waiting now.
+  // This also sets its place in the queue. A minute that has passed means that it's waiting now,
+  // ahead of every truck that came after that minute. So an enquiry should give the current minute.
   arrives_minute: Int,
   order: Order,
   // The open booking that it collects, which has to be for the same order. An ordinary truck has

@@ -7,7 +7,7 @@ import ./feed { Feed, FeedSpec, checked_feeds, feed_at, kg_in_minute }
 import ./layout { Layout, StationSpec }
 import ./loops {
   Loop, are_separate, are_within_limits, capacity_of, find_loops, has_no_repeats, held_in,
-  is_circuit, limit_each_circuit, loops_after_move, part_holds_less,
+  is_circuit, limit_each_circuit, loops_after_transfer, part_holds_less,
 }
 import ./order { Order, scoop_keeps_limit }
 import ./problem {
@@ -20,7 +20,7 @@ import ./station { Station }
 import ./stone {
   Kg, Percent, is_grading, is_part_of, is_same_or_finer, scoop, share_out, weight_of,
 }
-import ./yard { Bin, Yard, have_same_aside, is_move }
+import ./yard { Bin, Yard, have_same_aside, is_transfer }
 
 // A plant, and the stone in it at the start of one minute.
 pub type Plant {

@@ -28,7 +28,7 @@ pub data Quote {
 }
 
 // Says what would happen if one more truck were added to the end of the plan. To ask how soon the
-// stone could be ready, have it arrive now.
+// stone could be ready, have it arrive at the plant's current minute.
 export fn Plant.quote(self, plan: Plan, enquiry: Collection) -> Quote fails Problem {
   claim succeeds == (@can_play(plan) and @can_expect(enquiry, plan.collections))
 

@@ -13,9 +13,9 @@ import ./samples { cone, deck, dry_feed, pile, plant_of, weights }
 data Spot { at: Int, class: Int }
 
 // Returns where more than `percent` of the stone at a spot goes next, if the meshes are clean.
-fn moves_from(layout: Layout, spot: Spot, percent: Int) -> List<Spot> {
+fn steps_from(layout: Layout, spot: Spot, percent: Int) -> List<Spot> {
   size = layout.sieve_microns[spot.class]
-  var moves = List<Spot>()
+  var steps = List<Spot>()
   match layout.stations[spot.at] {
     :crusher(crusher) => {
       pieces = crusher.product[..=spot.class]
@@ -24,29 +24,29 @@ fn moves_from(layout: Layout, spot: Spot, percent: Int) -> List<Spot> {
       }
 
       for class, part in pieces {
-        if 100 * part > percent * pieces.sum() { moves.push(Spot { at: crusher.outlet, class }) }
+        if 100 * part > percent * pieces.sum() { steps.push(Spot { at: crusher.outlet, class }) }
       }
     }
     :screen(screen) => {
       falls = if size <= screen.mesh_microns { screen.efficiency_percent } else { 0 }
-      if falls > percent { moves.push(Spot { ..spot, at: screen.undersize_outlet }) }
+      if falls > percent { steps.push(Spot { ..spot, at: screen.undersize_outlet }) }
 
       // Any stone at all may have ridden over while the mesh was clogged.
       if percent == 0 or 100 - falls > percent {
-        moves.push(Spot { ..spot, at: screen.oversize_outlet })
+        steps.push(Spot { ..spot, at: screen.oversize_outlet })
       }
     }
     :pile(_) => {}
   }
 
-  moves
+  steps
 }
 
-// Returns `starts`, and everywhere that such moves lead from them.
+// Returns `starts`, and everywhere that such steps lead from them.
 fn reach_of(layout: Layout, starts: [Spot], percent: Int) -> List<Spot> {
   var reached = copy starts, done = 0
   while done < reached.size {
-    for move in moves_from(layout, reached[done], percent) { reached.push_unique(move) }
+    for step in steps_from(layout, reached[done], percent) { reached.push_unique(step) }
     done += 1
   }
 
@@ -55,14 +55,14 @@ fn reach_of(layout: Layout, starts: [Spot], percent: Int) -> List<Spot> {
 
 // Returns where the stone at a spot is meant to go next: through a mesh that it fits, or out of a
 // crusher in smaller pieces.
-fn intended_moves(layout: Layout, spot: Spot) -> List<Spot> {
-  moves = moves_from(layout, spot, 0)
-  forward = moves.filter(to => match layout.stations[spot.at] {
+fn intended_steps(layout: Layout, spot: Spot) -> List<Spot> {
+  steps = steps_from(layout, spot, 0)
+  forward = steps.filter(to => match layout.stations[spot.at] {
     :screen(screen) => to.at == screen.undersize_outlet
     else => to.class < spot.class
   })
 
-  if forward.is_empty() { moves } else { forward }
+  if forward.is_empty() { steps } else { forward }
 }
 
 // Returns everywhere that rock from the quarry can get to.
@@ -73,20 +73,20 @@ fn spots_in(layout: Layout) -> List<Spot> {
 
 fn has_loop(layout: Layout) -> Bool {
   spots_in(layout)
-    .any(spot => reach_of(layout, moves_from(layout, spot, 0), 0).any(to => to.at == spot.at))
+    .any(spot => reach_of(layout, steps_from(layout, spot, 0), 0).any(to => to.at == spot.at))
 }
 
 // Whether all stone ends up on a pile if it goes where it's meant to, however small a share does.
 fn is_meant_to_empty(layout: Layout) -> Bool {
   var spots = spots_in(layout)
   for _ in 0..spots.size {
-    spots = Set.of(spots.flat_map(spot => intended_moves(layout, spot))).keys()
+    spots = Set.of(spots.flat_map(spot => intended_steps(layout, spot))).keys()
   }
 
   spots.is_empty()
 }
 
-// Whether all stone has a way to a pile that takes over a fifth of it at each move, even if that's
+// Whether all stone has a way to a pile that takes over a fifth of it at each step, even if that's
 // by riding over a mesh that it fits.
 fn has_wide_way_out(layout: Layout) -> Bool {
   spots_in(layout)

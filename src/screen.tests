@@ -66,7 +66,7 @@ test "wet stone clogs the mesh, and fine stone then rides over it" {
   expect screen.clogged_percent() == 70
 }
 
-test "a screen with stone and room always moves some" (
+test "a screen with stone and room always sieves some" (
   screen: Screen,
   kg: [u16; 3],
   room: [u16; 3],

@@ -105,8 +105,8 @@ fn machine(take role: Role, bin_kg: Int, rate: Int) -> Station fails Fault {
   capacity = checked_weight(bin_kg)
   tonnes_per_hour = checked_rate(rate)
 
-  // Stone moves once a minute, and a loop is only filled halfway, so a smaller bin would silently
-  // hold the machine below its rate.
+  // Stone is conveyed once a minute, and a loop is only filled halfway, so a smaller bin would
+  // silently hold the machine below its rate.
   if capacity * 30 < tonnes_per_hour * 1000 { fail :bin_too_small }
   Station { role, capacity, tonnes_per_hour }
 }

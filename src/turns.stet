@@ -31,7 +31,7 @@ fn Plant.tip_feed(edit self) -> Bool {
   if flow.kg > 0 {
     spec before = @yard.bins
     @yard.tip(@feed_into, share_out(flow.kg, feed.grading))
-    proof loops_after_move(@loops, before, @yard.bins, none, @feed_into, flow.kg)
+    proof loops_after_transfer(@loops, before, @yard.bins, none, @feed_into, flow.kg)
   }
 
   flow.is_held_back
@@ -136,9 +136,9 @@ fn Plant.send(edit self, from: Size, taken: [Kg], into: Size, delivered: [Kg]) {
     }
   }
 
-  claim is_move(old @yard.bins, @yard.bins, from, into, taken.sum())
+  claim is_transfer(old @yard.bins, @yard.bins, from, into, taken.sum())
 
   spec before = @yard.bins
   @yard.convey(from, taken, into, delivered)
-  proof loops_after_move(@loops, before, @yard.bins, from, into, taken.sum())
+  proof loops_after_transfer(@loops, before, @yard.bins, from, into, taken.sum())
 }

@@ -84,8 +84,8 @@ pub type Yard {
   }
 
 // Whether the bins' weights differ only by `kg` having gone from one to another. None is the world
-// outside.
-pub spec fn is_move(before: [Bin], after: [Bin], from: Size?, into: Size?, kg: Int) -> Bool {
+// outside, so this covers stone that's tipped, conveyed, trucked or moved by the crew.
+pub spec fn is_transfer(before: [Bin], after: [Bin], from: Size?, into: Size?, kg: Int) -> Bool {
   after.size == before.size
     and (from else -1) < before.size
     and (into else -1) < before.size
@@ -143,7 +143,7 @@ pub fn Yard.tip(edit self, into: Size, stone: [Kg]) {
   require into < @bins.size
   proved require @bins[into].has_room_for(stone)
 
-  claim is_move(old @bins, @bins, none, into, stone.sum()) and have_same_aside(@bins, old @bins)
+  claim is_transfer(old @bins, @bins, none, into, stone.sum()) and have_same_aside(@bins, old @bins)
   claim @fed.sum() == old @fed.sum() + stone.sum() and @trucked == old @trucked
 
   if @fed_kg() > Int.max_value() - weight_of(stone) { panic("2^63 kg has been fed in") }
@@ -157,7 +157,7 @@ pub fn Yard.convey(edit self, from: Size, taken: [Kg], into: Size, delivered: [K
   proved require @bins[from].has_loose(taken) and is_same_or_finer(delivered, taken)
   proved require @bins[into].has_room_for(delivered)
 
-  claim is_move(old @bins, @bins, from, into, taken.sum()) and have_same_aside(@bins, old @bins)
+  claim is_transfer(old @bins, @bins, from, into, taken.sum()) and have_same_aside(@bins, old @bins)
   claim @fed == old @fed and @trucked == old @trucked
   claim every at, bin in @bins {
     bin.capacity == old @bins[at].capacity
@@ -179,7 +179,7 @@ pub fn Yard.truck_away(edit self, from: Size, stone: [Kg]) {
   require from < @bins.size
   proved require @bins[from].has_loose(stone)
 
-  claim is_move(old @bins, @bins, from, none, stone.sum()) and have_same_aside(@bins, old @bins)
+  claim is_transfer(old @bins, @bins, from, none, stone.sum()) and have_same_aside(@bins, old @bins)
   claim @trucked.sum() == old @trucked.sum() + stone.sum() and @fed == old @fed
 
   @bins[from].remove(stone)

@@ -131,7 +131,7 @@ pub proof fn full_pile_is_not_spoken_for(plant: Plant, pile: Size) {
 }
 
 // Whether all that differs from `before` is its bookings, and which stone is set aside.
-spec fn Plant.has_moved_nothing_since(self, before: Plant) -> Bool {
+spec fn Plant.differs_only_in_bookings(self, before: Plant) -> Bool {
   @now == before.now
     and identical(@stations, before.stations)
     and @is_feed_held_back == before.is_feed_held_back

@@ -1,4 +1,4 @@
-// Shows that the routes have no shortcuts, and how a move changes what a loop holds.
+// Shows that the routes have no shortcuts, and how a transfer changes what a loop holds.
 
 part of loops
 
@@ -75,8 +75,8 @@ proof fn one_more_stop(before: Routes, after: Routes, via: Size) {
   claim has_no_shortcut(after, via + 1)
 }
 
-// A move changes what some stations hold only by the stone that joins or leaves them.
-proof fn held_after_move(
+// A transfer changes what some stations hold only by the stone that joins or leaves them.
+proof fn held_after_transfer(
   stations: [Size],
   before: [Bin],
   after: [Bin],
@@ -84,17 +84,17 @@ proof fn held_after_move(
   into: Size?,
   kg: Int,
 ) {
-  require has_no_repeats(stations), is_move(before, after, from, into, kg)
+  require has_no_repeats(stations), is_transfer(before, after, from, into, kg)
 
   claim held_in(stations, after) == held_in(stations, before) + gain_of(stations, from, into, kg)
 
   if stations.size > 0 {
-    held_after_move(stations[..stations.size - 1], before, after, from, into, kg)
+    held_after_transfer(stations[..stations.size - 1], before, after, from, into, kg)
   }
 }
 
 // The same, for each loop.
-pub proof fn loops_after_move(
+pub proof fn loops_after_transfer(
   loops: [Loop],
   before: [Bin],
   after: [Bin],
@@ -102,13 +102,13 @@ pub proof fn loops_after_move(
   into: Size?,
   kg: Int,
 ) {
-  require are_separate(loops), is_move(before, after, from, into, kg)
+  require are_separate(loops), is_transfer(before, after, from, into, kg)
 
   claim every found in loops {
     held_in(found.members, after)
       == held_in(found.members, before) + gain_of(found.members, from, into, kg)
   } by {
-    held_after_move(found.members, before, after, from, into, kg)
+    held_after_transfer(found.members, before, after, from, into, kg)
   }
 }
 
