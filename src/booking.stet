@@ -118,10 +118,8 @@ fn Plant.close(edit self, place: Size) {
     @yard.bins[old @bookings[place].booking.pile].has_loose(kept.kg_by_class)
   }
 
-  spec before = @yard.bins
   closed = @bookings.remove(place)
   if closed.set_aside is some(kept) { @yard.release(closed.booking.pile, kept.kg_by_class) }
-  proof loops_after_transfer(@loops, before, @yard.bins, none, none, 0)
 }
 
 // Returns a ticket's place among the open bookings.

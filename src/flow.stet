@@ -92,6 +92,7 @@ fn Plant.screen_flow(self, at: Size, screen: Screen, most: Kg) -> ScreenFlow {
 
   claim result.is_held_back
     == (result.cut.over.sum() + result.cut.under.sum() < @work_without_limits(at))
+  claim if result.is_held_back { @feeds_other_loop(at) }
 
   stone = @yard.bins[at].stone
   over = @room_in(screen.oversize_outlet, from: at)

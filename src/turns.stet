@@ -37,42 +37,44 @@ fn Plant.tip_feed(edit self) -> Bool {
   flow.is_held_back
 }
 
+// Whether it keeps every rule of one station's turn, which began with the plant as in `before`.
+spec fn Plant.is_after_turn(self, before: Plant, at: Size, is_held_back: Bool) -> Bool {
+  at < @stations.size
+    and @stations.size == before.stations.size
+    // **A full bin stops whatever feeds it.**
+    and (if before.feeds_full_bin(at) { identical(self, before) and not is_held_back })
+    // **A loop never slows the plant in silence,** and is never blamed for what it didn't cost.
+    and is_held_back
+      == (before.yard.bins[at].kg() - @yard.bins[at].kg() < before.work_without_limits(at))
+    // The clerk isn't sent to a machine unless it has stone for a loop that it isn't part of.
+    and (if is_held_back { @yard.bins[at].kg() > 0 and @feeds_other_loop(at) })
+    and @now == before.now
+    and @is_feed_held_back == before.is_feed_held_back
+    // Stone only goes where the office's layout leads.
+    and every other, bin in @yard.bins {
+      if other != at and not @layout.stations[at].feeds(other) {
+        identical(bin, before.yard.bins[other])
+      }
+    }
+    // It draws on no bin but its own, and a pile does nothing.
+    and every other, bin in @yard.bins {
+      if other != at or @layout.stations[at] is :pile(_) {
+        bin.stone.sum() >= before.yard.bins[other].stone.sum()
+      }
+    }
+    and every other, station in @stations {
+      if other != at { identical(station, before.stations[other]) }
+    }
+    // **No stone goes missing.** A machine can't book any as fed in or trucked away.
+    and @yard.fed == before.yard.fed
+    and @yard.trucked == before.yard.trucked
+}
+
 // Does one minute's work at a station, and returns whether a loop held it back.
 fn Plant.work(edit self, at: Size, moisture: Percent) -> Bool {
   require at < @stations.size
 
-  // **A full bin stops whatever feeds it.**
-  claim if (old self).feeds_full_bin(at) { identical(self, old self) and not result }
-
-  // **A loop never slows the plant in silence,** and is never blamed for what it didn't cost.
-  claim result
-    == (old @yard.bins[at].kg() - @yard.bins[at].kg() < (old self).work_without_limits(at))
-
-  // The clerk isn't sent to a machine unless it has stone for a loop that it isn't part of.
-  claim if result { @yard.bins[at].kg() > 0 and @feeds_other_loop(at) }
-
-  claim @now == old @now and @is_feed_held_back == old @is_feed_held_back
-
-  // Stone only goes where the office's layout leads.
-  claim every other, bin in @yard.bins {
-    if other != at and not @layout.stations[at].feeds(other) {
-      identical(bin, old @yard.bins[other])
-    }
-  }
-
-  // It draws on no bin but its own, and a pile does nothing.
-  claim every other, bin in @yard.bins {
-    if other != at or @layout.stations[at] is :pile(_) {
-      bin.stone.sum() >= old @yard.bins[other].stone.sum()
-    }
-  }
-
-  claim every other, station in @stations {
-    if other != at { identical(station, old @stations[other]) }
-  }
-
-  // **No stone goes missing.** A machine can't book any as fed in or trucked away.
-  claim @yard.fed == old @yard.fed and @yard.trucked == old @yard.trucked
+  claim @is_after_turn(old self, at, is_held_back: result)
 
   most = @most_work(at)
   if most == 0 { return false }
@@ -89,8 +91,7 @@ fn Plant.crusher_turn(edit self, at: Size, most: Kg) -> Bool {
   proved require at < @stations.size and @stations[at].role is :crusher(_)
   proved require most == @most_work(at)
 
-  claim result
-    == (old @yard.bins[at].kg() - @yard.bins[at].kg() < (old self).work_without_limits(at))
+  claim @is_after_turn(old self, at, is_held_back: result)
 
   :crusher(crusher) = @stations[at].role else never
   flow = @room_in(crusher.outlet, from: at).flow(most)
@@ -108,8 +109,7 @@ fn Plant.screen_turn(edit self, at: Size, most: Kg, moisture: Percent) -> Bool {
   proved require at < @stations.size and @stations[at].role is :screen(_)
   proved require most == @most_work(at)
 
-  claim result
-    == (old @yard.bins[at].kg() - @yard.bins[at].kg() < (old self).work_without_limits(at))
+  claim @is_after_turn(old self, at, is_held_back: result)
 
   :screen(screen) = @stations[at].role else never
   ScreenFlow { cut, is_held_back } = @screen_flow(at, screen, most)
@@ -137,6 +137,9 @@ fn Plant.send(edit self, from: Size, taken: [Kg], into: Size, delivered: [Kg]) {
   }
 
   claim is_transfer(old @yard.bins, @yard.bins, from, into, taken.sum())
+  claim every at, bin in @yard.bins {
+    if at != from and at != into { identical(bin, old @yard.bins[at]) }
+  }
 
   spec before = @yard.bins
   @yard.convey(from, taken, into, delivered)
