@@ -190,8 +190,12 @@ fn Plant.first_waiting(self, pile: Size) -> Size? {
   claim if result is some(place) { @is_next(place) and @bookings[place].booking.pile == pile }
   claim (result is not none) == @is_spoken_for(pile)
 
+  if @bookings.is_empty() { return none }
+
   bin = @yard.bins[pile]
   loose = bin.loose()
+  if weight_of(loose) == 0 { return none }
+
   most_kg = bin.capacity - weight_of(bin.aside)
   var first: Size? = none, earliest_minute = Int.max_value()
   for place, open in @bookings {
@@ -214,8 +218,8 @@ fn Plant.first_waiting(self, pile: Size) -> Size? {
 
     // One that was booked later only comes ahead if its first minute is earlier.
     Booking { order, first_minute, .. } = open.booking
-    if open.booking.pile != pile or first_minute >= earliest_minute { continue }
-    if first_minute > @now or open.set_aside is not none { continue }
+    if first_minute > @now or open.booking.pile != pile { continue }
+    if first_minute >= earliest_minute or open.set_aside is not none { continue }
     if order.kg > most_kg or not order.accepts_mixture(loose, @sieves) { continue }
 
     first = place
